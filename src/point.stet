@@ -1,0 +1,92 @@
+// Points, their 16-byte records, and boxes around them.
+
+pub const record_bytes = 16
+
+// `value` is whatever the survey keeps with a point, such as its echo strength.
+pub data Point { x: i32, y: i32, z: i32, value: u32 = 0 }
+
+// A record is x, y, z and the value, each as four little-endian bytes.
+pub inline fn load(records: [u8], index: Size) -> Point {
+  require (index + 1) * record_bytes <= records.size
+
+  at = index * record_bytes
+  Point {
+    x: i32.wrap(records.load_le32(at)),
+    y: i32.wrap(records.load_le32(at + 4)),
+    z: i32.wrap(records.load_le32(at + 8)),
+    value: records.load_le32(at + 12),
+  }
+}
+
+pub inline fn Point.store(self, edit records: [u8], index: Size) {
+  require (index + 1) * record_bytes <= records.size
+
+  at = index * record_bytes
+  records.store_le32(at, u32.wrap(@x))
+  records.store_le32(at + 4, u32.wrap(@y))
+  records.store_le32(at + 8, u32.wrap(@z))
+  records.store_le32(at + 12, @value)
+}
+
+pub fn Point.record(self) -> [u8; record_bytes] {
+  claim load(result, 0) == self
+
+  var record = [u8(0); record_bytes]
+  @store(edit record, 0)
+  record
+}
+
+// The coordinates from `low` to `high` on one axis, including both.
+pub data Span { low: i32, high: i32 }
+
+pub inline fn Span.has(self, coordinate: i32) -> Bool { @low <= coordinate <= @high }
+
+fn Span.overlaps(self, other: Span) -> Bool { max(@low, other.low) <= min(@high, other.high) }
+
+inline fn Span.union(self, other: Span) -> Span {
+  Span { low: min(@low, other.low), high: max(@high, other.high) }
+}
+
+// A box whose sides are parallel to the axes.
+pub data Bounds { x: Span, y: Span, z: Span }
+
+const no_span = Span { low: i32.max_value(), high: i32.min_value() }
+pub const nowhere = Bounds { x: no_span, y: no_span, z: no_span }
+
+pub inline fn Bounds.has(self, point: Point) -> Bool {
+  @x.has(point.x) and @y.has(point.y) and @z.has(point.z)
+}
+
+pub fn Bounds.overlaps(self, other: Bounds) -> Bool {
+  claim every point: Point {
+    if @has(point) and other.has(point) { result }
+  }
+
+  @x.overlaps(other.x) and @y.overlaps(other.y) and @z.overlaps(other.z)
+}
+
+pub inline fn Bounds.union(self, other: Bounds) -> Bounds {
+  Bounds { x: @x.union(other.x), y: @y.union(other.y), z: @z.union(other.z) }
+}
+
+inline fn Point.bounds(self) -> Bounds {
+  Bounds {
+    x: Span { low: @x, high: @x },
+    y: Span { low: @y, high: @y },
+    z: Span { low: @z, high: @z },
+  }
+}
+
+// Returns the smallest box that holds all the points.
+pub simd fn bounds_of(records: [u8]) -> Bounds {
+  claim every index in 0..records.size / record_bytes { result.has(load(records, index)) }
+
+  var bounds = nowhere
+  for index in 0..records.size / record_bytes {
+    invariant every done in 0..index { bounds.has(load(records, done)) }
+
+    bounds = bounds.union(load(records, index).bounds())
+  }
+
+  bounds
+}
