@@ -1,0 +1,113 @@
+// A point as one 128-bit number, whose order is the Z-order (Morton order) of an octree.
+//
+// From the top, a key has one bit each of x, y and z for each halving of space, and then the 32
+// bits of the value. So the points of a cube share their leading bits, and sorting puts them side
+// by side. A key holds the whole point, so equal keys are identical points, and ties need no rule.
+
+pub const key_bytes = 16
+pub const value_bits = 32
+
+pub type BitCount = Int where 0 <= it <= 128
+
+pub data Key { high: u64, low: u64 }
+
+// A point whose coordinates are measured from the octree's lowest corner.
+pub data Offset { x: u32, y: u32, z: u32, value: u32 }
+
+pub inline fn Key.of(offset: Offset) -> Key {
+  claim result.offset() == offset by bits
+
+  coarse = interleave(offset.x >> 16, offset.y >> 16, offset.z >> 16)
+  fine = interleave(offset.x, offset.y, offset.z)
+  Key { high: (coarse <<% 16) | (fine >> 32), low: (fine <<% 32) | u64(offset.value) }
+}
+
+pub inline fn Key.offset(self) -> Offset {
+  coarse = @high >> 16
+  fine = (@high <<% 32) | (@low >> 32)
+  Offset {
+    x: (gather(coarse >> 2) <<% 16) | gather(fine >> 2),
+    y: (gather(coarse >> 1) <<% 16) | gather(fine >> 1),
+    z: (gather(coarse) <<% 16) | gather(fine),
+    value: u32.wrap(@low),
+  }
+}
+
+// Interleaves the low 16 bits of each number. z goes last because a cube's first point represents
+// it, and on a seabed those are more evenly spaced if x and y decide which is first.
+inline fn interleave(x: u32, y: u32, z: u32) -> u64 {
+  (spread(x) <<% 2) | (spread(y) <<% 1) | spread(z)
+}
+
+// Moves each of the low 16 bits from position i to position 3i.
+inline fn spread(number: u32) -> u64 {
+  var bits = u64(number) & 0xffff
+  bits = (bits | (bits <<% 16)) & 0x0000_ff00_00ff
+  bits = (bits | (bits <<% 8)) & 0x00f0_0f00_f00f
+  bits = (bits | (bits <<% 4)) & 0x0c30_c30c_30c3
+  (bits | (bits <<% 2)) & 0x2492_4924_9249
+}
+
+// Undoes `spread`, and ignores the bits that it never sets.
+inline fn gather(number: u64) -> u32 {
+  var bits = number & 0x2492_4924_9249
+  bits = (bits | (bits >> 2)) & 0x0c30_c30c_30c3
+  bits = (bits | (bits >> 4)) & 0x00f0_0f00_f00f
+  bits = (bits | (bits >> 8)) & 0x0000_ff00_00ff
+  u32.wrap((bits | (bits >> 16)) & 0xffff)
+}
+
+// `&` and `|` avoid branches, which a sort would mispredict.
+pub inline fn Key.is_before(self, other: Key) -> Bool {
+  claim result == ((@high, @low) < (other.high, other.low))
+
+  (@high < other.high) | ((@high == other.high) & (@low < other.low))
+}
+
+// Returns how many bits are left after the leading bits that the two keys share.
+pub inline fn Key.differing_bits(self, other: Key) -> BitCount {
+  claim (result == 0) == (self == other)
+
+  high = @high ^ other.high
+  if high != 0 { 64 + high.bit_width() } else { (@low ^ other.low).bit_width() }
+}
+
+// Returns how many bits are left after the leading bits that `first` and all the keys share.
+pub simd fn differing_bits(first: Key, keys: [Key]) -> BitCount {
+  var high = u64(0), low = u64(0)
+  for key in keys {
+    high |= key.high ^ first.high
+    low |= key.low ^ first.low
+  }
+
+  Key { high, low }.differing_bits(Key { high: 0, low: 0 })
+}
+
+pub const max_digit_bits = 21
+pub type DigitWidth = Int where 1 <= it <= max_digit_bits
+
+// A run of `width` bits in a key, above its lowest `shift` bits.
+pub data Digit { shift: Int where 0 <= it < 128, width: DigitWidth }
+
+// Returns the digit that best separates keys which differ in only their lowest `differing` bits.
+pub fn Digit.leading(differing: BitCount, max_width: DigitWidth) -> Digit {
+  require differing > 0
+  claim result.shift + result.width == differing
+
+  width = min(differing, max_width)
+  Digit { shift: differing - width, width }
+}
+
+// The number of values that the digit can have.
+pub inline fn Digit.range(self) -> Size { 1 << @width }
+
+pub inline fn Digit.of(self, key: Key) -> Size {
+  bits = if @shift >= 64 {
+    key.high >> (@shift - 64)
+  } else {
+    // This takes two shifts, since one of 64 places isn't allowed.
+    ((key.high <<% 1) <<% (63 - @shift)) | (key.low >> @shift)
+  }
+
+  Int(bits & ((u64(1) << @width) - 1))
+}
