@@ -1,4 +1,13 @@
 // Helpers that several modules' tests share.
-import ./point { Point }
+import ./point { Bounds, Point }
 
 pub fn records_of(points: [Point]) -> List<u8> { points.flat_map(each => each.record().list()) }
+
+// Returns which cube of this width the point is in, counting from the lowest corner of `bounds`.
+pub fn cube_of(point: Point, bounds: Bounds, width: Int) -> (Int, Int, Int) {
+  (
+    (Int(point.x) - bounds.x.low).floor_div(width),
+    (Int(point.y) - bounds.y.low).floor_div(width),
+    (Int(point.z) - bounds.z.low).floor_div(width),
+  )
+}
