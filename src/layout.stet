@@ -1,0 +1,161 @@
+// The layout of an ordered file. Numbers are little-endian, and checksums are zlib's CRC-32.
+//
+//   header     8 bytes   "COARSE1\n"
+//              24 bytes  the cloud's bounds: the lowest and highest x, then y, then z
+//              34 x 8    how many points each level has
+//              4 bytes   the checksum of the header so far
+//   directory  28 bytes for each block: its points' bounds, and the checksum of their records
+//              4 bytes   the checksum of the directory so far
+//   points     16 bytes each, by level, and in Z-order within a level
+//
+// Each level is cut into blocks of isqrt(points in the file) + 1 points, of which the last may be
+// short. So the directory and the least that a query reads both grow only as the square root.
+import crc
+import ./octree { Level, Octree, max_levels }
+import ./point { Bounds, Span, record_bytes }
+
+const magic = "COARSE1\n"
+const bounds_bytes = 24
+const checksum_bytes = 4
+const counts_at = 8 + bounds_bytes
+const entry_bytes = bounds_bytes + checksum_bytes
+pub const header_bytes = counts_at + 8 * max_levels + checksum_bytes
+
+// A file's size is a Size, so no file can hold more points than this.
+pub type PointCount = Int where 0 <= it <= (1 << 56) / record_bytes
+
+pub table Fault | message: Str {
+  wrong_format  | "it isn't an ordered point file"
+  cut_in_header | "it ends inside its header"
+  bad_header    | "its header is damaged"
+  bad_directory | "its directory is damaged"
+}
+
+pub data Header { tree: Octree, counts: [PointCount; max_levels] }
+
+// The place of a run of one level's points. `at` is its offset in the file.
+pub data Block { level: Level, at: Int, count: Int }
+
+// What the directory says about a block.
+pub data Entry { bounds: Bounds, checksum: u32 }
+
+pub fn Entry.of(records: [u8]) -> Entry {
+  Entry { bounds: point.bounds_of(records), checksum: checksum_of(records) }
+}
+
+pub fn checksum_of(bytes: [u8]) -> u32 { crc.crc32(0, bytes) }
+
+pub fn Header.points_through(self, level: Level) -> Int { @counts[..level + 1].sum() }
+
+pub fn Header.point_count(self) -> Int { @points_through(max_levels - 1) }
+
+fn Header.block_points(self) -> Int { @point_count().isqrt() + 1 }
+
+pub fn Header.directory_bytes(self) -> Int {
+  block_points = @block_points()
+  @counts.sum(count => count.ceil_div(block_points)) * entry_bytes + checksum_bytes
+}
+
+// The offset of the first point.
+pub fn Header.points_at(self) -> Int { header_bytes + @directory_bytes() }
+
+// How much of the file is needed to read through a level.
+pub fn Header.bytes_through(self, level: Level) -> Int {
+  @points_at() + @points_through(level) * record_bytes
+}
+
+// Returns the blocks in the order of the file and its directory.
+pub fn Header.blocks(self) -> List<Block> {
+  block_points = @block_points()
+  var blocks = List<Block>(), at = @points_at()
+  for level, level_count in @counts {
+    var left: Int = level_count
+    while left > 0 {
+      count = min(block_points, left)
+      blocks.push(Block { level, at, count })
+      at += count * record_bytes
+      left -= count
+    }
+  }
+
+  blocks
+}
+
+pub fn Header.encode(self) -> List<u8> {
+  var bytes = copy magic.bytes
+  put_bounds(edit bytes, @tree.bounds)
+  for count in @counts { bytes.put_le64(u64(count)) }
+  seal(bytes)
+}
+
+// `bytes` is the start of a file, which may be shorter than a header.
+pub fn decode_header(bytes: [u8]) -> Header fails Fault {
+  claim never panics
+
+  if not bytes.starts_with(magic) { fail :wrong_format }
+  if bytes.size < header_bytes { fail :cut_in_header }
+  if not is_sealed(bytes[..header_bytes]) { fail :bad_header }
+
+  tree = Octree.around(load_bounds(bytes[magic.size..]))
+  var counts = [PointCount(0); max_levels]
+  for level in 0..max_levels {
+    count = PointCount.of(bytes.load_le64(counts_at + 8 * level)) else fail :bad_header
+    if level > tree.last_level() and count > 0 { fail :bad_header }
+    counts[level] = count
+  }
+
+  Header { tree, counts }
+}
+
+pub fn encode_directory(entries: [Entry]) -> List<u8> {
+  var bytes = List<u8>()
+  for entry in entries {
+    put_bounds(edit bytes, entry.bounds)
+    bytes.put_le32(entry.checksum)
+  }
+
+  seal(bytes)
+}
+
+pub fn decode_directory(bytes: [u8]) -> List<Entry> fails Fault {
+  claim never panics
+
+  if not is_sealed(bytes) { fail :bad_directory }
+  var entries = List<Entry>()
+  for index in 0..(bytes.size - checksum_bytes) / entry_bytes {
+    entry = bytes.chunk(index, entry_bytes)
+    entries.push(Entry { bounds: load_bounds(entry), checksum: entry.load_le32(bounds_bytes) })
+  }
+
+  entries
+}
+
+// Adds a checksum to the end.
+fn seal(take bytes: List<u8>) -> List<u8> {
+  bytes.put_le32(checksum_of(bytes))
+  bytes
+}
+
+fn is_sealed(bytes: [u8]) -> Bool {
+  end = bytes.size - checksum_bytes
+  end >= 0 and bytes.load_le32(end) == checksum_of(bytes[..end])
+}
+
+fn put_bounds(edit bytes: List<u8>, bounds: Bounds) {
+  for span in [bounds.x, bounds.y, bounds.z] {
+    bytes.put_le32(u32.wrap(span.low))
+    bytes.put_le32(u32.wrap(span.high))
+  }
+}
+
+fn load_bounds(bytes: [u8]) -> Bounds {
+  require bytes.size >= bounds_bytes
+
+  Bounds { x: load_span(bytes), y: load_span(bytes[8..]), z: load_span(bytes[16..]) }
+}
+
+fn load_span(bytes: [u8]) -> Span {
+  require bytes.size >= 8
+
+  Span { low: i32.wrap(bytes.load_le32(0)), high: i32.wrap(bytes.load_le32(4)) }
+}
