@@ -111,3 +111,17 @@ pub inline fn Digit.of(self, key: Key) -> Size {
 
   Int(bits & ((u64(1) << @width) - 1))
 }
+
+// Spill files hold keys in this form, which is never kept beyond one run of the program.
+pub inline fn load(bytes: [u8], index: Size) -> Key {
+  require (index + 1) * key_bytes <= bytes.size
+
+  Key { high: bytes.load_le64(index * key_bytes), low: bytes.load_le64(index * key_bytes + 8) }
+}
+
+pub inline fn Key.store(self, edit bytes: [u8], index: Size) {
+  require (index + 1) * key_bytes <= bytes.size
+
+  bytes.store_le64(index * key_bytes, @high)
+  bytes.store_le64(index * key_bytes + 8, @low)
+}

@@ -90,3 +90,5 @@ pub simd fn bounds_of(records: [u8]) -> Bounds {
 
   bounds
 }
+
+pub fn Bounds.has_all(self, records: [u8]) -> Bool { @union(bounds_of(records)) == self }

@@ -1,0 +1,135 @@
+// Deals sorted chunks into a temporary file for each level, and joins those into the output.
+//
+// The levels can't go straight to the output, since where one starts isn't known until the last
+// chunk has been sorted.
+import cores
+import file_changes { Writer }
+import io
+import ./key { Key, key_bytes }
+import ./layout { Entry, Header, PointCount }
+import ./octree { Level, Octree, max_levels }
+import ./point { record_bytes }
+import ./radix
+import ./runs { Run }
+
+// A chunk's keys, in Z-order within each level. The level of the first key depends on the chunk
+// before, so it's kept apart, and chunks can be sorted side by side.
+pub type SortedChunk {
+  first: Key,
+  last: Key,
+  others: List<u8>,
+  level_ends: [Size; max_levels],  // where each level's keys end in `others`, in keys
+}
+
+pub fn sort_chunk(tree: Octree, take keys: List<Key>) -> SortedChunk {
+  require keys.size > 0
+
+  radix.sort(edit keys)
+
+  var cursors = [Size(0); max_levels]
+  for at in 1..keys.size { cursors[tree.level_after(keys[at - 1], keys[at])] += 1 }
+
+  var total: Size = 0
+  for edit cursor in cursors { (cursor, total) = (total, total + cursor) }
+
+  var others = List.filled(total * key_bytes, u8(0))
+  for at in 1..keys.size {
+    edit cursor = cursors[tree.level_after(keys[at - 1], keys[at])]
+    keys[at].store(edit others, cursor)
+    cursor += 1
+  }
+
+  SortedChunk { first: keys[0], last: keys[keys.size - 1], others, level_ends: cursors }
+}
+
+pub type Levels {
+  tree: Octree,
+  files: List<io.File>,
+  counts: [PointCount; max_levels] = [0; max_levels],
+  last_key: Key? = none,
+}
+
+pub fn Levels.create(tree: Octree, spill_folder: Path) -> Levels {
+  files = List.filled_by(tree.last_level() + 1, _ => file_changes.create_unnamed(spill_folder))
+  Levels { tree, files }
+}
+
+// Chunks have to be added in Z-order.
+pub fn Levels.add(edit self, chunk: SortedChunk) {
+  require @last_key is none or (@last_key is some(last) and not chunk.first.is_before(last))
+
+  // The very first point represents the root cube.
+  first_level = if @last_key is some(last) { @tree.level_after(last, chunk.first) } else { 0 }
+  var first = [u8(0); key_bytes]
+  chunk.first.store(edit first, 0)
+  @append(first_level, first)
+
+  var start: Size = 0
+  for level, end in chunk.level_ends {
+    if end > start {
+      @append(level, chunk.others[start * key_bytes..end * key_bytes])
+    }
+
+    start = end
+  }
+
+  @last_key = chunk.last
+}
+
+fn Levels.append(edit self, level: Level, keys: [u8]) {
+  @files[level].write_at(@counts[level] * key_bytes, keys)
+  @counts[level] += keys.size / key_bytes
+}
+
+// The output so far, and what its directory will say.
+type Output { writer: Writer, entries: List<Entry> }
+
+// Writes the whole ordered file, and returns its header.
+pub fn Levels.write(edit self, edit writer: Writer) -> Header {
+  header = Header { tree: @tree, counts: @counts }
+  writer.add(header.encode())
+  writer.add(List.filled(header.directory_bytes(), u8(0)))
+
+  var output = Output { writer: writer.take(), entries: [] }
+  blocks = header.blocks()
+  for level, file in @files {
+    level_at = header.bytes_through(level) - header.counts[level] * record_bytes
+    output = cores.fold(
+      blocks.filter(block => block.level == level),
+      :in_order,
+      output,
+      block => {
+        first = (block.at - level_at) / record_bytes
+        records = read_records(header.tree, Run { file, form: :keys, first, count: block.count })
+        entry = Entry.of(records)
+        (records, entry)
+      },
+      (edit output_so_far, take block) => {
+        output_so_far.writer.add(block.0)
+        output_so_far.entries.push(block.1)
+      },
+    )
+
+    file.resize(0)  // The next level may need the disk space.
+  }
+
+  output.writer.rewrite(layout.header_bytes, layout.encode_directory(output.entries))
+  writer = take output.writer
+  header
+}
+
+fn read_records(tree: Octree, run: Run) -> List<u8> {
+  var records = List.filled(run.count * record_bytes, u8(0)), done = 0
+  run.each_batch(keys => {
+    convert_keys(tree, keys, edit records[done..done + keys.size * record_bytes])
+    done += keys.size * record_bytes
+  })
+
+  records
+}
+
+simd fn convert_keys(tree: Octree, keys: [Key], edit records: [u8]) {
+  require records.size == keys.size * record_bytes
+
+  for index in 0..keys.size { tree.point_of(keys[index]).store(edit records, index) }
+}

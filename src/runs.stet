@@ -1,0 +1,56 @@
+// Reads a run of points on disk in small batches, whether it's in the input or in a spill file.
+import io
+import ./key { Key, key_bytes }
+import ./octree { Octree }
+import ./point { record_bytes }
+
+// A batch is small enough to stay in the processor's cache while it's converted and used.
+const batch_points = 8192
+
+// The input has records, and spill files have keys. Both take 16 bytes for a point.
+pub type Form = records(Octree) | keys
+
+// `first` and `count` are in points.
+pub data Run { file: read io.File, form: Form, first: Size, count: Size }
+
+// Passes on the bytes of `count` points. It fails if the file no longer has them all.
+pub fn read_batches<E>(file: io.File, first: Size, count: Size, visit: fn([u8]) fails E) {
+  var buffer = List.filled(min(count, batch_points) * record_bytes, u8(0))
+  for done in 0..count by batch_points {
+    size = min(count - done, batch_points) * record_bytes
+    if file.read_at((first + done) * record_bytes, edit buffer[..size]) < size {
+      fail file.error(:changed)
+    }
+
+    visit(buffer[..size])
+  }
+}
+
+pub fn Run.each_batch<E>(self, visit: fn([Key]) fails E) {
+  var keys = List.filled(min(@count, batch_points), Key { high: 0, low: 0 })
+  read_batches(@file, @first, @count, bytes => {
+    edit batch = keys[..bytes.size / key_bytes]
+    match @form {
+      :keys => for index, edit each in batch { each = key.load(bytes, index) }
+      :records(tree) => {
+        if not tree.bounds.has_all(bytes) { fail @file.error(:changed) }
+        convert_records(tree, bytes, edit batch)
+      }
+    }
+
+    visit(batch)
+  })
+}
+
+pub fn Run.read_all(self) -> List<Key> {
+  var keys = List<Key>()
+  keys.reserve(@count)
+  @each_batch(batch => keys.extend(batch))
+  keys
+}
+
+simd fn convert_records(tree: Octree, records: [u8], edit keys: [Key]) {
+  require records.size == keys.size * record_bytes
+
+  for index in 0..keys.size { keys[index] = tree.key_of(point.load(records, index)) }
+}
