@@ -11,3 +11,7 @@ pub fn cube_of(point: Point, bounds: Bounds, width: Int) -> (Int, Int, Int) {
     (Int(point.z) - bounds.z.low).floor_div(width),
   )
 }
+
+pub fn points_of(records: [u8]) -> List<Point> {
+  List.filled_by(records.size / point.record_bytes, index => point.load(records, index))
+}

@@ -24,11 +24,13 @@ pub const header_bytes = counts_at + 8 * max_levels + checksum_bytes
 // A file's size is a Size, so no file can hold more points than this.
 pub type PointCount = Int where 0 <= it <= (1 << 56) / record_bytes
 
-pub table Fault | message: Str {
-  wrong_format  | "it isn't an ordered point file"
-  cut_in_header | "it ends inside its header"
-  bad_header    | "its header is damaged"
-  bad_directory | "its directory is damaged"
+pub table Fault    | message: Str {
+  wrong_format     | "it isn't an ordered point file"
+  cut_in_header    | "it ends inside its header"
+  bad_header       | "its header is damaged"
+  cut_in_directory | "it ends inside its directory"
+  bad_directory    | "its directory is damaged"
+  too_long         | "it has more bytes than its header says"
 }
 
 pub data Header { tree: Octree, counts: [PointCount; max_levels] }
@@ -47,7 +49,7 @@ pub fn checksum_of(bytes: [u8]) -> u32 { crc.crc32(0, bytes) }
 
 pub fn Header.points_through(self, level: Level) -> Int { @counts[..level + 1].sum() }
 
-pub fn Header.point_count(self) -> Int { @points_through(max_levels - 1) }
+pub fn Header.point_count(self) -> Int { @points_through(octree.finest_level) }
 
 fn Header.block_points(self) -> Int { @point_count().isqrt() + 1 }
 
@@ -69,12 +71,10 @@ pub fn Header.blocks(self) -> List<Block> {
   block_points = @block_points()
   var blocks = List<Block>(), at = @points_at()
   for level, level_count in @counts {
-    var left: Int = level_count
-    while left > 0 {
-      count = min(block_points, left)
+    for done in 0..level_count by block_points {
+      count = min(level_count - done, block_points)
       blocks.push(Block { level, at, count })
       at += count * record_bytes
-      left -= count
     }
   }
 

@@ -3,16 +3,29 @@ import cli
 import io
 import system
 import ./build
+import ./layout
+import ./octree { Level }
+import ./point { Bounds, Span, whole_axis }
+import ./query
 
 // Reorders a point cloud so that any prefix is an even overview, and reads regions of it.
 type Command =
   | build(points: cli.File, ordered: cli.File, BuildOptions)  // order a file of 16-byte points
+  | read(ordered: cli.File, ReadOptions)  // print the points of a region, through a level
 
 data BuildOptions {
   spill: cli.File?,  // the folder for temporary files (default: the current one)
 }
 
+data ReadOptions {
+  level: Level?,  // the finest level to read (default: all of them)
+  x: Span?,       // only the cubes that reach into this range of x
+  y: Span?,       // the same for y
+  z: Span?,       // the same for z
+}
+
 Command is cli.Cli
+ReadOptions is cli.Cli { x as "-x LOW:HIGH", y as "-y LOW:HIGH", z as "-z LOW:HIGH" }
 BuildOptions is cli.Cli { spill as "--spill FOLDER" }
 
 fn run_build(points: cli.File, ordered: cli.File, options: BuildOptions) -> u8 {
@@ -27,11 +40,31 @@ fn run_build(points: cli.File, ordered: cli.File, options: BuildOptions) -> u8 {
   0
 }
 
+fn run_read(ordered: cli.File, options: ReadOptions) -> u8 {
+  region = Bounds {
+    x: options.x else whole_axis,
+    y: options.y else whole_axis,
+    z: options.z else whole_axis,
+  }
+
+  level = options.level else octree.finest_level
+  io.with_stdout(add => query.open(ordered.path()).read(region, level, add)) catch e {
+    return match e {
+      layout.Fault(fault) => report("{ordered}: {fault.message}")
+      query.Unreadable(unreadable) => report("{ordered}: {unreadable}")
+      io.Error(failure) => report(failure.unquoted())
+    }
+  }
+
+  0
+}
+
 fn report(message: Str) -> u8 { io.report(1, "coarse: {system.unquoted_line(message)}") }
 
 fn main() -> u8 {
   command = cli.read<Command>("coarse") catch e { return cli.report(e) }
   match command {
     :build(points, ordered, options) => run_build(points, ordered, options)
+    :read(ordered, options) => run_read(ordered, options)
   }
 }

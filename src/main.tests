@@ -46,3 +46,13 @@ test "build refuses an input that it can't order, and writes nothing" with scena
     expect read_file_bytes("out") is none and read_file_bytes("in") == records_of(sample)
   })
 }
+
+test "read refuses a wrong option or file" with scenarios {
+  with_sample(() => {
+    expect run_command("read in") == failure("in: it isn't an ordered point file")
+    expect run_command("read in -x 5:4").exit_code == 2
+    expect run_command("read in -x 5").exit_code == 2
+    expect run_command("read in -x 0:2147483648").exit_code == 2
+    expect run_command("read in --level 34").exit_code == 2
+  })
+}

@@ -10,6 +10,7 @@ import ./point { Bounds, Point, Span }
 
 pub const max_depth = 32
 pub const max_levels = max_depth + 2
+pub const finest_level = max_levels - 1
 
 pub type Depth = Int where 0 <= it <= max_depth
 pub type Level = Int where 0 <= it < max_levels
@@ -66,4 +67,28 @@ pub inline fn Octree.point_of(self, key: Key) -> Point {
 pub inline fn Octree.level_after(self, previous: Key, key: Key) -> Level {
   differing = previous.differing_bits(key)
   @last_level() - max(differing - value_bits + 2, 0) / 3
+}
+
+// Returns the part of the cloud's bounds that's in the cubes which the region reaches into. A
+// cube's representative can be anywhere in it, so reading less could miss an occupied cube.
+pub fn Octree.widen(self, region: Bounds, level: Level) -> Bounds {
+  if not region.overlaps(@bounds) { return point.nowhere }
+
+  width = @cube_width(level)
+  Bounds {
+    x: widen_span(region.x, @bounds.x, width),
+    y: widen_span(region.y, @bounds.y, width),
+    z: widen_span(region.z, @bounds.z, width),
+  }
+}
+
+fn widen_span(wanted: Span, cloud: Span, width: Int) -> Span {
+  require width > 0, wanted.overlaps(cloud)
+
+  first_cube = (Int(max(wanted.low, cloud.low)) - cloud.low) / width
+  last_cube = (Int(min(wanted.high, cloud.high)) - cloud.low) / width
+  Span {
+    low: i32(cloud.low + first_cube * width),
+    high: i32(min(cloud.low + (last_cube + 1) * width - 1, cloud.high)),
+  }
 }

@@ -39,9 +39,25 @@ pub fn Point.record(self) -> [u8; record_bytes] {
 // The coordinates from `low` to `high` on one axis, including both.
 pub data Span { low: i32, high: i32 }
 
+pub Span is Shown {
+  fn text(self) -> Text { "{@low}:{@high}" }
+}
+
+pub Span is FromText {
+  misfit = "must be LOW:HIGH, two 32-bit whole numbers in order"
+
+  fn read(text: Str) -> Span? {
+    (low, high) = text.cut(':')
+    span = Span { low: try i32.of(try low.to_int()), high: try i32.of(try (try high).to_int()) }
+    if span.low <= span.high { span } else { none }
+  }
+}
+
+pub const whole_axis = Span { low: i32.min_value(), high: i32.max_value() }
+
 pub inline fn Span.has(self, coordinate: i32) -> Bool { @low <= coordinate <= @high }
 
-fn Span.overlaps(self, other: Span) -> Bool { max(@low, other.low) <= min(@high, other.high) }
+pub fn Span.overlaps(self, other: Span) -> Bool { max(@low, other.low) <= min(@high, other.high) }
 
 inline fn Span.union(self, other: Span) -> Span {
   Span { low: min(@low, other.low), high: max(@high, other.high) }
@@ -51,6 +67,7 @@ inline fn Span.union(self, other: Span) -> Span {
 pub data Bounds { x: Span, y: Span, z: Span }
 
 const no_span = Span { low: i32.max_value(), high: i32.min_value() }
+pub const everywhere = Bounds { x: whole_axis, y: whole_axis, z: whole_axis }
 pub const nowhere = Bounds { x: no_span, y: no_span, z: no_span }
 
 pub inline fn Bounds.has(self, point: Point) -> Bool {

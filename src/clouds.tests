@@ -1,0 +1,30 @@
+// Generated clouds. Points that are simply random never share a small cube, so these are clustered.
+import random
+import ./point { Point }
+
+// `scale` is the number of bits by which a coordinate may differ from the center's.
+pub data Cluster {
+  center: Point,
+  scale: Int where 0 <= it <= 32,
+  size: Int where 1 <= it <= 30,
+  values_vary: Bool,
+}
+
+pub type Clusters = List<Cluster> where it.size <= 6
+
+pub fn cloud_of(clusters: [Cluster]) -> List<Point> {
+  var rng = random.new(clusters.size), points = List<Point>()
+  for cluster in clusters {
+    for _ in 0..cluster.size {
+      points.push(Point {
+        x: cluster.center.x ^ i32.wrap(rng.below(1 << cluster.scale)),
+        y: cluster.center.y ^ i32.wrap(rng.below(1 << cluster.scale)),
+        z: cluster.center.z ^ i32.wrap(rng.below(1 << cluster.scale)),
+        value: if cluster.values_vary { u32(rng.below(1 << 32)) } else { cluster.center.value },
+      })
+    }
+  }
+
+  rng.shuffle(edit points)
+  points
+}
