@@ -7,9 +7,12 @@ import ./layout
 import ./octree { Level }
 import ./point { Bounds, Span, whole_axis }
 import ./query
+import ./xyz
 
 // Reorders a point cloud so that any prefix is an even overview, and reads regions of it.
 type Command =
+  // turn lines of "x y z [value]" into 16-byte points
+  | pack(text: cli.FileOrDash, points: cli.File)
   | build(points: cli.File, ordered: cli.File, BuildOptions)  // order a file of 16-byte points
   | read(ordered: cli.File, ReadOptions)  // print the points of a region, through a level
 
@@ -22,11 +25,33 @@ data ReadOptions {
   x: Span?,       // only the cubes that reach into this range of x
   y: Span?,       // the same for y
   z: Span?,       // the same for z
+  text: Bool,     // print lines of "x y z value", and not 16-byte points
 }
 
 Command is cli.Cli
 ReadOptions is cli.Cli { x as "-x LOW:HIGH", y as "-y LOW:HIGH", z as "-z LOW:HIGH" }
 BuildOptions is cli.Cli { spill as "--spill FOLDER" }
+
+fn run_pack(text: cli.FileOrDash, points: cli.File) -> u8 {
+  var line_number = 0
+  {
+    if text.path() is some(path) and io.is_same_file(path, points.path()) {
+      return report("{text}: the output would replace it")
+    }
+
+    io.save_with(points.path(), add => io.reader_or_stdin(text.path()).each_line(line => {
+      line_number += 1
+      if xyz.parse(line) is some(parsed) { add(parsed.record()) }
+    }))
+  } catch e {
+    return match e {
+      xyz.Mistake(mistake) => report("{text}: line {line_number}: {mistake.message}")
+      io.Error(failure) => report(failure.unquoted())
+    }
+  }
+
+  0
+}
 
 fn run_build(points: cli.File, ordered: cli.File, options: BuildOptions) -> u8 {
   spill_folder: Path = if options.spill is some(folder) { folder.path() } else { "." }
@@ -48,7 +73,11 @@ fn run_read(ordered: cli.File, options: ReadOptions) -> u8 {
   }
 
   level = options.level else octree.finest_level
-  io.with_stdout(add => query.open(ordered.path()).read(region, level, add)) catch e {
+  io.with_stdout(add => {
+    query.open(ordered.path()).read(region, level, records => {
+      if options.text { add(xyz.format(records)) } else { add(records) }
+    })
+  }) catch e {
     return match e {
       layout.Fault(fault) => report("{ordered}: {fault.message}")
       query.Unreadable(unreadable) => report("{ordered}: {unreadable}")
@@ -64,6 +93,7 @@ fn report(message: Str) -> u8 { io.report(1, "coarse: {system.unquoted_line(mess
 fn main() -> u8 {
   command = cli.read<Command>("coarse") catch e { return cli.report(e) }
   match command {
+    :pack(text, points) => run_pack(text, points)
     :build(points, ordered, options) => run_build(points, ordered, options)
     :read(ordered, options) => run_read(ordered, options)
   }

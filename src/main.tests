@@ -56,3 +56,29 @@ test "read refuses a wrong option or file" with scenarios {
     expect run_command("read in --level 34").exit_code == 2
   })
 }
+
+test "text goes in by pack, and comes out by read" with scenarios {
+  with_sample(() => {
+    text = "13 23 -7 1\n10 20 -10 3\r\n\n11 20 -10 4\n10 20 -10 2\n12 20 -10 5"
+    expect run_command("pack - packed", input: text) == CommandResult {}
+    expect read_file_bytes("packed") == records_of(sample)
+    expect run_command("build packed out") == CommandResult {}
+
+    expect run_command("read out --text --level 0") == CommandResult { stdout: "10 20 -10 2\n" }
+    expect run_command("read out --text").stdout
+      == "10 20 -10 2\n12 20 -10 5\n13 23 -7 1\n11 20 -10 4\n10 20 -10 3\n"
+    expect run_command("read out --text -x 11:12").stdout == "12 20 -10 5\n11 20 -10 4\n"
+    expect run_command("read out --text -y 21:99").stdout == "13 23 -7 1\n"
+    expect run_command("read out --text -x 11:11 -z -10:-10 --level 1").stdout == "10 20 -10 2\n"
+  })
+}
+
+test "pack names a bad line, and writes nothing" with scenarios {
+  with_sample(() => {
+    write_file("text", "1 2 3\n\n1 2\n")
+    expect run_command("pack text packed")
+      == failure("text: line 3: expected x, y, z and an optional value")
+    expect read_file_bytes("packed") is none
+    expect run_command("pack text ./text") == failure("text: the output would replace it")
+  })
+}
