@@ -7,6 +7,7 @@ import ./layout
 import ./octree { Level }
 import ./point { Bounds, Span, whole_axis }
 import ./query
+import ./summary
 import ./xyz
 
 // Reorders a point cloud so that any prefix is an even overview, and reads regions of it.
@@ -14,6 +15,7 @@ type Command =
   // turn lines of "x y z [value]" into 16-byte points
   | pack(text: cli.FileOrDash, points: cli.File)
   | build(points: cli.File, ordered: cli.File, BuildOptions)  // order a file of 16-byte points
+  | info(ordered: cli.File)  // print the bounds, and the size of each level
   | read(ordered: cli.File, ReadOptions)  // print the points of a region, through a level
 
 data BuildOptions {
@@ -65,6 +67,18 @@ fn run_build(points: cli.File, ordered: cli.File, options: BuildOptions) -> u8 {
   0
 }
 
+fn run_info(ordered: cli.File) -> u8 {
+  file = query.open(ordered.path()) catch e {
+    return match e {
+      layout.Fault(fault) => report("{ordered}: {fault.message}")
+      io.Error(failure) => report(failure.unquoted())
+    }
+  }
+
+  Console.print(summary.describe(file.header, file.first_incomplete_level()))
+  0
+}
+
 fn run_read(ordered: cli.File, options: ReadOptions) -> u8 {
   region = Bounds {
     x: options.x else whole_axis,
@@ -95,6 +109,7 @@ fn main() -> u8 {
   match command {
     :pack(text, points) => run_pack(text, points)
     :build(points, ordered, options) => run_build(points, ordered, options)
+    :info(ordered) => run_info(ordered)
     :read(ordered, options) => run_read(ordered, options)
   }
 }

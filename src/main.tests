@@ -82,3 +82,37 @@ test "pack names a bad line, and writes nothing" with scenarios {
     expect run_command("pack text ./text") == failure("text: the output would replace it")
   })
 }
+
+const sample_info = """
+  5 points in x 10:13, y 20:23, z -10:-7
+  level  cube width    new points  points so far    prefix bytes
+      0           4             1              1             440
+      1           2             2              3             472
+      2           1             1              4             488
+      3     repeats             1              5             504
+
+  """
+
+test "info says how long a prefix each level needs, and that prefix can be read" with scenarios {
+  with_sample(() => {
+    expect run_command("build in out") == CommandResult {}
+    expect run_command("info out") == CommandResult { stdout: sample_info }
+
+    write_file("prefix", (read_file_bytes("out") else panic("there's no output"))[..472])
+    expect run_command("info prefix").stdout
+      == sample_info + "This is only a prefix of the file, which ends inside level 2.\n"
+    expect run_command("read prefix --text --level 1")
+      == CommandResult { stdout: "10 20 -10 2\n12 20 -10 5\n13 23 -7 1\n" }
+    expect run_command("read prefix")
+      == failure("prefix: it ends inside level 2, so only coarser levels can be read")
+  })
+}
+
+test "an empty cloud makes a file with no points" with scenarios {
+  with_sample(() => {
+    write_file("empty", "")
+    expect run_command("build empty out") == CommandResult {}
+    expect run_command("info out") == CommandResult { stdout: "0 points\n" }
+    expect run_command("read out") == CommandResult {}
+  })
+}
