@@ -1,0 +1,30 @@
+test "sparse cells are joined, and an overfull one stands alone" {
+  expect join_cells([0, 2, 0, 3, 1, 9, 0, 1, 0], 5) == [
+    Chunk { first_cell: 1, end_cell: 4, count: 5 },
+    Chunk { first_cell: 4, end_cell: 5, count: 1 },
+    Chunk { first_cell: 5, end_cell: 6, count: 9 },
+    Chunk { first_cell: 7, end_cell: 8, count: 1 },
+  ]
+  expect join_cells([0, 0], 5) == []
+}
+
+test "chunks are in order, hold their cells' points, and can't be joined further" (
+  small_counts: List<u8>,
+  capacity: u8,
+) {
+  counts = small_counts.map(count => Size(count))
+  chunks = join_cells(counts, capacity)
+  for at, chunk in chunks {
+    expect chunk.count == counts[chunk.first_cell..chunk.end_cell].sum()
+    if at > 0 {
+      expect chunks[at - 1].end_cell <= chunk.first_cell
+      expect chunks[at - 1].count + chunk.count > capacity
+    }
+  }
+}
+
+test "every amount of memory gives a budget" (memory: Memory, workers: Workers) {
+  budget = Budget.of(memory, workers)
+  expect budget.chunk_points > 5000
+  expect 8 << budget.grid_bits <= budget.chunk_points * key_bytes
+}
