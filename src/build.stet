@@ -1,10 +1,13 @@
 // Turns a file of point records into an ordered file.
+import cores
 import file_changes
 import io
+import ./chunks { Budget }
 import ./levels { Levels }
 import ./octree { Octree }
-import ./point { record_bytes }
+import ./point { Bounds, record_bytes }
 import ./runs { Run }
+import ./spill
 
 pub table Refusal | message: Str {
   not_a_file      | "it's read several times, so it has to be a regular file"
@@ -12,7 +15,7 @@ pub table Refusal | message: Str {
   is_output       | "the output would replace it"
 }
 
-pub fn build(input_path: Path, output_path: Path, spill_folder: Path) {
+pub fn build(input_path: Path, output_path: Path, budget: Budget, spill_folder: Path) {
   if io.is_same_file(input_path, output_path) { fail Refusal.is_output }
   input = io.open(input_path)
   stat = input.stat()
@@ -20,17 +23,52 @@ pub fn build(input_path: Path, output_path: Path, spill_folder: Path) {
   if stat.size % record_bytes != 0 { fail Refusal.partial_point }
 
   var sorted =
-    input.fail_if_changed(() => sort_input(input, stat.size / record_bytes, spill_folder))
+    input.fail_if_changed(() => sort_input(input, stat.size / record_bytes, budget, spill_folder))
   file_changes.save_by_writer(output_path, (edit writer) => { _ = sorted.write(edit writer) })
 }
 
-fn sort_input(input: io.File, count: Size, spill_folder: Path) -> Levels {
-  var bounds = point.nowhere
-  runs.read_batches(input, 0, count, records => { bounds = bounds.union(point.bounds_of(records)) })
-  tree = Octree.around(bounds)
-
-  var sorted = Levels.create(tree, spill_folder)
+fn sort_input(input: io.File, count: Size, budget: Budget, spill_folder: Path) -> Levels {
+  tree = Octree.around(find_bounds(input, count, budget))
   whole = Run { file: input, form: :records(tree), first: 0, count }
-  if count > 0 { sorted.add(levels.sort_chunk(tree, whole.read_all())) }
+  var sorted = Levels.create(tree, spill_folder)
+  if count > budget.chunk_points {
+    spilled = spill.split(whole, tree.key_bits(), budget, spill_folder)
+    sorted = add_chunks(sorted, spilled.chunks())
+  } else if count > 0 {
+    sorted = add_chunks(sorted, [whole])
+  }
+
   sorted
+}
+
+fn find_bounds(input: io.File, count: Size, budget: Budget) -> Bounds {
+  cores.fold(
+    runs.stripes_of(count, budget.workers),
+    :in_order,
+    point.nowhere,
+    ((first, stripe_count)) => {
+      var bounds = point.nowhere
+      runs.read_batches(input, first, stripe_count, records => {
+        bounds = bounds.union(point.bounds_of(records))
+      })
+
+      bounds
+    },
+    (edit all, take bounds) => { all = all.union(bounds) },
+  )
+}
+
+// Sorts the chunks on all cores, and adds them to the levels in order.
+fn add_chunks(take sorted: Levels, chunk_runs: [Run]) -> Levels {
+  tree = sorted.tree
+  cores.fold(
+    List.filled_by(chunk_runs.size, index => index),
+    :in_order,
+    sorted,
+    index => (index, levels.sort_chunk(tree, chunk_runs[index].read_all())),
+    (edit so_far, take done) => {
+      chunk_runs[done.0].discard()
+      so_far.add(done.1)
+    },
+  )
 }

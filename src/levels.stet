@@ -43,7 +43,7 @@ pub fn sort_chunk(tree: Octree, take keys: List<Key>) -> SortedChunk {
 }
 
 pub type Levels {
-  tree: Octree,
+  pub readonly tree: Octree,
   files: List<io.File>,
   counts: [PointCount; max_levels] = [0; max_levels],
   last_key: Key? = none,

@@ -1,8 +1,11 @@
 // The command line. It exits with 1 if the work fails, and with 2 for a wrong argument.
 import cli
+import cores
 import io
+import settings
 import system
 import ./build
+import ./chunks { Budget, Memory, max_workers }
 import ./layout
 import ./octree { Level }
 import ./point { Bounds, Span, whole_axis }
@@ -19,6 +22,7 @@ type Command =
   | read(ordered: cli.File, ReadOptions)  // print the points of a region, through a level
 
 data BuildOptions {
+  memory: MemoryOption = MemoryOption { bytes: 512 << 20 },  // the most memory to use
   spill: cli.File?,  // the folder for temporary files (default: the current one)
 }
 
@@ -30,9 +34,23 @@ data ReadOptions {
   text: Bool,     // print lines of "x y z value", and not 16-byte points
 }
 
+data MemoryOption { bytes: Memory }
+
+MemoryOption is Shown {
+  fn text(self) -> Text { "{@bytes >> 20}M" }
+}
+
+MemoryOption is FromText {
+  misfit = "must be a size of at least 16M, such as 512M or 2G"
+
+  fn read(text: Str) -> MemoryOption? {
+    MemoryOption { bytes: try Memory.of(try settings.SizeBase.binary.parse_size(text)) }
+  }
+}
+
 Command is cli.Cli
 ReadOptions is cli.Cli { x as "-x LOW:HIGH", y as "-y LOW:HIGH", z as "-z LOW:HIGH" }
-BuildOptions is cli.Cli { spill as "--spill FOLDER" }
+BuildOptions is cli.Cli { memory as "--memory SIZE", spill as "--spill FOLDER" }
 
 fn run_pack(text: cli.FileOrDash, points: cli.File) -> u8 {
   var line_number = 0
@@ -57,7 +75,9 @@ fn run_pack(text: cli.FileOrDash, points: cli.File) -> u8 {
 
 fn run_build(points: cli.File, ordered: cli.File, options: BuildOptions) -> u8 {
   spill_folder: Path = if options.spill is some(folder) { folder.path() } else { "." }
-  build.build(points.path(), ordered.path(), spill_folder) catch e {
+  cores.at_most(max_workers)
+  budget = Budget.of(options.memory.bytes, min(cores.count(), max_workers))
+  build.build(points.path(), ordered.path(), budget, spill_folder) catch e {
     return match e {
       build.Refusal(refusal) => report("{points}: {refusal.message}")
       io.Error(failure) => report(failure.unquoted())

@@ -116,3 +116,12 @@ test "an empty cloud makes a file with no points" with scenarios {
     expect run_command("read out") == CommandResult {}
   })
 }
+
+test "--memory takes a size that's large enough to work in" with scenarios {
+  with_sample(() => {
+    expect run_command("build in out --memory 16M") == CommandResult {}
+    expect run_command("build in out --memory 2G") == CommandResult {}
+    refused = run_command("build in out --memory {each("15M", "512", "lots")}")
+    expect refused.exit_code == 2 and refused.stderr.contains("at least 16M")
+  })
+}

@@ -1,5 +1,6 @@
 import system { FakeDisk }
 import ./build
+import ./chunks { Budget }
 import ./clouds { Clusters, cloud_of }
 import ./helpers { cube_of, points_of, records_of }
 import ./model
@@ -9,7 +10,7 @@ with Fs, Disk, FileInfo, FileControl = FakeDisk.new()
 
 fn build_from(points: [Point]) -> List<u8> {
   io.save("in", records_of(points))
-  build.build("in", "out", ".")
+  build.build("in", "out", Budget.of(1 << 30, 1), ".")
   io.read("out")
 }
 

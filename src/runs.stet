@@ -49,6 +49,25 @@ pub fn Run.read_all(self) -> List<Key> {
   keys
 }
 
+// Cuts the run into parts of nearly equal size.
+pub fn Run.stripes(self, parts: Int) -> List<Run> {
+  stripes_of(@count, parts)
+    .map(((skipped, count)) => Run { ..self, first: @first + skipped, count })
+}
+
+// Returns where each part starts, and its size.
+pub fn stripes_of(count: Size, parts: Int) -> List<(Size, Size)> {
+  List.filled_by(parts, part => {
+    start = count * part / parts
+    (start, count * (part + 1) / parts - start)
+  })
+}
+
+// Frees the disk space of a run that's at the end of a spill file. The input is left alone.
+pub fn Run.discard(self) {
+  if @form is :keys { @file.resize(@first * key_bytes) }
+}
+
 simd fn convert_records(tree: Octree, records: [u8], edit keys: [Key]) {
   require records.size == keys.size * record_bytes
 
