@@ -3,6 +3,7 @@ import cores
 import file_changes
 import io
 import ./chunks { Budget }
+import ./key { BitCount }
 import ./levels { Levels }
 import ./octree { Octree }
 import ./point { Bounds, record_bytes }
@@ -30,15 +31,14 @@ pub fn build(input_path: Path, output_path: Path, budget: Budget, spill_folder: 
 fn sort_input(input: io.File, count: Size, budget: Budget, spill_folder: Path) -> Levels {
   tree = Octree.around(find_bounds(input, count, budget))
   whole = Run { file: input, form: :records(tree), first: 0, count }
-  var sorted = Levels.create(tree, spill_folder)
-  if count > budget.chunk_points {
-    spilled = spill.split(whole, tree.key_bits(), budget, spill_folder)
-    sorted = add_chunks(sorted, spilled.chunks())
-  } else if count > 0 {
-    sorted = add_chunks(sorted, [whole])
+  sorted = Levels.create(tree, spill_folder)
+  if count == 0 {
+    sorted
+  } else if count <= budget.chunk_points {
+    add_chunks(sorted, [whole], budget)
+  } else {
+    add_by_splitting(sorted, whole, tree.key_bits(), budget, spill_folder)
   }
-
-  sorted
 }
 
 fn find_bounds(input: io.File, count: Size, budget: Budget) -> Bounds {
@@ -58,8 +58,55 @@ fn find_bounds(input: io.File, count: Size, budget: Budget) -> Bounds {
   )
 }
 
+// Adds a run that's too large for memory, whose keys differ only in their lowest `differing` bits.
+fn add_by_splitting(
+  take earlier: Levels,
+  run: Run,
+  differing: BitCount,
+  budget: Budget,
+  spill_folder: Path,
+) -> Levels {
+  require differing > 0
+
+  spilled = spill.split(run, differing, budget, spill_folder)
+  run.discard()
+
+  var sorted = earlier
+  for group in spilled.chunks().chunks_by(chunk => chunk.count <= budget.chunk_points) {
+    if group[0].count <= budget.chunk_points {
+      sorted = add_chunks(sorted, group, budget)
+      continue
+    }
+
+    for overfull in group {
+      // An overfull chunk is one cell, whose keys all share the grid's digit. So they differ in
+      // fewer bits each round, until they fit or are identical.
+      left = overfull.differing_bits(budget.workers)
+      if left >= differing {
+        panic("an overfull chunk is no narrower than what it was split from")
+      }
+
+      if left == 0 {
+        add_pile(edit sorted, overfull)
+      } else {
+        sorted = add_by_splitting(sorted, overfull, left, budget, spill_folder)
+      }
+    }
+  }
+
+  sorted
+}
+
+// No grid can split identical points, but they're already in order, so any batch is a chunk.
+fn add_pile(edit sorted: Levels, pile: Run) {
+  pile.each_batch(keys => sorted.add(levels.sort_chunk(sorted.tree, keys)))
+  pile.discard()
+}
+
 // Sorts the chunks on all cores, and adds them to the levels in order.
-fn add_chunks(take sorted: Levels, chunk_runs: [Run]) -> Levels {
+fn add_chunks(take sorted: Levels, chunk_runs: [Run], budget: Budget) -> Levels {
+  require chunk_runs.all(run => run.count <= budget.chunk_points)
+
   tree = sorted.tree
   cores.fold(
     List.filled_by(chunk_runs.size, index => index),

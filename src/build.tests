@@ -66,3 +66,34 @@ test "no point is lost, no cube is missed or crowded, and no cube's points are s
     }
   }
 }
+
+const four_at_a_time = Budget { chunk_points: 4, grid_bits: 12, workers: 2 }
+
+test "a pile of identical points is split only once" {
+  pile = List.filled(20_000, Point { x: -3, y: 8, z: 5, value: 9 })
+  expect levels_from(pile, four_at_a_time) == [pile[..1].list(), pile[1..].list()]
+
+  // There's a file for each of the two levels, and one for the only chunk.
+  expect temporary_files_made() == 3
+}
+
+fn temporary_files_made() -> Int { Disk.unlink.calls.size }
+
+test "a pile whose values differ is put in order of value" {
+  pile = List.filled_by(300, n => Point { x: 1, y: 1, z: 1, value: u32(n * 7919 % 100) })
+  expect levels_from(pile, four_at_a_time) == model.levels_of(pile)
+}
+
+// Each round can only peel off a few strays, so this takes as many rounds as any input can.
+test "a pile with a stray point at every distance still ends" {
+  lowest = Point { x: i32.min_value(), y: i32.min_value(), z: i32.min_value() }
+  var points = List.filled(50, lowest)
+  for bit in 0..32 {
+    moved = i32.min_value() ^ i32.wrap(1 << bit)
+    points.extend([Point { ..lowest, x: moved }, Point { ..lowest, y: moved }])
+    points.extend([Point { ..lowest, z: moved }, Point { ..lowest, value: u32(1) << bit }])
+  }
+
+  budget = Budget { ..four_at_a_time, grid_bits: each(1, 12) }
+  expect levels_from(points, budget) == model.levels_of(points)
+}

@@ -1,6 +1,7 @@
 // Reads a run of points on disk in small batches, whether it's in the input or in a spill file.
+import cores
 import io
-import ./key { Key, key_bytes }
+import ./key { BitCount, Key, key_bytes }
 import ./octree { Octree }
 import ./point { record_bytes }
 
@@ -47,6 +48,24 @@ pub fn Run.read_all(self) -> List<Key> {
   keys.reserve(@count)
   @each_batch(batch => keys.extend(batch))
   keys
+}
+
+// Returns how many bits are left after the leading bits that all the run's keys share.
+pub fn Run.differing_bits(self, workers: Int) -> BitCount {
+  require @count > 0
+
+  first = Run { ..self, count: 1 }.read_all()[0]
+  cores.fold(
+    @stripes(workers),
+    :in_order,
+    BitCount(0),
+    stripe => {
+      var differing: BitCount = 0
+      stripe.each_batch(keys => { differing = max(differing, key.differing_bits(first, keys)) })
+      differing
+    },
+    (edit most, take differing) => { most = max(most, differing) },
+  )
 }
 
 // Cuts the run into parts of nearly equal size.
