@@ -4,6 +4,9 @@ import ./key { DigitWidth, key_bytes, max_digit_bits }
 // Fewer cells than this would take too many rounds to split a dense spot.
 const min_grid_bits = 12
 
+// It isn't worth handing another core fewer points than this.
+const min_shared_points = 4096
+
 // The program's code, the batches being read, and the directory.
 const reserved_bytes = 12 << 20
 pub const min_memory = 16 << 20
@@ -32,6 +35,20 @@ pub fn Budget.of(memory: Memory, workers: Workers) -> Budget {
   // Each worker has a count for each cell, which this keeps smaller than a chunk.
   grid_bits = chunk_points.bit_width().clamp(min_grid_bits, max_digit_bits)
   Budget { chunk_points, grid_bits, workers }
+}
+
+// A small run gets a small grid, since clearing and adding up the cells would cost more than its
+// points do.
+pub fn Budget.grid_bits_for(self, count: Size) -> DigitWidth {
+  min(@grid_bits, max(count.bit_width() - 6, min_grid_bits))
+}
+
+// Returns how many points to join into a chunk. A run that's only a little too large is still cut
+// into enough chunks to keep every core busy.
+pub fn Budget.join_limit_for(self, count: Size) -> Int {
+  claim 0 < result <= @chunk_points
+
+  min(@chunk_points, max(count / (4 * @workers), min_shared_points))
 }
 
 // The cells from `first_cell` up to `end_cell`, in Z-order, and how many points they hold.

@@ -86,26 +86,24 @@ pub inline fn Bounds.union(self, other: Bounds) -> Bounds {
   Bounds { x: @x.union(other.x), y: @y.union(other.y), z: @z.union(other.z) }
 }
 
-inline fn Point.bounds(self) -> Bounds {
-  Bounds {
-    x: Span { low: @x, high: @x },
-    y: Span { low: @y, high: @y },
-    z: Span { low: @z, high: @z },
-  }
-}
-
 // Returns the smallest box that holds all the points.
 pub simd fn bounds_of(records: [u8]) -> Bounds {
   claim every index in 0..records.size / record_bytes { result.has(load(records, index)) }
 
-  var bounds = nowhere
+  // These are plain numbers, and not a Bounds, so that the loop is vectorized.
+  var low_x = no_span.low, low_y = no_span.low, low_z = no_span.low
+  var high_x = no_span.high, high_y = no_span.high, high_z = no_span.high
   for index in 0..records.size / record_bytes {
-    invariant every done in 0..index { bounds.has(load(records, done)) }
-
-    bounds = bounds.union(load(records, index).bounds())
+    Point { x, y, z, .. } = load(records, index)
+    (low_x, low_y, low_z) = (min(low_x, x), min(low_y, y), min(low_z, z))
+    (high_x, high_y, high_z) = (max(high_x, x), max(high_y, y), max(high_z, z))
   }
 
-  bounds
+  Bounds {
+    x: Span { low: low_x, high: high_x },
+    y: Span { low: low_y, high: high_y },
+    z: Span { low: low_z, high: high_z },
+  }
 }
 
 pub fn Bounds.has_all(self, records: [u8]) -> Bool { @union(bounds_of(records)) == self }

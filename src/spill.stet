@@ -34,9 +34,9 @@ pub fn Spill.chunks(self) -> List<Run> {
 pub fn split(run: Run, differing: BitCount, budget: Budget, folder: Path) -> Spill {
   require differing > 0
 
-  grid = Digit.leading(differing, budget.grid_bits)
+  grid = Digit.leading(differing, budget.grid_bits_for(run.count))
   stripes = run.stripes(budget.workers)
-  (planned, shares) = plan(stripes, grid, budget.chunk_points)
+  (planned, shares) = plan(stripes, grid, budget.join_limit_for(run.count))
   spill = Spill {
     files: List.filled_by(min(planned.size, max_files), _ => file_changes.create_unnamed(folder)),
     places: place_chunks(planned),
