@@ -13,6 +13,7 @@ import ./spill
 pub table Refusal | message: Str {
   not_a_file      | "it's read several times, so it has to be a regular file"
   partial_point   | "its size isn't a whole number of 16-byte points"
+  too_many_points | "it has too many points for so little --memory"
   is_output       | "the output would replace it"
 }
 
@@ -23,8 +24,12 @@ pub fn build(input_path: Path, output_path: Path, budget: Budget, spill_folder: 
   if stat.kind != :file { fail Refusal.not_a_file }
   if stat.size % record_bytes != 0 { fail Refusal.partial_point }
 
-  var sorted =
-    input.fail_if_changed(() => sort_input(input, stat.size / record_bytes, budget, spill_folder))
+  count = stat.size / record_bytes
+  if levels.memory_to_write(count, budget.workers) > budget.working_bytes {
+    fail Refusal.too_many_points
+  }
+
+  var sorted = input.fail_if_changed(() => sort_input(input, count, budget, spill_folder))
   file_changes.save_by_writer(output_path, (edit writer) => { _ = sorted.write(edit writer) })
 }
 

@@ -15,7 +15,12 @@ data TinyBudget {
 }
 
 fn TinyBudget.budget(self) -> Budget {
-  Budget { chunk_points: @chunk_points, grid_bits: @grid_bits, workers: @workers }
+  Budget {
+    working_bytes: 1 << 20,
+    chunk_points: @chunk_points,
+    grid_bits: @grid_bits,
+    workers: @workers,
+  }
 }
 
 // Builds a file, and returns the points in each of its levels.
@@ -67,7 +72,7 @@ test "no point is lost, no cube is missed or crowded, and no cube's points are s
   }
 }
 
-const four_at_a_time = Budget { chunk_points: 4, grid_bits: 12, workers: 2 }
+const four_at_a_time = Budget { working_bytes: 1 << 20, chunk_points: 4, grid_bits: 12, workers: 2 }
 
 test "a pile of identical points is split only once" {
   pile = List.filled(20_000, Point { x: -3, y: 8, z: 5, value: 9 })

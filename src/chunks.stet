@@ -7,34 +7,40 @@ const min_grid_bits = 12
 // It isn't worth handing another core fewer points than this.
 const min_shared_points = 4096
 
-// The program's code, the batches being read, and the directory.
-const reserved_bytes = 12 << 20
-pub const min_memory = 16 << 20
+// Each worker needs this much, so a small budget uses fewer cores. Half of it is set aside for the
+// program's code, the batches being read, and freed memory that the allocator keeps.
+const min_worker_bytes = 16 << 20
+const reserved_worker_bytes = min_worker_bytes / 2
 
 // A core holds two copies of the chunk that it's sorting, and may have three more waiting to be
 // written. One more leaves the allocator some slack.
 const chunks_per_worker = 6
 
 // More would only make the chunks smaller, since the disk can't keep up with this many.
-pub const max_workers = 8
+const max_workers = 8
 
-pub type Memory = Int where it >= min_memory
+pub type Memory = Int where it >= min_worker_bytes
 pub type Workers = Int where 1 <= it <= max_workers
 
 pub data Budget {
+  working_bytes: Int,  // the memory that isn't set aside
   chunk_points: Int where it > 0,
   grid_bits: DigitWidth,  // the grid has 2^grid_bits cells
   workers: Workers,
 }
 
-pub fn Budget.of(memory: Memory, workers: Workers) -> Budget {
-  claim result.chunk_points * key_bytes * chunks_per_worker * workers + reserved_bytes <= memory
+pub fn Budget.of(memory: Memory, core_count: Int) -> Budget {
+  require core_count > 0
+  claim result.working_bytes + reserved_worker_bytes * result.workers == memory
+  claim result.chunk_points * key_bytes * chunks_per_worker * result.workers <= result.working_bytes
 
-  chunk_points = (memory - reserved_bytes) / (key_bytes * chunks_per_worker) / workers
+  workers = min(min(core_count, max_workers), memory / min_worker_bytes)
+  working_bytes = memory - reserved_worker_bytes * workers
+  chunk_points = working_bytes / (key_bytes * chunks_per_worker) / workers
 
   // Each worker has a count for each cell, which this keeps smaller than a chunk.
   grid_bits = chunk_points.bit_width().clamp(min_grid_bits, max_digit_bits)
-  Budget { chunk_points, grid_bits, workers }
+  Budget { working_bytes, chunk_points, grid_bits, workers }
 }
 
 // A small run gets a small grid, since clearing and adding up the cells would cost more than its

@@ -23,14 +23,14 @@ test "chunks are in order, hold their cells' points, and can't be joined further
   }
 }
 
-test "every amount of memory gives a budget" (memory: Memory, workers: Workers) {
-  budget = Budget.of(memory, workers)
-  expect budget.chunk_points > 5000
+test "every amount of memory gives a budget" (memory: Memory, other_cores: u8) {
+  budget = Budget.of(memory, Int(other_cores) + 1)
+  expect budget.chunk_points > 80_000
   expect 8 << budget.grid_bits <= budget.chunk_points * key_bytes
 }
 
 test "a run that's only just too large gets a small grid, and chunks for every core" {
-  budget = Budget { chunk_points: 1 << 20, grid_bits: 21, workers: 4 }
+  budget = Budget { working_bytes: 1 << 29, chunk_points: 1 << 20, grid_bits: 21, workers: 4 }
   expect budget.grid_bits_for(1 << 21) == 16 and budget.grid_bits_for(1 << 30) == 21
   expect budget.join_limit_for(1 << 21) == 1 << 17 and budget.join_limit_for(1 << 30) == 1 << 20
 }

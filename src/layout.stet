@@ -51,10 +51,10 @@ pub fn Header.points_through(self, level: Level) -> Int { @counts[..level + 1].s
 
 pub fn Header.point_count(self) -> Int { @points_through(octree.finest_level) }
 
-fn Header.block_points(self) -> Int { @point_count().isqrt() + 1 }
+pub fn points_per_block(point_count: Int) -> Int { point_count.isqrt() + 1 }
 
 pub fn Header.directory_bytes(self) -> Int {
-  block_points = @block_points()
+  block_points = points_per_block(@point_count())
   @counts.sum(count => count.ceil_div(block_points)) * entry_bytes + checksum_bytes
 }
 
@@ -68,7 +68,7 @@ pub fn Header.bytes_through(self, level: Level) -> Int {
 
 // Returns the blocks in the order of the file and its directory.
 pub fn Header.blocks(self) -> List<Block> {
-  block_points = @block_points()
+  block_points = points_per_block(@point_count())
   var blocks = List<Block>(), at = @points_at()
   for level, level_count in @counts {
     for done in 0..level_count by block_points {

@@ -81,8 +81,17 @@ fn Levels.append(edit self, level: Level, keys: [u8]) {
   @counts[level] += keys.size / key_bytes
 }
 
+// A block is in four lists, each of which may have grown to twice its size.
+const bookkeeping_bytes_per_block = 4 * 2 * 28
+
 // The output so far, and what its directory will say.
 type Output { writer: Writer, entries: List<Entry> }
+
+// Returns about the most memory that `write` takes. A file has about as many blocks as a block has
+// points, and each worker may have four blocks waiting to be written.
+pub fn memory_to_write(point_count: Size, workers: Int) -> Int {
+  layout.points_per_block(point_count) * (4 * workers * record_bytes + bookkeeping_bytes_per_block)
+}
 
 // Writes the whole ordered file, and returns its header.
 pub fn Levels.write(edit self, edit writer: Writer) -> Header {

@@ -5,7 +5,7 @@ import io
 import settings
 import system
 import ./build
-import ./chunks { Budget, Memory, max_workers }
+import ./chunks { Budget, Memory }
 import ./layout
 import ./octree { Level }
 import ./point { Bounds, Span, whole_axis }
@@ -75,8 +75,8 @@ fn run_pack(text: cli.FileOrDash, points: cli.File) -> u8 {
 
 fn run_build(points: cli.File, ordered: cli.File, options: BuildOptions) -> u8 {
   spill_folder: Path = if options.spill is some(folder) { folder.path() } else { "." }
-  cores.at_most(max_workers)
-  budget = Budget.of(options.memory.bytes, min(cores.count(), max_workers))
+  budget = Budget.of(options.memory.bytes, cores.count())
+  cores.at_most(budget.workers)
   build.build(points.path(), ordered.path(), budget, spill_folder) catch e {
     return match e {
       build.Refusal(refusal) => report("{points}: {refusal.message}")

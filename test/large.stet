@@ -60,8 +60,8 @@ fn Sounding.is_after(self, other: Sounding) -> Bool {
 }
 
 fn main() {
-  count = Env.get("POINTS")?.to_int() else 8_000_000
-  memory = Env.get("MEMORY")?.to_int() else (16 << 20)
+  count = Env.get("POINTS")?.to_int() else 20_000_000
+  memory = Env.get("MEMORY")?.to_int() else (64 << 20)
   program = settings.text("PROGRAM") else fail error.other("PROGRAM isn't set")
 
   var given_hash = u64(0), occupied = Set<[Int; 3]>()

@@ -24,6 +24,12 @@ expect_exit 0 "$PROGRAM" build points elsewhere/ordered
 expect_exit 0 "$PROGRAM" build points again --spill elsewhere
 cmp again elsewhere/ordered
 
+# The directory for a terabyte wouldn't fit in 16M. The file is sparse, so it takes no space.
+dd if=/dev/null of=huge bs=1048576 seek=1048576 2> err
+expect_exit 1 "$PROGRAM" build huge ordered --memory 16M
+expect_text err 'too many points for so little --memory'
+rm huge
+
 expect_exit 1 "$PROGRAM" build missing ordered
 expect_text err 'no such file or folder'
 
