@@ -10,31 +10,72 @@ import ./point { Bounds, record_bytes }
 import ./runs { Run }
 import ./spill
 
-pub table Refusal | message: Str {
+pub table Problem | message: Str {
   not_a_file      | "it's read several times, so it has to be a regular file"
   partial_point   | "its size isn't a whole number of 16-byte points"
   too_many_points | "it has too many points for so little --memory"
   is_output       | "the output would replace it"
+  points_differ   | "the points to be saved aren't the ones first read, so it changed or a disk is faulty"
 }
 
 pub fn build(input_path: Path, output_path: Path, budget: Budget, spill_folder: Path) {
-  if io.is_same_file(input_path, output_path) { fail Refusal.is_output }
+  if io.is_same_file(input_path, output_path) { fail Problem.is_output }
   input = io.open(input_path)
   stat = input.stat()
-  if stat.kind != :file { fail Refusal.not_a_file }
-  if stat.size % record_bytes != 0 { fail Refusal.partial_point }
+  if stat.kind != :file { fail Problem.not_a_file }
+  if stat.size % record_bytes != 0 { fail Problem.partial_point }
 
   count = stat.size / record_bytes
   if levels.memory_to_write(count, budget.workers) > budget.working_bytes {
-    fail Refusal.too_many_points
+    fail Problem.too_many_points
   }
 
-  var sorted = input.fail_if_changed(() => sort_input(input, count, budget, spill_folder))
-  file_changes.save_by_writer(output_path, (edit writer) => { _ = sorted.write(edit writer) })
+  // The output is begun first, so that a wrong path is reported before the long work.
+  file_changes.save_by_writer(output_path, (edit writer) => {
+    var (given, sorted) = input.fail_if_changed(() => {
+      found = survey(input, count, budget)
+      (found, sort_input(input, count, Octree.around(found.bounds), budget, spill_folder))
+    })
+
+    if sorted.write(edit writer) != given.fingerprint { fail Problem.points_differ }
+  })
 }
 
-fn sort_input(input: io.File, count: Size, budget: Budget, spill_folder: Path) -> Levels {
-  tree = Octree.around(find_bounds(input, count, budget))
+// What the first pass over the input finds.
+data Survey { bounds: Bounds = point.nowhere, fingerprint: u64 = 0 }
+
+fn Survey.add(edit self, other: Survey) {
+  @bounds = @bounds.union(other.bounds)
+  @fingerprint +%= other.fingerprint
+}
+
+fn survey(input: io.File, count: Size, budget: Budget) -> Survey {
+  cores.fold(
+    runs.stripes_of(count, budget.workers),
+    :in_order,
+    Survey {},
+    ((first, stripe_count)) => {
+      var found = Survey {}
+      runs.read_batches(input, first, stripe_count, records => {
+        found.add(Survey {
+          bounds: point.bounds_of(records),
+          fingerprint: point.fingerprint_of(records),
+        })
+      })
+
+      found
+    },
+    (edit all, take found) => all.add(found),
+  )
+}
+
+fn sort_input(
+  input: io.File,
+  count: Size,
+  tree: Octree,
+  budget: Budget,
+  spill_folder: Path,
+) -> Levels {
   whole = Run { file: input, form: :records(tree), first: 0, count }
   sorted = Levels.create(tree, spill_folder)
   if count == 0 {
@@ -44,23 +85,6 @@ fn sort_input(input: io.File, count: Size, budget: Budget, spill_folder: Path) -
   } else {
     add_by_splitting(sorted, whole, tree.key_bits(), budget, spill_folder)
   }
-}
-
-fn find_bounds(input: io.File, count: Size, budget: Budget) -> Bounds {
-  cores.fold(
-    runs.stripes_of(count, budget.workers),
-    :in_order,
-    point.nowhere,
-    ((first, stripe_count)) => {
-      var bounds = point.nowhere
-      runs.read_batches(input, first, stripe_count, records => {
-        bounds = bounds.union(point.bounds_of(records))
-      })
-
-      bounds
-    },
-    (edit all, take bounds) => { all = all.union(bounds) },
-  )
 }
 
 // Adds a run that's too large for memory, whose keys differ only in their lowest `differing` bits.

@@ -85,7 +85,9 @@ fn Levels.append(edit self, level: Level, keys: [u8]) {
 const bookkeeping_bytes_per_block = 4 * 2 * 28
 
 // The output so far, and what its directory will say.
-type Output { writer: Writer, entries: List<Entry> }
+type Output { writer: Writer, entries: List<Entry> = [], fingerprint: u64 = 0 }
+
+type FinishedBlock { records: List<u8>, entry: Entry, fingerprint: u64 }
 
 // Returns about the most memory that `write` takes. A file has about as many blocks as a block has
 // points, and each worker may have four blocks waiting to be written.
@@ -93,13 +95,13 @@ pub fn memory_to_write(point_count: Size, workers: Int) -> Int {
   layout.points_per_block(point_count) * (4 * workers * record_bytes + bookkeeping_bytes_per_block)
 }
 
-// Writes the whole ordered file, and returns its header.
-pub fn Levels.write(edit self, edit writer: Writer) -> Header {
+// Writes the whole ordered file, and returns the fingerprint of the points that it wrote.
+pub fn Levels.write(edit self, edit writer: Writer) -> u64 {
   header = Header { tree: @tree, counts: @counts }
   writer.add(header.encode())
   writer.add(List.filled(header.directory_bytes(), u8(0)))
 
-  var output = Output { writer: writer.take(), entries: [] }
+  var output = Output { writer: writer.take() }
   blocks = header.blocks()
   for level, file in @files {
     level_at = header.bytes_through(level) - header.counts[level] * record_bytes
@@ -110,12 +112,16 @@ pub fn Levels.write(edit self, edit writer: Writer) -> Header {
       block => {
         first = (block.at - level_at) / record_bytes
         records = read_records(header.tree, Run { file, form: :keys, first, count: block.count })
-        entry = Entry.of(records)
-        (records, entry)
+        FinishedBlock {
+          entry: Entry.of(records),
+          fingerprint: point.fingerprint_of(records),
+          records,
+        }
       },
       (edit output_so_far, take block) => {
-        output_so_far.writer.add(block.0)
-        output_so_far.entries.push(block.1)
+        output_so_far.writer.add(block.records)
+        output_so_far.entries.push(block.entry)
+        output_so_far.fingerprint +%= block.fingerprint
       },
     )
 
@@ -124,7 +130,7 @@ pub fn Levels.write(edit self, edit writer: Writer) -> Header {
 
   output.writer.rewrite(layout.header_bytes, layout.encode_directory(output.entries))
   writer = take output.writer
-  header
+  output.fingerprint
 }
 
 fn read_records(tree: Octree, run: Run) -> List<u8> {

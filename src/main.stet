@@ -79,7 +79,7 @@ fn run_build(points: cli.File, ordered: cli.File, options: BuildOptions) -> u8 {
   cores.at_most(budget.workers)
   build.build(points.path(), ordered.path(), budget, spill_folder) catch e {
     return match e {
-      build.Refusal(refusal) => report("{points}: {refusal.message}")
+      build.Problem(problem) => report("{points}: {problem.message}")
       io.Error(failure) => report(failure.unquoted())
     }
   }

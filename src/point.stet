@@ -107,3 +107,21 @@ pub simd fn bounds_of(records: [u8]) -> Bounds {
 }
 
 pub fn Bounds.has_all(self, records: [u8]) -> Bool { @union(bounds_of(records)) == self }
+
+// Returns a hash of the points that doesn't depend on their order. Adding those of two sets of
+// points, with wrapping, gives that of both.
+pub fn fingerprint_of(records: [u8]) -> u64 {
+  var sum = u64(0)
+  for index in 0..records.size / record_bytes {
+    at = index * record_bytes
+    sum +%= mix(mix(records.load_le64(at) +% 0xbf58_476d_1ce4_e5b9) ^ records.load_le64(at + 8))
+  }
+
+  sum
+}
+
+// No two numbers give the same result, so a change to one half of one record is always noticed.
+inline fn mix(number: u64) -> u64 {
+  product = (number ^ (number >> 32)) *% 0x9e37_79b9_7f4a_7c15
+  product ^ (product >> 29)
+}

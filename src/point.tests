@@ -23,3 +23,15 @@ test "boxes that are apart on any one axis don't overlap" {
   expect not box.overlaps(Bounds { ..box, z: far })
   expect not box.overlaps(nowhere)
 }
+
+test "a fingerprint ignores order, but notices a lost, repeated or changed point" (
+  first: Point,
+  others: List<Point>,
+  replacement: Point,
+) {
+  whole = fingerprint_of(records_of([first] + others))
+  expect fingerprint_of(records_of(others.reversed() + [first])) == whole
+  expect fingerprint_of(records_of(others)) != whole
+  expect fingerprint_of(records_of([first, first] + others)) != whole
+  expect replacement == first or fingerprint_of(records_of([replacement] + others)) != whole
+}

@@ -16,6 +16,9 @@ const max_files = 8
 // Larger writes are no faster.
 const max_buffer_points = 4096
 
+// Marks a cell that's in no chunk, because it was empty when the points were counted.
+const no_chunk = u32.max_value()
+
 // The files have no names, so the system frees them however the program ends.
 pub type Spill { files: List<io.File>, places: List<Place> }
 
@@ -42,7 +45,7 @@ pub fn split(run: Run, differing: BitCount, budget: Budget, folder: Path) -> Spi
     places: place_chunks(planned),
   }
 
-  var chunk_of_cell = List.filled(grid.range(), u32(0))
+  var chunk_of_cell = List.filled(grid.range(), no_chunk)
   for index, chunk in planned {
     chunk_of_cell[chunk.first_cell..chunk.end_cell].fill(u32(index))
   }
@@ -120,6 +123,7 @@ fn Outlets.distribute(edit self, stripe: Run, grid: Digit, chunk_of_cell: [u32],
   stripe.each_batch(
     keys => for each in keys {
       chunk = Int(chunk_of_cell[grid.of(each)])
+      if chunk == no_chunk { fail stripe.file.error(:changed) }
       each.store(edit @buffers, chunk * @buffer_points + @buffered[chunk])
       @buffered[chunk] += 1
       if @buffered[chunk] == @buffer_points { @flush(chunk, stripe, files) }
