@@ -20,12 +20,14 @@ pub table Problem | message: Str {
 
 pub fn build(input_path: Path, output_path: Path, budget: Budget, spill_folder: Path) {
   if io.is_same_file(input_path, output_path) { fail Problem.is_output }
-  input = io.open(input_path)
-  stat = input.stat()
-  if stat.kind != :file { fail Problem.not_a_file }
-  if stat.size % record_bytes != 0 { fail Problem.partial_point }
 
-  count = stat.size / record_bytes
+  // This comes before the open, which would wait for a named pipe's writer.
+  if io.stat(input_path) is some(stat) and stat.kind != :file { fail Problem.not_a_file }
+  input = io.open(input_path)
+  size = input.size()
+  if size % record_bytes != 0 { fail Problem.partial_point }
+
+  count = size / record_bytes
   if levels.memory_to_write(count, budget.workers) > budget.working_bytes {
     fail Problem.too_many_points
   }

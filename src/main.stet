@@ -3,6 +3,7 @@ import cli
 import cores
 import io
 import settings
+import sockets
 import system
 import ./build
 import ./chunks { Budget, Memory }
@@ -124,11 +125,19 @@ fn run_read(ordered: cli.File, options: ReadOptions) -> u8 {
 
 fn report(message: Str) -> u8 { io.report(1, "coarse: {system.unquoted_line(message)}") }
 
+// Turns Ctrl-C into a cancel, so that a half-written output, which may be huge, is removed.
+fn with_cleanup_on_signal(work: fn() -> u8) -> u8 {
+  (exit_code, received) = sockets.until_signal([:int, :term, :hup], 1m, work)
+  if received is some(signal) { Signals.exit_with_signal(signal) }
+  exit_code
+}
+
 fn main() -> u8 {
   command = cli.read<Command>("coarse") catch e { return cli.report(e) }
   match command {
-    :pack(text, points) => run_pack(text, points)
-    :build(points, ordered, options) => run_build(points, ordered, options)
+    :pack(text, points) => with_cleanup_on_signal(() => run_pack(text, points))
+    :build(points, ordered, options) =>
+      with_cleanup_on_signal(() => run_build(points, ordered, options))
     :info(ordered) => run_info(ordered)
     :read(ordered, options) => run_read(ordered, options)
   }

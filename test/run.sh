@@ -28,7 +28,23 @@ cmp again elsewhere/ordered
 dd if=/dev/null of=huge bs=1048576 seek=1048576 2> err
 expect_exit 1 "$PROGRAM" build huge ordered --memory 16M
 expect_text err 'too many points for so little --memory'
+
+# A build that's told to stop leaves nothing behind. This one would take far longer than the test.
+mkdir stopped
+"$PROGRAM" build huge stopped/ordered --spill stopped 2> err &
+build=$!
+for _ in $(seq 300); do
+  [ -z "$(ls -A stopped)" ] || break
+  sleep 0.1
+done
+kill "$build"
+expect_exit 143 wait "$build"
+[ -z "$(ls -A stopped)" ] || { echo "a stopped build left $(ls -A stopped)"; exit 1; }
 rm huge
+
+mkfifo pipe
+expect_exit 1 "$PROGRAM" build pipe ordered
+expect_text err 'has to be a regular file'
 
 expect_exit 1 "$PROGRAM" build missing ordered
 expect_text err 'no such file or folder'
