@@ -28,7 +28,7 @@ data BuildOptions {
 }
 
 data ReadOptions {
-  level: Level?,  // the finest level to read (default: all of them)
+  level: Level?,  // the finest level to read (all of them by default)
   x: Span?,       // only the cubes that reach into this range of x
   y: Span?,       // the same for y
   z: Span?,       // the same for z
@@ -81,6 +81,10 @@ fn run_build(points: cli.File, ordered: cli.File, options: BuildOptions) -> u8 {
   build.build(points.path(), ordered.path(), budget, spill_folder) catch e {
     return match e {
       build.Problem(problem) => report("{points}: {problem.message}")
+      io.Error(failure)
+          if failure.path == "." and failure.reason is :full | :denied | :read_only => {
+        report("{failure.unquoted()} (--spill puts temporary files in another folder)")
+      }
       io.Error(failure) => report(failure.unquoted())
     }
   }

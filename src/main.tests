@@ -1,5 +1,5 @@
 // These tests run the real main on a simulated machine.
-import server/scenarios { CommandResult, read_file_bytes, run_command, write_file }
+import server/scenarios { CommandResult, main_host, read_file_bytes, run_command, write_file }
 import ./helpers { records_of }
 import ./layout
 import ./point { Point }
@@ -123,5 +123,13 @@ test "--memory takes a size that's large enough to work in" with scenarios {
     expect run_command("build in out --memory 2G") == CommandResult {}
     refused = run_command("build in out --memory {each("15M", "512", "lots")}")
     expect refused.exit_code == 2 and refused.stderr.contains("at least 16M")
+  })
+}
+
+test "a full spill folder is reported with the option that moves it" with scenarios {
+  with_sample(() => {
+    main_host().edit_disk((edit disk) => { disk.free_bytes = 0 })
+    expect run_command("build in out")
+      == failure(".: the disk is full (--spill puts temporary files in another folder)")
   })
 }
