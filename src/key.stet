@@ -72,6 +72,35 @@ pub inline fn Key.differing_bits(self, other: Key) -> BitCount {
   if high != 0 { 64 + high.bit_width() } else { (@low ^ other.low).bit_width() }
 }
 
+// Whether two points are in the same cube that's 2^scale units wide.
+pub spec fn share_cube(a: Offset, b: Offset, scale: Int) -> Bool {
+  Int(a.x) >> scale == Int(b.x) >> scale
+    and Int(a.y) >> scale == Int(b.y) >> scale
+    and Int(a.z) >> scale == Int(b.z) >> scale
+}
+
+pub proof fn cubes_are_leading_bits(a: Offset, b: Offset, scale: Int) {
+  require 0 <= scale <= 32
+  claim share_cube(a, b, scale)
+    == (Key.of(a).differing_bits(Key.of(b)) <= value_bits + 3 * scale) by bits
+}
+
+// In key order, no point of another cube comes between two points of one cube.
+pub proof fn cubes_are_contiguous(a: Offset, b: Offset, c: Offset, scale: Int) {
+  require 0 <= scale <= 32
+  require not Key.of(b).is_before(Key.of(a)), not Key.of(c).is_before(Key.of(b))
+  claim if share_cube(a, c, scale) { share_cube(a, b, scale) }
+
+  cubes_are_leading_bits(a, b, scale)
+  cubes_are_leading_bits(a, c, scale)
+  nearer_keys_share_more(Key.of(a), Key.of(b), Key.of(c))
+}
+
+proof fn nearer_keys_share_more(a: Key, b: Key, c: Key) {
+  require not b.is_before(a), not c.is_before(b)
+  claim a.differing_bits(b) <= a.differing_bits(c) by bits
+}
+
 // Returns how many bits are left after the leading bits that `first` and all the keys share.
 pub simd fn differing_bits(first: Key, keys: [Key]) -> BitCount {
   var high = u64(0), low = u64(0)
@@ -124,4 +153,27 @@ pub inline fn Key.store(self, edit bytes: [u8], index: Size) {
 
   bytes.store_le64(index * key_bytes, @high)
   bytes.store_le64(index * key_bytes + 8, @low)
+}
+
+// Keys in one cell of a grid differ in fewer bits than before, so splitting can't go on forever.
+pub proof fn a_cell_is_narrower(a: Key, b: Key, grid: Digit) {
+  require a.differing_bits(b) <= grid.shift + grid.width, grid.of(a) == grid.of(b)
+  claim a.differing_bits(b) <= grid.shift
+
+  spec apart = Key { high: a.high ^ b.high, low: a.low ^ b.low }
+  equal_digits_cancel(a, b, grid)
+  zero_digit_is_narrower(apart, grid)
+}
+
+proof fn equal_digits_cancel(a: Key, b: Key, digit: Digit) {
+  require digit.of(a) == digit.of(b)
+  claim digit.of(Key { high: a.high ^ b.high, low: a.low ^ b.low }) == 0 by bits
+}
+
+proof fn zero_digit_is_narrower(key: Key, digit: Digit) {
+  spec zero = Key { high: 0, low: 0 }
+
+  require key.differing_bits(zero) <= digit.shift + digit.width, digit.of(key) == 0
+
+  claim key.differing_bits(zero) <= digit.shift by bits
 }

@@ -40,16 +40,20 @@ pub fn Octree.cube_width(self, level: Level) -> Int { 1 << max(@depth - level, 0
 // How many of a key's bits can be other than 0.
 pub fn Octree.key_bits(self) -> key.BitCount { value_bits + 3 * @depth }
 
-// A distance can be up to 2^32 - 1, so it's worked out modulo 2^32 and read as unsigned.
 pub inline fn Octree.key_of(self, point: Point) -> Key {
   claim @point_of(result) == point
 
-  Key.of(Offset {
+  Key.of(@offset_of(point))
+}
+
+// A distance can be up to 2^32 - 1, so it's worked out modulo 2^32 and read as unsigned.
+inline fn Octree.offset_of(self, point: Point) -> Offset {
+  Offset {
     x: u32.wrap(point.x -% @bounds.x.low),
     y: u32.wrap(point.y -% @bounds.y.low),
     z: u32.wrap(point.z -% @bounds.z.low),
     value: point.value,
-  })
+  }
 }
 
 pub inline fn Octree.point_of(self, key: Key) -> Point {
@@ -69,9 +73,60 @@ pub inline fn Octree.level_after(self, previous: Key, key: Key) -> Level {
   @last_level() - max(differing - value_bits + 2, 0) / 3
 }
 
+// Which cube a coordinate is in along one axis, counting from the cloud's lowest.
+spec fn cube_index(coordinate: Int, cloud: Span, width: Int) -> Int {
+  if width > 0 { (coordinate - cloud.low) / width } else { 0 }
+}
+
+spec fn Octree.share_cube(self, a: Point, b: Point, level: Level) -> Bool {
+  width = @cube_width(level)
+  cube_index(a.x, @bounds.x, width) == cube_index(b.x, @bounds.x, width)
+    and cube_index(a.y, @bounds.y, width) == cube_index(b.y, @bounds.y, width)
+    and cube_index(a.z, @bounds.z, width) == cube_index(b.z, @bounds.z, width)
+}
+
+// A point is among those through a level exactly when it begins a new cube of that level.
+pub proof fn each_new_cube_is_represented(
+  tree: Octree,
+  previous: Point,
+  next: Point,
+  level: Level,
+) {
+  require tree.bounds.has(previous), tree.bounds.has(next), level <= tree.depth
+  claim (tree.level_after(tree.key_of(previous), tree.key_of(next)) <= level)
+    == not tree.share_cube(previous, next, level)
+
+  spec scale = tree.depth - level
+  spec (from, to) = (tree.offset_of(previous), tree.offset_of(next))
+  offsets_give_cubes(tree, previous, level)
+  offsets_give_cubes(tree, next, level)
+  prove key.share_cube(from, to, scale) == tree.share_cube(previous, next, level)
+  key.cubes_are_leading_bits(from, to, scale)
+}
+
+proof fn offsets_give_cubes(tree: Octree, point: Point, level: Level) {
+  require tree.bounds.has(point), level <= tree.depth
+
+  spec offset = tree.offset_of(point)
+  spec scale = tree.depth - level
+  claim Int(offset.x) >> scale == cube_index(point.x, tree.bounds.x, tree.cube_width(level))
+  claim Int(offset.y) >> scale == cube_index(point.y, tree.bounds.y, tree.cube_width(level))
+  claim Int(offset.z) >> scale == cube_index(point.z, tree.bounds.z, tree.cube_width(level))
+}
+
 // Returns the part of the cloud's bounds that's in the cubes which the region reaches into. A
 // cube's representative can be anywhere in it, so reading less could miss an occupied cube.
 pub fn Octree.widen(self, region: Bounds, level: Level) -> Bounds {
+  // Whichever point represents the cube of a point in the region, it's included.
+  claim every inside: Point, other: Point {
+    if region.has(inside)
+        and @bounds.has(inside)
+        and @bounds.has(other)
+        and @share_cube(inside, other, level) {
+      result.has(other)
+    }
+  }
+
   if not region.overlaps(@bounds) { return point.nowhere }
 
   width = @cube_width(level)
