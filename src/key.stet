@@ -91,6 +91,7 @@ pub proof fn cubes_are_contiguous(a: Offset, b: Offset, c: Offset, scale: Int) {
   require not Key.of(b).is_before(Key.of(a)), not Key.of(c).is_before(Key.of(b))
   claim if share_cube(a, c, scale) { share_cube(a, b, scale) }
 
+  // Sharing a cube is sharing leading bits, and b shares at least as many with a as c does.
   cubes_are_leading_bits(a, b, scale)
   cubes_are_leading_bits(a, c, scale)
   nearer_keys_share_more(Key.of(a), Key.of(b), Key.of(c))
