@@ -22,3 +22,21 @@
 5. A build ends, and keeps to the memory that I gave it, however the points are piled up.
 6. A build that fails or is killed leaves my input and my earlier output as they were.
 7. A damaged or incomplete file is reported, and never passed off as a whole answer.
+
+## Other rules that a user would notice
+- The output depends only on which points were given, and not on their order, the memory or the cores.
+- The root cube starts at the cloud's lowest corner, and is the smallest power of two wide that
+  holds it. So a level's cube width differs from file to file, and wild echoes add coarse levels.
+- A cube's representative is its first point in Z-order, which is toward its lowest corner. Among
+  points with the same coordinates, the lowest value comes first.
+- A range includes both its ends. The part of a region that's outside the cloud's bounds is ignored.
+- A `--level` beyond the file's last, up to 33, reads everything.
+- `read` refuses a level that a prefix doesn't have whole, before it prints anything. It only finds a
+  damaged block when it gets there, so what it printed before exiting with 1 is incomplete.
+- `--memory` is at least 16M, and a build uses one core for each 16M, up to eight. A cloud whose
+  directory wouldn't fit is refused at the start, which at 16M is one of about 850 million points.
+- `build` needs a regular file that's a whole number of points, which may be none. It fails if that
+  changes while it's being read, and neither it nor `pack` will replace the input that it names.
+- `pack` skips blank lines, takes a missing value as 0, and writes nothing if any line is wrong.
+- Ctrl-C leaves no file behind. A kill or a power cut may leave a hidden, unfinished copy of the
+  output beside it, or an empty temporary file, which can be deleted.

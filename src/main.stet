@@ -24,7 +24,7 @@ type Command =
 
 data BuildOptions {
   memory: MemoryOption = MemoryOption { bytes: 512 << 20 },  // the most memory to use
-  spill: cli.File?,  // the folder for temporary files (default: the current one)
+  spill: cli.File?,  // the folder for temporary files (the current one by default)
 }
 
 data ReadOptions {
