@@ -1,5 +1,6 @@
 // Helpers that several modules' tests share.
 import ./point { Bounds, Point }
+import ./printing
 
 pub fn records_of(points: [Point]) -> List<u8> { points.flat_map(each => each.record().list()) }
 
@@ -14,4 +15,11 @@ pub fn cube_of(point: Point, bounds: Bounds, width: Int) -> (Int, Int, Int) {
 
 pub fn points_of(records: [u8]) -> List<Point> {
   List.filled_by(records.size / point.record_bytes, index => point.load(records, index))
+}
+
+pub fn text_of(points: [Point]) -> List<u8> {
+  var text = List.filled(points.size * printing.max_line_bytes, u8(0))
+  size = printing.print(records_of(points), edit text)
+  text.truncate(size)
+  text
 }

@@ -10,6 +10,7 @@ import ./chunks { Budget, Memory }
 import ./layout
 import ./octree { Level }
 import ./point { Bounds, Span, whole_axis }
+import ./printing
 import ./query
 import ./summary
 import ./xyz
@@ -112,9 +113,13 @@ fn run_read(ordered: cli.File, options: ReadOptions) -> u8 {
   }
 
   level = options.level else octree.finest_level
+  var text = List<u8>()
   io.with_stdout(add => {
     query.open(ordered.path()).read(region, level, records => {
-      if options.text { add(xyz.format(records)) } else { add(records) }
+      if not options.text { return add(records) }
+      text.grow_to(records.size / point.record_bytes * printing.max_line_bytes, 0)
+      size = printing.print(records, edit text)
+      add(text[..size])
     })
   }) catch e {
     return match e {

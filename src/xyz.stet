@@ -29,13 +29,3 @@ pub fn parse(line: [u8]) -> Point? fails Mistake {
 fn coordinate(number: Int?) -> i32? { i32.of(try number) }
 
 fn value(number: Int?) -> u32? { u32.of(try number) }
-
-pub fn format(records: [u8]) -> Text {
-  var text = ""
-  for index in 0..records.size / point.record_bytes {
-    Point { x, y, z, value: point_value } = point.load(records, index)
-    text.add("{x} {y} {z} {point_value}\n")
-  }
-
-  text
-}

@@ -1,7 +1,7 @@
-import ./helpers { records_of }
+import ./helpers { text_of }
 
 test "text reads back as the same points" (points: List<Point>) {
-  expect format(records_of(points)).lines().filter_map(line => parse(line)) == points
+  expect text_of(points).lines().filter_map(line => parse(line)) == points
 }
 
 test "the value is optional, and spacing is free" {

@@ -1,0 +1,72 @@
+// Prints points as lines of "x y z value", by looking up four digits at a time.
+import arrays
+import ./point { record_bytes }
+
+// Three coordinates of 11 characters and a value of 10, each with a byte after it.
+pub const max_line_bytes = 47
+
+const group_range = 10_000
+type Group = Int where 0 <= it < group_range
+
+// Each group's four digits, as little-endian bytes.
+const padded: [u32; group_range] = arrays.filled_by(group => group.zero_pad(4).bytes.load_le32(0))
+
+// A group that begins a number has no zeros in front.
+data Leading { digits: u32, size: u8 where it <= 4 }
+
+const leading: [Leading; group_range] = arrays.filled_by(group => {
+  text = "{group}"
+  Leading { digits: u32(text.bytes.load_le64_padded()), size: u8(text.size) }
+})
+
+// Returns how many bytes of `text` the lines take. It may write junk after them.
+pub simd fn print(records: [u8], edit text: [u8]) -> Size {
+  require text.size >= records.size / record_bytes * max_line_bytes
+
+  var size: Size = 0
+  for index in 0..records.size / record_bytes {
+    each = point.load(records, index)
+    edit line = text[size..size + max_line_bytes]
+    y_at = print_coordinate(each.x, edit line, 0)
+    z_at = print_coordinate(each.y, edit line, y_at)
+    value_at = print_coordinate(each.z, edit line, z_at)
+    end = print_digits(each.value, edit line, value_at)
+    line[end] = '\n'
+    size += end + 1
+  }
+
+  size
+}
+
+// Each of these returns where it ended.
+inline fn print_coordinate(coordinate: i32, edit line: [u8], at: Size) -> Size {
+  line[at] = '-'
+  end = print_digits(u32(Int(coordinate).abs()), edit line, at + Int(coordinate < 0))
+  line[end] = ' '
+  end + 1
+}
+
+// The branches are easy to predict, since neighbors in the file are neighbors in space.
+inline fn print_digits(number: u32, edit line: [u8], at: Size) -> Size {
+  if number < group_range { return print_leading(Int(number), edit line, at) }
+
+  upper = number / group_range
+  last_at = if upper < group_range {
+    print_leading(Int(upper), edit line, at)
+  } else {
+    middle_at = print_leading(Int(upper / group_range), edit line, at)
+    print_padded(Int(upper % group_range), edit line, middle_at)
+  }
+
+  print_padded(Int(number % group_range), edit line, last_at)
+}
+
+inline fn print_leading(group: Group, edit line: [u8], at: Size) -> Size {
+  line.store_le32(at, leading[group].digits)
+  at + leading[group].size
+}
+
+inline fn print_padded(group: Group, edit line: [u8], at: Size) -> Size {
+  line.store_le32(at, padded[group])
+  at + 4
+}
