@@ -18,7 +18,7 @@ pub fn points_of(records: [u8]) -> List<Point> {
 }
 
 pub fn text_of(points: [Point]) -> List<u8> {
-  var text = List.filled(points.size * printing.max_line_bytes, u8(0))
+  var text = List<u8>()
   size = printing.print(records_of(points), edit text)
   text.truncate(size)
   text

@@ -66,18 +66,24 @@ pub fn Header.bytes_through(self, level: Level) -> Int {
   @points_at() + @points_through(level) * record_bytes
 }
 
-// Returns the blocks in the order of the file and its directory.
-pub fn Header.blocks(self) -> List<Block> {
+// Passes on the blocks of levels 0 to `through`, each with its index in the directory.
+pub inline fn Header.each_block(self, through: Level, visit: fn(Size, Block)) {
   block_points = points_per_block(@point_count())
-  var blocks = List<Block>(), at = @points_at()
-  for level, level_count in @counts {
+  var index: Size = 0, at = @points_at()
+  for level, level_count in @counts[..through + 1] {
     for done in 0..level_count by block_points {
       count = min(level_count - done, block_points)
-      blocks.push(Block { level, at, count })
+      visit(index, Block { level, at, count })
+      index += 1
       at += count * record_bytes
     }
   }
+}
 
+// Returns the blocks in the order of the file and its directory.
+pub fn Header.blocks(self) -> List<Block> {
+  var blocks = List<Block>()
+  @each_block(octree.finest_level, (_, block) => blocks.push(block))
   blocks
 }
 
@@ -117,17 +123,24 @@ pub fn encode_directory(entries: [Entry]) -> List<u8> {
   seal(bytes)
 }
 
-pub fn decode_directory(bytes: [u8]) -> List<Entry> fails Fault {
+// A query only looks at each entry once, so they're left as bytes.
+pub type Directory { bytes: List<u8> }
+
+pub fn decode_directory(take bytes: List<u8>) -> Directory fails Fault {
   claim never panics
 
   if not is_sealed(bytes) { fail :bad_directory }
-  var entries = List<Entry>()
-  for index in 0..(bytes.size - checksum_bytes) / entry_bytes {
-    entry = bytes.chunk(index, entry_bytes)
-    entries.push(Entry { bounds: load_bounds(entry), checksum: entry.load_le32(bounds_bytes) })
-  }
+  Directory { bytes }
+}
 
-  entries
+pub fn Directory.size(self) -> Size { @bytes.size / entry_bytes }
+
+pub inline fn Directory.entry(self, index: Size) -> Entry {
+  require index < @size()
+  claim never panics
+
+  entry = @bytes.chunk(index, entry_bytes)
+  Entry { bounds: load_bounds(entry), checksum: entry.load_le32(bounds_bytes) }
 }
 
 // Adds a checksum to the end.

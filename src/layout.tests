@@ -32,7 +32,8 @@ test "a header reads back" (bounds: Bounds, first: PointCount, last: PointCount)
 }
 
 test "a directory reads back" (entries: List<Entry>) {
-  expect decode_directory(encode_directory(entries)) == entries
+  directory = decode_directory(encode_directory(entries))
+  expect List.filled_by(directory.size(), index => directory.entry(index)) == entries
 }
 
 test "a header with any bit flipped is refused" {

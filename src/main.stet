@@ -10,7 +10,6 @@ import ./chunks { Budget, Memory }
 import ./layout
 import ./octree { Level }
 import ./point { Bounds, Span, whole_axis }
-import ./printing
 import ./query
 import ./summary
 import ./xyz
@@ -113,15 +112,11 @@ fn run_read(ordered: cli.File, options: ReadOptions) -> u8 {
   }
 
   level = options.level else octree.finest_level
-  var text = List<u8>()
-  io.with_stdout(add => {
-    query.open(ordered.path()).read(region, level, records => {
-      if not options.text { return add(records) }
-      text.grow_to(records.size / point.record_bytes * printing.max_line_bytes, 0)
-      size = printing.print(records, edit text)
-      add(text[..size])
-    })
-  }) catch e {
+  form: query.Form = if options.text { :text } else { :records }
+  {
+    file = query.open(ordered.path())
+    _ = file.read(region, level, form, Printer {}, Printer.print)
+  } catch e {
     return match e {
       layout.Fault(fault) => report("{ordered}: {fault.message}")
       query.Unreadable(unreadable) => report("{ordered}: {unreadable}")
@@ -130,6 +125,14 @@ fn run_read(ordered: cli.File, options: ReadOptions) -> u8 {
   }
 
   0
+}
+
+type Printer {}
+
+// Any core can call this. If the reader has gone, as with `| head`, the program ends quietly.
+fn Printer.print(edit self, bytes: [u8]) {
+  Stdout.write(bytes)
+  if Stdout.flush() is :failed(reason) { fail io.Error { path: "standard output", reason } }
 }
 
 fn report(message: Str) -> u8 { io.report(1, "coarse: {system.unquoted_line(message)}") }

@@ -1,4 +1,5 @@
 // Points, their 16-byte records, and boxes around them.
+import masks
 
 pub const record_bytes = 16
 
@@ -107,6 +108,47 @@ pub simd fn bounds_of(records: [u8]) -> Bounds {
 }
 
 pub fn Bounds.has_all(self, records: [u8]) -> Bool { @union(bounds_of(records)) == self }
+
+const group_points = 8
+
+// Moves the records that are in the box to the front, in order, and returns their size in bytes.
+// Neighbors are nearly always on the same side of the box's edge, so they're tested in groups.
+pub simd fn Bounds.keep_inside(self, edit records: [u8]) -> Size {
+  lows = [@x.low, @y.low, @z.low, whole_axis.low]
+  highs = [@x.high, @y.high, @z.high, whole_axis.high]
+  var low = [i32(0); 32], high = [i32(0); 32]
+  for lane in 0..32 { (low[lane], high[lane]) = (lows[lane % 4], highs[lane % 4]) }
+
+  count = records.size / record_bytes
+  var kept: Size = 0, done: Size = 0
+  while done + group_points <= count {
+    outside = masks.bitmask_x32(lane => {
+      number = i32.wrap(records.load_le32(done * record_bytes + 4 * lane))
+      (number < low[lane]) | (number > high[lane])
+    })
+
+    if outside == 0 {
+      for pair in 0..group_points by 2 {
+        records.copy32((done + pair) * record_bytes, (kept + pair) * record_bytes)
+      }
+
+      kept += group_points
+    } else if ~(outside | (outside >> 1) | (outside >> 2)) & 0x1111_1111 != 0 {
+      for index in done..done + group_points { @keep_if_inside(edit records, index, edit kept) }
+    }
+
+    done += group_points
+  }
+
+  for index in done..count { @keep_if_inside(edit records, index, edit kept) }
+  kept * record_bytes
+}
+
+inline fn Bounds.keep_if_inside(self, edit records: [u8], index: Size, edit kept: Size) {
+  point = load(records, index)
+  point.store(edit records, kept)
+  kept += Int(@has(point))
+}
 
 // Returns a hash of the points that doesn't depend on their order. Adding those of two sets of
 // points, with wrapping, gives that of both.

@@ -35,3 +35,14 @@ test "a fingerprint ignores order, but notices a lost, repeated or changed point
   expect fingerprint_of(records_of([first, first] + others)) != whole
   expect replacement == first or fingerprint_of(records_of([replacement] + others)) != whole
 }
+
+test "a box keeps the points inside it, whether they come in runs or singly" (
+  runs: List<(Point, u8)>,
+  corners: (Point, Point),
+) {
+  points = runs.flat_map(((each, length)) => List.filled(length % 20, each))
+  box = bounds_of(records_of([corners.0, corners.1] + points.first_items(1)))
+  var records = records_of(points)
+  size = box.keep_inside(edit records)
+  expect records[..size] == records_of(points.filter(each => box.has(each)))
+}

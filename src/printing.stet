@@ -5,6 +5,8 @@ import ./point { record_bytes }
 // Three coordinates of 11 characters and a value of 10, each with a byte after it.
 pub const max_line_bytes = 47
 
+const batch_points = 512
+
 const group_range = 10_000
 type Group = Int where 0 <= it < group_range
 
@@ -12,15 +14,26 @@ type Group = Int where 0 <= it < group_range
 const padded: [u32; group_range] = arrays.filled_by(group => group.zero_pad(4).bytes.load_le32(0))
 
 // A group that begins a number has no zeros in front.
-data Leading { digits: u32, size: u8 where it <= 4 }
+data Leading { digits: u32, size: u32 where it <= 4 }
 
 const leading: [Leading; group_range] = arrays.filled_by(group => {
   text = "{group}"
-  Leading { digits: u32(text.bytes.load_le64_padded()), size: u8(text.size) }
+  Leading { digits: u32(text.bytes.load_le64_padded()), size: u32(text.size) }
 })
 
-// Returns how many bytes of `text` the lines take. It may write junk after them.
-pub simd fn print(records: [u8], edit text: [u8]) -> Size {
+// Writes over the start of `text`, which grows if need be, and returns how many bytes the lines
+// take.
+pub fn print(records: [u8], edit text: List<u8>) -> Size {
+  var size: Size = 0
+  for batch in records.chunks(batch_points * record_bytes) {
+    text.grow_to(size + batch.size / record_bytes * max_line_bytes, 0)
+    size += print_batch(batch, edit text[size..])
+  }
+
+  size
+}
+
+simd fn print_batch(records: [u8], edit text: [u8]) -> Size {
   require text.size >= records.size / record_bytes * max_line_bytes
 
   var size: Size = 0
@@ -40,8 +53,13 @@ pub simd fn print(records: [u8], edit text: [u8]) -> Size {
 
 // Each of these returns where it ended.
 inline fn print_coordinate(coordinate: i32, edit line: [u8], at: Size) -> Size {
-  line[at] = '-'
-  end = print_digits(u32(Int(coordinate).abs()), edit line, at + Int(coordinate < 0))
+  end = if coordinate < 0 {
+    line[at] = '-'
+    print_digits(u32(-Int(coordinate)), edit line, at + 1)
+  } else {
+    print_digits(u32(coordinate), edit line, at)
+  }
+
   line[end] = ' '
   end + 1
 }
@@ -58,7 +76,7 @@ inline fn print_digits(number: u32, edit line: [u8], at: Size) -> Size {
     print_padded(Int(upper % group_range), edit line, middle_at)
   }
 
-  print_padded(Int(number % group_range), edit line, last_at)
+  print_padded(Int(number - upper * group_range), edit line, last_at)
 }
 
 inline fn print_leading(group: Group, edit line: [u8], at: Size) -> Size {

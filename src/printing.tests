@@ -25,3 +25,11 @@ test "the longest lines fit" {
   lowest = i32.min_value()
   expect_plain_text([Point { x: lowest, y: lowest, z: lowest, value: u32.max_value() }; 2])
 }
+
+test "lines run on from one batch to the next" {
+  expect_plain_text(List.filled_by(batch_points + 3, n => Point {
+    x: i32(n * n),
+    y: i32(-n),
+    z: 0,
+  }))
+}

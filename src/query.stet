@@ -1,8 +1,17 @@
 // Reads an ordered file, or a prefix of one.
+import cores
 import io
-import ./layout { Entry, Fault, Header, header_bytes }
+import ./layout { Block, Directory, Entry, Fault, Header, header_bytes }
 import ./octree { Level }
 import ./point { Bounds, record_bytes }
+import ./printing
+import ./relay
+
+// Starting another core takes about as long as reading this many points in each form.
+pub table Form | points_per_core: Int {
+  records      | 100_000
+  text         | 40_000
+}
 
 pub type Unreadable = cut_in_level(Level) | bad_block(at: Int)
 
@@ -19,7 +28,8 @@ pub type OrderedFile {
   file: io.File,
   size: Size,
   pub readonly header: Header,
-  directory: List<Entry>,
+  directory: Directory,
+  block_points: Size,
 }
 
 pub fn open(path: Path) -> OrderedFile {
@@ -30,7 +40,8 @@ pub fn open(path: Path) -> OrderedFile {
   if size > header.bytes_through(octree.finest_level) { fail Fault.too_long }
 
   directory = layout.decode_directory(read_part(file, header_bytes, header.directory_bytes()))
-  OrderedFile { file, size, header, directory }
+  block_points = layout.points_per_block(header.point_count())
+  OrderedFile { file, size, header, directory, block_points }
 }
 
 // Reads bytes that were there when the file was opened.
@@ -47,32 +58,55 @@ pub fn OrderedFile.first_incomplete_level(self) -> Level? {
   none
 }
 
-// Passes on the records of levels 0 to `through` that are in the cubes which the region reaches
-// into. It reads only the blocks whose bounds overlap those cubes.
-pub fn OrderedFile.read<E>(self, region: Bounds, through: Level, visit: fn([u8]) fails E) {
+// Passes on the points of levels 0 to `through` that are in the cubes which the region reaches
+// into, in the file's order. It reads only the blocks whose bounds overlap those cubes.
+pub fn OrderedFile.read<S: Owned>(
+  self,
+  region: Bounds,
+  through: Level,
+  form: Form,
+  take receiver: S,
+  deliver: concurrent fn(edit S, [u8]) fails io.Error,
+) -> S {
   if @first_incomplete_level() is some(level) and level <= through {
     fail Unreadable.cut_in_level(level)
   }
 
   wanted = @header.tree.widen(region, through)
-  for index, block in @header.blocks() {
-    entry = @directory[index]
-    if block.level > through or not entry.bounds.overlaps(wanted) { continue }
-
-    var records = read_part(@file, block.at, block.count * record_bytes)
-    if layout.checksum_of(records) != entry.checksum { fail Unreadable.bad_block(block.at) }
-    if wanted.union(entry.bounds) != wanted { keep_inside(edit records, wanted) }
-    visit(records)
-  }
+  blocks = @blocks_in(wanted, through)
+  cores.at_most(1 + blocks.sum(((block, _)) => block.count) / form.points_per_core)
+  relay.run(
+    blocks,
+    receiver,
+    ((block, entry), edit scratch, edit page) => match form {
+      :records => @load(block, entry, wanted, edit page)
+      :text => {
+        @load(block, entry, wanted, edit scratch)
+        page.reserve(@block_points * printing.max_line_bytes)
+        page.size = printing.print(scratch.bytes(), edit page.room)
+      }
+    },
+    (edit so_far, bytes) => deliver(edit so_far, bytes),
+  )
 }
 
-fn keep_inside(edit records: List<u8>, wanted: Bounds) {
-  var kept: Size = 0
-  for index in 0..records.size / record_bytes {
-    each_point = point.load(records, index)
-    each_point.store(edit records, kept)
-    kept += Int(wanted.has(each_point))
-  }
+fn OrderedFile.blocks_in(self, wanted: Bounds, through: Level) -> List<(Block, Entry)> {
+  var found = List<(Block, Entry)>()
+  @header.each_block(through, (index, block) => {
+    entry = @directory.entry(index)
+    if entry.bounds.overlaps(wanted) { found.push((block, entry)) }
+  })
 
-  records.truncate(kept * record_bytes)
+  found
+}
+
+fn OrderedFile.load(self, block: Block, entry: Entry, wanted: Bounds, edit page: relay.Page) {
+  page.reserve(@block_points * record_bytes)
+  page.resize(block.count * record_bytes)
+  edit records = page.bytes()
+  if @file.read_at(block.at, edit records) < records.size { fail @file.error(:changed) }
+  if layout.checksum_of(records) != entry.checksum { fail Unreadable.bad_block(block.at) }
+
+  is_all_wanted = wanted.union(entry.bounds) == wanted
+  page.size = if is_all_wanted { records.size } else { wanted.keep_inside(edit records) }
 }

@@ -15,9 +15,9 @@ fn build_from(points: [Point]) -> List<u8> {
 }
 
 fn read_points(path: Path, region: Bounds, through: Level) -> List<Point> {
-  var points = List<Point>()
-  open(path).read(region, through, records => points.extend(points_of(records)))
-  points
+  points_of(
+    open(path).read(region, through, :records, List<u8>(), (edit all, part) => all.extend(part))
+  )
 }
 
 // A sloping seabed, with a point at each whole x and y.
@@ -71,10 +71,10 @@ test "a region beside the cloud is empty, even inside the root cube" {
 test "a small region reads a small part of the file" {
   _ = build_from(slope(128))
   span = Span { low: 70, high: 73 }
-  var blocks_read = 0
   ordered = open("out")
-  ordered.read(Bounds { ..everywhere, x: span, y: span }, 8, _ => { blocks_read += 1 })
-  expect ordered.directory.size > 128 and blocks_read <= 16
+  region = Bounds { ..everywhere, x: span, y: span }
+  blocks_read = ordered.read(region, 8, :records, 0, (edit count, _) => { count += 1 })
+  expect ordered.directory.size() > 128 and blocks_read <= 16
 }
 
 test "a prefix gives the levels that it has whole, and refuses the others" {

@@ -24,6 +24,18 @@ expect_exit 0 "$PROGRAM" build points elsewhere/ordered
 expect_exit 0 "$PROGRAM" build points again --spill elsewhere
 cmp again elsewhere/ordered
 
+# Large reads use several cores, and still report lost output, and stop quietly at a closed pipe.
+head -c 8000000 /dev/urandom > many
+expect_exit 0 "$PROGRAM" build many many-ordered
+expect_exit 0 "$PROGRAM" read many-ordered
+tail -c 8000000 many-ordered | cmp - out
+if [ -w /dev/full ]; then
+  expect_exit 1 sh -c '"$PROGRAM" read many-ordered > /dev/full'
+  expect_text err 'standard output: the disk is full'
+fi
+expect_exit 0 sh -c '{ "$PROGRAM" read many-ordered --text; echo $? >&2; } | head -n 1'
+[ "$(cat err)" = 141 ] || { echo "a closed pipe gave $(cat err)"; exit 1; }
+
 # The directory for a terabyte wouldn't fit in 16M. The file is sparse, so it takes no space.
 dd if=/dev/null of=huge bs=1048576 seek=1048576 2> err
 expect_exit 1 "$PROGRAM" build huge ordered --memory 16M
