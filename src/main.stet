@@ -9,10 +9,10 @@ import ./build
 import ./chunks { Budget, Memory }
 import ./layout
 import ./octree { Level }
+import ./pack
 import ./point { Bounds, Span, whole_axis }
 import ./query
 import ./summary
-import ./xyz
 
 // Reorders a point cloud so that any prefix is an even overview, and reads regions of it.
 type Command =
@@ -54,19 +54,15 @@ ReadOptions is cli.Cli { x as "-x LOW:HIGH", y as "-y LOW:HIGH", z as "-z LOW:HI
 BuildOptions is cli.Cli { memory as "--memory SIZE", spill as "--spill FOLDER" }
 
 fn run_pack(text: cli.FileOrDash, points: cli.File) -> u8 {
-  var line_number = 0
   {
     if text.path() is some(path) and io.is_same_file(path, points.path()) {
       return report("{text}: the output would replace it")
     }
 
-    io.save_with(points.path(), add => io.reader_or_stdin(text.path()).each_line(line => {
-      line_number += 1
-      if xyz.parse(line) is some(parsed) { add(parsed.record()) }
-    }))
+    pack.pack(text.path(), points.path())
   } catch e {
     return match e {
-      xyz.Mistake(mistake) => report("{text}: line {line_number}: {mistake.message}")
+      pack.BadLine(bad) => report("{text}: line {bad.number}: {bad.mistake.message}")
       io.Error(failure) => report(failure.unquoted())
     }
   }

@@ -1,4 +1,5 @@
-import ./helpers { text_of }
+import sim
+import ./helpers { records_of, text_of }
 
 test "text reads back as the same points" (points: List<Point>) {
   expect text_of(points).lines().filter_map(line => parse(line)) == points
@@ -13,4 +14,81 @@ test "a number that would have to be changed is refused" {
   expect parse(each("1.5 2 3", "1 2147483648 3", "1 2 -2147483649", "x y z")) fails :coordinate
   expect parse("1 2 3 {each("-1", "4294967296", "0.5")}") fails :value
   expect parse(each("1", "1 2", "1 2 3 4 5", "1,2,3")) fails :field_count
+}
+
+fn plain_parse_lines(text: [u8]) -> (Parsed, List<u8>) {
+  var points = List<Point>(), lines = 0, mistake: Mistake? = none
+  for line in text.lines() {
+    lines += 1
+    found = parse(line) catch e {
+      mistake = e
+      break
+    }
+
+    if found is some(each) { points.push(each) }
+  }
+
+  (Parsed { lines, points: points.size, mistake }, records_of(points))
+}
+
+// The lines after the text keep it away from the end, where every line is parsed in the plain way.
+fn expect_plain_result(text: [u8]) {
+  for whole in [copy text, concat([text, "\n1 2 3".repeat(15)])] {
+    var records = List<u8>()
+    parsed = parse_lines(whole, edit records)
+    records.truncate(parsed.points * record_bytes)
+    expect (parsed, records) == plain_parse_lines(whole)
+  }
+}
+
+test "printed points take the quick way, and read back" (points: List<Point>) {
+  text = text_of(points)
+  var records = List.filled(points.size * record_bytes, u8(0))
+  expect parse_usual_lines(text + [0; window_bytes], edit records) == (text.size, points.size)
+  expect records == records_of(points)
+}
+
+const odd_words = [
+  "", "0", "-0", "+7", "007", "-", "--1", "1-", "1-2", "-+1", "1.5", "1e3", "x", "12345678",
+  "-123456789", "2147483647", "2147483648", "-2147483648", "-2147483649", "4294967295",
+  "4294967296", "0000000000000001", "00000000000000001", "9999999999999999", "18446744073709551617",
+]
+
+test "an odd word in any field is judged as the plain parser does" {
+  for word in odd_words {
+    for field in 0..5 {
+      var words: List<Text> = ["1", "-22", "333", "4444", ""]
+      words[field] = word
+      expect_plain_result(words.join(" "))
+    }
+  }
+}
+
+test "any byte in any place is judged as the plain parser does" {
+  for at in 0..11 {
+    for byte in 0..256 {
+      var line = copy "12 -3  45 6".bytes
+      line[at] = u8(byte)
+      expect_plain_result(line)
+    }
+  }
+}
+
+test "generated lines are judged as the plain parser does" (lines: u8) {
+  var text = ""
+  for _ in 0..lines % 12 {
+    for _ in 0..sim.one_of([0, 3, 3, 3, 4, 4, 4, 4, Sim.below(7)]) {
+      number = "{sim.one_of(["", "", "", "-"])}{Sim.below(10.pow(Sim.below(10)))}"
+      text.add(sim.one_of([" ", " ", "\t", "\r", " ".repeat(1 + Sim.below(40))]))
+      text.add(if Sim.below(20) == 0 { sim.one_of(odd_words) } else { number })
+    }
+
+    text.add(sim.one_of(["\n", "\r\n", " \n"]))
+  }
+
+  expect_plain_result(text)
+}
+
+test "the records grow from batch to batch" {
+  expect_plain_result("1 2 3 4\n".repeat(2 * batch_points + 1))
 }
