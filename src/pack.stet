@@ -1,15 +1,90 @@
 // Turns lines of text into a file of point records.
 import io
+import ./output { Output }
 import ./point { record_bytes }
+import ./relay { Page }
 import ./xyz { Mistake, Parsed }
 
 pub data BadLine { number: Size, mistake: Mistake }
 
 const byte_order_mark: [u8; 3] = [0xef, 0xbb, 0xbf]
 
+// A piece of a file is small enough to stay in one core's cache.
+const piece_bytes = 256 << 10
+
+// How far past a piece to read at first, to find the end of its last line.
+const overhang_bytes = 128
+
 // Reads standard input if there's no `text_path`.
 pub fn pack(text_path: Path?, points_path: Path) {
-  io.save_with(points_path, add => pack_stream(io.reader_or_stdin(text_path), add))
+  // An Output can't be /dev/null, which is a way to just check a text.
+  if io.stat(points_path) is some(stat) and stat.kind != :file {
+    return io.save_with(points_path, add => pack_stream(io.reader_or_stdin(text_path), add))
+  }
+
+  output.save(points_path, (take packed) => {
+    if open_regular(text_path) is some(file) { return pack_file(file, piece_bytes, packed) }
+    pack_stream(io.reader_or_stdin(text_path), records => packed.add(records))
+    packed
+  })
+}
+
+// Returns none for what has to be read in order, such as a pipe, or a file that doesn't give a
+// size.
+fn open_regular(text_path: Path?) -> io.File? {
+  path = text_path else return io.open_stdin()
+  if io.stat(path) is some(stat) and stat.kind == :file and stat.size > 0 {
+    io.open(path)
+  } else {
+    none
+  }
+}
+
+type Progress { packed: Output, lines: Size = 0 }
+
+fn pack_file(file: io.File, piece_size: Size, take packed: Output) -> Output {
+  require piece_size > 0
+
+  size = file.size()
+  start = if file.read_exact(0, byte_order_mark.size) == byte_order_mark {
+    byte_order_mark.size
+  } else {
+    0
+  }
+
+  var progress = relay.run(
+    List.filled_by((size - start).ceil_div(piece_size), index => start + index * piece_size),
+    Progress { packed },
+    (from, edit text, edit records) => {
+      piece = Piece { from, to: min(from + piece_size, size), is_first: from == start }
+      (first, end) = piece.read_lines(file, size, edit text)
+      parsed = xyz.parse_lines(text.bytes()[first..end], edit records.room)
+      records.size = parsed.points * record_bytes
+      parsed
+    },
+    (edit so_far, records, parsed) => {
+      count_lines(edit so_far.lines, parsed)
+      so_far.packed.add(records)
+    },
+  )
+
+  take progress.packed
+}
+
+// A range of a file. It owns the line after each of its line feeds, however far that goes.
+data Piece { from: Size, to: Size, is_first: Bool }
+
+// Returns where the piece's lines start and end in `text`.
+fn Piece.read_lines(self, file: io.File, file_size: Size, edit text: Page) -> (Size, Size) {
+  own = @to - @from
+  text.read_more(file, @from, min(own + overhang_bytes, file_size - @from))
+  first = if @is_first { 0 } else { (text.bytes()[..own].find('\n') else return (0, 0)) + 1 }
+  loop {
+    if text.bytes()[own..].find('\n') is some(at) { return (first, own + at + 1) }
+    next = @from + text.size
+    if next == file_size { return (first, text.size) }
+    text.read_more(file, next, min(text.size, file_size - next))
+  }
 }
 
 fn pack_stream(take reader: io.Reader, add: fn([u8]) fails io.Error) {

@@ -86,7 +86,7 @@ pub fn OrderedFile.read<S: Owned>(
         page.size = printing.print(scratch.bytes(), edit page.room)
       }
     },
-    (edit so_far, bytes) => deliver(edit so_far, bytes),
+    (edit so_far, bytes, _) => deliver(edit so_far, bytes),
   )
 }
 
@@ -102,9 +102,8 @@ fn OrderedFile.blocks_in(self, wanted: Bounds, through: Level) -> List<(Block, E
 
 fn OrderedFile.load(self, block: Block, entry: Entry, wanted: Bounds, edit page: relay.Page) {
   page.reserve(@block_points * record_bytes)
-  page.resize(block.count * record_bytes)
+  page.read_more(@file, block.at, block.count * record_bytes)
   edit records = page.bytes()
-  if @file.read_at(block.at, edit records) < records.size { fail @file.error(:changed) }
   if layout.checksum_of(records) != entry.checksum { fail Unreadable.bad_block(block.at) }
 
   is_all_wanted = wanted.union(entry.bounds) == wanted

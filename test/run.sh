@@ -36,6 +36,17 @@ fi
 expect_exit 0 sh -c '{ "$PROGRAM" read many-ordered --text; echo $? >&2; } | head -n 1'
 [ "$(cat err)" = 141 ] || { echo "a closed pipe gave $(cat err)"; exit 1; }
 
+# A text packs the same from a file, from standard input and through a pipe.
+"$PROGRAM" read many-ordered --text > text
+expect_exit 0 "$PROGRAM" pack text from-file
+expect_exit 0 "$PROGRAM" pack - from-stdin < text
+cat text | expect_exit 0 "$PROGRAM" pack - from-pipe
+for packed in from-file from-stdin from-pipe; do tail -c 8000000 many-ordered | cmp - $packed; done
+expect_exit 0 "$PROGRAM" pack text /dev/null
+echo 1 2 >> text
+expect_exit 1 "$PROGRAM" pack text from-file
+expect_text err 'line 500001:'
+
 # The directory for a terabyte wouldn't fit in 16M. The file is sparse, so it takes no space.
 dd if=/dev/null of=huge bs=1048576 seek=1048576 2> err
 expect_exit 1 "$PROGRAM" build huge ordered --memory 16M

@@ -1,0 +1,35 @@
+// Saves a large file whole or not at all, and keeps the disk busy while the rest is being made.
+import file_changes { Writer }
+import io
+import tasks
+
+// Left alone, the system would only start writing at the last sync, which then takes as long again.
+const bytes_between_syncs = 32 << 20
+
+pub type Output { writer: Writer, sync_started_at: Size = 0 }
+
+// `fill` has to return the Output that it's given, which can be a fold's accumulator meanwhile.
+pub fn save<E>(path: Path, fill: fn(take Output) -> Output fails E | io.Error) {
+  file_changes.save_by_writer(path, (edit writer) => {
+    var filled = fill(Output { writer: writer.take() })
+
+    // This waits for any sync that's under way and reports its failure. The save then makes its
+    // own.
+    if filled.sync_started_at > 0 { filled.writer.sync() }
+    writer = take filled.writer
+  })
+}
+
+pub fn Output.add(edit self, bytes: [u8]) {
+  @writer.add(bytes)
+  if @writer.position() - @sync_started_at >= bytes_between_syncs { @start_sync() }
+}
+
+pub fn Output.rewrite(edit self, at: Size, bytes: [u8]) { @writer.rewrite(at, bytes) }
+
+// A sync that times out keeps running on another thread.
+fn Output.start_sync(edit self) {
+  @sync_started_at = @writer.position()
+  @writer.flush()
+  tasks.limit_waits(20us, () => @writer.sync()) catch io.Error { reason: :busy, .. } {}
+}

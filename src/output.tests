@@ -1,0 +1,27 @@
+import system { FakeDisk }
+
+with Fs, Disk, FileInfo, FileControl = FakeDisk.new()
+
+fn save_with_an_early_sync() {
+  save("out", (take output) => {
+    output.add("before, ")
+    output.start_sync()
+    output.add("after")
+    output
+  })
+}
+
+test "a file whose early sync was left running is still durable once it's saved" {
+  Disk.sync_yielding.answer_next(:timed_out)
+  save_with_an_early_sync()
+  Disk.restart(each(0..9))
+  expect io.read_text("out") == "before, after"
+}
+
+test "nothing is saved if an early sync fails, whether at once or later" {
+  io.save("out", "earlier")
+  if each(false, true) { Disk.sync_yielding.answer_next(:timed_out) }
+  Disk.sync_yielding.answer_next(:failed(:full))
+  expect save_with_an_early_sync() fails io.Error { reason: :full, .. }
+  expect io.read_text("out") == "earlier"
+}

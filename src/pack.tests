@@ -1,0 +1,48 @@
+import sim
+import system { FakeDisk, FakeStdin }
+
+with Fs, Disk, FileInfo, FileControl = FakeDisk.new(), Stdin = FakeStdin.new("")
+
+fn plain_pack() {
+  var number: Size = 0
+  io.save_with("points", add => io.open("text").each_line(line => {
+    number += 1
+    found = xyz.parse(line) catch mistake { fail BadLine { number, mistake } }
+    if found is some(each) { add(each.record()) }
+  }))
+}
+
+type Outcome = packed(List<u8>) | refused(BadLine)
+
+fn outcome_of(work: fn() fails BadLine | io.Error) -> Outcome {
+  work() catch BadLine(bad) { return :refused(bad) }
+  :packed(io.read("points"))
+}
+
+fn expect_plain_outcome(text: [u8], piece_size: Size) {
+  io.save("text", text)
+  expected = outcome_of(plain_pack)
+  expect expected == outcome_of(() => {
+    output.save("points", (take packed) => pack_file(io.open("text"), piece_size, packed))
+  })
+
+  expect expected
+    == outcome_of(() => io.save_with("points", add => pack_stream(io.reader("text"), add)))
+}
+
+test "wherever a text is cut, it packs as it does line by line" (lines: u8, piece_size: u8) {
+  var text = sim.one_of([List<u8>(), byte_order_mark.list()])
+  for n in 0..lines % 20 {
+    padding = " ".repeat(sim.one_of([0, 0, 0, Sim.below(3 * overhang_bytes)]))
+    text.extend(if Sim.below(30) == 0 { "1 2" } else { sim.one_of(["", "{n} -2 {padding}3 4"]) })
+    text.extend(sim.one_of(["\n", "\r\n"]))
+  }
+
+  text.extend(sim.one_of(["", "7 8 9"]))
+  expect_plain_outcome(text, 1 + Int(piece_size))
+}
+
+test "a byte-order mark is only dropped at the start" {
+  expect_plain_outcome(byte_order_mark, 1)
+  expect_plain_outcome(concat([byte_order_mark, "1 2 3\n", byte_order_mark, "4 5 6"]), each(1..12))
+}
