@@ -31,9 +31,10 @@ fn plain_parse_lines(text: [u8]) -> (Parsed, List<u8>) {
   (Parsed { lines, points: points.size, mistake }, records_of(points))
 }
 
-// The lines after the text keep it away from the end, where every line is parsed in the plain way.
+// The lines around the text keep it away from the ends, where every line is parsed in the plain
+// way.
 fn expect_plain_result(text: [u8]) {
-  for whole in [copy text, concat([text, "\n1 2 3".repeat(15)])] {
+  for whole in [copy text, concat(["1 2 3\n".repeat(4), text, "\n1 2 3".repeat(15)])] {
     var records = List<u8>()
     parsed = parse_lines(whole, edit records)
     records.truncate(parsed.points * record_bytes)
@@ -41,17 +42,12 @@ fn expect_plain_result(text: [u8]) {
   }
 }
 
-test "printed points take the quick way, and read back" (points: List<Point>) {
-  text = text_of(points)
-  var records = List.filled(points.size * record_bytes, u8(0))
-  expect parse_usual_lines(text + [0; window_bytes], edit records) == (text.size, points.size)
-  expect records == records_of(points)
-}
-
 const odd_words = [
   "", "0", "-0", "+7", "007", "-", "--1", "1-", "1-2", "-+1", "1.5", "1e3", "x", "12345678",
   "-123456789", "2147483647", "2147483648", "-2147483648", "-2147483649", "4294967295",
-  "4294967296", "0000000000000001", "00000000000000001", "9999999999999999", "18446744073709551617",
+  "4294967296", "4299999999", "4300000000", "-4294967295", "00000000001", "-00000000001",
+  "1000000000001", "+", "+-1", "0000000000000001", "00000000000000001", "9999999999999999",
+  "18446744073709551617",
 ]
 
 test "an odd word in any field is judged as the plain parser does" {
@@ -90,5 +86,5 @@ test "generated lines are judged as the plain parser does" (lines: u8) {
 }
 
 test "the records grow from batch to batch" {
-  expect_plain_result("1 2 3 4\n".repeat(2 * batch_points + 1))
+  expect_plain_result("1 2 3 4\n".repeat(2 * scanning.max_points + 1))
 }

@@ -1,0 +1,20 @@
+// xyz.tests compares whole texts with the plain parser. This checks that the quick way is taken.
+import ./helpers { records_of, text_of }
+import ./point { Point }
+
+fn expect_usual(lines: [u8], points: [Point]) {
+  text = concat(["\n".repeat(slot_bytes), lines, " ".repeat(window_bytes)])
+  var records = [u8(0); max_points * record_bytes], scanner = Scanner.new()
+  batch = scanner.scan(text, slot_bytes, edit records)
+  expect batch.is_usual and batch.end == slot_bytes + lines.size
+  expect records[..batch.points * record_bytes] == records_of(points)
+}
+
+test "printed points are usual, and read back" (first: Point, others: List<Point>) {
+  points = [first] + others.first_items(max_points - 1)
+  expect_usual(text_of(points), points)
+}
+
+test "so are tabs, plus signs, missing values, blank lines and Windows's line endings" {
+  expect_usual(" +1\t-2  003\r\n\r\n", [Point { x: 1, y: -2, z: 3 }])
+}
