@@ -1,11 +1,11 @@
 // Turns a file of point records into an ordered file.
 import cores
-import file_changes
 import io
 import ./chunks { Budget }
 import ./key { BitCount }
 import ./levels { Levels }
 import ./octree { Octree }
+import ./output
 import ./point { Bounds, record_bytes }
 import ./runs { Run }
 import ./spill
@@ -33,13 +33,15 @@ pub fn build(input_path: Path, output_path: Path, budget: Budget, spill_folder: 
   }
 
   // The output is begun first, so that a wrong path is reported before the long work.
-  file_changes.save_by_writer(output_path, (edit writer) => {
+  output.save(output_path, (take ordered) => {
     var (given, sorted) = input.fail_if_changed(() => {
       found = survey(input, count, budget)
       (found, sort_input(input, count, Octree.around(found.bounds), budget, spill_folder))
     })
 
-    if sorted.write(edit writer) != given.fingerprint { fail Problem.points_differ }
+    var written = sorted.write(ordered)
+    if written.fingerprint != given.fingerprint { fail Problem.points_differ }
+    take written.file
   })
 }
 

@@ -3,11 +3,12 @@
 // The levels can't go straight to the output, since where one starts isn't known until the last
 // chunk has been sorted.
 import cores
-import file_changes { Writer }
+import file_changes
 import io
 import ./key { Key, key_bytes }
 import ./layout { Entry, Header, PointCount }
 import ./octree { Level, Octree, max_levels }
+import ./output { Output }
 import ./point { record_bytes }
 import ./radix
 import ./runs { Run }
@@ -85,7 +86,7 @@ fn Levels.append(edit self, level: Level, keys: [u8]) {
 const bookkeeping_bytes_per_block = 4 * 2 * 28
 
 // The output so far, and what its directory will say.
-type Output { writer: Writer, entries: List<Entry> = [], fingerprint: u64 = 0 }
+pub data Written { file: Output, entries: List<Entry> = [], fingerprint: u64 = 0 }
 
 type FinishedBlock { records: List<u8>, entry: Entry, fingerprint: u64 }
 
@@ -95,20 +96,20 @@ pub fn memory_to_write(point_count: Size, workers: Int) -> Int {
   layout.points_per_block(point_count) * (4 * workers * record_bytes + bookkeeping_bytes_per_block)
 }
 
-// Writes the whole ordered file, and returns the fingerprint of the points that it wrote.
-pub fn Levels.write(edit self, edit writer: Writer) -> u64 {
+// Writes the whole ordered file.
+pub fn Levels.write(edit self, take into: Output) -> Written {
   header = Header { tree: @tree, counts: @counts }
-  writer.add(header.encode())
-  writer.add(List.filled(header.directory_bytes(), u8(0)))
+  into.add(header.encode())
+  into.add(List.filled(header.directory_bytes(), u8(0)))
 
-  var output = Output { writer: writer.take() }
+  var written = Written { file: into }
   blocks = header.blocks()
   for level, file in @files {
     level_at = header.bytes_through(level) - header.counts[level] * record_bytes
-    output = cores.fold(
+    written = cores.fold(
       blocks.filter(block => block.level == level),
       :in_order,
-      output,
+      written,
       block => {
         first = (block.at - level_at) / record_bytes
         records = read_records(header.tree, Run { file, form: :keys, first, count: block.count })
@@ -118,19 +119,18 @@ pub fn Levels.write(edit self, edit writer: Writer) -> u64 {
           records,
         }
       },
-      (edit output_so_far, take block) => {
-        output_so_far.writer.add(block.records)
-        output_so_far.entries.push(block.entry)
-        output_so_far.fingerprint +%= block.fingerprint
+      (edit so_far, take block) => {
+        so_far.file.add(block.records)
+        so_far.entries.push(block.entry)
+        so_far.fingerprint +%= block.fingerprint
       },
     )
 
     file.resize(0)  // The next level may need the disk space.
   }
 
-  output.writer.rewrite(layout.header_bytes, layout.encode_directory(output.entries))
-  writer = take output.writer
-  output.fingerprint
+  written.file.rewrite(layout.header_bytes, layout.encode_directory(written.entries))
+  written
 }
 
 fn read_records(tree: Octree, run: Run) -> List<u8> {

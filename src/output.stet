@@ -4,7 +4,7 @@ import io
 import tasks
 
 // Left alone, the system would only start writing at the last sync, which then takes as long again.
-const bytes_between_syncs = 32 << 20
+const bytes_between_syncs = 64 << 20
 
 pub type Output { writer: Writer, sync_started_at: Size = 0 }
 
