@@ -1,4 +1,5 @@
 // Helpers that several modules' tests share.
+import ./key { Key }
 import ./point { Bounds, Point }
 import ./printing
 
@@ -22,4 +23,10 @@ pub fn text_of(points: [Point]) -> List<u8> {
   size = printing.print(records_of(points), edit text)
   text.truncate(size)
   text
+}
+
+pub fn stored<n>(keys: [Key]) -> List<u8> {
+  var bytes = List.filled(keys.size * n, u8(0))
+  for index, each in keys { each.store<n>(edit bytes, index) }
+  bytes
 }

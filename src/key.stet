@@ -3,6 +3,7 @@
 // From the top, a key has one bit each of x, y and z for each halving of space, and then the 32
 // bits of the value. So the points of a cube share their leading bits, and sorting puts them side
 // by side. A key holds the whole point, so equal keys are identical points, and ties need no rule.
+import cpu/simd512
 
 pub const key_bytes = 16
 pub const value_bits = 32
@@ -102,15 +103,15 @@ proof fn nearer_keys_share_more(a: Key, b: Key, c: Key) {
   claim a.differing_bits(b) <= a.differing_bits(c) by bits
 }
 
-// Returns how many bits are left after the leading bits that `first` and all the keys share.
-pub simd fn differing_bits(first: Key, keys: [Key]) -> BitCount {
-  var high = u64(0), low = u64(0)
-  for key in keys {
-    high |= key.high ^ first.high
-    low |= key.low ^ first.low
-  }
+inline fn Key.bits_from(self, shift: Int) -> u64 {
+  require 0 <= shift < 128
 
-  Key { high, low }.differing_bits(Key { high: 0, low: 0 })
+  // The second case takes two shifts, since one of 64 places isn't allowed.
+  if shift >= 64 {
+    @high >> (shift - 64)
+  } else {
+    ((@high <<% 1) <<% (63 - shift)) | (@low >> shift)
+  }
 }
 
 pub const max_digit_bits = 21
@@ -132,28 +133,50 @@ pub fn Digit.leading(differing: BitCount, max_width: DigitWidth) -> Digit {
 pub inline fn Digit.range(self) -> Size { 1 << @width }
 
 pub inline fn Digit.of(self, key: Key) -> Size {
-  bits = if @shift >= 64 {
-    key.high >> (@shift - 64)
-  } else {
-    // This takes two shifts, since one of 64 places isn't allowed.
-    ((key.high <<% 1) <<% (63 - @shift)) | (key.low >> @shift)
+  Int(key.bits_from(@shift) & ((u64(1) << @width) - 1))
+}
+
+// Spill files hold keys of `n` bytes, in a form that's never kept beyond one run of the program. A
+// key takes 16 bytes, or 8 if its high half is 0.
+pub inline fn load<n>(bytes: [u8], index: Size) -> Key {
+  require n is 8 | 16, (index + 1) * n <= bytes.size
+
+  Key {
+    high: if n == 8 { 0 } else { bytes.load_le64(index * n + 8) },
+    low: bytes.load_le64(index * n),
+  }
+}
+
+pub inline fn Key.store<n>(self, edit bytes: [u8], index: Size) {
+  require n == 16 or (n == 8 and @high == 0), (index + 1) * n <= bytes.size
+
+  bytes.store_le64(index * n, @low)
+  if n == 16 { bytes.store_le64(index * n + 8, @high) }
+}
+
+// Returns a stored key without its lowest `shift` bits, as far as it fits.
+pub inline fn bits_from<n>(bytes: [u8], index: Size, shift: Int) -> u64 {
+  if n == 8 { load<n>(bytes, index).low >> shift } else { load<n>(bytes, index).bits_from(shift) }
+}
+
+pub inline fn Digit.of_stored<n>(self, bytes: [u8], index: Size) -> Size {
+  Int(bits_from<n>(bytes, index, @shift) & ((u64(1) << @width) - 1))
+}
+
+// Returns how many bits are left after the leading bits that all the stored keys share.
+pub simd fn differing_bits<n>(bytes: [u8]) -> BitCount {
+  require bytes.size >= n
+
+  simd512.enable()
+  first = load<n>(bytes, 0)
+  var high = u64(0), low = u64(0)
+  for index in 0..bytes.size / n {
+    key = load<n>(bytes, index)
+    high |= key.high ^ first.high
+    low |= key.low ^ first.low
   }
 
-  Int(bits & ((u64(1) << @width) - 1))
-}
-
-// Spill files hold keys in this form, which is never kept beyond one run of the program.
-pub inline fn load(bytes: [u8], index: Size) -> Key {
-  require (index + 1) * key_bytes <= bytes.size
-
-  Key { high: bytes.load_le64(index * key_bytes), low: bytes.load_le64(index * key_bytes + 8) }
-}
-
-pub inline fn Key.store(self, edit bytes: [u8], index: Size) {
-  require (index + 1) * key_bytes <= bytes.size
-
-  bytes.store_le64(index * key_bytes, @high)
-  bytes.store_le64(index * key_bytes + 8, @low)
+  Key { high, low }.differing_bits(Key { high: 0, low: 0 })
 }
 
 // Keys in one cell of a grid differ in fewer bits than before, so splitting can't go on forever.

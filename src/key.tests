@@ -1,3 +1,5 @@
+import ./helpers { stored }
+
 // Bit 0 is the lowest.
 fn Key.bit(self, position: Int) -> Int {
   if position >= 128 { return 0 }
@@ -28,5 +30,5 @@ test "the differing bits end at the highest one that differs" (first: Key, keys:
     if keys.any(key => key.bit(position) != first.bit(position)) { expected = position + 1 }
   }
 
-  expect differing_bits(first, keys) == expected
+  expect differing_bits<16>(stored<16>([first] + keys)) == expected
 }

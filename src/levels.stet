@@ -25,7 +25,11 @@ pub type SortedChunk {
 pub fn sort_chunk(tree: Octree, take keys: List<Key>) -> SortedChunk {
   require keys.size > 0
 
-  radix.sort(edit keys)
+  var stored = List.filled((keys.size + radix.padding) * key_bytes, u8(0))
+  var spare = List.filled(stored.size, u8(0))
+  for index, each in keys { each.store<16>(edit stored, index) }
+  radix.sort<16>(edit stored, edit spare, u32(keys.size))
+  for index, edit each in keys { each = key.load<16>(stored, index) }
 
   var cursors = [Size(0); max_levels]
   for at in 1..keys.size { cursors[tree.level_after(keys[at - 1], keys[at])] += 1 }
@@ -36,7 +40,7 @@ pub fn sort_chunk(tree: Octree, take keys: List<Key>) -> SortedChunk {
   var others = List.filled(total * key_bytes, u8(0))
   for at in 1..keys.size {
     edit cursor = cursors[tree.level_after(keys[at - 1], keys[at])]
-    keys[at].store(edit others, cursor)
+    keys[at].store<16>(edit others, cursor)
     cursor += 1
   }
 
@@ -62,7 +66,7 @@ pub fn Levels.add(edit self, chunk: SortedChunk) {
   // The very first point represents the root cube.
   first_level = if @last_key is some(last) { @tree.level_after(last, chunk.first) } else { 0 }
   var first = [u8(0); key_bytes]
-  chunk.first.store(edit first, 0)
+  chunk.first.store<16>(edit first, 0)
   @append(first_level, first)
 
   var start: Size = 0

@@ -1,9 +1,16 @@
 import random
+import ./helpers { stored }
+import ./key { Key }
 
 fn expect_sorts(keys: [Key]) {
-  var sorted = copy keys
-  sort(edit sorted)
-  expect sorted == keys.sorted_by(each => (each.high, each.low))
+  expect_sorts_as<16>(keys)
+  expect_sorts_as<8>(keys.map(each => Key { high: 0, low: each.high }))
+}
+
+fn expect_sorts_as<n>(keys: [Key]) {
+  var sorted = stored<n>(keys) + [0; padding * n], spare = List.filled(sorted.size, u8(0))
+  sort<n>(edit sorted, edit spare, u32(keys.size))
+  expect sorted[..keys.size * n] == stored<n>(keys.sorted_by(each => (each.high, each.low)))
 }
 
 test "any short list is sorted" (keys: List<Key>) { expect_sorts(keys) }

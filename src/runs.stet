@@ -32,7 +32,7 @@ pub fn Run.each_batch<E>(self, visit: fn([Key]) fails E) {
   read_batches(@file, @first, @count, bytes => {
     edit batch = keys[..bytes.size / key_bytes]
     match @form {
-      :keys => for index, edit each in batch { each = key.load(bytes, index) }
+      :keys => for index, edit each in batch { each = key.load<16>(bytes, index) }
       :records(tree) => {
         if not tree.bounds.has_all(bytes) { fail @file.error(:changed) }
         convert_records(tree, bytes, edit batch)
@@ -61,7 +61,9 @@ pub fn Run.differing_bits(self, workers: Int) -> BitCount {
     BitCount(0),
     stripe => {
       var differing: BitCount = 0
-      stripe.each_batch(keys => { differing = max(differing, key.differing_bits(first, keys)) })
+      stripe.each_batch(
+        keys => for each in keys { differing = max(differing, first.differing_bits(each)) }
+      )
       differing
     },
     (edit most, take differing) => { most = max(most, differing) },

@@ -124,7 +124,7 @@ fn Outlets.distribute(edit self, stripe: Run, grid: Digit, chunk_of_cell: [u32],
     keys => for each in keys {
       chunk = Int(chunk_of_cell[grid.of(each)])
       if chunk == no_chunk { fail stripe.file.error(:changed) }
-      each.store(edit @buffers, chunk * @buffer_points + @buffered[chunk])
+      each.store<16>(edit @buffers, chunk * @buffer_points + @buffered[chunk])
       @buffered[chunk] += 1
       if @buffered[chunk] == @buffer_points { @flush(chunk, stripe, files) }
     }
