@@ -12,6 +12,8 @@ pub type BitCount = Int where 0 <= it <= 128
 
 pub data Key { high: u64, low: u64 }
 
+pub const zero_key = Key { high: 0, low: 0 }
+
 // A point whose coordinates are measured from the octree's lowest corner.
 pub data Offset { x: u32, y: u32, z: u32, value: u32 }
 
@@ -71,6 +73,42 @@ pub inline fn Key.differing_bits(self, other: Key) -> BitCount {
 
   high = @high ^ other.high
   if high != 0 { 64 + high.bit_width() } else { (@low ^ other.low).bit_width() }
+}
+
+pub fn Key.next(self) -> Key {
+  if @low == u64.max_value() {
+    Key { high: @high + 1, low: 0 }
+  } else {
+    Key { ..self, low: @low + 1 }
+  }
+}
+
+pub inline fn Key.previous(self) -> Key { Key { high: @high - u64(@low == 0), low: @low -% 1 } }
+
+// The keys from `first` to `last`, including both.
+pub data KeyRange { first: Key, last: Key }
+
+pub inline fn KeyRange.has(self, key: Key) -> Bool {
+  not (key.is_before(@first) | @last.is_before(key))
+}
+
+pub fn KeyRange.differing_bits(self) -> BitCount { @first.differing_bits(@last) }
+
+// Returns the keys that differ from this one in only their lowest `bits`, which are a box in space.
+pub fn Key.box(self, bits: BitCount) -> KeyRange {
+  tested claim result.has(self) and result.differing_bits() == bits
+
+  (high, low) = (ones(max(bits - 64, 0)), ones(min(bits, 64)))
+  KeyRange {
+    first: Key { high: @high & ~high, low: @low & ~low },
+    last: Key { high: @high | high, low: @low | low },
+  }
+}
+
+inline fn ones(count: Int) -> u64 {
+  require 0 <= count <= 64
+
+  if count == 0 { 0 } else { u64.max_value() >> (64 - count) }
 }
 
 // Whether two points are in the same cube that's 2^scale units wide.
@@ -176,7 +214,7 @@ pub simd fn differing_bits<n>(bytes: [u8]) -> BitCount {
     low |= key.low ^ first.low
   }
 
-  Key { high, low }.differing_bits(Key { high: 0, low: 0 })
+  Key { high, low }.differing_bits(zero_key)
 }
 
 // Keys in one cell of a grid differ in fewer bits than before, so splitting can't go on forever.
