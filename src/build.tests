@@ -10,6 +10,7 @@ with Fs, Disk, FileInfo, FileControl = FakeDisk.new()
 // A budget so small that a few dozen points need everything that billions do.
 data TinyBudget {
   chunk_points: Int where 1 <= it <= 40,
+  sample_spacing: Int where 1 <= it <= 8,
   grid_bits: Int where 1 <= it <= 12,
   workers: Int where 1 <= it <= 4,
 }
@@ -18,6 +19,7 @@ fn TinyBudget.budget(self) -> Budget {
   Budget {
     working_bytes: 1 << 20,
     chunk_points: @chunk_points,
+    sample_spacing: @sample_spacing,
     grid_bits: @grid_bits,
     workers: @workers,
   }
@@ -26,7 +28,7 @@ fn TinyBudget.budget(self) -> Budget {
 // Builds a file, and returns the points in each of its levels.
 fn levels_from(points: [Point], budget: Budget) -> List<List<Point>> {
   io.save("in", records_of(points))
-  build("in", "out", budget, ".")
+  build("in", "out", _ => budget, ".")
   bytes = io.read("out")
   header = layout.decode_header(bytes)
   var found = List<List<Point>>(), start = header.points_at()
@@ -72,14 +74,18 @@ test "no point is lost, no cube is missed or crowded, and no cube's points are s
   }
 }
 
-const four_at_a_time = Budget { working_bytes: 1 << 20, chunk_points: 4, grid_bits: 12, workers: 2 }
+const four_at_a_time = Budget {
+  working_bytes: 1 << 20,
+  chunk_points: 4,
+  sample_spacing: 100,
+  grid_bits: 12,
+  workers: 2,
+}
 
-test "a pile of identical points is split only once" {
+test "a pile of identical points is only counted" {
   pile = List.filled(20_000, Point { x: -3, y: 8, z: 5, value: 9 })
   expect levels_from(pile, four_at_a_time) == [pile[..1].list(), pile[1..].list()]
-
-  // There's a file for each of the two levels, and one for the only chunk.
-  expect temporary_files_made() == 3
+  expect temporary_files_made() == 0
 }
 
 fn temporary_files_made() -> Int { Disk.unlink.calls.size }

@@ -1,20 +1,32 @@
 // Decides how much goes in memory at once, and which cells of a coarse grid go there together.
-import ./key { DigitWidth, key_bytes, max_digit_bits }
+import ./key { DigitWidth, key_bytes }
+import ./layout
+import ./point { record_bytes }
 
-// Fewer cells than this would take too many rounds to split a dense spot.
-const min_grid_bits = 12
+// A chunk of this many points is sorted within one core's cache, which is faster than any larger
+// one.
+const cached_points = 1 << 16
+
+// A huge cloud gets larger chunks, since each takes some memory for its counts and buffers.
+const wanted_chunks = 4096
+const bytes_per_chunk = 512
+
+// With fewer, a cell would often turn out to have twice the points that the sample suggested.
+pub const samples_per_cell = 16
 
 // It isn't worth handing another core fewer points than this.
-const min_shared_points = 4096
+const min_shared_points = 16_384
 
 // Each worker needs this much, so a small budget uses fewer cores. Half of it is set aside for the
 // program's code, the batches being read, and freed memory that the allocator keeps.
 const min_worker_bytes = 16 << 20
 const reserved_worker_bytes = min_worker_bytes / 2
 
-// A core holds two copies of the chunk that it's sorting, and may have three more waiting to be
-// written. One more leaves the allocator some slack.
-const chunks_per_worker = 6
+// A core holds two copies of the chunk that it's sorting. The room for a third is for bookkeeping.
+const chunks_per_worker = 3
+
+// A block is in four lists, each of which may have grown to twice its size.
+const bytes_per_block = 4 * 2 * 28
 
 // More would only make the chunks smaller, since the disk can't keep up with this many.
 const max_workers = 8
@@ -24,37 +36,53 @@ pub type Workers = Int where 1 <= it <= max_workers
 
 pub data Budget {
   working_bytes: Int,  // the memory that isn't set aside
-  chunk_points: Int where it > 0,
-  grid_bits: DigitWidth,  // the grid has 2^grid_bits cells
+  chunk_points: Int where 0 < it <= u32.max_value(),  // a chunk with more is overfull
+  join_points: Int = cached_points,  // cells aren't joined beyond this
+  sample_spacing: Int where it > 0,  // the grid is fitted to one point in this many
+  grid_bits: DigitWidth = 14,  // overfull chunks are split into about 2^grid_bits cells
   workers: Workers,
 }
 
-pub fn Budget.of(memory: Memory, core_count: Int) -> Budget {
+pub fn Budget.of(memory: Memory, core_count: Int, count: Size) -> Budget {
   require core_count > 0
-  claim result.working_bytes + reserved_worker_bytes * result.workers == memory
-  claim result.chunk_points * key_bytes * chunks_per_worker * result.workers <= result.working_bytes
+  tested claim result.working_bytes + reserved_worker_bytes * result.workers == memory
+  tested claim result.chunk_points * key_bytes * chunks_per_worker * result.workers
+    <= result.working_bytes
 
-  workers = min(min(core_count, max_workers), memory / min_worker_bytes)
+  most =
+    min(min(core_count, max_workers), min(memory / min_worker_bytes, 1 + count / min_shared_points))
+
+  // Fewer workers have larger chunks, and so fewer to keep track of.
+  for workers in reverse 2..=most {
+    budget = Budget.among(workers, memory, count)
+    if count / budget.chunk_points <= budget.working_bytes / chunks_per_worker / bytes_per_chunk {
+      return budget
+    }
+  }
+
+  Budget.among(1, memory, count)
+}
+
+fn Budget.among(workers: Workers, memory: Memory, count: Size) -> Budget {
+  require workers <= memory / min_worker_bytes
+
   working_bytes = memory - reserved_worker_bytes * workers
-  chunk_points = working_bytes / (key_bytes * chunks_per_worker) / workers
+  chunk_points = min(working_bytes / (key_bytes * chunks_per_worker) / workers, u32.max_value())
 
-  // Each worker has a count for each cell, which this keeps smaller than a chunk.
-  grid_bits = chunk_points.bit_width().clamp(min_grid_bits, max_digit_bits)
-  Budget { working_bytes, chunk_points, grid_bits, workers }
+  // A small cloud is still cut into enough chunks to keep every core busy.
+  shared_points = (count / (4 * workers)).clamp(min_shared_points, cached_points)
+  join_points = min(max(shared_points, count / wanted_chunks), chunk_points)
+  sample_spacing = min(join_points, chunk_points / 2) / samples_per_cell
+  Budget { working_bytes, chunk_points, join_points, sample_spacing, workers }
 }
 
-// A small run gets a small grid, since clearing and adding up the cells would cost more than its
-// points do.
-pub fn Budget.grid_bits_for(self, count: Size) -> DigitWidth {
-  min(@grid_bits, max(count.bit_width() - 6, min_grid_bits))
-}
+// A worker's buffers can take as much memory as the chunk that it will sort later.
+pub fn Budget.buffer_bytes(self) -> Size { 2 * key_bytes * @chunk_points }
 
-// Returns how many points to join into a chunk. A run that's only a little too large is still cut
-// into enough chunks to keep every core busy.
-pub fn Budget.join_limit_for(self, count: Size) -> Int {
-  claim 0 < result <= @chunk_points
-
-  min(@chunk_points, max(count / (4 * @workers), min_shared_points))
+// Whether there's memory to write the output. It has about as many blocks as a block has points,
+// and each worker may have four blocks waiting to be written.
+pub fn Budget.can_write(self, count: Size) -> Bool {
+  layout.points_per_block(count) * (4 * @workers * record_bytes + bytes_per_block) <= @working_bytes
 }
 
 // The cells from `first_cell` up to `end_cell`, in Z-order, and how many points they hold.

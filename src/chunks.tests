@@ -23,14 +23,19 @@ test "chunks are in order, hold their cells' points, and can't be joined further
   }
 }
 
-test "every amount of memory gives a budget" (memory: Memory, other_cores: u8) {
-  budget = Budget.of(memory, Int(other_cores) + 1)
+test "every amount of memory gives a budget" (memory: Memory, other_cores: u8, count: Size) {
+  budget = Budget.of(memory, Int(other_cores) + 1, count)
   expect budget.chunk_points > 80_000
   expect 8 << budget.grid_bits <= budget.chunk_points * key_bytes
 }
 
-test "a run that's only just too large gets a small grid, and chunks for every core" {
-  budget = Budget { working_bytes: 1 << 29, chunk_points: 1 << 20, grid_bits: 21, workers: 4 }
-  expect budget.grid_bits_for(1 << 21) == 16 and budget.grid_bits_for(1 << 30) == 21
-  expect budget.join_limit_for(1 << 21) == 1 << 17 and budget.join_limit_for(1 << 30) == 1 << 20
+test "a small cloud gets chunks for every core, and a huge one gets larger chunks" {
+  expect Budget.of(512 << 20, 4, 1 << 19).join_points == 1 << 15
+  expect Budget.of(512 << 20, 4, 1 << 27).join_points == cached_points
+  expect Budget.of(512 << 20, 4, 1 << 32).join_points == 1 << 20
+}
+
+test "a tiny cloud gets one core, and so does one that's huge for its memory" {
+  expect [100, 100_000_000, 20_000_000_000].map(count => Budget.of(64 << 20, 4, count).workers)
+    == [1, 4, 1]
 }

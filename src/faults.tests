@@ -12,7 +12,13 @@ import ./helpers { records_of }
 import ./point { Point }
 
 // With this budget, `cloud` has chunks that fit, an overfull one and a pile.
-const budget = Budget { working_bytes: 1 << 20, chunk_points: 3, grid_bits: 3, workers: 2 }
+const budget = Budget {
+  working_bytes: 1 << 20,
+  chunk_points: 3,
+  sample_spacing: 1,
+  grid_bits: 3,
+  workers: 2,
+}
 
 fn cloud(value: u32) -> List<u8> {
   places =
@@ -23,7 +29,7 @@ fn cloud(value: u32) -> List<u8> {
 // It's like the real build command, whose smallest budget would need far larger inputs.
 fn main() -> u8 {
   [input, output] = Env.args() else return 2
-  build.build("{input}", "{output}", budget, ".") catch e {
+  build.build("{input}", "{output}", _ => budget, ".") catch e {
     return match e {
       build.Problem(problem) => io.report(1, "{system.unquoted_line(problem.name)}")
       io.Error(failure) => io.report(1, "{system.unquoted_line(failure.reason.name)}")

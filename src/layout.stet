@@ -80,13 +80,6 @@ pub inline fn Header.each_block(self, through: Level, visit: fn(Size, Block)) {
   }
 }
 
-// Returns the blocks in the order of the file and its directory.
-pub fn Header.blocks(self) -> List<Block> {
-  var blocks = List<Block>()
-  @each_block(octree.finest_level, (_, block) => blocks.push(block))
-  blocks
-}
-
 pub fn Header.encode(self) -> List<u8> {
   var bytes = copy magic.bytes
   put_bounds(edit bytes, @tree.bounds)

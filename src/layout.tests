@@ -6,6 +6,12 @@ fn header_with(level_counts: [PointCount]) -> Header {
   Header { tree: Octree.around(Bounds { x: span, y: span, z: span }), counts }
 }
 
+fn Header.blocks(self) -> List<Block> {
+  var blocks = List<Block>()
+  @each_block(octree.finest_level, (_, block) => blocks.push(block))
+  blocks
+}
+
 test "blocks fill the file, and never span two levels" {
   // 16 points make blocks of 5, and the five blocks' directory ends at 308 + 5 * 28 + 4.
   header = header_with([1, 4, 0, 11])

@@ -72,9 +72,12 @@ fn run_pack(text: cli.FileOrDash, points: cli.File) -> u8 {
 
 fn run_build(points: cli.File, ordered: cli.File, options: BuildOptions) -> u8 {
   spill_folder: Path = if options.spill is some(folder) { folder.path() } else { "." }
-  budget = Budget.of(options.memory.bytes, cores.count())
-  cores.at_most(budget.workers)
-  build.build(points.path(), ordered.path(), budget, spill_folder) catch e {
+  build.build(
+    points.path(),
+    ordered.path(),
+    count => Budget.of(options.memory.bytes, cores.count(), count),
+    spill_folder,
+  ) catch e {
     return match e {
       build.Problem(problem) => report("{points}: {problem.message}")
       io.Error(failure)

@@ -107,8 +107,6 @@ pub simd fn bounds_of(records: [u8]) -> Bounds {
   }
 }
 
-pub fn Bounds.has_all(self, records: [u8]) -> Bool { @union(bounds_of(records)) == self }
-
 const group_points = 8
 
 // Moves the records that are in the box to the front, in order, and returns their size in bytes.

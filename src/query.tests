@@ -10,7 +10,7 @@ with Fs, Disk, FileInfo, FileControl = FakeDisk.new()
 
 fn build_from(points: [Point]) -> List<u8> {
   io.save("in", records_of(points))
-  build.build("in", "out", Budget.of(1 << 30, 1), ".")
+  build.build("in", "out", count => Budget.of(1 << 30, 1, count), ".")
   io.read("out")
 }
 

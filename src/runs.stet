@@ -1,96 +1,97 @@
-// Reads a run of points on disk in small batches, whether it's in the input or in a spill file.
-import cores
+// Reads the input in small batches, as runs of points that are in one cell of the grid.
+//
+// A sonar records neighbors one after another, so a run is usually dozens of points long, and only
+// its first has to be looked up.
 import io
-import ./key { BitCount, Key, key_bytes }
+import masks
+import cpu/simd512
+import ./grid { Grid }
+import ./key { Key, KeyRange, zero_key }
 import ./octree { Octree }
 import ./point { record_bytes }
 
 // A batch is small enough to stay in the processor's cache while it's converted and used.
-const batch_points = 8192
+const batch_points = 4096
+const lanes = 16
 
-// The input has records, and spill files have keys. Both take 16 bytes for a point.
-pub type Form = records(Octree) | keys
+// One core's part of the input. `first` and `count` are in points.
+pub data Stripe { file: read io.File, first: Size, count: Size }
 
-// `first` and `count` are in points.
-pub data Run { file: read io.File, form: Form, first: Size, count: Size }
+// Cuts a file into parts of nearly equal size.
+pub fn stripes_of(file: read io.File, count: Size, parts: Int) -> List<Stripe> {
+  List.filled_by(parts, part => {
+    first = count * part / parts
+    Stripe { file, first, count: count * (part + 1) / parts - first }
+  })
+}
 
-// Passes on the bytes of `count` points. It fails if the file no longer has them all.
-pub fn read_batches<E>(file: io.File, first: Size, count: Size, visit: fn([u8]) fails E) {
-  var buffer = List.filled(min(count, batch_points) * record_bytes, u8(0))
-  for done in 0..count by batch_points {
-    size = min(count - done, batch_points) * record_bytes
-    if file.read_at((first + done) * record_bytes, edit buffer[..size]) < size {
-      fail file.error(:changed)
+// Passes on the records, a batch at a time. It fails if the file no longer has them all.
+pub fn Stripe.each_batch<E>(self, visit: fn([u8]) fails E) {
+  var buffer = List.filled(min(@count, batch_points) * record_bytes, u8(0))
+  for done in 0..@count by batch_points {
+    size = min(@count - done, batch_points) * record_bytes
+    if @file.read_at((@first + done) * record_bytes, edit buffer[..size]) < size {
+      fail @file.error(:changed)
     }
 
     visit(buffer[..size])
   }
 }
 
-pub fn Run.each_batch<E>(self, visit: fn([Key]) fails E) {
-  var keys = List.filled(min(@count, batch_points), Key { high: 0, low: 0 })
-  read_batches(@file, @first, @count, bytes => {
-    edit batch = keys[..bytes.size / key_bytes]
-    match @form {
-      :keys => for index, edit each in batch { each = key.load<16>(bytes, index) }
-      :records(tree) => {
-        if not tree.bounds.has_all(bytes) { fail @file.error(:changed) }
-        convert_records(tree, bytes, edit batch)
-      }
+// Keys, with their halves kept apart to suit vector instructions.
+pub data Run { highs: [u64], lows: [u64] } where highs.size == lows.size
+
+pub inline fn Run.count(self) -> Size { @lows.size }
+
+pub inline fn Run.key(self, index: Size) -> Key { Key { high: @highs[index], low: @lows[index] } }
+
+pub inline fn Run.part(self, start: Size, end: Size) -> Run {
+  Run { highs: @highs[start..end], lows: @lows[start..end] }
+}
+
+// Passes on each run with its cell.
+pub inline fn Stripe.each_run<E>(self, tree: Octree, grid: Grid, visit: fn(Size, Run) fails E) {
+  root = zero_key.box(tree.key_bits())
+  var highs = List.filled(min(@count, batch_points), u64(0)), lows = List.filled(highs.size, u64(0))
+  @each_batch(records => {
+    count = records.size / record_bytes
+    convert_records(tree, records, edit highs[..count], edit lows[..count])
+    batch = Run { highs: highs[..count], lows: lows[..count] }
+    var start: Size = 0
+    while start < count {
+      if not root.has(batch.key(start)) { fail @file.error(:changed) }
+
+      cell = grid.cell_of(batch.key(start))
+      range = grid.range_of(cell)
+      var end = start + 1
+      if end < count and range.has(batch.key(end)) { end = batch.skip_range(end, range) }
+      visit(cell, batch.part(start, end))
+      start = end
     }
-
-    visit(batch)
   })
 }
 
-pub fn Run.read_all(self) -> List<Key> {
-  var keys = List<Key>()
-  keys.reserve(@count)
-  @each_batch(batch => keys.extend(batch))
-  keys
+// Returns the index of the first key from `start` on that's outside the range, or else the count.
+simd fn Run.skip_range(self, start: Size, range: KeyRange) -> Size {
+  simd512.enable()
+  var at = start
+  while at + lanes <= @count() {
+    row = @part(at, at + lanes)
+    outside = masks.bitmask_x16(lane => not range.has(row.key(lane)))
+    if outside != 0 { return at + outside.trailing_zeros() }
+    at += lanes
+  }
+
+  while at < @count() and range.has(@key(at)) { at += 1 }
+  at
 }
 
-// Returns how many bits are left after the leading bits that all the run's keys share.
-pub fn Run.differing_bits(self, workers: Int) -> BitCount {
-  require @count > 0
+simd fn convert_records(tree: Octree, records: [u8], edit highs: [u64], edit lows: [u64]) {
+  require records.size == lows.size * record_bytes, highs.size == lows.size
 
-  first = Run { ..self, count: 1 }.read_all()[0]
-  cores.fold(
-    @stripes(workers),
-    :in_order,
-    BitCount(0),
-    stripe => {
-      var differing: BitCount = 0
-      stripe.each_batch(
-        keys => for each in keys { differing = max(differing, first.differing_bits(each)) }
-      )
-      differing
-    },
-    (edit most, take differing) => { most = max(most, differing) },
-  )
-}
-
-// Cuts the run into parts of nearly equal size.
-pub fn Run.stripes(self, parts: Int) -> List<Run> {
-  stripes_of(@count, parts)
-    .map(((skipped, count)) => Run { ..self, first: @first + skipped, count })
-}
-
-// Returns where each part starts, and its size.
-pub fn stripes_of(count: Size, parts: Int) -> List<(Size, Size)> {
-  List.filled_by(parts, part => {
-    start = count * part / parts
-    (start, count * (part + 1) / parts - start)
-  })
-}
-
-// Frees the disk space of a run that's at the end of a spill file. The input is left alone.
-pub fn Run.discard(self) {
-  if @form is :keys { @file.resize(@first * key_bytes) }
-}
-
-simd fn convert_records(tree: Octree, records: [u8], edit keys: [Key]) {
-  require records.size == keys.size * record_bytes
-
-  for index in 0..keys.size { keys[index] = tree.key_of(point.load(records, index)) }
+  simd512.enable()
+  for index in 0..lows.size {
+    Key { high, low } = tree.key_of(point.load(records, index))
+    (highs[index], lows[index]) = (high, low)
+  }
 }

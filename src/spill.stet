@@ -1,147 +1,177 @@
-// Splits a run that's too large for memory: counts its points on a grid, and distributes them
-// among spill files so that each chunk's keys are together.
+// Distributes the points among spill files, so that each chunk's keys are together.
 //
-// Each worker takes one stripe of the run. The counts say exactly where its share of each chunk
+// Each worker takes one stripe of the input. The census says exactly where its share of each chunk
 // goes, so the workers never wait for each other.
 import cores
 import file_changes
 import io
-import ./chunks { Budget, Chunk }
-import ./key { BitCount, Digit, key_bytes }
-import ./runs { Run }
+import ./census { Census }
+import ./chunks { Budget }
+import ./key { Key, key_bytes }
+import ./octree { Octree }
+import ./runs { Run, Stripe }
 
 // Chunks share these files, so that a build stays far below the system's limit on open files.
 const max_files = 8
 
-// Larger writes are no faster.
-const max_buffer_points = 4096
-
 // Marks a cell that's in no chunk, because it was empty when the points were counted.
 const no_chunk = u32.max_value()
 
-// The files have no names, so the system frees them however the program ends.
-pub type Spill { files: List<io.File>, places: List<Place> }
+// How a chunk's points are kept. Those of a pile are identical, so they only have to be counted.
+pub type Form = keys | pile(Key)
 
-// Where a chunk is, in points.
-data Place { file: Size, first: Size, count: Size }
-
-// Returns the chunks in Z-order. In each file a chunk comes before the one that's ahead of it in
-// this list, so `Run.discard` can free them in order.
-pub fn Spill.chunks(self) -> List<Run> {
-  @places.map(place => {
-    Run { file: @files[place.file], form: :keys, first: place.first, count: place.count }
-  })
+pub fn Form.point_bytes(self) -> Size {
+  match self {
+    :keys => key_bytes
+    :pile(_) => 0
+  }
 }
 
-// The run's keys have to be the same apart from their lowest `differing` bits.
-pub fn split(run: Run, differing: BitCount, budget: Budget, folder: Path) -> Spill {
-  require differing > 0
+// Where a chunk is. `at` is in bytes.
+pub data Place { form: Form, file: Size, at: Size, count: Size }
 
-  grid = Digit.leading(differing, budget.grid_bits_for(run.count))
-  stripes = run.stripes(budget.workers)
-  (planned, shares) = plan(stripes, grid, budget.join_limit_for(run.count))
-  spill = Spill {
-    files: List.filled_by(min(planned.size, max_files), _ => file_changes.create_unnamed(folder)),
-    places: place_chunks(planned),
-  }
+// The files have no names, so the system frees them however the program ends.
+pub data Spill { files: List<io.File>, chunks: List<Place> }
 
-  var chunk_of_cell = List.filled(grid.range(), no_chunk)
-  for index, chunk in planned {
+pub fn distribute(
+  stripes: [Stripe],
+  tree: Octree,
+  census: Census,
+  budget: Budget,
+  folder: Path,
+) -> Spill {
+  spill = Spill.create(census, folder)
+  var chunk_of_cell = List.filled(census.grid.size(), no_chunk)
+  for index, chunk in census.chunks {
     chunk_of_cell[chunk.first_cell..chunk.end_cell].fill(u32(index))
   }
 
-  // A worker's buffers can take as much memory as the chunks that it will hold later.
-  buffer_points = (budget.chunk_points / planned.size * 4).clamp(1, max_buffer_points)
-  _ = cores.map(List.filled_by(stripes.size, index => index), stripe => {
-    var outlets = Outlets.new(spill.places, shares, stripe, buffer_points)
-    outlets.distribute(stripes[stripe], grid, chunk_of_cell, spill.files)
+  _ = cores.map(List.filled_by(stripes.size, index => index), index => {
+    stripe = stripes[index]
+    var outlets = Outlets.new(spill.chunks, census.shares[..index + 1], budget.buffer_bytes())
+
+    // The stripe has as many points as were counted, so if no chunk gets too many, each gets its
+    // share.
+    stripe.each_run(tree, census.grid, (cell, run) => {
+      chunk = Int(chunk_of_cell[cell])
+      if chunk == no_chunk or run.count() > outlets.outlets[chunk].points_left {
+        fail stripe.file.error(:changed)
+      }
+
+      outlets.add(chunk, run, spill)
+    })
+
+    outlets.close_all(spill)
   })
 
   spill
 }
 
-// Returns the chunks, and for each stripe, how many of its points are in each chunk.
-fn plan(stripes: [Run], grid: Digit, capacity: Int) -> (List<Chunk>, List<List<Size>>) {
-  stripe_counts = cores.map(stripes, stripe => count_cells(stripe, grid))
-  totals = List<Size>.filled_by(grid.range(), cell => stripe_counts.sum(counts => counts[cell]))
-  planned = chunks.join_cells(totals, capacity)
-  shares = stripe_counts.map(counts => {
-    planned.map(chunk => Size(counts[chunk.first_cell..chunk.end_cell].sum()))
-  })
-
-  (planned, shares)
-}
-
-fn count_cells(run: Run, grid: Digit) -> List<Size> {
-  var counts = List<Size>.filled(grid.range(), 0)
-  run.each_batch(keys => for each in keys { counts[grid.of(each)] += 1 })
-  counts
-}
-
-fn place_chunks(planned: [Chunk]) -> List<Place> {
-  var places = List<Place>(), file_ends = [Size(0); max_files]
-  for index, chunk in reverse planned {
-    file = index % max_files
-    places.push(Place { file, first: file_ends[file], count: chunk.count })
-    file_ends[file] += chunk.count
+fn Spill.create(census: Census, folder: Path) -> Spill {
+  var places = List<Place>(), file_sizes = [Size(0); max_files], spilled = 0
+  for chunk in census.chunks {
+    range = census.range_of(chunk)
+    form: Form = if range.first == range.last { :pile(range.first) } else { :keys }
+    file = spilled % max_files
+    places.push(Place { form, file, at: file_sizes[file], count: chunk.count })
+    file_sizes[file] += chunk.count * form.point_bytes()
+    if form is not :pile(_) { spilled += 1 }
   }
 
-  places.reverse()
-  places
+  files = List.filled_by(min(spilled, max_files), _ => file_changes.create_unnamed(folder))
+  Spill { files, chunks: places }
 }
 
-// One worker's buffer for each chunk, and the part of that chunk which it has yet to write.
+// A survey in the order recorded only touches a few chunks at a time. So there are a few large
+// buffers at first, which are lent to chunks as they come up, and more only if that goes badly.
+const first_buffers = 32
+const large_buffer_bytes = 32 << 10
+const small_buffer_bytes = 16 << 10
+
+// One worker's buffers, and its way into each chunk.
 type Outlets {
-  unwritten: List<Place>,
-  buffered: List<Size>,
-  buffers: List<u8>,
-  buffer_points: Size,
+  outlets: List<Outlet>,
+  max_bytes: Size,
+  buffers: List<u8> = [],
+  buffer_bytes: Size = large_buffer_bytes,
+  borrowers: List<Size> = [],  // the chunk that has each buffer
+  bytes_since_lending: Size = 0,
 }
 
-fn Outlets.new(
-  places: [Place],
-  shares: [List<Size>],
-  stripe: Size,
-  buffer_points: Size,
-) -> Outlets {
-  unwritten = List.filled_by(places.size, chunk => Place {
-    file: places[chunk].file,
-    first: places[chunk].first + shares[..stripe].sum(earlier => earlier[chunk]),
-    count: shares[stripe][chunk],
+// The bytes from `start` to `end` of its buffer are waiting to be written at `at`.
+data Outlet { at: Size, points_left: Size, buffer: u32? = none, start: u32 = 0, end: u32 = 0 }
+
+// This worker's share is the last, and goes after the others.
+fn Outlets.new(places: [Place], shares: [List<Size>], max_bytes: Size) -> Outlets {
+  outlets = List.filled_by(places.size, chunk => {
+    earlier = shares[..shares.size - 1].sum(share => share[chunk])
+    Outlet {
+      at: places[chunk].at + earlier * places[chunk].form.point_bytes(),
+      points_left: shares[shares.size - 1][chunk],
+    }
   })
 
-  Outlets {
-    unwritten,
-    buffered: List.filled(places.size, 0),
-    buffers: List.filled(places.size * buffer_points * key_bytes, 0),
-    buffer_points,
+  Outlets { outlets, max_bytes }
+}
+
+inline fn Outlets.add(edit self, chunk: Size, run: Run, spill: Spill) {
+  @outlets[chunk].points_left -= run.count()
+  if spill.chunks[chunk].form is :pile(_) { return }
+
+  var done: Size = 0
+  while done < run.count() {
+    buffer = @outlets[chunk].buffer else @lend(chunk, spill)
+    edit room = @buffers.chunk(buffer, @buffer_bytes)[Int(@outlets[chunk].end)..]
+    count = min(run.count() - done, room.size / key_bytes)
+    for index in 0..count { run.key(done + index).store<key_bytes>(edit room, index) }
+    done += count
+    @outlets[chunk].end += u32(count * key_bytes)
+    if @outlets[chunk].end == @buffer_bytes { @flush(buffer, spill) }
   }
 }
 
-// The stripe has as many points as were counted, so if no chunk gets too many, each gets its share.
-fn Outlets.distribute(edit self, stripe: Run, grid: Digit, chunk_of_cell: [u32], files: [io.File]) {
-  stripe.each_batch(
-    keys => for each in keys {
-      chunk = Int(chunk_of_cell[grid.of(each)])
-      if chunk == no_chunk { fail stripe.file.error(:changed) }
-      each.store<16>(edit @buffers, chunk * @buffer_points + @buffered[chunk])
-      @buffered[chunk] += 1
-      if @buffered[chunk] == @buffer_points { @flush(chunk, stripe, files) }
+fn Outlets.lend(edit self, chunk: Size, spill: Spill) -> u32 {
+  buffer_count = @buffers.size / @buffer_bytes
+  if @borrowers.size == buffer_count {
+    @close_all(spill)
+    if replace(edit @bytes_since_lending, 0) <= @buffers.size / 4 {
+      @make_buffers(min(max(2 * buffer_count, first_buffers), @outlets.size))
     }
-  )
-
-  for chunk in 0..@buffered.size {
-    if @buffered[chunk] > 0 { @flush(chunk, stripe, files) }
   }
+
+  // Starting partway makes a full buffer end at the end of a page, which the system writes faster.
+  edit outlet = @outlets[chunk]
+  buffer = u32(@borrowers.size)
+  start = u32(outlet.at % @buffer_bytes)
+  (outlet.buffer, outlet.start, outlet.end) = (buffer, start, start)
+  @borrowers.push(chunk)
+  buffer
 }
 
-fn Outlets.flush(edit self, chunk: Size, stripe: Run, files: [io.File]) {
-  count = replace(edit @buffered[chunk], 0)
-  edit place = @unwritten[chunk]
-  if count > place.count { fail stripe.file.error(:changed) }
+fn Outlets.make_buffers(edit self, count: Size) {
+  wanted = if count <= first_buffers { large_buffer_bytes } else { small_buffer_bytes }
+  @buffer_bytes = 1 << ((@max_bytes / count).clamp(key_bytes, wanted).bit_width() - 1)
+  @buffers = []
+  @buffers = List.filled(count * @buffer_bytes, 0)
+}
 
-  buffer = @buffers.chunk(chunk, @buffer_points * key_bytes)
-  files[place.file].write_at(place.first * key_bytes, buffer[..count * key_bytes])
-  place.first += count
-  place.count -= count
+fn Outlets.close_all(edit self, spill: Spill) {
+  for buffer in 0..@borrowers.size {
+    @flush(buffer, spill)
+    @outlets[@borrowers[buffer]].buffer = none
+  }
+
+  @borrowers.clear()
+}
+
+fn Outlets.flush(edit self, buffer: Size, spill: Spill) {
+  chunk = @borrowers[buffer]
+  edit outlet = @outlets[chunk]
+  bytes = @buffers.chunk(buffer, @buffer_bytes)[Int(outlet.start)..Int(outlet.end)]
+  if bytes.size > 0 {
+    spill.files[spill.chunks[chunk].file].write_at(outlet.at, bytes)
+  }
+
+  (outlet.at, outlet.start, outlet.end) = (outlet.at + bytes.size, 0, 0)
+  @bytes_since_lending += bytes.size
 }
