@@ -48,7 +48,7 @@ pub fn build(
       var survey = Survey.of(stripes, budget.sample_spacing)
       around = Octree.around(survey.bounds)
       grid = Grid.fitted(around.key_bits(), survey.take_sample(around), chunks.samples_per_cell)
-      census = Census.of(stripes, around, grid, budget)
+      census = Census.of(stripes, around, grid, survey.value_width, budget)
       (around, spill.distribute(stripes, around, census, budget, spill_folder), survey.fingerprint)
     })
 

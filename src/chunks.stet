@@ -8,7 +8,7 @@ import ./point { record_bytes }
 const cached_points = 1 << 16
 
 // A huge cloud gets larger chunks, since each takes some memory for its counts and buffers.
-const wanted_chunks = 4096
+pub const wanted_chunks = 4096
 const bytes_per_chunk = 512
 
 // With fewer, a cell would often turn out to have twice the points that the sample suggested.
@@ -88,8 +88,9 @@ pub fn Budget.can_write(self, count: Size) -> Bool {
 // The cells from `first_cell` up to `end_cell`, in Z-order, and how many points they hold.
 pub data Chunk { first_cell: Size, end_cell: Size, count: Size }
 
-// Joins neighboring cells for as long as they fit in `capacity`, given each cell's count.
-pub fn join_cells(counts: [Size], capacity: Int) -> List<Chunk> {
+// Joins neighboring cells for as long as they fit in `capacity` and the result `is_wanted`, given
+// each cell's count.
+pub fn join_cells(counts: [Size], capacity: Int, is_wanted: fn(Chunk) -> Bool) -> List<Chunk> {
   // The chunks have room for exactly the points that were counted.
   claim result.sum(chunk => chunk.count) == counts.sum()
 
@@ -101,7 +102,9 @@ pub fn join_cells(counts: [Size], capacity: Int) -> List<Chunk> {
   var chunks = List<Chunk>()
   for cell, count in counts {
     if count == 0 { continue }
-    if edit chunks.last() is some(open) and open.count + count <= capacity {
+    if edit chunks.last() is some(open)
+        and open.count + count <= capacity
+        and is_wanted(Chunk { ..open, end_cell: cell + 1, count: open.count + count }) {
       open.end_cell = cell + 1
       open.count += count
     } else {

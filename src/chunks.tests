@@ -1,11 +1,16 @@
 test "sparse cells are joined, and an overfull one stands alone" {
-  expect join_cells([0, 2, 0, 3, 1, 9, 0, 1, 0], 5) == [
+  expect join_cells([0, 2, 0, 3, 1, 9, 0, 1, 0], 5, _ => true) == [
     Chunk { first_cell: 1, end_cell: 4, count: 5 },
     Chunk { first_cell: 4, end_cell: 5, count: 1 },
     Chunk { first_cell: 5, end_cell: 6, count: 9 },
     Chunk { first_cell: 7, end_cell: 8, count: 1 },
   ]
-  expect join_cells([0, 0], 5) == []
+  expect join_cells([0, 0], 5, _ => true) == []
+}
+
+test "cells aren't joined into a chunk that isn't wanted" {
+  joined = join_cells([1, 1, 1], 5, chunk => chunk.end_cell != 2)
+  expect joined.map(chunk => chunk.count) == [1, 2]
 }
 
 test "chunks are in order, hold their cells' points, and can't be joined further" (
@@ -13,7 +18,7 @@ test "chunks are in order, hold their cells' points, and can't be joined further
   capacity: u8,
 ) {
   counts = small_counts.map(count => Size(count))
-  chunks = join_cells(counts, capacity)
+  chunks = join_cells(counts, capacity, _ => true)
   for at, chunk in chunks {
     expect chunk.count == counts[chunk.first_cell..chunk.end_cell].sum()
     if at > 0 {

@@ -8,6 +8,7 @@ pub data Cluster {
   scale: Int where 0 <= it <= 32,
   size: Int where 1 <= it <= 30,
   values_vary: Bool,
+  value_bits: Int where 0 <= it <= 32,
 }
 
 pub type Clusters = List<Cluster> where it.size <= 6
@@ -16,11 +17,12 @@ pub fn cloud_of(clusters: [Cluster]) -> List<Point> {
   var rng = random.new(clusters.size), points = List<Point>()
   for cluster in clusters {
     for _ in 0..cluster.size {
+      value = if cluster.values_vary { rng.below(1 << 32) } else { Int(cluster.center.value) }
       points.push(Point {
         x: cluster.center.x ^ i32.wrap(rng.below(1 << cluster.scale)),
         y: cluster.center.y ^ i32.wrap(rng.below(1 << cluster.scale)),
         z: cluster.center.z ^ i32.wrap(rng.below(1 << cluster.scale)),
-        value: if cluster.values_vary { u32(rng.below(1 << 32)) } else { cluster.center.value },
+        value: u32(value % (1 << cluster.value_bits)),
       })
     }
   }

@@ -1,8 +1,9 @@
 // Writes the ordered file, by gathering each level's pieces from all the chunks.
 import cpu/simd512
-import ./key { key_bytes }
+import ./key { Key, key_bytes }
 import ./layout { Entry, Header, PointCount }
 import ./levels { Levels, Piece }
+import ./narrow { narrow_bytes }
 import ./octree { Level, Octree, max_levels }
 import ./output { Output }
 import ./point { record_bytes }
@@ -85,27 +86,35 @@ fn read_block(levels: Levels, source: Source, edit scratch: Page, edit records: 
 
 fn read_piece(levels: Levels, piece: Piece, edit scratch: Page, edit records: [u8]) {
   place = levels.spill.chunks[piece.chunk]
-  match place.form {
-    :pile(only) => for index in 0..piece.count() {
-      levels.tree.point_of(only).store(edit records, index)
-    }
-    :keys => {
-      scratch.size = 0
-      scratch.read_more(
-        levels.spill.files[place.file],
-        place.at + piece.start * key_bytes,
-        piece.count() * key_bytes,
-      )
-      convert_keys(levels.tree, scratch.bytes(), edit records)
-    }
+  if place.form is :pile(only) {
+    for index in 0..piece.count() { levels.tree.point_of(only).store(edit records, index) }
+    return
+  }
+
+  size = place.form.point_bytes()
+  scratch.size = 0
+  scratch.read_more(
+    levels.spill.files[place.file],
+    place.at + piece.start * size,
+    piece.count() * size,
+  )
+  if place.form is :narrow(narrowing) {
+    convert_keys<narrow_bytes>(
+      levels.tree,
+      scratch.bytes(),
+      edit records,
+      each => narrowing.widen(each),
+    )
+  } else {
+    convert_keys<key_bytes>(levels.tree, scratch.bytes(), edit records, each => each)
   }
 }
 
-simd fn convert_keys(tree: Octree, keys: [u8], edit records: [u8]) {
-  require records.size == keys.size
+simd fn convert_keys<n>(tree: Octree, keys: [u8], edit records: [u8], widen: fn(Key) -> Key) {
+  require records.size / record_bytes * n == keys.size
 
   simd512.enable()
   for index in 0..records.size / record_bytes {
-    tree.point_of(key.load<key_bytes>(keys, index)).store(edit records, index)
+    tree.point_of(widen(key.load<n>(keys, index))).store(edit records, index)
   }
 }

@@ -85,6 +85,10 @@ pub inline fn Grid.range_of(self, cell: Size) -> KeyRange {
   KeyRange { first: @starts[cell], last }
 }
 
+pub fn Grid.range_between(self, first_cell: Size, end_cell: Size) -> KeyRange {
+  KeyRange { first: @starts[first_cell], last: @range_of(end_cell - 1).last }
+}
+
 // The key has to be in the root cube.
 pub inline fn Grid.cell_of(self, key: Key) -> Size {
   var cell: Size = @index[@digit.of(key)]

@@ -3,6 +3,7 @@
 // The levels can't go straight to the output, since where one starts isn't known until the last
 // chunk has been sorted.
 import ./key { Key, key_bytes }
+import ./narrow { narrow_bytes }
 import ./octree { Level, Octree, max_levels }
 import ./radix
 import ./relay { Page }
@@ -49,8 +50,20 @@ fn sort_chunk(tree: Octree, spill: Spill, place: Place, edit scratch: Page) -> (
   half = size + radix.padding * key_bytes
   scratch.read_more(file, place.at, size)
   scratch.resize(2 * half)
-  result =
-    sort_keys<key_bytes>(tree, edit scratch.room[..half], edit scratch.room[half..], place.count)
+  result = scratch.room.edit_split(half, (edit keys, edit into) => {
+    if place.form is :narrow(narrowing) {
+      sort_keys<narrow_bytes>(
+        tree,
+        edit keys,
+        edit into,
+        place.count,
+        each => narrowing.widen(each),
+      )
+    } else {
+      sort_keys<key_bytes>(tree, edit keys, edit into, place.count, each => each)
+    }
+  })
+
   file.write_at(place.at, scratch.room[half..half + size])
   result
 }
@@ -61,6 +74,7 @@ simd fn sort_keys<n>(
   edit keys: [u8],
   edit into: [u8],
   count: Size,
+  widen: fn(Key) -> Key,
 ) -> (SortedChunk, Ends) {
   require count > 0
 
@@ -68,7 +82,7 @@ simd fn sort_keys<n>(
 
   var levels = List.filled(count, u8(0)), cursors = [u32(0); max_levels]
   for index in 1..count {
-    level = tree.level_after(key.load<n>(keys, index - 1), key.load<n>(keys, index))
+    level = tree.level_after(widen(key.load<n>(keys, index - 1)), widen(key.load<n>(keys, index)))
     levels[index] = u8(level)
     cursors[level] += 1
   }
@@ -84,7 +98,7 @@ simd fn sort_keys<n>(
     cursor += 1
   }
 
-  (chunk, Ends { first: key.load<n>(keys, 0), last: key.load<n>(keys, count - 1) })
+  (chunk, Ends { first: widen(key.load<n>(keys, 0)), last: widen(key.load<n>(keys, count - 1)) })
 }
 
 // Some of a chunk's points, which are next to each other both there and in the output.

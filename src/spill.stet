@@ -7,7 +7,8 @@ import file_changes
 import io
 import ./census { Census }
 import ./chunks { Budget }
-import ./key { Key, key_bytes }
+import ./key { Key, KeyRange, key_bytes }
+import ./narrow { Narrowing, ValueWidth, narrow_bytes }
 import ./octree { Octree }
 import ./runs { Run, Stripe }
 
@@ -18,11 +19,17 @@ const max_files = 8
 const no_chunk = u32.max_value()
 
 // How a chunk's points are kept. Those of a pile are identical, so they only have to be counted.
-pub type Form = keys | pile(Key)
+pub type Form = wide | narrow(Narrowing) | pile(Key)
+
+fn Form.of(range: KeyRange, value_width: ValueWidth) -> Form {
+  if range.first == range.last { return :pile(range.first) }
+  if Narrowing.of(range, value_width) is some(narrowing) { :narrow(narrowing) } else { :wide }
+}
 
 pub fn Form.point_bytes(self) -> Size {
   match self {
-    :keys => key_bytes
+    :wide => key_bytes
+    :narrow(_) => narrow_bytes
     :pile(_) => 0
   }
 }
@@ -70,11 +77,12 @@ pub fn distribute(
 fn Spill.create(census: Census, folder: Path) -> Spill {
   var places = List<Place>(), file_sizes = [Size(0); max_files], spilled = 0
   for chunk in census.chunks {
-    range = census.range_of(chunk)
-    form: Form = if range.first == range.last { :pile(range.first) } else { :keys }
+    form = Form.of(census.range_of(chunk), census.value_width)
     file = spilled % max_files
     places.push(Place { form, file, at: file_sizes[file], count: chunk.count })
-    file_sizes[file] += chunk.count * form.point_bytes()
+
+    // Rounding up keeps a wide key from lying across the end of a buffer.
+    file_sizes[file] += (chunk.count * form.point_bytes()).round_up(key_bytes)
     if form is not :pile(_) { spilled += 1 }
   }
 
@@ -116,17 +124,33 @@ fn Outlets.new(places: [Place], shares: [List<Size>], max_bytes: Size) -> Outlet
 
 inline fn Outlets.add(edit self, chunk: Size, run: Run, spill: Spill) {
   @outlets[chunk].points_left -= run.count()
-  if spill.chunks[chunk].form is :pile(_) { return }
+  form = spill.chunks[chunk].form
+  if form is :pile(_) { return }
 
   var done: Size = 0
   while done < run.count() {
     buffer = @outlets[chunk].buffer else @lend(chunk, spill)
     edit room = @buffers.chunk(buffer, @buffer_bytes)[Int(@outlets[chunk].end)..]
-    count = min(run.count() - done, room.size / key_bytes)
-    for index in 0..count { run.key(done + index).store<key_bytes>(edit room, index) }
+    count = store_some(run.part(done, run.count()), form, edit room)
     done += count
-    @outlets[chunk].end += u32(count * key_bytes)
+    @outlets[chunk].end += u32(count * form.point_bytes())
     if @outlets[chunk].end == @buffer_bytes { @flush(buffer, spill) }
+  }
+}
+
+// Stores as many of the keys as fit, and returns how many that is.
+simd fn store_some(run: Run, form: Form, edit room: [u8]) -> Size {
+  if form is :narrow(narrowing) {
+    count = min(run.count(), room.size / narrow_bytes)
+    for index in 0..count {
+      narrowing.narrow(run.key(index)).store<narrow_bytes>(edit room, index)
+    }
+
+    count
+  } else {
+    count = min(run.count(), room.size / key_bytes)
+    for index in 0..count { run.key(index).store<key_bytes>(edit room, index) }
+    count
   }
 }
 

@@ -2,6 +2,7 @@
 import cores
 import random
 import ./key { Key, key_bytes }
+import ./narrow { ValueWidth }
 import ./octree { Octree }
 import ./point { Bounds, record_bytes }
 import ./radix
@@ -10,6 +11,7 @@ import ./runs { Stripe }
 pub data Survey {
   bounds: Bounds = point.nowhere,
   fingerprint: u64 = 0,
+  value_width: ValueWidth = 0,
   sample: List<u8> = [],  // the records of some of the points
 }
 
@@ -19,6 +21,7 @@ pub fn Survey.of(stripes: [Stripe], spacing: Int) -> Survey {
   for part in take cores.map(stripes, stripe => Survey.of_stripe(stripe, spacing)) {
     whole.bounds = whole.bounds.union(part.bounds)
     whole.fingerprint +%= part.fingerprint
+    whole.value_width = max(whole.value_width, part.value_width)
     whole.sample.extend(part.sample)
   }
 
@@ -34,6 +37,7 @@ fn Survey.of_stripe(stripe: Stripe, spacing: Int) -> Survey {
   stripe.each_batch(records => {
     found.bounds = found.bounds.union(point.bounds_of(records))
     found.fingerprint +%= point.fingerprint_of(records)
+    found.value_width = max(found.value_width, value_width_of(records))
     while picked < done + records.size / record_bytes {
       found.sample.extend(records.chunk(picked - done, record_bytes))
       picked = (picked / spacing + 1) * spacing + rng.below(spacing)
@@ -43,6 +47,15 @@ fn Survey.of_stripe(stripe: Stripe, spacing: Int) -> Survey {
   })
 
   found
+}
+
+simd fn value_width_of(records: [u8]) -> ValueWidth {
+  var used = u64(0)
+  for index in 0..records.size / record_bytes {
+    used |= records.load_le64(index * record_bytes + 8)
+  }
+
+  (used >> 32).bit_width()
 }
 
 // Takes the sample out, and returns its keys in order.

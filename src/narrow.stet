@@ -1,0 +1,34 @@
+// Fits a chunk's keys in 8 bytes each, which halves what has to be spilled and sorted.
+//
+// It leaves out the leading bits that the whole chunk shares, and the high bits that no value uses.
+import ./key { BitCount, Key, KeyRange, value_bits }
+
+pub const narrow_bytes = 8
+
+// How many bits the largest value takes.
+pub type ValueWidth = Int where 0 <= it <= value_bits
+
+// `shared` is the high half of the keys, without the bits that are kept.
+pub data Narrowing { shared: u64, value_width: ValueWidth }
+
+pub fn fits(range: KeyRange, value_width: ValueWidth) -> Bool {
+  range.differing_bits() - value_bits + value_width <= 8 * narrow_bytes
+}
+
+// Returns none if the keys don't fit.
+pub fn Narrowing.of(range: KeyRange, value_width: ValueWidth) -> Narrowing? {
+  unused = value_bits - value_width
+  shared = (range.first.high >> unused) <<% unused
+  if fits(range, value_width) { Narrowing { shared, value_width } } else { none }
+}
+
+pub inline fn Narrowing.narrow(self, key: Key) -> Key {
+  position = (key.high <<% 32) | (key.low >> value_bits)
+  Key { high: 0, low: (position <<% @value_width) | (key.low & 0xffff_ffff) }
+}
+
+pub inline fn Narrowing.widen(self, narrow: Key) -> Key {
+  position = narrow.low >> @value_width
+  value = narrow.low & ((u64(1) << @value_width) - 1)
+  Key { high: @shared | (position >> 32), low: (position <<% value_bits) | value }
+}
