@@ -1,6 +1,6 @@
 // Writes the ordered file, by gathering each level's pieces from all the chunks.
 import cpu/simd512
-import ./key { Key, key_bytes }
+import ./key { Key, Offset, key_bytes }
 import ./layout { Entry, Header, PointCount }
 import ./levels { Levels, Piece }
 import ./narrow { narrow_bytes }
@@ -110,11 +110,41 @@ fn read_piece(levels: Levels, piece: Piece, edit scratch: Page, edit records: [u
   }
 }
 
+const lanes = 8
+
+// This is `Octree.point_of`, for a row of keys at a time.
 simd fn convert_keys<n>(tree: Octree, keys: [u8], edit records: [u8], widen: fn(Key) -> Key) {
   require records.size / record_bytes * n == keys.size
 
   simd512.enable()
-  for index in 0..records.size / record_bytes {
+  corner_record = tree.point_of(key.zero_key).record()
+  var corner = [u32(0); 4 * lanes]
+  for field in 0..4 * lanes { corner[field] = corner_record.load_le32(field % 4 * 4) }
+
+  count = records.size / record_bytes
+  for row in 0..count / lanes {
+    stored = keys.chunk(row, lanes * n)
+    var firsts = [u64(0); lanes], seconds = [u64(0); lanes]
+    for lane in 0..lanes {
+      Offset { x, y, z, value } = widen(key.load<n>(stored, lane)).offset()
+      firsts[lane] = u64(x) | (u64(y) << 32)
+      seconds[lane] = u64(z) | (u64(value) << 32)
+    }
+
+    edit converted = records.chunk(row, lanes * record_bytes)
+    for half in 0..2 * lanes {
+      converted.store_le64(
+        8 * half,
+        if half % 2 == 0 { firsts[half / 2] } else { seconds[half / 2] },
+      )
+    }
+
+    for field in 0..4 * lanes {
+      converted.store_le32(4 * field, converted.load_le32(4 * field) +% corner[field])
+    }
+  }
+
+  for index in count / lanes * lanes..count {
     tree.point_of(widen(key.load<n>(keys, index))).store(edit records, index)
   }
 }

@@ -76,14 +76,23 @@ simd fn sort_keys<n>(
   count: Size,
   widen: fn(Key) -> Key,
 ) -> (SortedChunk, Ends) {
-  require count > 0
+  require count > 0, count * n <= keys.size
 
   radix.sort<n>(edit keys, edit into, u32(count))
 
+  // A level only depends on the highest bit in which two neighbors differ.
+  var level_by_bits = [u8(0); 129]
+  root = key.zero_key.box(tree.key_bits())
+  for bits in 0..=8 * n {
+    apart = key.zero_key.box(bits)
+    if not root.has(widen(apart.last)) { break }
+    level_by_bits[bits] = u8(tree.level_after(widen(apart.first), widen(apart.last)))
+  }
+
   var levels = List.filled(count, u8(0)), cursors = [u32(0); max_levels]
   for index in 1..count {
-    level = tree.level_after(widen(key.load<n>(keys, index - 1)), widen(key.load<n>(keys, index)))
-    levels[index] = u8(level)
+    level = level_by_bits[key.load<n>(keys, index - 1).differing_bits(key.load<n>(keys, index))]
+    levels[index] = level
     cursors[level] += 1
   }
 

@@ -1,5 +1,6 @@
 // Points, their 16-byte records, and boxes around them.
 import masks
+import cpu/simd512
 
 pub const record_bytes = 16
 
@@ -91,6 +92,8 @@ pub inline fn Bounds.union(self, other: Bounds) -> Bounds {
 pub simd fn bounds_of(records: [u8]) -> Bounds {
   claim every index in 0..records.size / record_bytes { result.has(load(records, index)) }
 
+  simd512.enable()
+
   // These are plain numbers, and not a Bounds, so that the loop is vectorized.
   var low_x = no_span.low, low_y = no_span.low, low_z = no_span.low
   var high_x = no_span.high, high_y = no_span.high, high_z = no_span.high
@@ -150,7 +153,8 @@ inline fn Bounds.keep_if_inside(self, edit records: [u8], index: Size, edit kept
 
 // Returns a hash of the points that doesn't depend on their order. Adding those of two sets of
 // points, with wrapping, gives that of both.
-pub fn fingerprint_of(records: [u8]) -> u64 {
+pub simd fn fingerprint_of(records: [u8]) -> u64 {
+  simd512.enable()
   var sum = u64(0)
   for index in 0..records.size / record_bytes {
     at = index * record_bytes
