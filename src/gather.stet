@@ -19,10 +19,13 @@ pub fn write(levels: Levels, take file: Output) -> Written {
   header = header_of(levels)
   file.add(header.encode())
   file.add(List.filled(header.directory_bytes(), u8(0)))
+  block_bytes = layout.points_per_block(header.point_count()) * record_bytes
   var written = relay.run(
     sources_of(levels, header),
     Written { file },
     (source, edit scratch, edit records) => {
+      scratch.reserve(block_bytes)
+      records.reserve(block_bytes)
       read_block(levels, source, edit scratch, edit records)
       (Entry.of(records.bytes()), point.fingerprint_of(records.bytes()))
     },

@@ -22,10 +22,14 @@ pub data Levels { tree: Octree, spill: Spill, sorted: List<SortedChunk> }
 type Progress { sorted: List<SortedChunk> = [], last_key: Key? = none }
 
 pub fn Levels.of(tree: Octree, take spill: Spill) -> Levels {
+  largest = spill.chunks.map(padded_bytes).max() else 0
   var progress = relay.run(
     spill.chunks,
     Progress {},
-    (place, edit scratch, edit _) => sort_chunk(tree, spill, place, edit scratch),
+    (place, edit scratch, edit _) => {
+      scratch.reserve(2 * largest)
+      sort_chunk(tree, spill, place, edit scratch)
+    },
     (edit so_far, _, (chunk, ends)) => so_far.add(tree, chunk, ends),
   )
 
@@ -42,12 +46,14 @@ fn Progress.add(edit self, tree: Octree, chunk: SortedChunk, ends: Ends) {
   @last_key = ends.last
 }
 
+fn padded_bytes(place: Place) -> Size { (place.count + radix.padding) * place.form.point_bytes() }
+
 fn sort_chunk(tree: Octree, spill: Spill, place: Place, edit scratch: Page) -> (SortedChunk, Ends) {
   if place.form is :pile(only) { return (SortedChunk {}, Ends { first: only, last: only }) }
 
   file = spill.files[place.file]
   size = place.count * place.form.point_bytes()
-  half = size + radix.padding * key_bytes
+  half = padded_bytes(place)
   scratch.read_more(file, place.at, size)
   scratch.resize(2 * half)
   result = scratch.room.edit_split(half, (edit keys, edit into) => {

@@ -92,7 +92,7 @@ fn Spill.create(census: Census, folder: Path) -> Spill {
 
 // A survey in the order recorded only touches a few chunks at a time. So there are a few large
 // buffers at first, which are lent to chunks as they come up, and more only if that goes badly.
-const first_buffers = 32
+const first_buffers = 16
 const large_buffer_bytes = 32 << 10
 const small_buffer_bytes = 16 << 10
 
