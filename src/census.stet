@@ -53,7 +53,7 @@ fn Census.on(
   tree: Octree,
   budget: Budget,
 ) -> Census {
-  stripe_counts = cores.map(stripes, stripe => count_cells(stripe, tree, grid))
+  stripe_counts = cores.map(stripes, stripe => count_cells(stripe, tree, value_width, grid))
   totals = List<Size>.filled_by(grid.size(), cell => stripe_counts.sum(counts => counts[cell]))
 
   // A chunk's keys are kept narrow, unless that would leave too many small chunks to keep track of.
@@ -77,8 +77,8 @@ fn keeps_narrow(grid: Grid, chunk: Chunk, value_width: ValueWidth) -> Bool {
     )
 }
 
-fn count_cells(stripe: Stripe, tree: Octree, grid: Grid) -> List<Size> {
+fn count_cells(stripe: Stripe, tree: Octree, value_width: ValueWidth, grid: Grid) -> List<Size> {
   var counts = List<Size>.filled(grid.size(), 0)
-  stripe.each_run(tree, grid, (cell, run) => { counts[cell] += run.count() })
+  stripe.each_run(tree, value_width, grid, (cell, run) => { counts[cell] += run.count() })
   counts
 }

@@ -75,10 +75,12 @@ test "an input that changes during a build never gives a mixed output" with scen
   with_files(() => {
     expect run_command("in before").exit_code == 0
 
-    // One point moves to another chunk, to a cell that's in none, or out of the bounds.
+    // One point moves to another chunk, to a cell that's in none, or out of the bounds, or it gets
+    // a value that's too wide for a narrow key.
     var changed = cloud(1)
-    (x, y, z) = each((7, 5, 0), (7, 0, 0), (1000, 0, 0))
-    Point { x: i32(x), y: i32(y), z: i32(z), value: 1 }.store(edit changed, 0)
+    (x, y, z, value) =
+      each((7, 5, 0, 1), (7, 0, 0, 1), (1000, 0, 0, 1), (7, 7, 7, 1), (0, 0, 0, 0xffff_ffff))
+    Point { x: i32(x), y: i32(y), z: i32(z), value: u32(value) }.store(edit changed, 0)
     write_file("changed", changed)
     expect run_command("changed after").exit_code == 0
 

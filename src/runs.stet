@@ -7,6 +7,7 @@ import masks
 import cpu/simd512
 import ./grid { Grid }
 import ./key { Key, KeyRange, zero_key }
+import ./narrow { ValueWidth }
 import ./octree { Octree }
 import ./point { record_bytes }
 
@@ -49,13 +50,21 @@ pub inline fn Run.part(self, start: Size, end: Size) -> Run {
   Run { highs: @highs[start..end], lows: @lows[start..end] }
 }
 
-// Passes on each run with its cell.
-pub inline fn Stripe.each_run<E>(self, tree: Octree, grid: Grid, visit: fn(Size, Run) fails E) {
+// Passes on each run with its cell. It fails at a point that the tree or the width has no room for.
+pub inline fn Stripe.each_run<E>(
+  self,
+  tree: Octree,
+  value_width: ValueWidth,
+  grid: Grid,
+  visit: fn(Size, Run) fails E,
+) {
   root = zero_key.box(tree.key_bits())
   var highs = List.filled(min(@count, batch_points), u64(0)), lows = List.filled(highs.size, u64(0))
   @each_batch(records => {
     count = records.size / record_bytes
-    convert_records(tree, records, edit highs[..count], edit lows[..count])
+    widest = convert_records(tree, records, edit highs[..count], edit lows[..count])
+    if widest > value_width { fail @file.error(:changed) }
+
     batch = Run { highs: highs[..count], lows: lows[..count] }
     var start: Size = 0
     while start < count {
@@ -86,12 +95,22 @@ simd fn Run.skip_range(self, start: Size, range: KeyRange) -> Size {
   at
 }
 
-simd fn convert_records(tree: Octree, records: [u8], edit highs: [u64], edit lows: [u64]) {
+// Returns the width of the largest value.
+simd fn convert_records(
+  tree: Octree,
+  records: [u8],
+  edit highs: [u64],
+  edit lows: [u64],
+) -> ValueWidth {
   require records.size == lows.size * record_bytes, highs.size == lows.size
 
   simd512.enable()
+  var used = u64(0)
   for index in 0..lows.size {
     Key { high, low } = tree.key_of(point.load(records, index))
     (highs[index], lows[index]) = (high, low)
+    used |= low
   }
+
+  u32.wrap(used).bit_width()
 }

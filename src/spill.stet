@@ -59,7 +59,7 @@ pub fn distribute(
 
     // The stripe has as many points as were counted, so if no chunk gets too many, each gets its
     // share.
-    stripe.each_run(tree, census.grid, (cell, run) => {
+    stripe.each_run(tree, census.value_width, census.grid, (cell, run) => {
       chunk = Int(chunk_of_cell[cell])
       if chunk == no_chunk or run.count() > outlets.outlets[chunk].points_left {
         fail stripe.file.error(:changed)
