@@ -31,5 +31,10 @@ pub fn Output.rewrite(edit self, at: Size, bytes: [u8]) { @writer.rewrite(at, by
 fn Output.start_sync(edit self) {
   @sync_started_at = @writer.position()
   @writer.flush()
-  tasks.limit_waits(20us, () => @writer.sync()) catch io.Error { reason: :busy, .. } {}
+  tasks.limit_waits(20us, () => @writer.sync()) catch e {
+    // If the time was up before it began, that looks like a cancel, and the next sync does its
+    // work.
+    is_only_late = e.reason is :busy or (e.reason is :canceled and not tasks.is_canceled())
+    if not is_only_late { fail e }
+  }
 }

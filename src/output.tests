@@ -11,8 +11,8 @@ fn save_with_an_early_sync() {
   })
 }
 
-test "a file whose early sync was left running is still durable once it's saved" {
-  Disk.sync_yielding.answer_next(:timed_out)
+test "a file whose early sync ran out of time is still durable once it's saved" {
+  Disk.sync_yielding.answer_next(each(:timed_out, :canceled))
   save_with_an_early_sync()
   Disk.restart(each(0..9))
   expect io.read_text("out") == "before, after"
