@@ -1,3 +1,4 @@
+import random
 import system { FakeDisk }
 import ./clouds { Clusters, cloud_of }
 import ./helpers { points_of, records_of }
@@ -106,5 +107,31 @@ test "a pile with a stray point at every distance still ends" {
   }
 
   budget = Budget { ..four_at_a_time, grid_bits: each(1, 12) }
+  expect levels_from(points, budget) == model.levels_of(points)
+}
+
+// Pings of 50 beams over a slope, with a few wild echoes, whose chunks have wide keys.
+fn small_dive(value_range: Int) -> List<Point> {
+  var rng = random.new(1)
+  List.filled_by(5000, n => {
+    z = if n % 499 == 0 { rng.below(1 << 30) } else { n / 7 + rng.below(30) }
+    Point {
+      x: i32(n % 50 * 40),
+      y: i32(n / 50 * 20),
+      z: i32(z),
+      value: u32(rng.below(value_range)),
+    }
+  })
+}
+
+// This has long runs, full buffers and more chunks than buffers, which small clouds don't.
+test "a dive's levels are the model's, whether it's in the order recorded or shuffled" {
+  var points = small_dive(each(256, 1 << 32))
+  if each(false, true) {
+    var rng = random.new(2)
+    rng.shuffle(edit points)
+  }
+
+  budget = Budget { ..four_at_a_time, chunk_points: each(60, 1500), sample_spacing: 3 }
   expect levels_from(points, budget) == model.levels_of(points)
 }
