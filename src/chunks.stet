@@ -45,9 +45,8 @@ pub data Budget {
 
 pub fn Budget.of(memory: Memory, core_count: Int, count: Size) -> Budget {
   require core_count > 0
-  tested claim result.working_bytes + reserved_worker_bytes * result.workers == memory
-  tested claim result.chunk_points * key_bytes * chunks_per_worker * result.workers
-    <= result.working_bytes
+  claim result.working_bytes + reserved_worker_bytes * result.workers == memory
+  claim result.chunk_points * key_bytes * chunks_per_worker * result.workers <= result.working_bytes
 
   most =
     min(min(core_count, max_workers), min(memory / min_worker_bytes, 1 + count / min_shared_points))

@@ -96,7 +96,7 @@ pub fn KeyRange.differing_bits(self) -> BitCount { @first.differing_bits(@last) 
 
 // Returns the keys that differ from this one in only their lowest `bits`, which are a box in space.
 pub fn Key.box(self, bits: BitCount) -> KeyRange {
-  tested claim result.has(self) and result.differing_bits() == bits
+  claim result.has(self) and result.differing_bits() == bits by bits
 
   (high, low) = (ones(max(bits - 64, 0)), ones(min(bits, 64)))
   KeyRange {

@@ -22,13 +22,28 @@ pub fn Narrowing.of(range: KeyRange, value_width: ValueWidth) -> Narrowing? {
   if fits(range, value_width) { Narrowing { shared, value_width } } else { none }
 }
 
+inline fn Narrowing.value_mask(self) -> u64 { (u64(1) << @value_width) - 1 }
+
 pub inline fn Narrowing.narrow(self, key: Key) -> Key {
   position = (key.high <<% 32) | (key.low >> value_bits)
-  Key { high: 0, low: (position <<% @value_width) | (key.low & 0xffff_ffff) }
+  Key { high: 0, low: (position <<% @value_width) | (key.low & @value_mask()) }
 }
 
 pub inline fn Narrowing.widen(self, narrow: Key) -> Key {
   position = narrow.low >> @value_width
-  value = narrow.low & ((u64(1) << @value_width) - 1)
+  value = narrow.low & @value_mask()
   Key { high: @shared | (position >> 32), low: (position <<% value_bits) | value }
+}
+
+// Narrow keys lose nothing, and are in the same order as the keys that they stand for.
+pub proof fn narrowing_keeps_keys(narrowing: Narrowing, a: Key, b: Key) {
+  require narrowing.covers(a), narrowing.covers(b)
+  claim narrowing.widen(narrowing.narrow(a)) == a by bits
+  claim narrowing.narrow(a).is_before(narrowing.narrow(b)) == a.is_before(b) by bits
+}
+
+// Whether a key has the shared bits, and a value that's no wider than was allowed for.
+spec fn Narrowing.covers(self, key: Key) -> Bool {
+  unused = value_bits - @value_width
+  (key.high >> unused) <<% unused == @shared and (key.low & 0xffff_ffff) >> @value_width == 0
 }
