@@ -1,5 +1,4 @@
 // Prints points as lines of "x y z value", by looking up four digits at a time.
-import arrays
 import ./point { record_bytes }
 
 // Three coordinates of 11 characters and a value of 10, each with a byte after it.
@@ -11,15 +10,28 @@ const group_range = 10_000
 type Group = Int where 0 <= it < group_range
 
 // Each group's four digits, as little-endian bytes.
-const padded: [u32; group_range] = arrays.filled_by(group => group.zero_pad(4).bytes.load_le32(0))
+const padded = padded_table()
+
+fn padded_table() -> [u32; group_range] {
+  var groups = [u32(0); group_range]
+  for group, edit digits in groups { digits = group.zero_pad(4).bytes.load_le32(0) }
+  groups
+}
 
 // A group that begins a number has no zeros in front.
 data Leading { digits: u32, size: u32 where it <= 4 }
 
-const leading: [Leading; group_range] = arrays.filled_by(group => {
-  text = "{group}"
-  Leading { digits: u32(text.bytes.load_le64_padded()), size: u32(text.size) }
-})
+const leading = leading_table()
+
+fn leading_table() -> [Leading; group_range] {
+  var groups = [Leading { digits: 0, size: 0 }; group_range]
+  for group, edit entry in groups {
+    text = "{group}"
+    entry = Leading { digits: u32(text.bytes.load_le64_padded()), size: u32(text.size) }
+  }
+
+  groups
+}
 
 // Writes over the start of `text`, which grows if need be, and returns how many bytes the lines
 // take.

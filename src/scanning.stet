@@ -3,8 +3,6 @@
 //
 // Each number is first copied to the end of a slot of its own. Then all the slots have one shape,
 // and can be converted side by side.
-import arrays
-import hint
 import masks
 import cpu/simd512
 import ./point { record_bytes }
@@ -62,6 +60,14 @@ simd fn fill_slots(text: [u8], start: Size, edit slots: [u8]) -> Batch {
     feeds = masks.bitmask_x64(lane => window[slot_bytes + lane] == '\n')
     if feeds == 0 { break }
 
+    // The window before usually shows where this line ends, so the next needn't wait for this one
+    // to load. Going around again keeps this a branch, since a choice of values would wait for
+    // both.
+    if feeds_ahead == 0 {
+      feeds_ahead = feeds
+      continue
+    }
+
     words = masks.bitmask_x64(lane => window[slot_bytes + lane] > ' ') & (feeds ^ (feeds - 1))
     var ends = (words <<% 1) & ~words
     count = ends.count_ones()
@@ -81,12 +87,6 @@ simd fn fill_slots(text: [u8], start: Size, edit slots: [u8]) -> Batch {
       blanks += 1
     } else {
       break
-    }
-
-    // If the last window showed where this line ends, the next needn't wait for this one to load.
-    if feeds_ahead == 0 {
-      hint.cold_path()
-      feeds_ahead = feeds
     }
 
     length = masks.first_set_bit(feeds_ahead)
@@ -118,12 +118,9 @@ simd fn has_only_numbers(text: [u8]) -> Bool {
   faults == 0
 }
 
-// The largest magnitudes for each lane. Every fourth has a value, and the rest have coordinates.
-const most_positive: [u32; lanes] =
-  arrays.filled_by(lane => if lane % 4 == 3 { 0xffff_ffff } else { 0x7fff_ffff })
-
-const most_negative: [u32; lanes] =
-  arrays.filled_by(lane => if lane % 4 == 3 { 0 } else { 0x8000_0000 })
+// The largest magnitudes for each of a point's fields.
+const most_positive: [u32; slots_per_point] = [0x7fff_ffff, 0x7fff_ffff, 0x7fff_ffff, 0xffff_ffff]
+const most_negative: [u32; slots_per_point] = [0x8000_0000, 0x8000_0000, 0x8000_0000, 0]
 
 // Returns whether every number has fewer than 4n digits, and is in its field's range.
 simd fn convert_slots<n>(slots: [u8], edit records: [u8]) -> Bool {
@@ -143,7 +140,7 @@ simd fn convert_slots<n>(slots: [u8], edit records: [u8]) -> Bool {
       // Up to 42 hundred million, the sum can only wrap once, and is then less than `rest`.
       rest = middle * 10_000 + low
       magnitude = high *% 100_000_000 +% rest
-      limit = if reading.minus != 0 { most_negative[lane] } else { most_positive[lane] }
+      limit = if reading.minus != 0 { most_negative[lane % 4] } else { most_positive[lane % 4] }
       is_too_large = (high > 42) | (magnitude < rest) | (magnitude > limit)
       faults[lane] = if is_too_large { 1 } else { reading.live }
       numbers[lane] = if reading.minus != 0 { 0 -% magnitude } else { magnitude }
