@@ -33,8 +33,12 @@
 - A `--level` beyond the file's last, up to 33, reads everything.
 - `read` refuses a level that a prefix doesn't have whole, before it prints anything. It only finds a
   damaged block when it gets there, so what it printed before exiting with 1 is incomplete.
-- `--memory` is at least 16M, and a build uses one core for each 16M, up to eight. A cloud whose
-  directory wouldn't fit is refused at the start, which at 16M is one of about 850 million points.
+- `--memory` is at least 16M. A build uses one core for each 16M, up to eight, or fewer for a cloud
+  that's tiny, or huge for that memory. It only takes as much of the memory as makes it faster.
+- A cloud whose directory wouldn't fit is refused at the start, which at 16M is one of about 850
+  million points.
+- `read` uses all cores for a large answer, and `pack` for a regular file. A pipe is packed on one.
+- A cloud that's empty, or all one identical point, needs no temporary files, so `--spill` isn't tried.
 - `build` needs a regular file that's a whole number of points, which may be none. It fails if that
   changes while it's being read, and neither it nor `pack` will replace the input that it names.
 - `pack` skips blank lines, takes a missing value as 0, and writes nothing if any line is wrong.

@@ -217,7 +217,7 @@ pub simd fn differing_bits<n>(bytes: [u8]) -> BitCount {
   Key { high, low }.differing_bits(zero_key)
 }
 
-// Keys in one cell of a grid differ in fewer bits than before, so splitting can't go on forever.
+// Keys with the same leading digit differ in fewer bits than before, so a sort can't split forever.
 pub proof fn a_cell_is_narrower(a: Key, b: Key, grid: Digit) {
   require a.differing_bits(b) <= grid.shift + grid.width, grid.of(a) == grid.of(b)
   claim a.differing_bits(b) <= grid.shift
