@@ -87,6 +87,13 @@ pub fn Budget.can_write(self, count: Size) -> Bool {
 // The cells from `first_cell` up to `end_cell`, in Z-order, and how many points they hold.
 pub data Chunk { first_cell: Size, end_cell: Size, count: Size }
 
+pub spec fn are_in_order(chunks: [Chunk], cell_count: Int) -> Bool {
+  (every chunk in chunks { chunk.first_cell < chunk.end_cell <= cell_count })
+    and every later in 0..chunks.size {
+      every earlier in 0..later { chunks[earlier].end_cell <= chunks[later].first_cell }
+    }
+}
+
 // Joins neighboring cells for as long as they fit in `capacity` and the result `is_wanted`, given
 // each cell's count.
 pub fn join_cells(counts: [Size], capacity: Int, is_wanted: fn(Chunk) -> Bool) -> List<Chunk> {
@@ -98,8 +105,28 @@ pub fn join_cells(counts: [Size], capacity: Int, is_wanted: fn(Chunk) -> Bool) -
     chunk.count > 0 and (chunk.count <= capacity or chunk.end_cell == chunk.first_cell + 1)
   }
 
+  // The chunks are in order and never overlap, and each has its own cells' points.
+  claim are_in_order(result, counts.size)
+  claim every chunk in result {
+    chunk.count == counts[chunk.first_cell..chunk.end_cell].sum()
+  }
+
+  // So each occupied cell is in exactly one.
+  claim every cell, count in counts {
+    if count > 0 {
+      result.count(chunk => chunk.first_cell <= cell < chunk.end_cell) == 1
+    }
+  }
+
   var chunks = List<Chunk>()
   for cell, count in counts {
+    invariant are_in_order(chunks, cell)
+    invariant every chunk in chunks {
+      chunk.count == counts[chunk.first_cell..chunk.end_cell].sum()
+    }
+
+    invariant every empty in (chunks.last()?.end_cell else 0)..cell { counts[empty] == 0 }
+
     if count == 0 { continue }
     if edit chunks.last() is some(open)
         and open.count + count <= capacity

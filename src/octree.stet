@@ -127,6 +127,24 @@ pub fn Octree.widen(self, region: Bounds, level: Level) -> Bounds {
     }
   }
 
+  // Nothing else is: whatever it includes shares a cube with the nearest point of the region.
+  claim every other: Point {
+    if result.has(other) {
+      inside = nearest_in(region, other)
+      region.has(inside)
+        and @bounds.has(inside)
+        and @bounds.has(other)
+        and @share_cube(inside, other, level)
+    }
+  }
+
+  // At full detail, the region is exact.
+  claim every other: Point {
+    if level >= @depth {
+      result.has(other) == (region.has(other) and @bounds.has(other))
+    }
+  }
+
   if not region.overlaps(@bounds) { return point.nowhere }
 
   width = @cube_width(level)
@@ -134,6 +152,14 @@ pub fn Octree.widen(self, region: Bounds, level: Level) -> Bounds {
     x: widen_span(region.x, @bounds.x, width),
     y: widen_span(region.y, @bounds.y, width),
     z: widen_span(region.z, @bounds.z, width),
+  }
+}
+
+spec fn nearest_in(region: Bounds, point: Point) -> Point {
+  Point {
+    x: max(region.x.low, min(point.x, region.x.high)),
+    y: max(region.y.low, min(point.y, region.y.high)),
+    z: max(region.z.low, min(point.z, region.z.high)),
   }
 }
 
