@@ -8,8 +8,29 @@ pub const record_bytes = 16
 pub data Point { x: i32, y: i32, z: i32, value: u32 = 0 }
 
 // A record is x, y, z and the value, each as four little-endian bytes.
+pub spec fn point_at(records: [u8], index: Int) -> Point {
+  require 0 <= index, (index + 1) * record_bytes <= records.size
+
+  Point {
+    x: i32.wrap(records.load_le32(index * record_bytes)),
+    y: i32.wrap(records.load_le32(index * record_bytes + 4)),
+    z: i32.wrap(records.load_le32(index * record_bytes + 8)),
+    value: records.load_le32(index * record_bytes + 12),
+  }
+}
+
+pub spec fn points_in(records: [u8]) -> [Point] {
+  opaque
+
+  claim result.size == records.size / record_bytes
+  claim every index in 0..result.size { result[index] == point_at(records, index) }
+
+  range_list(0, records.size / record_bytes).map(index => point_at(records, index))
+}
+
 pub inline fn load(records: [u8], index: Size) -> Point {
   require (index + 1) * record_bytes <= records.size
+  claim result == points_in(records)[index]
 
   at = index * record_bytes
   Point {
@@ -22,6 +43,7 @@ pub inline fn load(records: [u8], index: Size) -> Point {
 
 pub inline fn Point.store(self, edit records: [u8], index: Size) {
   require (index + 1) * record_bytes <= records.size
+  claim points_in(records) == points_in(old records).with_item_at(index, self)
 
   at = index * record_bytes
   records.store_le32(at, u32.wrap(@x))
@@ -84,7 +106,19 @@ pub fn Bounds.overlaps(self, other: Bounds) -> Bool {
   @x.overlaps(other.x) and @y.overlaps(other.y) and @z.overlaps(other.z)
 }
 
+pub fn Bounds.contains(self, other: Bounds) -> Bool {
+  claim every point: Point {
+    if result and other.has(point) { @has(point) }
+  }
+
+  @union(other) == self
+}
+
 pub inline fn Bounds.union(self, other: Bounds) -> Bounds {
+  claim every point: Point {
+    if @has(point) or other.has(point) { result.has(point) }
+  }
+
   Bounds { x: @x.union(other.x), y: @y.union(other.y), z: @z.union(other.z) }
 }
 
@@ -115,6 +149,10 @@ const group_points = 8
 // Moves the records that are in the box to the front, in order, and returns their size in bytes.
 // Neighbors are nearly always on the same side of the box's edge, so they're tested in groups.
 pub simd fn Bounds.keep_inside(self, edit records: [u8]) -> Size {
+  spec given = points_in(old records)
+  claim result % record_bytes == 0 and result <= records.size
+  claim points_in(records[..result]) == given.filter(point => @has(point))
+
   lows = [@x.low, @y.low, @z.low, whole_axis.low]
   highs = [@x.high, @y.high, @z.high, whole_axis.high]
   var low = [i32(0); 32], high = [i32(0); 32]
@@ -123,26 +161,118 @@ pub simd fn Bounds.keep_inside(self, edit records: [u8]) -> Size {
   count = records.size / record_bytes
   var kept: Size = 0, done: Size = 0
   while done + group_points <= count {
-    outside = masks.bitmask_x32(lane => {
-      number = i32.wrap(records.load_le32(done * record_bytes + 4 * lane))
-      (number < low[lane]) | (number > high[lane])
-    })
+    invariant @has_kept(given, points_in(records), done, kept)
 
+    outside = @outside_mask(records, done, low, high)
     if outside == 0 {
-      for pair in 0..group_points by 2 {
-        records.copy32((done + pair) * record_bytes, (kept + pair) * record_bytes)
+      prove every index in done..done + group_points { @has(given[index]) }
+      for pair in 0..group_points / 2 {
+        spec from = done + 2 * pair
+        spec to = kept + 2 * pair
+
+        invariant @has_kept(given, points_in(records), from, to)
+
+        spec before = points_in(records)
+        copy_pair(edit records, done + 2 * pair, kept + 2 * pair)
+        proof keeps_one(self, given, before, from, to)
+        proof keeps_one(self, given, before.with_item_at(to, given[from]), from + 1, to + 1)
       }
 
       kept += group_points
-    } else if ~(outside | (outside >> 1) | (outside >> 2)) & 0x1111_1111 != 0 {
-      for index in done..done + group_points { @keep_if_inside(edit records, index, edit kept) }
+    } else if has_inside_point(outside) {
+      for index in done..done + group_points {
+        invariant @has_kept(given, points_in(records), index, kept)
+
+        proof keeps_one(self, given, points_in(records), index, kept)
+        @keep_if_inside(edit records, index, edit kept)
+      }
+    } else {
+      prove every index in done..done + group_points { not @has(given[index]) }
+      prove every index in done..done + group_points + 1 {
+        @has_kept(given, points_in(records), index, kept)
+      }
     }
 
     done += group_points
   }
 
-  for index in done..count { @keep_if_inside(edit records, index, edit kept) }
+  for index in done..count {
+    invariant @has_kept(given, points_in(records), index, kept)
+
+    proof keeps_one(self, given, points_in(records), index, kept)
+    @keep_if_inside(edit records, index, edit kept)
+  }
+
   kept * record_bytes
+}
+
+// Whether those of the first `done` points that are inside are at the front, and the rest are
+// still in their places.
+spec fn Bounds.has_kept(self, given: [Point], now: [Point], done: Int, kept: Int) -> Bool {
+  0 <= kept <= done <= given.size
+    and given.size == now.size
+    and now[..kept] == given[..done].filter(point => @has(point))
+    and every index in done..given.size { now[index] == given[index] }
+}
+
+proof fn keeps_one(box: Bounds, given: [Point], now: [Point], done: Int, kept: Int) {
+  require box.has_kept(given, now, done, kept), done < given.size
+  claim box.has_kept(
+    given,
+    now.with_item_at(kept, given[done]),
+    done + 1,
+    kept + Int(box.has(given[done])),
+  )
+}
+
+// Returns four bits for each point of a group, which are set for its coordinates that are outside.
+inline fn Bounds.outside_mask(
+  self,
+  records: [u8],
+  first: Size,
+  low: [i32; 32],
+  high: [i32; 32],
+) -> u32 {
+  proved require (first + group_points) * record_bytes <= records.size
+  proved require every k in 0..group_points {
+    @x == Span { low: low[4 * k], high: high[4 * k] }
+      and @y == Span { low: low[4 * k + 1], high: high[4 * k + 1] }
+      and @z == Span { low: low[4 * k + 2], high: high[4 * k + 2] }
+  }
+
+  claim every index in first..first + group_points {
+    @has(points_in(records)[index]) == not is_outside(result, index - first)
+  } by {
+    spec k = index - first
+    spec point = point_at(records, index)
+    prove has_bit32(result, 4 * k) == not @x.has(point.x)
+    prove has_bit32(result, 4 * k + 1) == not @y.has(point.y)
+    prove has_bit32(result, 4 * k + 2) == not @z.has(point.z)
+  }
+
+  masks.bitmask_x32(lane => {
+    number = i32.wrap(records.load_le32(first * record_bytes + 4 * lane))
+    (number < low[lane]) | (number > high[lane])
+  })
+}
+
+spec fn is_outside(mask: u32, k: Int) -> Bool {
+  has_bit32(mask, 4 * k) or has_bit32(mask, 4 * k + 1) or has_bit32(mask, 4 * k + 2)
+}
+
+inline fn has_inside_point(outside: u32) -> Bool {
+  claim result or every k in 0..8 { is_outside(outside, k) } by bits
+
+  ~(outside | (outside >> 1) | (outside >> 2)) & 0x1111_1111 != 0
+}
+
+inline fn copy_pair(edit records: [u8], from: Size, to: Size) {
+  spec before = points_in(old records)
+  require (from + 2) * record_bytes <= records.size, to <= from
+  claim points_in(records)
+    == before.with_item_at(to, before[from]).with_item_at(to + 1, before[from + 1])
+
+  records.copy32(from * record_bytes, to * record_bytes)
 }
 
 inline fn Bounds.keep_if_inside(self, edit records: [u8], index: Size, edit kept: Size) {

@@ -106,6 +106,6 @@ fn OrderedFile.load(self, block: Block, entry: Entry, wanted: Bounds, edit page:
   edit records = page.bytes()
   if layout.checksum_of(records) != entry.checksum { fail Unreadable.bad_block(block.at) }
 
-  is_all_wanted = wanted.union(entry.bounds) == wanted
+  is_all_wanted = wanted.contains(entry.bounds)
   page.size = if is_all_wanted { records.size } else { wanted.keep_inside(edit records) }
 }
