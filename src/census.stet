@@ -1,19 +1,22 @@
 // Counts the points in each cell of the grid, and joins the cells into chunks.
+part proofs/census
+
 import cores
 import ./chunks { Budget, Chunk }
 import ./grid { Grid }
-import ./key { KeyRange }
+import ./key { BitCount, Key, KeyRange }
 import ./narrow { ValueWidth }
 import ./octree { Octree }
 import ./runs { Stripe }
 
 // `shares` says for each stripe how many of its points are in each chunk.
-pub data Census {
-  grid: Grid,
-  value_width: ValueWidth,
-  chunks: List<Chunk>,
-  shares: List<List<Size>>,
+pub type Census {
+  pub readonly grid: Grid,
+  pub readonly value_width: ValueWidth,
+  pub readonly chunks: List<Chunk>,
+  pub readonly shares: List<List<Size>>,
 }
+  claim chunks.are_in_order(@chunks, @grid.size())
 
 // Splits overfull chunks and counts again, until each chunk fits in memory or is a pile of
 // identical points. No point has been moved yet, so that only takes another read of the input.
@@ -24,18 +27,104 @@ pub fn Census.of(
   value_width: ValueWidth,
   budget: Budget,
 ) -> Census {
-  var census = Census.on(grid, value_width, stripes, tree, budget), widest = Int.max_value()
-  loop {
-    ranges = census.chunks.map(chunk => (census.range_of(chunk), census.is_overfull(chunk, budget)))
-    overfull = ranges.filter(((_, is_overfull)) => is_overfull)
-    left = overfull.map(((range, _)) => range.differing_bits()).max() else return census
-
-    // Only a part of an overfull chunk can be overfull again, and its keys differ in fewer bits.
-    if left >= widest { fail stripes[0].file.error(:changed) }
-    widest = left
-    census =
-      Census.on(census.grid.finer(ranges, budget.grid_bits), value_width, stripes, tree, budget)
+  claim if succeeds {
+    every chunk in result.chunks {
+      chunk.count <= budget.chunk_points
+        or result.range_of(chunk).first == result.range_of(chunk).last
+    }
   }
+
+  var census = Census.on(grid, value_width, stripes, tree, budget)
+  while census.widest_overfull(budget) > 0 {
+    decreases census.widest_overfull(budget)
+
+    finer = census.split(stripes, tree, budget)
+
+    // By the claim on `split`, the two can't have counted the same points.
+    if finer.widest_overfull(budget) >= census.widest_overfull(budget) {
+      fail stripes[0].file.error(:changed)
+    }
+
+    census = finer
+  }
+
+  census
+}
+
+// Counts again, on a grid in which the overfull chunks are split.
+fn Census.split(self, stripes: [Stripe], tree: Octree, budget: Budget) -> Census {
+  // Whatever the cloud, what's still overfull is narrower, so there are at most 128 rounds.
+  claim if succeeds {
+    every cloud: List<Key> {
+      if @has_counted(cloud) and result.has_counted(cloud) {
+        result.widest_overfull(budget) <= max(@widest_overfull(budget) - 1, 0)
+      }
+    }
+  }
+
+  finer =
+    Census.on(@grid.finer(@ranges(budget), budget.grid_bits), @value_width, stripes, tree, budget)
+  prove every cloud: List<Key> {
+    if @has_counted(cloud) and finer.has_counted(cloud) {
+      finer.widest_overfull(budget) <= max(@widest_overfull(budget) - 1, 0)
+    }
+  } by {
+    prove every part in finer.chunks {
+      if finer.is_overfull(part, budget) {
+        finer.range_of(part).differing_bits() < @widest_overfull(budget)
+      }
+    } by {
+      overfull_part_is_narrower(cloud, self, finer.grid.range_of(part.first_cell), budget)
+    }
+  }
+
+  finer
+}
+
+// Whether the chunks have all these keys, and their counts are right.
+spec fn Census.has_counted(self, cloud: [Key]) -> Bool {
+  (every each in cloud {
+    any chunk in @chunks { @range_of(chunk).has(each) }
+  }) and every chunk in @chunks { chunk.count == count_in(@range_of(chunk), cloud) }
+}
+
+spec fn count_in(range: KeyRange, cloud: [Key]) -> Int { cloud.count(each => range.has(each)) }
+
+// Returns each chunk's range, and whether it's overfull.
+fn Census.ranges(self, budget: Budget) -> List<(KeyRange, Bool)> {
+  claim result.size == @chunks.size
+  claim every at, chunk in @chunks {
+    result[at] == (@range_of(chunk), @is_overfull(chunk, budget))
+  }
+
+  claim grid.are_in_order(result, @grid.key_bits)
+
+  prove every at in 1..@chunks.size {
+    @range_of(@chunks[at - 1]).last.is_before(@range_of(@chunks[at]).first)
+  } by {
+    grid.cells_are_in_order(@grid, @chunks[at - 1].end_cell - 1, @chunks[at].first_cell)
+  }
+
+  @chunks.map(chunk => (@range_of(chunk), @is_overfull(chunk, budget)))
+}
+
+// Returns the most bits in which an overfull chunk's keys differ, or 0 if none is overfull.
+fn Census.widest_overfull(self, budget: Budget) -> BitCount {
+  claim never panics
+  claim every chunk in @chunks {
+    if @is_overfull(chunk, budget) { @range_of(chunk).differing_bits() <= result }
+  }
+
+  claim result == 0 or any chunk in @chunks {
+    @is_overfull(chunk, budget) and @range_of(chunk).differing_bits() == result
+  }
+
+  var widest: BitCount = 0
+  for chunk in @chunks {
+    if @is_overfull(chunk, budget) { widest = max(widest, @range_of(chunk).differing_bits()) }
+  }
+
+  widest
 }
 
 pub fn Census.range_of(self, chunk: Chunk) -> KeyRange {
@@ -53,6 +142,12 @@ fn Census.on(
   tree: Octree,
   budget: Budget,
 ) -> Census {
+  claim if succeeds {
+    identical(result.grid, grid) and every chunk in result.chunks {
+      chunk.count <= budget.chunk_points or chunk.end_cell == chunk.first_cell + 1
+    }
+  }
+
   stripe_counts = cores.map(stripes, stripe => count_cells(stripe, tree, value_width, grid))
   totals = List<Size>.filled_by(grid.size(), cell => stripe_counts.sum(counts => counts[cell]))
 

@@ -3,6 +3,8 @@
 // From the top, a key has one bit each of x, y and z for each halving of space, and then the 32
 // bits of the value. So the points of a cube share their leading bits, and sorting puts them side
 // by side. A key holds the whole point, so equal keys are identical points, and ties need no rule.
+part proofs/key
+
 import cpu/simd512
 
 pub const key_bytes = 16
@@ -63,6 +65,7 @@ inline fn gather(number: u64) -> u32 {
 // `&` and `|` avoid branches, which a sort would mispredict.
 pub inline fn Key.is_before(self, other: Key) -> Bool {
   claim result == ((@high, @low) < (other.high, other.low))
+  claim result == (@number() < other.number())
 
   (@high < other.high) | ((@high == other.high) & (@low < other.low))
 }
@@ -75,7 +78,12 @@ pub inline fn Key.differing_bits(self, other: Key) -> BitCount {
   if high != 0 { 64 + high.bit_width() } else { (@low ^ other.low).bit_width() }
 }
 
+// The key as one number, which is how the proofs compare keys.
+pub spec fn Key.number(self) -> Int { Int(@high) * (1 << 64) + Int(@low) }
+
 pub fn Key.next(self) -> Key {
+  claim result.number() == @number() + 1
+
   if @low == u64.max_value() {
     Key { high: @high + 1, low: 0 }
   } else {
@@ -83,13 +91,21 @@ pub fn Key.next(self) -> Key {
   }
 }
 
-pub inline fn Key.previous(self) -> Key { Key { high: @high - u64(@low == 0), low: @low -% 1 } }
+pub inline fn Key.previous(self) -> Key {
+  claim result.number() == @number() - 1
+
+  Key { high: @high - u64(@low == 0), low: @low -% 1 }
+}
 
 // The keys from `first` to `last`, including both.
 pub data KeyRange { first: Key, last: Key }
 
 pub inline fn KeyRange.has(self, key: Key) -> Bool {
   not (key.is_before(@first) | @last.is_before(key))
+}
+
+pub spec fn KeyRange.contains(self, other: KeyRange) -> Bool {
+  @first.number() <= other.first.number() and other.last.number() <= @last.number()
 }
 
 pub fn KeyRange.differing_bits(self) -> BitCount { @first.differing_bits(@last) }
@@ -102,6 +118,19 @@ pub fn Key.box(self, bits: BitCount) -> KeyRange {
   KeyRange {
     first: Key { high: @high & ~high, low: @low & ~low },
     last: Key { high: @high | high, low: @low | low },
+  }
+}
+
+// All the keys that have no more than this many bits.
+pub fn root(bits: BitCount) -> KeyRange {
+  claim result.first == zero_key and result.differing_bits() == bits
+
+  zero_key.box(bits)
+}
+
+pub spec fn is_sorted(keys: [Key]) -> Bool {
+  every later in 0..keys.size {
+    every earlier in 0..later { keys[earlier].number() <= keys[later].number() }
   }
 }
 
@@ -171,6 +200,8 @@ pub fn Digit.leading(differing: BitCount, max_width: DigitWidth) -> Digit {
 pub inline fn Digit.range(self) -> Size { 1 << @width }
 
 pub inline fn Digit.of(self, key: Key) -> Size {
+  claim result < @range()
+
   Int(key.bits_from(@shift) & ((u64(1) << @width) - 1))
 }
 

@@ -6,7 +6,7 @@ import io
 import masks
 import cpu/simd512
 import ./grid { Grid }
-import ./key { Key, KeyRange, zero_key }
+import ./key { Key, KeyRange }
 import ./narrow { ValueWidth }
 import ./octree { Octree }
 import ./point { record_bytes }
@@ -58,7 +58,7 @@ pub inline fn Stripe.each_run<E>(
   grid: Grid,
   visit: fn(Size, Run) fails E,
 ) {
-  root = zero_key.box(tree.key_bits())
+  root = grid.root()
   var highs = List.filled(min(@count, batch_points), u64(0)), lows = List.filled(highs.size, u64(0))
   @each_batch(records => {
     count = records.size / record_bytes
@@ -70,18 +70,32 @@ pub inline fn Stripe.each_run<E>(
     while start < count {
       if not root.has(batch.key(start)) { fail @file.error(:changed) }
 
-      cell = grid.cell_of(batch.key(start))
-      range = grid.range_of(cell)
-      var end = start + 1
-      if end < count and range.has(batch.key(end)) { end = batch.skip_range(end, range) }
+      (cell, end) = batch.run_at(start, grid)
       visit(cell, batch.part(start, end))
       start = end
     }
   })
 }
 
+// Returns the cell of the key at `start`, and where the run of keys in that cell ends.
+inline fn Run.run_at(self, start: Size, grid: Grid) -> (Size, Size) {
+  proved require start < @count(), grid.root().has(@key(start))
+  claim result.0 < grid.size() and start < result.1 <= @count()
+  claim every index in start..result.1 { grid.range_of(result.0).has(@key(index)) }
+
+  cell = grid.cell_of(@key(start))
+  range = grid.range_of(cell)
+  var end = start + 1
+  if end < @count() and range.has(@key(end)) { end = @skip_range(end, range) }
+  (cell, end)
+}
+
 // Returns the index of the first key from `start` on that's outside the range, or else the count.
 simd fn Run.skip_range(self, start: Size, range: KeyRange) -> Size {
+  require start <= @count()
+  claim start <= result <= @count()
+  claim every index in start..result { range.has(@key(index)) }
+
   simd512.enable()
   var at = start
   while at + lanes <= @count() {
