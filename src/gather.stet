@@ -118,36 +118,161 @@ const lanes = 8
 // This is `Octree.point_of`, for a row of keys at a time.
 simd fn convert_keys<n>(tree: Octree, keys: [u8], edit records: [u8], widen: fn(Key) -> Key) {
   require records.size / record_bytes * n == keys.size
+  claim every index, stored in key.keys_in<n>(keys) {
+    point.points_in(records)[index] == tree.point_of(widen(stored))
+  }
 
   simd512.enable()
-  corner_record = tree.point_of(key.zero_key).record()
-  var corner = [u32(0); 4 * lanes]
-  for field in 0..4 * lanes { corner[field] = corner_record.load_le32(field % 4 * 4) }
-
+  corner = corner_row(tree)
   count = records.size / record_bytes
   for row in 0..count / lanes {
-    stored = keys.chunk(row, lanes * n)
-    var firsts = [u64(0); lanes], seconds = [u64(0); lanes]
-    for lane in 0..lanes {
-      Offset { x, y, z, value } = widen(key.load<n>(stored, lane)).offset()
-      firsts[lane] = u64(x) | (u64(y) << 32)
-      seconds[lane] = u64(z) | (u64(value) << 32)
+    invariant every index in 0..row * lanes {
+      point.points_in(records)[index] == tree.point_of(widen(key.keys_in<n>(keys)[index]))
     }
 
-    edit converted = records.chunk(row, lanes * record_bytes)
-    for half in 0..2 * lanes {
-      converted.store_le64(
-        8 * half,
-        if half % 2 == 0 { firsts[half / 2] } else { seconds[half / 2] },
-      )
-    }
-
-    for field in 0..4 * lanes {
-      converted.store_le32(4 * field, converted.load_le32(4 * field) +% corner[field])
+    spec (before, from, to) = (records, row * lanes, (row + 1) * lanes)
+    convert_row<n>(
+      tree,
+      corner,
+      keys.chunk(row, lanes * n),
+      edit records.chunk(row, lanes * record_bytes),
+      widen,
+    )
+    proof {
+      key.keys_of_a_part<n>(keys, from, to)
+      point.points_of_a_part(records, from, to)
+      point.points_of_a_part(records, 0, from)
+      point.points_of_a_part(before, 0, from)
+      prove point.points_in(records)[..from] == point.points_in(before)[..from]
+      prove every index in from..to {
+        point.points_in(records)[index] == tree.point_of(widen(key.keys_in<n>(keys)[index]))
+      } by {
+        prove point.points_in(records)[index]
+          == point.points_in(records[from * 16..to * 16])[index - from]
+        prove key.keys_in<n>(keys)[index] == key.keys_in<n>(keys[from * n..to * n])[index - from]
+      }
     }
   }
 
   for index in count / lanes * lanes..count {
+    invariant every done in 0..index {
+      point.points_in(records)[done] == tree.point_of(widen(key.keys_in<n>(keys)[done]))
+    }
+
     tree.point_of(widen(key.load<n>(keys, index))).store(edit records, index)
   }
+}
+
+// The record of the root cube's lowest corner, once for each lane.
+inline fn corner_row(tree: Octree) -> [u32; 4 * lanes] {
+  claim is_corner_row(tree, result)
+
+  record = tree.point_of(key.zero_key).record()
+  var corner = [u32(0); 4 * lanes]
+  for field in 0..4 * lanes { corner[field] = record.load_le32(field % 4 * 4) }
+  corner
+}
+
+spec fn is_corner_row(tree: Octree, corner: [u32; 4 * lanes]) -> Bool {
+  every lane in 0..lanes {
+    corner[4 * lane] == u32.wrap(tree.bounds.x.low)
+      and corner[4 * lane + 1] == u32.wrap(tree.bounds.y.low)
+      and corner[4 * lane + 2] == u32.wrap(tree.bounds.z.low)
+      and corner[4 * lane + 3] == 0
+  }
+}
+
+inline fn convert_row<n>(
+  tree: Octree,
+  corner: [u32; 4 * lanes],
+  keys: [u8],
+  edit records: [u8],
+  widen: fn(Key) -> Key,
+) {
+  require keys.size == lanes * n, records.size == lanes * record_bytes
+  proved require is_corner_row(tree, corner)
+  claim every lane in 0..lanes {
+    point.points_in(records)[lane] == tree.point_of(widen(key.keys_in<n>(keys)[lane]))
+  }
+
+  var firsts = [u64(0); lanes], seconds = [u64(0); lanes]
+  for lane in 0..lanes {
+    invariant every done in 0..lane {
+      widen(key.keys_in<n>(keys)[done]).offset() == unpacked(firsts[done], seconds[done])
+    }
+
+    Offset { x, y, z, value } = widen(key.load<n>(keys, lane)).offset()
+    firsts[lane] = u64(x) | (u64(y) << 32)
+    seconds[lane] = u64(z) | (u64(value) << 32)
+  }
+
+  store_row(firsts, seconds, corner, edit records)
+}
+
+spec fn unpacked(first: u64, second: u64) -> Offset {
+  Offset {
+    x: u32.wrap(first),
+    y: u32.wrap(first >> 32),
+    z: u32.wrap(second),
+    value: u32.wrap(second >> 32),
+  }
+}
+
+// Stores the two halves of each offset side by side, and adds the corner to them.
+inline fn store_row(
+  firsts: [u64; lanes],
+  seconds: [u64; lanes],
+  corner: [u32; 4 * lanes],
+  edit records: [u8],
+) {
+  require records.size == lanes * record_bytes
+  claim every lane in 0..lanes {
+    offset = unpacked(firsts[lane], seconds[lane])
+    records.load_le32(16 * lane) == offset.x +% corner[4 * lane]
+      and records.load_le32(16 * lane + 4) == offset.y +% corner[4 * lane + 1]
+      and records.load_le32(16 * lane + 8) == offset.z +% corner[4 * lane + 2]
+      and records.load_le32(16 * lane + 12) == offset.value +% corner[4 * lane + 3]
+  }
+
+  for half in 0..2 * lanes {
+    invariant every done in 0..half {
+      records.load_le64(8 * done)
+        == if done % 2 == 0 { firsts[done / 2] } else { seconds[done / 2] }
+    }
+
+    records.store_le64(8 * half, if half % 2 == 0 { firsts[half / 2] } else { seconds[half / 2] })
+  }
+
+  spec before = records
+  prove every lane in 0..lanes {
+    unpacked(firsts[lane], seconds[lane]) == Offset {
+      x: before.load_le32(16 * lane),
+      y: before.load_le32(16 * lane + 4),
+      z: before.load_le32(16 * lane + 8),
+      value: before.load_le32(16 * lane + 12),
+    }
+  } by {
+    prove before.load_le64(8 * (2 * lane)) == firsts[lane]
+      and before.load_le64(8 * (2 * lane + 1)) == seconds[lane]
+    word_has_two_halves(before, 16 * lane)
+    word_has_two_halves(before, 16 * lane + 8)
+  }
+
+  for field in 0..4 * lanes {
+    invariant every done in 0..field {
+      records.load_le32(4 * done) == before.load_le32(4 * done) +% corner[done]
+    }
+
+    invariant every left in field..4 * lanes {
+      records.load_le32(4 * left) == before.load_le32(4 * left)
+    }
+
+    records.store_le32(4 * field, records.load_le32(4 * field) +% corner[field])
+  }
+}
+
+proof fn word_has_two_halves(bytes: [u8], at: Int) {
+  require 0 <= at, at + 8 <= bytes.size
+  claim bytes.load_le32(at) == u32.wrap(bytes.load_le64(at))
+  claim bytes.load_le32(at + 4) == u32.wrap(bytes.load_le64(at) >> 32)
 }

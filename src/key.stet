@@ -207,8 +207,28 @@ pub inline fn Digit.of(self, key: Key) -> Size {
 
 // Spill files hold keys of `n` bytes, in a form that's never kept beyond one run of the program. A
 // key takes 16 bytes, or 8 if its high half is 0.
+pub spec fn key_at<n>(bytes: [u8], index: Int) -> Key {
+  require n is 8 | 16, 0 <= index, (index + 1) * n <= bytes.size
+
+  Key {
+    high: if n == 8 { 0 } else { bytes.load_le64(index * n + 8) },
+    low: bytes.load_le64(index * n),
+  }
+}
+
+pub spec fn keys_in<n>(bytes: [u8]) -> [Key] {
+  opaque
+
+  require n is 8 | 16
+  claim result.size == bytes.size / n
+  claim every index in 0..result.size { result[index] == key_at<n>(bytes, index) }
+
+  range_list(0, bytes.size / n).map(index => key_at<n>(bytes, index))
+}
+
 pub inline fn load<n>(bytes: [u8], index: Size) -> Key {
   require n is 8 | 16, (index + 1) * n <= bytes.size
+  claim result == keys_in<n>(bytes)[index]
 
   Key {
     high: if n == 8 { 0 } else { bytes.load_le64(index * n + 8) },
@@ -218,6 +238,7 @@ pub inline fn load<n>(bytes: [u8], index: Size) -> Key {
 
 pub inline fn Key.store<n>(self, edit bytes: [u8], index: Size) {
   require n == 16 or (n == 8 and @high == 0), (index + 1) * n <= bytes.size
+  claim keys_in<n>(bytes) == keys_in<n>(old bytes).with_item_at(index, self)
 
   bytes.store_le64(index * n, @low)
   if n == 16 { bytes.store_le64(index * n + 8, @high) }

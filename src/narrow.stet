@@ -17,6 +17,15 @@ pub fn fits(range: KeyRange, value_width: ValueWidth) -> Bool {
 
 // Returns none if the keys don't fit.
 pub fn Narrowing.of(range: KeyRange, value_width: ValueWidth) -> Narrowing? {
+  claim (result is not none) == fits(range, value_width)
+  claim every key: Key {
+    if result is some(narrowing) and range.has(key) and has_width(key, value_width) {
+      narrowing.covers(key)
+    }
+  } by {
+    fitting_keys_share_their_top(range, value_width, key)
+  }
+
   unused = value_bits - value_width
   shared = (range.first.high >> unused) <<% unused
   if fits(range, value_width) { Narrowing { shared, value_width } } else { none }
@@ -43,7 +52,25 @@ pub proof fn narrowing_keeps_keys(narrowing: Narrowing, a: Key, b: Key) {
 }
 
 // Whether a key has the shared bits, and a value that's no wider than was allowed for.
-spec fn Narrowing.covers(self, key: Key) -> Bool {
+pub spec fn Narrowing.covers(self, key: Key) -> Bool {
   unused = value_bits - @value_width
-  (key.high >> unused) <<% unused == @shared and (key.low & 0xffff_ffff) >> @value_width == 0
+  (key.high >> unused) <<% unused == @shared and has_width(key, @value_width)
+}
+
+pub spec fn has_width(key: Key, value_width: ValueWidth) -> Bool {
+  (key.low & 0xffff_ffff) >> value_width == 0
+}
+
+proof fn fitting_keys_share_their_top(range: KeyRange, value_width: ValueWidth, other: Key) {
+  spec unused = value_bits - value_width
+  claim if fits(range, value_width) and range.has(other) {
+    other.high >> unused == range.first.high >> unused
+  }
+
+  if fits(range, value_width) and range.has(other) {
+    key.keys_of_a_range_are_near(range, range.first, other)
+    prove if range.first.differing_bits(other) <= 64 + unused {
+      other.high >> unused == range.first.high >> unused
+    } by bits
+  }
 }

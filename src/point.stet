@@ -299,3 +299,8 @@ inline fn mix(number: u64) -> u64 {
   product = (number ^ (number >> 32)) *% 0x9e37_79b9_7f4a_7c15
   product ^ (product >> 29)
 }
+
+pub proof fn points_of_a_part(records: [u8], from: Int, to: Int) {
+  require 0 <= from <= to, to * record_bytes <= records.size
+  claim points_in(records[from * record_bytes..to * record_bytes]) == points_in(records)[from..to]
+}

@@ -117,13 +117,30 @@ simd fn convert_records(
   edit lows: [u64],
 ) -> ValueWidth {
   require records.size == lows.size * record_bytes, highs.size == lows.size
+  claim every index, given in point.points_in(records) {
+    Key { high: highs[index], low: lows[index] } == tree.key_of(given)
+  }
+
+  claim every low in lows { narrow.has_width(Key { high: 0, low }, result) }
 
   simd512.enable()
   var used = u64(0)
   for index in 0..lows.size {
+    invariant every done in 0..index {
+      Key { high: highs[done], low: lows[done] } == tree.key_of(point.points_in(records)[done])
+    }
+
+    invariant every done in 0..index { lows[done] & ~used == 0 }
+
     Key { high, low } = tree.key_of(point.load(records, index))
     (highs[index], lows[index]) = (high, low)
     used |= low
+  }
+
+  prove every low in lows {
+    narrow.has_width(Key { high: 0, low }, u32.wrap(used).bit_width())
+  } by {
+    prove if low & ~used == 0 { (low & 0xffff_ffff) >> u32.wrap(used).bit_width() == 0 } by bits
   }
 
   u32.wrap(used).bit_width()

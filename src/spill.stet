@@ -22,8 +22,21 @@ const no_chunk = u32.max_value()
 pub type Form = wide | narrow(Narrowing) | pile(Key)
 
 fn Form.of(range: KeyRange, value_width: ValueWidth) -> Form {
+  claim every key: Key {
+    if range.has(key) and narrow.has_width(key, value_width) { result.keeps(key) }
+  }
+
   if range.first == range.last { return :pile(range.first) }
   if Narrowing.of(range, value_width) is some(narrowing) { :narrow(narrowing) } else { :wide }
+}
+
+// Whether a key that's kept in this form comes back unchanged.
+spec fn Form.keeps(self, key: Key) -> Bool {
+  match self {
+    :wide => true
+    :narrow(narrowing) => narrowing.covers(key)
+    :pile(only) => key == only
+  }
 }
 
 pub fn Form.point_bytes(self) -> Size {
@@ -140,9 +153,28 @@ inline fn Outlets.add(edit self, chunk: Size, run: Run, spill: Spill) {
 
 // Stores as many of the keys as fit, and returns how many that is.
 simd fn store_some(run: Run, form: Form, edit room: [u8]) -> Size {
+  claim form is :pile(_) or result == min(run.count(), room.size / form.point_bytes())
+  claim every index in 0..result {
+    match form {
+      :wide => key.keys_in<key_bytes>(room)[index] == run.key(index)
+      :narrow(narrowing) => not narrowing.covers(run.key(index))
+        or narrowing.widen(key.keys_in<narrow_bytes>(room)[index]) == run.key(index)
+      :pile(_) => true
+    }
+  }
+
   if form is :narrow(narrowing) {
     count = min(run.count(), room.size / narrow_bytes)
     for index in 0..count {
+      invariant every done in 0..index {
+        not narrowing.covers(run.key(done))
+          or narrowing.widen(key.keys_in<narrow_bytes>(room)[done]) == run.key(done)
+      }
+
+      proof if narrowing.covers(run.key(index)) {
+        narrow.narrowing_keeps_keys(narrowing, run.key(index), run.key(index))
+      }
+
       narrowing.narrow(run.key(index)).store<narrow_bytes>(edit room, index)
     }
 

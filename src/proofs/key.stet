@@ -144,3 +144,8 @@ pub proof fn leading_digits_keep_order(a: Key, b: Key, digit: Digit, bits: BitCo
   digit_is_prefix(b, digit)
   prefixes_keep_order(a, b, digit.shift)
 }
+
+pub proof fn keys_of_a_part<n>(bytes: [u8], from: Int, to: Int) {
+  require n is 8 | 16, 0 <= from <= to, to * n <= bytes.size
+  claim keys_in<n>(bytes[from * n..to * n]) == keys_in<n>(bytes)[from..to]
+}
