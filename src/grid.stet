@@ -79,11 +79,10 @@ fn Cuts.into_grid(take self) -> Grid {
 // Gives no cell more than `crowd` keys of the sample, unless they're identical.
 pub fn Grid.fitted(key_bits: BitCount, sample: [Key], crowd: Size) -> Grid {
   require sample.is_empty() or key.root(key_bits).has(sample[sample.size - 1])
-  require every at in 1..sample.size { not sample[at].is_before(sample[at - 1]) }
+  proved require key.is_sorted(sample)
   claim result.key_bits == key_bits
   claim terminates
 
-  prove key.is_sorted(sample)
   var cuts = Cuts { key_bits }
   if sample.size > 0 {
     proof key.boxes_nest(zero_key, key_bits, sample[0], key_bits)

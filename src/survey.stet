@@ -60,6 +60,8 @@ simd fn value_width_of(records: [u8]) -> ValueWidth {
 
 // Takes the sample out, and returns its keys in order.
 pub fn Survey.take_sample(edit self, tree: Octree) -> List<Key> {
+  claim key.is_sorted(result)
+
   var stored = replace(edit @sample, [])
   count = stored.size / record_bytes
   for index in 0..count {
