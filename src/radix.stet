@@ -28,6 +28,7 @@ pub fn sort<n>(edit keys: [u8], edit spare: [u8], count: u32) {
   require keys.size >= (Int(count) + padding) * n, spare.size >= (Int(count) + padding) * n
   claim key.is_sorted(keys_in<n>(keys)[..count])
   claim is_permutation(keys_in<n>(keys)[..count], keys_in<n>(old keys)[..count])
+  claim terminates
 
   if count == 0 { return }
   sort_roughly<n>(edit keys, edit spare, Run { start: 0, end: count }, ends_in_spare: false)
@@ -40,6 +41,7 @@ pub fn sort<n>(edit keys: [u8], edit spare: [u8], count: u32) {
 // other slice, so `ends_in_spare` says where the caller wants them.
 fn sort_roughly<n>(edit keys: [u8], edit spare: [u8], run: Run, ends_in_spare: Bool) {
   proved require run.start < run.end, run.end * n <= keys.size, run.end * n <= spare.size
+  decreases run.end - run.start
   claim has_moved(
     both<n>(old keys, old spare),
     both<n>(keys, spare),
@@ -60,6 +62,7 @@ fn sort_roughly<n>(edit keys: [u8], edit spare: [u8], run: Run, ends_in_spare: B
   }
 
   digit = Digit.leading(differing, min(run.count().bit_width(), max_digit_width))
+  proof digit_separates<n>(keys[from..to], digit)
   ends = scatter<n>(keys[from..to], digit, edit spare[from..to])
   proof edits_a_run<n>(old spare, spare, run.start, run.end)
   spec scattered = both<n>(spare, keys)
@@ -100,6 +103,9 @@ simd fn scatter<n>(keys: [u8], digit: Digit, edit into: [u8]) -> List<u32> {
   claim is_permutation(keys_in<n>(into), keys_in<n>(keys))
   claim are_ends(result, keys.size / n)
 
+  // If two keys have different digits, each run is shorter than the whole.
+  claim if separates(digit, keys_in<n>(keys)) { are_shorter(result, keys.size / n) }
+
   spec given = keys_in<n>(keys)
   spec bins = range_list(0, given.size).map(at => Int(digit.of_stored<n>(keys, at)))
   var cursors = List.filled(max(digit.range(), 16), u32(0))
@@ -110,6 +116,13 @@ simd fn scatter<n>(keys: [u8], digit: Digit, edit into: [u8]) -> List<u32> {
   }
 
   proof dealing.starts_are_sums(bins, cursors)
+  prove if separates(digit, given) {
+    every count in cursors { count < given.size }
+  } by {
+    prove every at in 0..given.size { bins[at] == digit.of(given[at]) }
+    prove every bin in 0..cursors.size { bins.count_of(bin) < given.size }
+  }
+
   ends = counts_to_starts(edit cursors)
   for index in 0..keys.size / n {
     invariant every bin, cursor in cursors {
@@ -137,10 +150,13 @@ inline fn counts_to_starts(edit cursors: [u32]) -> List<u32> {
   proved require cursors.size % 16 == 0
   claim every bin, count in given { count == 0 or cursors[bin] == given[..bin].sum() }
   claim are_ends(result, given.sum())
+  claim if every count in given { count < given.sum() } { are_shorter(result, given.sum()) }
 
   // A seabed passes through few of the cubes, so the empty ones are skipped 16 at a time.
   var ends = List<u32>(), total = u32(0)
   for row in 0..cursors.size / 16 {
+    invariant if every count in given { count < given.sum() } { are_shorter(ends, given.sum()) }
+
     edit counts = cursors.chunk(row, 16)
     var occupied = u64(masks.bitmask_x16(lane => counts[lane] != 0))
     spec var from = 0
@@ -148,6 +164,7 @@ inline fn counts_to_starts(edit cursors: [u32]) -> List<u32> {
       invariant 0 <= from <= 16
         and total == given[..16 * row + from].sum()
         and are_ends(ends, total)
+      invariant if every count in given { count < given.sum() } { are_shorter(ends, given.sum()) }
       invariant every lane in 0..64 {
         has_bit(occupied, lane) == (from <= lane < 16 and given[16 * row + lane] != 0)
       }

@@ -149,3 +149,18 @@ pub proof fn keys_of_a_part<n>(bytes: [u8], from: Int, to: Int) {
   require n is 8 | 16, 0 <= from <= to, to * n <= bytes.size
   claim keys_in<n>(bytes[from * n..to * n]) == keys_in<n>(bytes)[from..to]
 }
+
+proof fn or_keeps_the_highest_bit(bits: Key, a: Key, b: Key) {
+  claim Key { high: bits.high | (a.high ^ b.high), low: bits.low | (a.low ^ b.low) }.differing_bits(
+    zero_key
+  ) == max(bits.differing_bits(zero_key), a.differing_bits(b))
+
+  cases bits.high == 0, (a.high ^ b.high) == 0
+  or_has_the_larger_width(bits.high, a.high ^ b.high)
+  or_has_the_larger_width(bits.low, a.low ^ b.low)
+}
+
+proof fn or_has_the_larger_width(a: u64, b: u64) {
+  claim (a | b).bit_width() == max(a.bit_width(), b.bit_width()) by bits
+  claim ((a | b) ^ 0) == (a | b) and (a ^ 0) == a and ((a | b) == 0) == (a == 0 and b == 0) by bits
+}

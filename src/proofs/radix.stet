@@ -87,3 +87,25 @@ proof fn rising_keys_are_sorted(keys: [Key]) {
   require rises(keys, keys.size)
   claim key.is_sorted(keys)
 }
+
+// Whether each run between these ends has fewer keys than `total`.
+spec fn are_shorter(ends: [u32], total: Int) -> Bool {
+  every at, end in ends {
+    end - (if at == 0 { 0 } else { ends[at - 1] }) < total
+  }
+}
+
+spec fn separates(digit: Digit, keys: [Key]) -> Bool {
+  any each in keys { digit.of(each) != digit.of(keys[0]) }
+}
+
+proof fn digit_separates<n>(bytes: [u8], digit: Digit) {
+  require n is 8 | 16, n <= bytes.size, key.differing_bits<n>(bytes) == digit.shift + digit.width
+  claim separates(digit, keys_in<n>(bytes))
+
+  spec keys = keys_in<n>(bytes)
+  if keys.first_where(each => each.differing_bits(keys[0]) == digit.shift + digit.width)
+      is some(far) {
+    if digit.of(far) == digit.of(keys[0]) { key.a_cell_is_narrower(far, keys[0], digit) }
+  }
+}
