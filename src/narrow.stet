@@ -9,7 +9,8 @@ pub const narrow_bytes = 8
 pub type ValueWidth = Int where 0 <= it <= value_bits
 
 // `shared` is the high half of the keys, without the bits that are kept.
-pub data Narrowing { shared: u64, value_width: ValueWidth }
+pub type Narrowing { shared: u64, pub readonly value_width: ValueWidth }
+  claim (@shared >> (value_bits - @value_width)) <<% (value_bits - @value_width) == @shared
 
 pub fn fits(range: KeyRange, value_width: ValueWidth) -> Bool {
   range.differing_bits() - value_bits + value_width <= 8 * narrow_bytes
@@ -72,5 +73,16 @@ proof fn fitting_keys_share_their_top(range: KeyRange, value_width: ValueWidth, 
     prove if range.first.differing_bits(other) <= 64 + unused {
       other.high >> unused == range.first.high >> unused
     } by bits
+  }
+}
+
+// Two narrow keys' positions differ in as many bits as those of the keys that they stand for.
+pub proof fn widening_keeps_distance(narrowing: Narrowing, a: Key, b: Key) {
+  require a.high == 0, b.high == 0
+
+  spec wide = narrowing.widen(a).differing_bits(narrowing.widen(b))
+  claim max(wide - value_bits, 0) == max(a.differing_bits(b) - narrowing.value_width, 0) by {
+    cases narrowing.value_width
+    prove max(wide - value_bits, 0) == max(a.differing_bits(b) - narrowing.value_width, 0) by bits
   }
 }

@@ -69,9 +69,24 @@ pub inline fn Octree.point_of(self, key: Key) -> Point {
 // Returns the level at which a point is stored, given the point before it in Z-order. That's the
 // coarsest level at which the two are in different cubes, since it's then the first in its cube.
 pub inline fn Octree.level_after(self, previous: Key, key: Key) -> Level {
-  differing = previous.differing_bits(key)
-  @last_level() - max(differing - value_bits + 2, 0) / 3
+  claim result == @level_between(previous, key)
+
+  @level_apart(previous.differing_bits(key) - value_bits)
 }
+
+// Returns the level of a point whose position differs from the one before in its lowest `bits`.
+pub inline fn Octree.level_apart(self, bits: Int) -> Level {
+  claim result == @level_for(bits)
+
+  @last_level() - max(bits + 2, 0) / 3
+}
+
+// These say the same to a proof, which needs an answer even for keys outside the root cube.
+pub spec fn Octree.level_between(self, previous: Key, key: Key) -> Int {
+  @level_for(previous.differing_bits(key) - value_bits)
+}
+
+pub spec fn Octree.level_for(self, bits: Int) -> Int { max(@depth + 1 - max(bits + 2, 0) / 3, 0) }
 
 // Which cube a coordinate is in along one axis, counting from the cloud's lowest.
 spec fn cube_index(coordinate: Int, cloud: Span, width: Int) -> Int {

@@ -39,6 +39,16 @@ spec fn Form.keeps(self, key: Key) -> Bool {
   }
 }
 
+// Returns the key that a stored one stands for.
+pub fn Form.widen(self, stored: Key) -> Key {
+  if self is :narrow(narrowing) { narrowing.widen(stored) } else { stored }
+}
+
+// How many bits of a stored key are its value.
+pub fn Form.value_width(self) -> ValueWidth {
+  if self is :narrow(narrowing) { narrowing.value_width } else { key.value_bits }
+}
+
 pub fn Form.point_bytes(self) -> Size {
   match self {
     :wide => key_bytes
