@@ -5,6 +5,8 @@
 // That's also the representative of one of its eight parts, so it's promoted from level to level,
 // and is stored only at the coarsest. A point that repeats another's coordinates represents
 // nothing, and goes in one last level.
+part proofs/octree
+
 import ./key { Key, Offset, value_bits }
 import ./point { Bounds, Point, Span }
 
@@ -119,14 +121,63 @@ pub proof fn each_new_cube_is_represented(
   key.cubes_are_leading_bits(from, to, scale)
 }
 
-proof fn offsets_give_cubes(tree: Octree, point: Point, level: Level) {
-  require tree.bounds.has(point), level <= tree.depth
+// Take a whole cloud in key order, and give each point its level. Then the points through any level
+// include exactly one from the cube of each point.
+pub proof fn each_cube_has_one_point(tree: Octree, cloud: [Point], wanted: Point, level: Level) {
+  require cloud.has(wanted), every each in cloud { tree.bounds.has(each) }
+  require key.is_sorted(cloud.map(each => tree.key_of(each))), level <= tree.depth
+  claim range_list(0, cloud.size).count(at => {
+    0 <= at < cloud.size
+      and tree.level_in(cloud, at) <= level
+      and tree.share_cube(cloud[at], wanted, level)
+  }) == 1
 
-  spec offset = tree.offset_of(point)
-  spec scale = tree.depth - level
-  claim Int(offset.x) >> scale == cube_index(point.x, tree.bounds.x, tree.cube_width(level))
-  claim Int(offset.y) >> scale == cube_index(point.y, tree.bounds.y, tree.cube_width(level))
-  claim Int(offset.z) >> scale == cube_index(point.z, tree.bounds.z, tree.cube_width(level))
+  spec bits = value_bits + 3 * (tree.depth - level)
+  spec keys = cloud.map(each => tree.key_of(each))
+  spec cubes = keys.map(each => each.prefix(bits))
+  spec cube = tree.key_of(wanted).prefix(bits)
+  prove every at in 1..cloud.size { cubes[at - 1] <= cubes[at] } by {
+    key.prefixes_keep_order(keys[at - 1], keys[at], bits)
+  }
+
+  prove every at in 0..cloud.size {
+    tree.share_cube(cloud[at], wanted, level) == (cubes[at] == cube)
+  } by {
+    a_cube_is_a_prefix(tree, cloud[at], wanted, level)
+  }
+
+  prove every at in 1..cloud.size {
+    (tree.level_in(cloud, at) <= level) == (cubes[at - 1] != cubes[at])
+  } by {
+    key.near_keys_share_a_prefix(keys[at - 1], keys[at], bits)
+  }
+
+  a_value_begins_once(cubes, cube)
+  count_same(
+    range_list(0, cloud.size),
+    at => 0 <= at < cloud.size
+      and tree.level_in(cloud, at) <= level
+      and tree.share_cube(cloud[at], wanted, level),
+    at => begins(cubes, at, cube),
+  )
+}
+
+spec fn Octree.level_in(self, cloud: [Point], at: Int) -> Int {
+  require 0 <= at < cloud.size
+
+  if at == 0 { 0 } else { @level_between(@key_of(cloud[at - 1]), @key_of(cloud[at])) }
+}
+
+// So a point that's within the bounds is never taken for one that has changed.
+pub proof fn the_root_cube_holds_the_cloud(tree: Octree, point: Point) {
+  require tree.bounds.has(point)
+  claim key.root(tree.key_bits()).has(tree.key_of(point))
+
+  spec corner = Offset { x: 0, y: 0, z: 0, value: 0 }
+  offsets_give_cubes(tree, point, 0)
+  key.cubes_are_leading_bits(corner, tree.offset_of(point), tree.depth)
+  prove Key.of(corner) == key.zero_key by bits
+  key.box_has_near_keys(key.zero_key, tree.key_bits(), tree.key_of(point))
 }
 
 // Returns the part of the cloud's bounds that's in the cubes which the region reaches into. A
