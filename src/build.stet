@@ -47,7 +47,12 @@ pub fn build(
       stripes = runs.stripes_of(input, count, budget.workers)
       var survey = Survey.of(stripes, budget.sample_spacing)
       around = Octree.around(survey.bounds)
-      grid = Grid.fitted(around.key_bits(), survey.take_sample(around), chunks.samples_per_cell)
+      grid = Grid.fitted(
+        around.key_bits(),
+        survey.take_sample(around),
+        chunks.samples_per_cell,
+        budget.max_cells,
+      )
       census = Census.of(stripes, around, grid, survey.value_width, budget)
       (around, spill.distribute(stripes, around, census, budget, spill_folder), survey.fingerprint)
     })

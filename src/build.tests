@@ -13,6 +13,7 @@ data TinyBudget {
   chunk_points: Int where 1 <= it <= 40,
   sample_spacing: Int where 1 <= it <= 8,
   grid_bits: Int where 1 <= it <= 12,
+  max_cells: Int where 0 <= it <= 400,
   workers: Int where 1 <= it <= 4,
 }
 
@@ -22,6 +23,7 @@ fn TinyBudget.budget(self) -> Budget {
     chunk_points: @chunk_points,
     sample_spacing: @sample_spacing,
     grid_bits: @grid_bits,
+    max_cells: @max_cells,
     workers: @workers,
   }
 }

@@ -14,6 +14,9 @@ const bytes_per_chunk = 512
 // With fewer, a cell would often turn out to have twice the points that the sample suggested.
 pub const samples_per_cell = 16
 
+// A usual cloud has at most half as many cells as this allows.
+const working_bytes_per_cell = 128
+
 // It isn't worth handing another core fewer points than this.
 const min_shared_points = 16_384
 
@@ -40,6 +43,7 @@ pub data Budget {
   join_points: Int = cached_points,  // cells aren't joined beyond this
   sample_spacing: Int where it > 0,  // the grid is fitted to one point in this many
   grid_bits: DigitWidth = 14,  // overfull chunks are split into about 2^grid_bits cells
+  max_cells: Size = 1 << 16,  // a fitted grid with more is replaced by a plainer one
   workers: Workers,
 }
 
@@ -72,7 +76,8 @@ fn Budget.among(workers: Workers, memory: Memory, count: Size) -> Budget {
   shared_points = (count / (4 * workers)).clamp(min_shared_points, cached_points)
   join_points = min(max(shared_points, count / wanted_chunks), chunk_points)
   sample_spacing = min(join_points, chunk_points / 2) / samples_per_cell
-  Budget { working_bytes, chunk_points, join_points, sample_spacing, workers }
+  max_cells = working_bytes / working_bytes_per_cell
+  Budget { working_bytes, chunk_points, join_points, sample_spacing, max_cells, workers }
 }
 
 // A worker's buffers can take as much memory as the chunk that it will sort later.

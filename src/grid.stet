@@ -51,6 +51,8 @@ fn Cuts.around(edit self, cell: KeyRange) {
   proved require key.root(@key_bits).has(cell.last)
   claim @reached() <= cell.last.number() + 1 and (old @starts).is_prefix_of(@starts)
   claim is_cut_out(@starts, @key_bits, cell, false)
+  claim @starts.size <= old @starts.size + 1 + Int(old @reached() < cell.first.number())
+  claim cell.last == key.root(@key_bits).last or @reached() == cell.last.number() + 1
 
   if @starts.last() != cell.first { @starts.push(cell.first) }
   if cell.last != key.root(@key_bits).last { @starts.push(cell.last.next()) }
@@ -77,10 +79,11 @@ fn Cuts.into_grid(take self) -> Grid {
 }
 
 // Gives no cell more than `crowd` keys of the sample, unless they're identical.
-pub fn Grid.fitted(key_bits: BitCount, sample: [Key], crowd: Size) -> Grid {
-  require sample.is_empty() or key.root(key_bits).has(sample[sample.size - 1])
+pub fn Grid.fitted(key_bits: BitCount, sample: [Key], crowd: Size, max_cells: Size) -> Grid {
+  require crowd > 0, sample.is_empty() or key.root(key_bits).has(sample[sample.size - 1])
   proved require key.is_sorted(sample)
   claim result.key_bits == key_bits
+  claim result.size() <= max(max_cells, 2 * (sample.size / crowd) + 1)
   claim terminates
 
   var cuts = Cuts { key_bits }
@@ -88,14 +91,38 @@ pub fn Grid.fitted(key_bits: BitCount, sample: [Key], crowd: Size) -> Grid {
     proof key.boxes_nest(zero_key, key_bits, sample[0], key_bits)
     proof key.keys_of_a_range_are_near(key.root(key_bits), sample[0], sample[sample.size - 1])
     proof key.box_has_near_keys(sample[0], key_bits, sample[sample.size - 1])
-    cuts.halve(sample, key_bits, crowd)
+    cuts.halve(sample, key_bits, crowd, max_cells)
   }
 
+  if cuts.starts.size > max_cells { cuts = Cuts.evenly(key_bits, sample, crowd) }
   cuts.into_grid()
 }
 
-// The sample is all in one box, whose keys differ in their lowest `bits`.
-fn Cuts.halve(edit self, sample: [Key], bits: BitCount, crowd: Size) {
+// Halving takes more cells than there are samples if piles have strays at every distance. This
+// gives every `crowd`th key a cell instead. Such cuts ignore the octree's planes, so fewer keys are
+// narrow.
+fn Cuts.evenly(key_bits: BitCount, sample: [Key], crowd: Size) -> Cuts {
+  proved require crowd > 0, key.is_sorted(sample)
+  proved require sample.is_empty() or key.root(key_bits).has(sample[sample.size - 1])
+  claim result.key_bits == key_bits and result.starts.size <= 2 * (sample.size / crowd) + 1
+
+  var cuts = Cuts { key_bits }
+  for step in 0..sample.size / crowd {
+    invariant cuts.key_bits == key_bits and cuts.starts.size <= 2 * step + 1
+    invariant cuts.reached() <= if step == 0 { 0 } else { sample[step * crowd - 1].number() + 1 }
+
+    picked = sample[(step + 1) * crowd - 1]
+    if step == 0 or picked != sample[step * crowd - 1] {
+      cuts.around(KeyRange { first: picked, last: picked })
+    }
+  }
+
+  cuts
+}
+
+// The sample is all in one box, whose keys differ in their lowest `bits`. It stops once there are
+// more than `max_cells`.
+fn Cuts.halve(edit self, sample: [Key], bits: BitCount, crowd: Size, max_cells: Size) {
   proved require sample.size > 0, key.is_sorted(sample)
 
   spec box = sample[0].box(bits)
@@ -103,7 +130,9 @@ fn Cuts.halve(edit self, sample: [Key], bits: BitCount, crowd: Size) {
   proved require @reached() <= box.first.number(), key.root(@key_bits).has(box.last)
   decreases bits
   claim @key_bits == old @key_bits and @reached() <= box.last.number() + 1
+  claim @starts.size <= max(old @starts.size, max_cells + 2)
 
+  if @starts.size > max_cells { return }
   if sample.size <= crowd { return @around(sample[0].box(bits)) }
 
   // Halvings that would leave one side empty are skipped, so a pile costs no more than any cell.
@@ -115,8 +144,8 @@ fn Cuts.halve(edit self, sample: [Key], bits: BitCount, crowd: Size) {
   middle = sample.partition_point(each => each.differing_bits(sample[0]) < differing)
   proof halves_are_apart(sample, middle)
   proof key.boxes_nest(sample[0], bits, sample[middle], differing - 1)
-  @halve(sample[..middle], differing - 1, crowd)
-  @halve(sample[middle..], differing - 1, crowd)
+  @halve(sample[..middle], differing - 1, crowd, max_cells)
+  @halve(sample[middle..], differing - 1, crowd, max_cells)
 }
 
 // Returns a grid in which each of the ranges is a cell, or if it's overfull, many narrower cells.

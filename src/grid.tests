@@ -3,6 +3,9 @@ import ./helpers { records_of }
 import ./octree { Octree }
 import ./point
 
+// These clouds never need so many cells.
+const plenty = 1000
+
 // Returns the cloud's keys in order, and how many bits they have.
 fn keys_of(clusters: Clusters) -> (List<Key>, BitCount) {
   points = cloud_of(clusters)
@@ -27,7 +30,7 @@ fn Grid.expect_whole(self) {
 test "a cell is only crowded if it's a single key" (clusters: Clusters, spare: u8) {
   (keys, bits) = keys_of(clusters)
   crowd = 1 + Int(spare) % 8
-  grid = Grid.fitted(bits, keys, crowd)
+  grid = Grid.fitted(bits, keys, crowd, each(plenty, 5, 0))
   grid.expect_whole()
   expect grid.size() <= 2 * keys.size + 1
   for group in keys.chunks_by(each => grid.cell_of(each)) {
@@ -42,7 +45,7 @@ test "a finer grid narrows the overfull cells, and keeps the others" (
   picks: u8,
 ) {
   (keys, bits) = keys_of(clusters)
-  grid = Grid.fitted(bits, keys, 10)
+  grid = Grid.fitted(bits, keys, 10, each(plenty, 0))
   var marked = List<(KeyRange, Bool)>()
   for cell, range in grid.ranges() {
     marked.push((range, range.first != range.last and (picks >> (cell % 8)) & 1 == 1))
@@ -59,7 +62,13 @@ test "a finer grid narrows the overfull cells, and keeps the others" (
 
 test "a pile at either end of the largest cube gets a cell of its own" {
   pile = each(zero_key, zero_key.box(128).last)
-  grid = Grid.fitted(128, [pile; 3], 2)
+  grid = Grid.fitted(128, [pile; 3], 2, each(plenty, 1))
   grid.expect_whole()
   expect grid.size() == 2 and grid.range_of(grid.cell_of(pile)) == pile.box(0)
+}
+
+test "a pile with a stray at every distance gets a plainer grid if it has too many cells" {
+  keys = List.filled_by(64, bit => Key { high: 0, low: u64(1) << bit })
+  expect Grid.fitted(64, keys, 8, plenty).size() == 57
+  expect Grid.fitted(64, keys, 8, 56).size() == 17
 }

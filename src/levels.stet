@@ -26,9 +26,11 @@ type Progress { sorted: List<SortedChunk> = [], last_key: Key? = none }
 
 pub fn Levels.of(tree: Octree, take spill: Spill) -> Levels {
   largest = spill.chunks.map(padded_bytes).max() else 0
+  var start = Progress {}
+  start.sorted.reserve(spill.chunks.size)
   var progress = relay.run(
     spill.chunks,
-    Progress {},
+    start,
     (place, edit scratch, edit _) => {
       scratch.reserve(2 * largest)
       sort_chunk(tree, spill, place, edit scratch)
