@@ -34,6 +34,8 @@ pub fn Census.of(
     }
   }
 
+  claim if succeeds { result.has_few_chunks(budget) }
+
   var census = Census.on(grid, value_width, stripes, tree, budget)
   while census.widest_overfull(budget) > 0 {
     decreases census.widest_overfull(budget)
@@ -62,6 +64,8 @@ fn Census.split(self, stripes: [Stripe], tree: Octree, budget: Budget) -> Census
     }
   }
 
+  claim if succeeds { result.has_few_chunks(budget) }
+
   finer =
     Census.on(@grid.finer(@ranges(budget), budget.grid_bits), @value_width, stripes, tree, budget)
   prove every cloud: List<Key> {
@@ -79,6 +83,12 @@ fn Census.split(self, stripes: [Stripe], tree: Octree, budget: Budget) -> Census
   }
 
   finer
+}
+
+// Whether it has no more chunks than the budget allowed for.
+spec fn Census.has_few_chunks(self, budget: Budget) -> Bool {
+  count = @chunks.sum(chunk => chunk.count)
+  0 <= count <= 1 << 56 and @chunks.size <= budget.most_chunks(Size(count))
 }
 
 // Whether the chunks have all these keys, and their counts are right.
@@ -148,14 +158,18 @@ fn Census.on(
     }
   }
 
+  claim if succeeds { result.has_few_chunks(budget) }
+
   stripe_counts = cores.map(stripes, stripe => count_cells(stripe, tree, value_width, grid))
   totals = List<Size>.filled_by(grid.size(), cell => stripe_counts.sum(counts => counts[cell]))
 
   // A chunk's keys are kept narrow, unless that would leave too many small chunks to keep track of.
-  small = totals.sum() / (2 * chunks.wanted_chunks)
-  joined = chunks.join_cells(totals, min(budget.join_points, budget.chunk_points), chunk => {
-    chunk.count <= small or keeps_narrow(grid, chunk, value_width)
-  })
+  joined = chunks.join_cells(
+    totals,
+    budget.small_points(Size(totals.sum())),
+    min(budget.join_points, budget.chunk_points),
+    chunk => keeps_narrow(grid, chunk, value_width),
+  )
 
   shares = stripe_counts.map(counts => {
     joined.map(chunk => Size(counts[chunk.first_cell..chunk.end_cell].sum()))

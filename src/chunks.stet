@@ -1,4 +1,7 @@
 // Decides how much goes in memory at once, and which cells of a coarse grid go there together.
+part proofs/chunks
+
+import ./grid
 import ./key { DigitWidth, key_bytes }
 import ./layout
 import ./point { record_bytes }
@@ -8,8 +11,7 @@ import ./point { record_bytes }
 const cached_points = 1 << 16
 
 // A huge cloud gets larger chunks, since each takes some memory for its counts and buffers.
-pub const wanted_chunks = 4096
-const bytes_per_chunk = 512
+const wanted_chunks = 4096
 
 // With fewer, a cell would often turn out to have twice the points that the sample suggested.
 pub const samples_per_cell = 16
@@ -25,11 +27,17 @@ const min_shared_points = 16_384
 const min_worker_bytes = 16 << 20
 const reserved_worker_bytes = min_worker_bytes / 2
 
+// The lists that even a small cloud may need can take this much of what's set aside.
+const spare_bytes = 4 << 20
+
 // A core holds two copies of the chunk that it's sorting. The room for a third is for bookkeeping.
 const chunks_per_worker = 3
 
 // A block is in four lists, each of which may have grown to twice its size.
 const bytes_per_block = 4 * 2 * 28
+
+// A chunk's place in its spill file, and where each of its levels starts.
+const sorted_chunk_bytes = 48 + 140
 
 // More would only make the chunks smaller, since the disk can't keep up with this many.
 const max_workers = 8
@@ -40,7 +48,7 @@ pub type Workers = Int where 1 <= it <= max_workers
 pub data Budget {
   working_bytes: Int,  // the memory that isn't set aside
   chunk_points: Int where 0 < it <= u32.max_value(),  // a chunk with more is overfull
-  join_points: Int = cached_points,  // cells aren't joined beyond this
+  join_points: Size = cached_points,  // cells aren't joined beyond this
   sample_spacing: Int where it > 0,  // the grid is fitted to one point in this many
   grid_bits: DigitWidth = 14,  // overfull chunks are split into about 2^grid_bits cells
   max_cells: Size = 1 << 16,  // a fitted grid with more is replaced by a plainer one
@@ -51,6 +59,15 @@ pub fn Budget.of(memory: Memory, core_count: Int, count: Size) -> Budget {
   require core_count > 0
   claim result.working_bytes + reserved_worker_bytes * result.workers == memory
   claim result.chunk_points * key_bytes * chunks_per_worker * result.workers <= result.working_bytes
+  claim 0 < result.join_points <= result.chunk_points and result.workers <= core_count
+
+  // Unless the cloud is refused, all that grows with it fits in the memory at every stage.
+  claim if result.can_write(count) {
+    result.peak_bytes(count) <= result.working_bytes + spare_bytes
+  }
+
+  // A cloud is only refused if one worker couldn't write it either.
+  claim result.can_write(count) or result.workers == 1
 
   most =
     min(min(core_count, max_workers), min(memory / min_worker_bytes, 1 + count / min_shared_points))
@@ -58,11 +75,12 @@ pub fn Budget.of(memory: Memory, core_count: Int, count: Size) -> Budget {
   // Fewer workers have larger chunks, and so fewer to keep track of.
   for workers in reverse 2..=most {
     budget = Budget.among(workers, memory, count)
-    if count / budget.chunk_points <= budget.working_bytes / chunks_per_worker / bytes_per_chunk {
+    if budget.can_write(count) and budget.peak_bytes(count) <= budget.working_bytes + spare_bytes {
       return budget
     }
   }
 
+  proof one_worker_fits(memory, count)
   Budget.among(1, memory, count)
 }
 
@@ -89,6 +107,38 @@ pub fn Budget.can_write(self, count: Size) -> Bool {
   layout.points_per_block(count) * (4 * @workers * record_bytes + bytes_per_block) <= @working_bytes
 }
 
+// The most memory that the lists and buffers of any one stage take, however the points are piled.
+// An item's size is that of its record, and a list that's still growing may be there twice.
+fn Budget.peak_bytes(self, count: Size) -> Int {
+  samples = @most_samples(count)
+  chunks = @most_chunks(count)
+  cells = max(
+    max(@max_cells + 2, 2 * (samples / samples_per_cell) + 1),
+    grid.most_finer_cells(chunks, @grid_bits),
+  )
+  buffers = @buffer_bytes() * @workers
+
+  // Each stage has the records that it makes, and those of the stage before.
+  sampling = 3 * key_bytes * samples
+  fitting = key_bytes * (samples + 2 * cells)
+  counting = cells * (2 * key_bytes + 8 + 8 * @workers) + chunks * (128 + 16 * @workers)
+  spilling = cells * (key_bytes + 4) + chunks * (72 + 48 * @workers) + buffers
+  sorting = chunks * sorted_chunk_bytes + buffers + @chunk_points * @workers
+  writing = chunks * sorted_chunk_bytes
+    + layout.points_per_block(count) * (120 + 5 * record_bytes * @workers)
+  max(max(max(sampling, fitting), max(counting, spilling)), max(sorting, writing))
+}
+
+// Each worker rounds its share of the sample up.
+fn Budget.most_samples(self, count: Size) -> Int { count / @sample_spacing + @workers }
+
+// Any two neighbors together have more points than this, or they'd have been joined.
+pub fn Budget.small_points(self, count: Size) -> Int {
+  min(count / (2 * wanted_chunks), min(@join_points, @chunk_points))
+}
+
+pub fn Budget.most_chunks(self, count: Size) -> Int { 2 * (count / (@small_points(count) + 1)) + 1 }
+
 // The cells from `first_cell` up to `end_cell`, in Z-order, and how many points they hold.
 pub data Chunk { first_cell: Size, end_cell: Size, count: Size }
 
@@ -99,9 +149,16 @@ pub spec fn are_in_order(chunks: [Chunk], cell_count: Int) -> Bool {
     }
 }
 
-// Joins neighboring cells for as long as they fit in `capacity` and the result `is_wanted`, given
-// each cell's count.
-pub fn join_cells(counts: [Size], capacity: Int, is_wanted: fn(Chunk) -> Bool) -> List<Chunk> {
+// Joins neighboring cells for as long as they fit in `capacity`, and the result either `is_wanted`
+// or has no more than `small` points, given each cell's count.
+pub fn join_cells(
+  counts: [Size],
+  small: Int,
+  capacity: Int,
+  is_wanted: fn(Chunk) -> Bool,
+) -> List<Chunk> {
+  require 0 <= small <= capacity
+
   // The chunks have room for exactly the points that were counted.
   claim result.sum(chunk => chunk.count) == counts.sum()
 
@@ -123,6 +180,9 @@ pub fn join_cells(counts: [Size], capacity: Int, is_wanted: fn(Chunk) -> Bool) -
     }
   }
 
+  // However the points are spread, there aren't many chunks to keep track of.
+  claim result.size <= 2 * (counts.sum() / (small + 1)) + 1
+
   var chunks = List<Chunk>()
   for cell, count in counts {
     invariant are_in_order(chunks, cell)
@@ -131,11 +191,13 @@ pub fn join_cells(counts: [Size], capacity: Int, is_wanted: fn(Chunk) -> Bool) -
     }
 
     invariant every empty in (chunks.last()?.end_cell else 0)..cell { counts[empty] == 0 }
+    invariant every at in 1..chunks.size { chunks[at - 1].count + chunks[at].count > small }
 
     if count == 0 { continue }
     if edit chunks.last() is some(open)
         and open.count + count <= capacity
-        and is_wanted(Chunk { ..open, end_cell: cell + 1, count: open.count + count }) {
+        and (open.count + count <= small
+          or is_wanted(Chunk { ..open, end_cell: cell + 1, count: open.count + count })) {
       open.end_cell = cell + 1
       open.count += count
     } else {
@@ -143,5 +205,6 @@ pub fn join_cells(counts: [Size], capacity: Int, is_wanted: fn(Chunk) -> Bool) -
     }
   }
 
+  proof pairs_are_large(chunks, small)
   chunks
 }

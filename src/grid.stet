@@ -152,7 +152,7 @@ fn Cuts.halve(edit self, sample: [Key], bits: BitCount, crowd: Size, max_cells: 
 // Those come to about 2^`bits` in all.
 pub fn Grid.finer(self, ranges: [(KeyRange, Bool)], bits: DigitWidth) -> Grid {
   proved require are_in_order(ranges, @key_bits)
-  claim result.key_bits == @key_bits
+  claim result.key_bits == @key_bits and result.size() <= most_finer_cells(ranges.size, bits)
   claim every cell in 0..result.size() {
     every (range, is_overfull) in ranges { refines(result.range_of(cell), range, is_overfull) }
   }
@@ -164,6 +164,8 @@ pub fn Grid.finer(self, ranges: [(KeyRange, Bool)], bits: DigitWidth) -> Grid {
   var cuts = Cuts { key_bits: @key_bits }
   for at, (range, is_overfull) in ranges {
     invariant cuts.key_bits == @key_bits
+    invariant cuts.starts.size
+      <= 1 + 2 * at + ranges[..at].count(((_, is_split)) => is_split) * ((1 << width) - 1)
     invariant cuts.reached() <= if at == 0 { 0 } else { ranges[at - 1].0.last.number() + 1 }
     invariant every done in 0..at {
       is_cut_out(cuts.starts, @key_bits, ranges[done].0, ranges[done].1)
@@ -172,6 +174,7 @@ pub fn Grid.finer(self, ranges: [(KeyRange, Bool)], bits: DigitWidth) -> Grid {
     cuts.divide(range, max(range.differing_bits() - (if is_overfull { width } else { 0 }), 0))
   }
 
+  proof shares_are_small(overfull, bits, width)
   grid = cuts.into_grid()
   prove every cell in 0..grid.size() {
     every (range, is_overfull) in ranges { refines(grid.range_of(cell), range, is_overfull) }
@@ -184,6 +187,10 @@ pub fn Grid.finer(self, ranges: [(KeyRange, Bool)], bits: DigitWidth) -> Grid {
   }
 
   grid
+}
+
+pub fn most_finer_cells(range_count: Int, bits: DigitWidth) -> Int {
+  3 * range_count + (2 << bits) + 1
 }
 
 pub spec fn are_in_order(ranges: [(KeyRange, Bool)], key_bits: BitCount) -> Bool {
@@ -210,6 +217,7 @@ fn Cuts.divide(edit self, range: KeyRange, cell_bits: BitCount) {
   proved require key.root(@key_bits).has(range.last)
   claim @key_bits == old @key_bits and (old @starts).is_prefix_of(@starts)
   claim @reached() <= range.last.number() + 1
+  claim @starts.size <= old @starts.size + 1 + (1 << max(range.differing_bits() - cell_bits, 0))
   claim is_cut_out(@starts, @key_bits, range, cell_bits < range.differing_bits())
 
   spec middle = middle_of(range)
@@ -218,6 +226,12 @@ fn Cuts.divide(edit self, range: KeyRange, cell_bits: BitCount) {
   while first.box(cell_bits).last.is_before(range.last) {
     invariant @key_bits == old @key_bits and (old @starts).is_prefix_of(@starts)
     invariant range.has(first) and @reached() <= first.number()
+    invariant first == range.first or @reached() == first.number()
+    invariant @starts.size
+      <= old @starts.size
+        + Int(first != range.first)
+        + first.prefix(cell_bits)
+        - range.first.prefix(cell_bits)
     invariant first == range.first or @starts.has(range.first)
     invariant if cell_bits < range.differing_bits() and middle.is_before(first) {
       ends_cell(@starts, @key_bits, middle)
@@ -229,6 +243,7 @@ fn Cuts.divide(edit self, range: KeyRange, cell_bits: BitCount) {
       key.boxes_nest(range.first, range.differing_bits() - 1, first, cell_bits)
     }
 
+    proof key.the_next_box_has_a_higher_prefix(first, cell_bits, first.box(cell_bits).last.next())
     @around(KeyRange { first, last: first.box(cell_bits).last })
     first = first.box(cell_bits).last.next()
   }
@@ -237,6 +252,7 @@ fn Cuts.divide(edit self, range: KeyRange, cell_bits: BitCount) {
     key.boxes_nest(range.first, range.differing_bits() - 1, first, cell_bits)
   }
 
+  proof key.a_range_has_few_boxes(range, first, cell_bits)
   @around(KeyRange { first, last: range.last })
 }
 

@@ -215,6 +215,8 @@ fn Outlets.lend(edit self, chunk: Size, spill: Spill) -> u32 {
 }
 
 fn Outlets.make_buffers(edit self, count: Size) {
+  claim @buffers.size <= max(@max_bytes, count * key_bytes)
+
   wanted = if count <= first_buffers { large_buffer_bytes } else { small_buffer_bytes }
   @buffer_bytes = 1 << ((@max_bytes / count).clamp(key_bytes, wanted).bit_width() - 1)
   @buffers = []

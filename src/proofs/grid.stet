@@ -64,3 +64,16 @@ pub proof fn cells_are_in_order(grid: Grid, earlier: Size, later: Size) {
   require earlier < later < grid.size()
   claim grid.range_of(earlier).last.is_before(grid.range_of(later).first)
 }
+
+// The more ranges there are to split, the fewer cells each gets.
+proof fn shares_are_small(overfull: Size, bits: DigitWidth, width: Int) {
+  require width == max(bits - (overfull / 2).bit_width(), 1)
+  claim overfull * ((1 << width) - 1) <= overfull + (2 << bits)
+
+  if width > 1 {
+    spec used = bits - width
+    prove overfull <= 2 * (1 << used)
+    shift_of_sum(used, width)
+    prove overfull * (1 << width) <= 2 * (1 << used) * (1 << width)
+  }
+}

@@ -164,3 +164,31 @@ proof fn or_has_the_larger_width(a: u64, b: u64) {
   claim (a | b).bit_width() == max(a.bit_width(), b.bit_width()) by bits
   claim ((a | b) ^ 0) == (a | b) and (a ^ 0) == a and ((a | b) == 0) == (a == 0 and b == 0) by bits
 }
+
+pub proof fn the_next_box_has_a_higher_prefix(key: Key, bits: BitCount, later: Key) {
+  require key.box(bits).last.is_before(later)
+  claim key.prefix(bits) < later.prefix(bits)
+
+  prefixes_keep_order(key, later, bits)
+  box_has_its_prefix(key, bits, later)
+}
+
+pub proof fn a_range_has_few_boxes(range: KeyRange, key: Key, bits: BitCount) {
+  require range.has(key)
+
+  spec top = max(range.differing_bits(), bits)
+  claim key.prefix(bits) - range.first.prefix(bits) < 1 << (top - bits)
+
+  keys_of_a_range_are_near(range, range.first, key)
+  near_keys_share_a_prefix(range.first, key, top)
+  prove every more in 0..=top - bits {
+    key.prefix(top - more) - range.first.prefix(top - more) < 1 << more
+  } by {
+    if more > 0 {
+      prefixes_halve(key, top - more)
+      prefixes_halve(range.first, top - more)
+      prove key.prefix(top - more) >= 0 by { unfold key.prefix(top - more) }
+      prove range.first.prefix(top - more) >= 0 by { unfold range.first.prefix(top - more) }
+    }
+  }
+}
