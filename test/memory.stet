@@ -5,7 +5,6 @@
 import error
 import exec
 import io
-import random
 import settings
 import unix
 import /src/build
@@ -14,8 +13,8 @@ import /src/point { Point }
 
 const this_script = "/proc/self/exe"
 
-// As a file, this is 64 MB.
-const many_points = 4_000_000
+// This is enough to give each of four workers several chunks of the largest size.
+const many_points = 2_500_000
 
 type Shape =
   | even         // in no order, so that every chunk needs a buffer at once
@@ -26,12 +25,19 @@ type Shape =
 // With this many, each of a cluster's points differs from its center in another even bit.
 const cluster_points = 57
 
+fn mix(number: u64) -> u64 {
+  a = (number +% 1) *% 0x9e37_79b9_7f4a_7c15
+  b = (a ^ (a >> 29)) *% 0xbf58_476d_1ce4_e5b9
+  b ^ (b >> 32)
+}
+
 fn Shape.point(self, index: Int, count: Int) -> Point {
   clusters = count / cluster_points + 1
   (cluster, member) = (index % clusters, index / clusters)
   is_stray = self == :strays or (self == :some_strays and cluster % 5 == 0)
-  var rng = random.new(if is_stray { cluster } else { count + index })
-  var fields = List.filled_by(4, _ => u32(rng.below(1 << 32)))
+  first = mix(u64(if is_stray { cluster } else { count + index }))
+  second = mix(first)
+  var fields = [u32.wrap(first), u32.wrap(first >> 32), u32.wrap(second), u32.wrap(second >> 32)]
   if self == :one_spot { fields[..3].fill(7) }
   if is_stray {
     bit = 2 * member
