@@ -98,8 +98,33 @@ pub fn distribute(
 }
 
 fn Spill.create(census: Census, folder: Path) -> Spill {
+  places = places_for(census)
+  spilled = places.count(place => place.form is not :pile(_))
+  files = List.filled_by(min(spilled, max_files), _ => file_changes.create_unnamed(folder))
+  Spill { files, chunks: places }
+}
+
+// Hands the chunks to the files in turn.
+fn places_for(census: Census) -> List<Place> {
+  claim result.size == census.chunks.size
+  claim every at, place in result {
+    chunk = census.chunks[at]
+    place.count == chunk.count and place.form == Form.of(census.range_of(chunk), census.value_width)
+  }
+
+  // No chunk can overwrite another.
+  claim every later in 0..result.size {
+    every earlier in 0..later {
+      result[earlier].file != result[later].file or result[earlier].end() <= result[later].at
+    }
+  }
+
   var places = List<Place>(), file_sizes = [Size(0); max_files], spilled = 0
   for chunk in census.chunks {
+    invariant every place in places {
+      place.file < max_files and place.end() <= file_sizes[place.file]
+    }
+
     form = Form.of(census.range_of(chunk), census.value_width)
     file = spilled % max_files
     places.push(Place { form, file, at: file_sizes[file], count: chunk.count })
@@ -109,9 +134,10 @@ fn Spill.create(census: Census, folder: Path) -> Spill {
     if form is not :pile(_) { spilled += 1 }
   }
 
-  files = List.filled_by(min(spilled, max_files), _ => file_changes.create_unnamed(folder))
-  Spill { files, chunks: places }
+  places
 }
+
+spec fn Place.end(self) -> Int { @at + @count * @form.point_bytes() }
 
 // A survey in the order recorded only touches a few chunks at a time. So there are a few large
 // buffers at first, which are lent to chunks as they come up, and more only if that goes badly.
