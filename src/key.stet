@@ -162,12 +162,7 @@ pub proof fn cubes_are_contiguous(a: Offset, b: Offset, c: Offset, scale: Int) {
   // Sharing a cube is sharing leading bits, and b shares at least as many with a as c does.
   cubes_are_leading_bits(a, b, scale)
   cubes_are_leading_bits(a, c, scale)
-  nearer_keys_share_more(Key.of(a), Key.of(b), Key.of(c))
-}
-
-proof fn nearer_keys_share_more(a: Key, b: Key, c: Key) {
-  require not b.is_before(a), not c.is_before(b)
-  claim a.differing_bits(b) <= a.differing_bits(c) by bits
+  keys_of_a_range_are_near(KeyRange { first: Key.of(a), last: Key.of(c) }, Key.of(a), Key.of(b))
 }
 
 inline fn Key.bits_from(self, shift: Int) -> u64 {
@@ -296,17 +291,4 @@ pub proof fn a_cell_is_narrower(a: Key, b: Key, grid: Digit) {
   spec apart = Key { high: a.high ^ b.high, low: a.low ^ b.low }
   equal_digits_cancel(a, b, grid)
   zero_digit_is_narrower(apart, grid)
-}
-
-proof fn equal_digits_cancel(a: Key, b: Key, digit: Digit) {
-  require digit.of(a) == digit.of(b)
-  claim digit.of(Key { high: a.high ^ b.high, low: a.low ^ b.low }) == 0 by bits
-}
-
-proof fn zero_digit_is_narrower(key: Key, digit: Digit) {
-  spec zero = Key { high: 0, low: 0 }
-
-  require key.differing_bits(zero) <= digit.shift + digit.width, digit.of(key) == 0
-
-  claim key.differing_bits(zero) <= digit.shift by bits
 }

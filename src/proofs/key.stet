@@ -192,3 +192,16 @@ pub proof fn a_range_has_few_boxes(range: KeyRange, key: Key, bits: BitCount) {
     }
   }
 }
+
+proof fn equal_digits_cancel(a: Key, b: Key, digit: Digit) {
+  require digit.of(a) == digit.of(b)
+  claim digit.of(Key { high: a.high ^ b.high, low: a.low ^ b.low }) == 0 by bits
+}
+
+proof fn zero_digit_is_narrower(key: Key, digit: Digit) {
+  spec zero = Key { high: 0, low: 0 }
+
+  require key.differing_bits(zero) <= digit.shift + digit.width, digit.of(key) == 0
+
+  claim key.differing_bits(zero) <= digit.shift by bits
+}
