@@ -111,8 +111,6 @@ fn Census.ranges(self, budget: Budget) -> List<(KeyRange, Bool)> {
 
   prove every at in 1..@chunks.size {
     @range_of(@chunks[at - 1]).last.is_before(@range_of(@chunks[at]).first)
-  } by {
-    grid.cells_are_in_order(@grid, @chunks[at - 1].end_cell - 1, @chunks[at].first_cell)
   }
 
   @chunks.map(chunk => (@range_of(chunk), @is_overfull(chunk, budget)))

@@ -191,6 +191,8 @@ pub fn join_cells(
     }
 
     invariant every empty in (chunks.last()?.end_cell else 0)..cell { counts[empty] == 0 }
+
+    // This is why there are few chunks.
     invariant every at in 1..chunks.size { chunks[at - 1].count + chunks[at].count > small }
 
     if count == 0 { continue }

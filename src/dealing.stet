@@ -54,10 +54,6 @@ proof fn a_place_is_in_its_bin(bins: [Int], at: Int) {
     <= place_of(bins, at)
     < start_of(bins, bins[at] + 1)
     <= bins.size
-
-  bins_lie_end_to_end(bins, bins[at], bins[at] + 1)
-  prove bins[..at + 1].count_of(bins[at]) == bins[..at].count_of(bins[at]) + 1
-  count_of_concat(bins[..at + 1], bins[at + 1..], bins[at])
 }
 
 proof fn places_differ(bins: [Int], earlier: Int, later: Int) {
@@ -66,12 +62,8 @@ proof fn places_differ(bins: [Int], earlier: Int, later: Int) {
 
   a_place_is_in_its_bin(bins, earlier)
   a_place_is_in_its_bin(bins, later)
-  spec (low, high) = (min(bins[earlier], bins[later]), max(bins[earlier], bins[later]))
-  if low < high {
-    bins_lie_end_to_end(bins, low, high)
-  } else {
-    prove bins[..earlier + 1].count_of(low) == bins[..earlier].count_of(low) + 1
-    count_of_concat(bins[..earlier + 1], bins[earlier + 1..later], low)
+  if bins[earlier] == bins[later] {
+    count_of_concat(bins[..earlier + 1], bins[earlier + 1..later], bins[later])
   }
 }
 
@@ -81,7 +73,6 @@ pub proof fn deals_one<T: Exact>(items: [T], bins: [Int], dealt: [T], done: Int)
   claim 0 <= place_of(bins, done) < dealt.size
   claim is_dealt(items, bins, dealt.with_item_at(place_of(bins, done), items[done]), done + 1)
 
-  a_place_is_in_its_bin(bins, done)
   prove every at in 0..done { place_of(bins, at) != place_of(bins, done) } by {
     places_differ(bins, at, done)
   }
@@ -100,7 +91,6 @@ pub proof fn dealing_loses_nothing<T: Exact>(items: [T], bins: [Int], dealt: [T]
   }
 
   distinct_places_fill_all(places)
-  permutation_map(all, places, place => dealt.get(place) else items[0])
   prove identical(all.map(place => dealt.get(place) else items[0]), dealt)
   prove identical(places.map(place => dealt.get(place) else items[0]), items)
 }
@@ -110,7 +100,6 @@ proof fn distinct_places_fill_all(places: [Int]) {
   claim is_permutation(range_list(0, places.size), places)
 
   pigeonhole_in_range(places, place => place, 0, places.size)
-  prove every place in 0..places.size { places.count_of(place) == 1 }
   prove every place in 0..places.size { range_list(0, places.size).count_of(place) == 1 }
 }
 
@@ -127,11 +116,5 @@ pub proof fn a_bin_has_its_items<T: Exact>(items: [T], bins: [Int], dealt: [T], 
         dealt[start..start + bins[..done].count_of(bin)],
         items_in(items[..done], bins[..done], bin),
       )
-  } by {
-    if done > 0 {
-      unfold items_in(items[..done], bins[..done], bin)
-      count_of_last(bins[..done], bin)
-      a_place_is_in_its_bin(bins, done - 1)
-    }
   }
 }

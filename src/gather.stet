@@ -143,7 +143,6 @@ simd fn convert_keys<n>(tree: Octree, keys: [u8], edit records: [u8], widen: fn(
       point.points_of_a_part(records, from, to)
       point.points_of_a_part(records, 0, from)
       point.points_of_a_part(before, 0, from)
-      prove point.points_in(records)[..from] == point.points_in(before)[..from]
       prove every index in from..to {
         point.points_in(records)[index] == tree.point_of(widen(key.keys_in<n>(keys)[index]))
       } by {
@@ -244,20 +243,6 @@ inline fn store_row(
   }
 
   spec before = records
-  prove every lane in 0..lanes {
-    unpacked(firsts[lane], seconds[lane]) == Offset {
-      x: before.load_le32(16 * lane),
-      y: before.load_le32(16 * lane + 4),
-      z: before.load_le32(16 * lane + 8),
-      value: before.load_le32(16 * lane + 12),
-    }
-  } by {
-    prove before.load_le64(8 * (2 * lane)) == firsts[lane]
-      and before.load_le64(8 * (2 * lane + 1)) == seconds[lane]
-    word_has_two_halves(before, 16 * lane)
-    word_has_two_halves(before, 16 * lane + 8)
-  }
-
   for field in 0..4 * lanes {
     invariant every done in 0..field {
       records.load_le32(4 * done) == before.load_le32(4 * done) +% corner[done]
@@ -269,10 +254,4 @@ inline fn store_row(
 
     records.store_le32(4 * field, records.load_le32(4 * field) +% corner[field])
   }
-}
-
-proof fn word_has_two_halves(bytes: [u8], at: Int) {
-  require 0 <= at, at + 8 <= bytes.size
-  claim bytes.load_le32(at) == u32.wrap(bytes.load_le64(at))
-  claim bytes.load_le32(at + 4) == u32.wrap(bytes.load_le64(at) >> 32)
 }

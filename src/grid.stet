@@ -89,8 +89,6 @@ pub fn Grid.fitted(key_bits: BitCount, sample: [Key], crowd: Size, max_cells: Si
   var cuts = Cuts { key_bits }
   if sample.size > 0 {
     proof key.boxes_nest(zero_key, key_bits, sample[0], key_bits)
-    proof key.keys_of_a_range_are_near(key.root(key_bits), sample[0], sample[sample.size - 1])
-    proof key.box_has_near_keys(sample[0], key_bits, sample[sample.size - 1])
     cuts.halve(sample, key_bits, crowd, max_cells)
   }
 
@@ -108,7 +106,6 @@ fn Cuts.evenly(key_bits: BitCount, sample: [Key], crowd: Size) -> Cuts {
 
   var cuts = Cuts { key_bits }
   for step in 0..sample.size / crowd {
-    invariant cuts.key_bits == key_bits and cuts.starts.size <= 2 * step + 1
     invariant cuts.reached() <= if step == 0 { 0 } else { sample[step * crowd - 1].number() + 1 }
 
     picked = sample[(step + 1) * crowd - 1]
@@ -163,7 +160,6 @@ pub fn Grid.finer(self, ranges: [(KeyRange, Bool)], bits: DigitWidth) -> Grid {
   width = max(bits - (overfull / 2).bit_width(), 1)
   var cuts = Cuts { key_bits: @key_bits }
   for at, (range, is_overfull) in ranges {
-    invariant cuts.key_bits == @key_bits
     invariant cuts.starts.size
       <= 1 + 2 * at + ranges[..at].count(((_, is_split)) => is_split) * ((1 << width) - 1)
     invariant cuts.reached() <= if at == 0 { 0 } else { ranges[at - 1].0.last.number() + 1 }
@@ -224,8 +220,6 @@ fn Cuts.divide(edit self, range: KeyRange, cell_bits: BitCount) {
   proof if range.first != range.last { key.a_range_has_two_halves(range, range.first) }
   var first = range.first
   while first.box(cell_bits).last.is_before(range.last) {
-    invariant @key_bits == old @key_bits and (old @starts).is_prefix_of(@starts)
-    invariant range.has(first) and @reached() <= first.number()
     invariant first == range.first or @reached() == first.number()
     invariant @starts.size
       <= old @starts.size
@@ -295,7 +289,6 @@ pub inline fn Grid.cell_of(self, wanted: Key) -> Size {
   }
 
   while choices > 1 {
-    invariant choices > 0 and cell + choices <= @size()
     invariant not wanted.is_before(@starts[cell])
     invariant cell + choices == @size() or wanted.is_before(@starts[cell + choices])
 

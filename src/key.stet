@@ -261,21 +261,9 @@ pub simd fn differing_bits<n>(bytes: [u8]) -> BitCount {
   simd512.enable()
   first = load<n>(bytes, 0)
   var high = u64(0), low = u64(0)
-  spec var farthest = 0
   for index in 0..bytes.size / n {
-    spec so_far = Key { high, low }.differing_bits(zero_key)
-
-    invariant every done in 0..index { keys[done].differing_bits(first) <= so_far }
-    invariant 0 <= farthest < keys.size and keys[farthest].differing_bits(first) == so_far
-
     key = load<n>(bytes, index)
     proof or_keeps_the_highest_bit(Key { high, low }, key, first)
-    spec farthest = if key.differing_bits(first) > keys[farthest].differing_bits(first) {
-      index
-    } else {
-      farthest
-    }
-
     high |= key.high ^ first.high
     low |= key.low ^ first.low
   }

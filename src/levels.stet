@@ -128,15 +128,13 @@ simd fn sort_keys<n>(
       cursor == dealing.start_of(bins, level) + bins[..index].count_of(level)
     }
 
+    // The keys so far are in their places, and the next overwrites none of them.
     invariant count * n <= into.size
       and dealing.is_dealt(sorted, bins, keys_in<n>(into)[..count], index)
 
-    spec before = keys_in<n>(into)[..count]
-    proof dealing.deals_one(sorted, bins, before, index)
+    proof dealing.deals_one(sorted, bins, keys_in<n>(into)[..count], index)
     edit cursor = cursors[levels[index]]
-    prove cursor == dealing.place_of(bins, index)
     key.load<n>(keys, index).store<n>(edit into, cursor)
-    prove keys_in<n>(into)[..count] == before.with_item_at(cursor, sorted[index])
     cursor += 1
   }
 

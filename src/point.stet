@@ -172,10 +172,7 @@ pub simd fn Bounds.keep_inside(self, edit records: [u8]) -> Size {
 
         invariant @has_kept(given, points_in(records), from, to)
 
-        spec before = points_in(records)
         copy_pair(edit records, done + 2 * pair, kept + 2 * pair)
-        proof keeps_one(self, given, before, from, to)
-        proof keeps_one(self, given, before.with_item_at(to, given[from]), from + 1, to + 1)
       }
 
       kept += group_points
@@ -183,14 +180,10 @@ pub simd fn Bounds.keep_inside(self, edit records: [u8]) -> Size {
       for index in done..done + group_points {
         invariant @has_kept(given, points_in(records), index, kept)
 
-        proof keeps_one(self, given, points_in(records), index, kept)
         @keep_if_inside(edit records, index, edit kept)
       }
     } else {
       prove every index in done..done + group_points { not @has(given[index]) }
-      prove every index in done..done + group_points + 1 {
-        @has_kept(given, points_in(records), index, kept)
-      }
     }
 
     done += group_points
@@ -199,7 +192,6 @@ pub simd fn Bounds.keep_inside(self, edit records: [u8]) -> Size {
   for index in done..count {
     invariant @has_kept(given, points_in(records), index, kept)
 
-    proof keeps_one(self, given, points_in(records), index, kept)
     @keep_if_inside(edit records, index, edit kept)
   }
 
@@ -213,16 +205,6 @@ spec fn Bounds.has_kept(self, given: [Point], now: [Point], done: Int, kept: Int
     and given.size == now.size
     and now[..kept] == given[..done].filter(point => @has(point))
     and every index in done..given.size { now[index] == given[index] }
-}
-
-proof fn keeps_one(box: Bounds, given: [Point], now: [Point], done: Int, kept: Int) {
-  require box.has_kept(given, now, done, kept), done < given.size
-  claim box.has_kept(
-    given,
-    now.with_item_at(kept, given[done]),
-    done + 1,
-    kept + Int(box.has(given[done])),
-  )
 }
 
 // Returns four bits for each point of a group, which are set for its coordinates that are outside.
@@ -242,12 +224,6 @@ inline fn Bounds.outside_mask(
 
   claim every index in first..first + group_points {
     @has(points_in(records)[index]) == not is_outside(result, index - first)
-  } by {
-    spec k = index - first
-    spec point = point_at(records, index)
-    prove has_bit32(result, 4 * k) == not @x.has(point.x)
-    prove has_bit32(result, 4 * k + 1) == not @y.has(point.y)
-    prove has_bit32(result, 4 * k + 2) == not @z.has(point.z)
   }
 
   masks.bitmask_x32(lane => {

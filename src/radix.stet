@@ -185,8 +185,6 @@ inline fn counts_to_starts(edit cursors: [u32]) -> List<u32> {
       occupied = masks.clear_first_set_bit(occupied)
       spec from = lane + 1
     }
-
-    prove every bin in 16 * row + from..=16 * row + 16 { given[..bin].sum() == total }
   }
 
   ends
@@ -211,13 +209,7 @@ fn finish<n>(edit keys: [u8], edit spare: [u8], run: Run, digit: Digit, ends_in_
   order_short_run<n>(keys[from..], shift, edit spare[from..to])
   proof {
     edits_a_run<n>(old spare, spare, run.start, run.end)
-    key.keys_of_a_part<n>(keys, run.start, run.end)
     key.keys_of_a_part<n>(keys[from..], 0, run.count())
-    prove keys[from..][..run.count() * n] == keys[from..to]
-    prove is_permutation(
-      keys_in<n>(spare)[run.start..run.end],
-      keys_in<n>(keys)[run.start..run.end],
-    )
   }
 
   if not ends_in_spare { keys[from..to].copy_from(spare[from..to]) }
@@ -265,12 +257,7 @@ simd fn order_by_rank<n, lanes>(keys: [u8], shift: Int, edit into: [u8]) {
     invariant every lane in 0..lanes { ranks[lane] == dealing.start_of(bins[..index], tags[lane]) }
 
     tag = stored_tags[index]
-    spec before = ranks
     for lane in 0..lanes {
-      invariant every each in 0..lanes {
-        ranks[each] == before[each] + Int(each < lane and tag < tags[each])
-      }
-
       ranks[lane] +%= if tag < tags[lane] { 1 } else { 0 }
     }
   }
@@ -318,13 +305,7 @@ simd fn insertion_sort<n>(edit keys: [u8]) {
     next += 16
   }
 
-  for index in next..keys.size / n {
-    invariant rises(keys_in<n>(keys), index) and is_permutation(keys_in<n>(keys), given)
-
-    insert<n>(edit keys, index)
-  }
-
-  proof rising_keys_are_sorted(keys_in<n>(keys))
+  for index in next..keys.size / n { insert<n>(edit keys, index) }
 }
 
 // Whether none of the 16 keys from `first` on comes before the one before it.
@@ -337,15 +318,7 @@ inline fn is_row_sorted<n>(keys: [u8], first: Size) -> Bool {
   }
 
   row = keys[(first - 1) * n..(first + 16) * n]
-  proof key.keys_of_a_part<n>(keys, first - 1, first + 16)
   falling = masks.bitmask_x16(lane => key.load<n>(row, lane + 1).is_before(key.load<n>(row, lane)))
-  prove every at in first..first + 16 {
-    falling != 0 or keys_in<n>(keys)[at - 1].number() <= keys_in<n>(keys)[at].number()
-  } by {
-    prove falling != 0 or not has_bit(falling, at - first)
-    prove keys_in<n>(keys)[at] == keys_in<n>(row)[at - first + 1]
-      and keys_in<n>(keys)[at - 1] == keys_in<n>(row)[at - first]
-  }
 
   falling == 0
 }

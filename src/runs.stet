@@ -126,10 +126,6 @@ simd fn convert_records(
   simd512.enable()
   var used = u64(0)
   for index in 0..lows.size {
-    invariant every done in 0..index {
-      Key { high: highs[done], low: lows[done] } == tree.key_of(point.points_in(records)[done])
-    }
-
     invariant every done in 0..index { lows[done] & ~used == 0 }
 
     Key { high, low } = tree.key_of(point.load(records, index))

@@ -10,37 +10,22 @@ proof fn one_worker_fits(memory: Memory, count: Size) {
   spec (working, block) = (budget.working_bytes, layout.points_per_block(count))
   if budget.can_write(count) {
     prove count < block * block and 288 * block <= working
+
+    // A cloud has a fixed number of chunks and samples until its chunks are as large as they can
+    // be. Beyond that, the limit on its blocks is one on those too.
+    spec fills_memory = budget.chunk_points < u32.max_value()
     prove budget.most_chunks(count) <= max(4 * wanted_chunks, working / 860) by {
-      if budget.small_points(count) == count / 8192 {
-        quotient_is_below(count, count / 8192 + 1, 8192)
-      } else {
-        prove budget.small_points(count) == budget.chunk_points
-        if budget.chunk_points < u32.max_value() {
-          square_is_below(block, budget.chunk_points + 1, block / 6 + 1)
-          quotient_is_below(count, budget.chunk_points + 1, block / 6 + 1)
-        } else {
-          quotient_is_below(count, budget.chunk_points + 1, 1 << 25)
-        }
+      if budget.small_points(count) != count / (2 * wanted_chunks) and fills_memory {
+        square_is_below(block, budget.chunk_points + 1, block / 6 + 1)
       }
     }
 
     prove budget.most_samples(count) <= max(70_000, working / 50) by {
-      if count < 70_000 * budget.sample_spacing {
-        quotient_is_below(count, budget.sample_spacing, 70_000)
-      } else if budget.chunk_points < u32.max_value() {
-        prove budget.sample_spacing == budget.chunk_points / 32
+      if count >= 70_000 * budget.sample_spacing and fills_memory {
         square_is_below(block, budget.sample_spacing, working / 50)
-        quotient_is_below(count, budget.sample_spacing, working / 50)
-      } else {
-        quotient_is_below(count, budget.sample_spacing, 1 << 30)
       }
     }
   }
-}
-
-proof fn quotient_is_below(number: Int, divisor: Int, limit: Int) {
-  require 0 <= number < divisor * limit, divisor > 0
-  claim 0 <= number / divisor < limit
 }
 
 // A square is no larger than a rectangle that's some times wider, and no more times lower.
@@ -58,6 +43,4 @@ proof fn pairs_are_large(chunks: [Chunk], small: Int) {
   prove every pairs in 0..=chunks.size / 2 {
     pairs * (small + 1) <= chunks[..2 * pairs].sum(chunk => chunk.count)
   }
-
-  prove chunks.size / 2 * (small + 1) <= chunks.sum(chunk => chunk.count)
 }

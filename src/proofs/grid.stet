@@ -19,7 +19,6 @@ proof fn halves_are_apart(sample: [Key], middle: Int) {
   key.a_range_has_two_halves(whole, sample[middle])
   key.boxes_nest(whole.last, bits, sample[middle], bits)
   key.box_has_near_keys(whole.last, bits, sample[middle])
-  key.box_has_near_keys(sample[middle], bits, whole.last)
 }
 
 // The last key in the lower half of the smallest box around the range.
@@ -73,7 +72,5 @@ proof fn shares_are_small(overfull: Size, bits: DigitWidth, width: Int) {
   if width > 1 {
     spec used = bits - width
     prove overfull <= 2 * (1 << used)
-    shift_of_sum(used, width)
-    prove overfull * (1 << width) <= 2 * (1 << used) * (1 << width)
   }
 }

@@ -30,8 +30,6 @@ pub proof fn near_keys_share_a_prefix(a: Key, b: Key, bits: Int) {
   require 0 <= bits <= 128
   claim (a.differing_bits(b) <= bits) == (a.prefix(bits) == b.prefix(bits))
 
-  unfold a.prefix(bits)
-  unfold b.prefix(bits)
   prove (a.differing_bits(b) <= bits) == (a.shifted(bits) == b.shifted(bits)) by {
     cases bits
     prove (a.differing_bits(b) <= bits) == (a.shifted(bits) == b.shifted(bits)) by bits
@@ -48,7 +46,6 @@ pub proof fn prefixes_keep_order(a: Key, b: Key, bits: Int) {
       prefixes_halve(b, n - 1)
     } else {
       unfold a.prefix(n)
-      unfold b.prefix(n)
     }
   }
 }
@@ -56,19 +53,12 @@ pub proof fn prefixes_keep_order(a: Key, b: Key, bits: Int) {
 proof fn prefixes_halve(key: Key, bits: Int) {
   require 0 <= bits < 128
   claim key.prefix(bits + 1) == key.prefix(bits) / 2
-
-  unfold key.prefix(bits)
-  unfold key.prefix(bits + 1)
-  spec (whole, half) = (key.shifted(bits), key.shifted(bits + 1))
-  prove half.high == whole.high >> 1 by bits
-  prove half.low == (whole.low >> 1) | (whole.high <<% 63) by bits
 }
 
 proof fn digit_is_prefix(key: Key, digit: Digit) {
   require key.differing_bits(zero_key) <= digit.shift + digit.width
   claim digit.of(key) == key.prefix(digit.shift)
 
-  unfold key.prefix(digit.shift)
   prove key.shifted(digit.shift).high == 0 by bits
   prove key.shifted(digit.shift).low >> digit.width == 0 by bits
 }
@@ -96,7 +86,6 @@ pub proof fn boxes_nest(outer: Key, outer_bits: BitCount, inner: Key, inner_bits
   prove every end in [box.first, box.last] { outer.box(outer_bits).has(end) } by {
     box_has_near_keys(inner, inner_bits, end)
     near_keys_share_a_prefix(inner, end, outer_bits)
-    box_has_its_prefix(outer, outer_bits, end)
   }
 }
 
@@ -122,15 +111,12 @@ pub proof fn a_range_has_two_halves(range: KeyRange, key: Key) {
   prefixes_halve(range.first, bits)
   prefixes_halve(range.last, bits)
   prefixes_keep_order(range.first, range.last, bits)
-  prove range.first.prefix(bits) + 1 == range.last.prefix(bits)
   box_has_its_prefix(range.first, bits, lower.last)
   box_has_its_prefix(range.last, bits, upper.first)
   if not lower.last.is_before(upper.first) { prefixes_keep_order(upper.first, lower.last, bits) }
   if range.has(key) {
     prefixes_keep_order(range.first, key, bits)
     prefixes_keep_order(key, range.last, bits)
-    box_has_its_prefix(range.first, bits, key)
-    box_has_its_prefix(range.last, bits, key)
   }
 }
 
@@ -138,10 +124,8 @@ pub proof fn leading_digits_keep_order(a: Key, b: Key, digit: Digit, bits: BitCo
   require digit.shift + digit.width == bits, root(bits).has(b), not b.is_before(a)
   claim digit.of(a) <= digit.of(b)
 
-  keys_of_a_range_are_near(root(bits), a, zero_key)
   keys_of_a_range_are_near(root(bits), b, zero_key)
   digit_is_prefix(a, digit)
-  digit_is_prefix(b, digit)
   prefixes_keep_order(a, b, digit.shift)
 }
 
@@ -155,7 +139,6 @@ proof fn or_keeps_the_highest_bit(bits: Key, a: Key, b: Key) {
     zero_key
   ) == max(bits.differing_bits(zero_key), a.differing_bits(b))
 
-  cases bits.high == 0, (a.high ^ b.high) == 0
   or_has_the_larger_width(bits.high, a.high ^ b.high)
   or_has_the_larger_width(bits.low, a.low ^ b.low)
 }
@@ -186,9 +169,7 @@ pub proof fn a_range_has_few_boxes(range: KeyRange, key: Key, bits: BitCount) {
   } by {
     if more > 0 {
       prefixes_halve(key, top - more)
-      prefixes_halve(range.first, top - more)
-      prove key.prefix(top - more) >= 0 by { unfold key.prefix(top - more) }
-      prove range.first.prefix(top - more) >= 0 by { unfold range.first.prefix(top - more) }
+      prove range.first.prefix(top - more) >= 0
     }
   }
 }

@@ -16,7 +16,6 @@ proof fn dealt_keys_have_levels(
   claim chunk.has_levels(tree, form, sorted, dealt)
 
   first_key_is_alone(tree, form, sorted)
-  prove dealing.start_of(bins, tree.last_level() + 1) == sorted.size
   prove every level in 0..=tree.last_level() {
     (start, end) = (chunk.level_starts[level], chunk.level_end(tree, level, dealt.size))
     start <= end <= dealt.size and dealt[start..end] == dealing.items_in(sorted, bins, level)
@@ -33,5 +32,4 @@ proof fn first_key_is_alone(tree: Octree, form: Form, sorted: [Key]) {
   claim dealing.place_of(bins, 0) == 0 and dealing.start_of(bins, 0) == 1
 
   prove bins == [-1] + bins[1..]
-  prove dealing.start_of(bins[1..], 0) == 0 and dealing.start_of(bins, -1) == 0
 }

@@ -9,12 +9,7 @@ proof fn a_value_begins_once(values: [Int], value: Int) {
   require values.has(value), every at in 1..values.size { values[at - 1] <= values[at] }
   claim range_list(0, values.size).count(at => begins(values, at, value)) == 1
 
-  prove every later in 0..values.size {
-    every earlier in 0..later { values[earlier] <= values[later] }
-  }
-
   if values.find(value) is some(first) {
-    prove every at in 0..values.size { begins(values, at, value) == (at == first) }
     count_differs_at(range_list(0, values.size), first, at => begins(values, at, value), _ => false)
   }
 }

@@ -61,15 +61,8 @@ proof fn edits_a_run<n>(before: [u8], after: [u8], start: Int, end: Int) {
   claim keys_in<n>(before[start * n..end * n]) == keys_in<n>(before)[start..end]
   claim keys_in<n>(after[start * n..end * n]) == keys_in<n>(after)[start..end]
 
-  key.keys_of_a_part<n>(before, start, end)
-  key.keys_of_a_part<n>(after, start, end)
   key.keys_of_a_part<n>(before, 0, start)
   key.keys_of_a_part<n>(after, 0, start)
-  key.keys_of_a_part<n>(before, end, before.size / n)
-  key.keys_of_a_part<n>(after, end, before.size / n)
-  prove keys_in<n>(after)[..start] == keys_in<n>(before)[..start]
-  prove after[end * n..before.size / n * n] == before[end * n..before.size / n * n]
-  prove keys_in<n>(after)[end..] == keys_in<n>(before)[end..]
 }
 
 // Whether these rise to `total`.
@@ -81,11 +74,6 @@ spec fn are_ends(ends: [u32], total: Int) -> Bool {
 // Whether the keys before `end` are in order.
 spec fn rises(keys: [Key], end: Int) -> Bool {
   every at in 1..min(end, keys.size) { keys[at - 1].number() <= keys[at].number() }
-}
-
-proof fn rising_keys_are_sorted(keys: [Key]) {
-  require rises(keys, keys.size)
-  claim key.is_sorted(keys)
 }
 
 // Whether each run between these ends has fewer keys than `total`.
