@@ -16,7 +16,7 @@ const wanted_chunks = 4096
 // With fewer, a cell would often turn out to have twice the points that the sample suggested.
 pub const samples_per_cell = 16
 
-// A usual cloud has at most half as many cells as this allows.
+// Only a huge cloud that's full of strays wants more cells than this allows.
 const working_bytes_per_cell = 128
 
 // It isn't worth handing another core fewer points than this.
@@ -64,6 +64,7 @@ pub fn Budget.of(memory: Memory, core_count: Int, count: Size) -> Budget {
   // Unless the cloud is refused, all that grows with it fits in the memory at every stage.
   claim if result.can_write(count) {
     result.peak_bytes(count) <= result.working_bytes + spare_bytes
+      and result.peak_bytes(count) + (4 << 20) * result.workers <= memory
   }
 
   // A cloud is only refused if one worker couldn't write it either.
@@ -118,7 +119,10 @@ fn Budget.peak_bytes(self, count: Size) -> Int {
   )
   buffers = @buffer_bytes() * @workers
 
-  // Each stage has the records that it makes, and those of the stage before.
+  // A cell has a start, in the old grid too while a chunk is split, and a total and each worker's
+  // count. A chunk has a Chunk, a range and each worker's share while it's counted, a Place and
+  // each worker's Outlet while it's spilled, and then a SortedChunk. A block has a Source and an
+  // Entry.
   sampling = 3 * key_bytes * samples
   fitting = key_bytes * (samples + 2 * cells)
   counting = cells * (2 * key_bytes + 8 + 8 * @workers) + chunks * (128 + 16 * @workers)

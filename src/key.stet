@@ -211,6 +211,7 @@ pub spec fn key_at<n>(bytes: [u8], index: Int) -> Key {
   }
 }
 
+// All the whole keys that the bytes hold.
 pub spec fn keys_in<n>(bytes: [u8]) -> [Key] {
   opaque
 

@@ -19,6 +19,7 @@ pub spec fn point_at(records: [u8], index: Int) -> Point {
   }
 }
 
+// The points of all the whole records.
 pub spec fn points_in(records: [u8]) -> [Point] {
   opaque
 
