@@ -1,4 +1,5 @@
 // These tests run the real main on a simulated machine.
+import sim
 import server/scenarios { CommandResult, main_host, read_file_bytes, run_command, write_file }
 import ./helpers { records_of }
 import ./layout
@@ -80,6 +81,22 @@ test "pack names a bad line, and writes nothing" with scenarios {
       == failure("text: line 3: expected x, y, z and an optional value")
     expect read_file_bytes("packed") is none
     expect run_command("pack text ./text") == failure("text: the output would replace it")
+  })
+}
+
+test "pack doesn't make up a point from a text that's rewritten meanwhile" with scenarios {
+  with_sample(() => {
+    write_file("text", "1 2 3\n")
+    (result, _) = sim.pause_at_file_operation(
+      each(1..=30),
+      1m,
+      () => run_command("pack text packed"),
+      _ => write_file("text", "1 2 345\n"),
+    )
+
+    if result.exit_code == 0 {
+      expect read_file_bytes("packed") != records_of([Point { x: 1, y: 2, z: 34 }])
+    }
   })
 }
 
