@@ -33,17 +33,18 @@ pub fn build(
   // This comes before the open, which would wait for a named pipe's writer.
   if io.stat(input_path) is some(stat) and stat.kind != :file { fail Problem.not_a_file }
   input = io.open(input_path)
-  size = input.size()
-  if size % record_bytes != 0 { fail Problem.partial_point }
-
-  count = size / record_bytes
-  budget = budget_for(count)
-  if not budget.can_write(count) { fail Problem.too_many_points }
-  cores.at_most(budget.workers)
 
   // The output is begun first, so that a wrong path is reported before the long work.
   output.save(output_path, (take ordered) => {
     (tree, spilled, fingerprint) = input.fail_if_changed(() => {
+      size = input.size()
+      if size % record_bytes != 0 { fail Problem.partial_point }
+
+      count = size / record_bytes
+      budget = budget_for(count)
+      if not budget.can_write(count) { fail Problem.too_many_points }
+      cores.at_most(budget.workers)
+
       stripes = runs.stripes_of(input, count, budget.workers)
       var survey = Survey.of(stripes, budget.sample_spacing)
       around = Octree.around(survey.bounds)

@@ -23,21 +23,28 @@ pub fn pack(text_path: Path?, points_path: Path) {
   }
 
   output.save(points_path, (take packed) => {
-    if open_regular(text_path) is some(file) { return pack_file(file, piece_bytes, packed) }
-    pack_stream(io.reader_or_stdin(text_path), records => packed.add(records))
-    packed
+    file = open_regular(text_path) else return pack_in_order(io.reader_or_stdin(text_path), packed)
+
+    var waiting: Output? = packed
+    file.fail_if_changed(() => {
+      unfilled = waiting.take() else panic("the text is only read once")
+
+      // Some files don't give their size, and seem to be empty until they're read.
+      if file.size() == 0 { return pack_in_order(file.reader(), unfilled) }
+      pack_file(file, piece_bytes, unfilled)
+    })
   })
 }
 
-// Returns none for what has to be read in order, such as a pipe, or a file that doesn't give a
-// size.
+// Returns none for what has to be read in order, such as a pipe.
 fn open_regular(text_path: Path?) -> io.File? {
   path = text_path else return io.open_stdin()
-  if io.stat(path) is some(stat) and stat.kind == :file and stat.size > 0 {
-    io.open(path)
-  } else {
-    none
-  }
+  if io.stat(path) is some(stat) and stat.kind == :file { io.open(path) } else { none }
+}
+
+fn pack_in_order(take reader: io.Reader, take packed: Output) -> Output {
+  pack_stream(reader, records => packed.add(records))
+  packed
 }
 
 type Progress { packed: Output, lines: Size = 0 }
