@@ -24,6 +24,12 @@ expect_exit 0 "$PROGRAM" build points elsewhere/ordered
 expect_exit 0 "$PROGRAM" build points again --spill elsewhere
 cmp again elsewhere/ordered
 
+# A survey on another disk can be reached through a link in the current folder.
+mkdir home
+ln -s ../points home/dive
+(cd home && expect_exit 0 "$PROGRAM" build dive ordered)
+cmp home/ordered again
+
 # Large reads use several cores, and still report lost output, and stop quietly at a closed pipe.
 head -c 8000000 /dev/urandom > many
 expect_exit 0 "$PROGRAM" build many many-ordered
