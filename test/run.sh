@@ -30,6 +30,30 @@ ln -s ../points home/dive
 (cd home && expect_exit 0 "$PROGRAM" build dive ordered)
 cmp home/ordered again
 
+# Any name can lead through a link to a file or a folder, wherever the command is run and spills.
+mkdir disk links
+"$PROGRAM" read again --text > disk/text
+ln -s ../disk links/folder
+for name in text points ordered; do ln -s "../disk/$name" "links/$name"; done
+top=$PWD
+for current in links elsewhere; do
+  for spill in . "$top/links" "$top/links/folder"; do
+    for via in ../links ../links/folder; do
+      rm -f disk/points disk/ordered
+      cd "$current"
+      expect_exit 0 "$PROGRAM" pack "$via/text" "$via/points"
+      expect_exit 0 "$PROGRAM" build "$via/points" "$via/ordered" --spill "$spill"
+      expect_exit 0 "$PROGRAM" info "$via/ordered"
+      expect_exit 0 "$PROGRAM" read "$via/ordered" --text
+      cmp out ../disk/text
+      expect_exit 1 "$PROGRAM" build "$via/points" ../disk/points
+      expect_text err 'the output would replace it'
+      cd "$top"
+      cmp disk/ordered again
+    done
+  done
+done
+
 # Large reads use several cores, and still report lost output, and stop quietly at a closed pipe.
 head -c 8000000 /dev/urandom > many
 expect_exit 0 "$PROGRAM" build many many-ordered
