@@ -3,4 +3,7 @@ stet 55 sha384:26ddffcae810c9e652173bd82c143449b901fbec22662ef3d37be99e9c436ea6b
 // All that this program may access. If its code needs more, stet check says what to add.
 limits src/main.stet
   may read args
-  may edit args, .  // Spill files go in the current folder, unless --spill names another.
+
+  // Spill files go in the current folder, unless --spill names another. This lists the names that
+  // create_unnamed gives them, since listing the folder would deny any link that leads out of it.
+  may edit args, tmp-*-*-*-*
