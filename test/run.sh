@@ -73,6 +73,9 @@ expect_exit 0 "$PROGRAM" pack - from-stdin < text
 cat text | expect_exit 0 "$PROGRAM" pack - from-pipe
 for packed in from-file from-stdin from-pipe; do tail -c 8000000 many-ordered | cmp - $packed; done
 expect_exit 0 "$PROGRAM" pack text /dev/null
+cp text kept
+expect_exit 1 "$PROGRAM" pack - kept < kept
+cmp text kept
 echo 1 2 >> text
 expect_exit 1 "$PROGRAM" pack text from-file
 expect_text err 'line 500001:'
