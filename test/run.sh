@@ -80,6 +80,20 @@ echo 1 2 >> text
 expect_exit 1 "$PROGRAM" pack text from-file
 expect_text err 'line 500001:'
 
+# No command replaces its input, however each of the two is named. This is both a text and a point.
+echo 100 200 300 400 > original
+cp original own
+ln own own-hard
+ln -s own own-soft
+for output in own "$PWD/own" own-hard own-soft; do
+  for command in 'pack own' 'pack own-soft' 'pack /dev/stdin' 'pack -' \
+    'build own' 'build own-soft' 'build /dev/stdin'; do
+    expect_exit 1 "$PROGRAM" $command "$output" < own
+    expect_text err 'the output would replace it'
+    cmp original "$output"
+  done
+done
+
 # The directory for a terabyte wouldn't fit in 16M. The file is sparse, so it takes no space.
 dd if=/dev/null of=huge bs=1048576 seek=1048576 2> err
 expect_exit 1 "$PROGRAM" build huge ordered --memory 16M
