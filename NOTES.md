@@ -41,7 +41,8 @@
 - A cloud that's empty, or all one identical point, needs no temporary files, so `--spill` isn't tried.
 - `build` needs a regular file that's a whole number of points, which may be none.
 - `build` and `pack` fail if their input file changes while it's being read, even if it only grows.
-  Neither will replace the input that it names.
+  Neither will replace its input file. `pack` can't check either of those for a pipe, or for a
+  standard input that has been partly read.
 - `pack` skips blank lines, takes a missing value as 0, and writes nothing if any line is wrong.
 - Ctrl-C leaves no file behind. A kill or a power cut may leave a hidden, unfinished copy of the
   output beside it, or an empty temporary file, which can be deleted.

@@ -54,14 +54,9 @@ ReadOptions is cli.Cli { x as "-x LOW:HIGH", y as "-y LOW:HIGH", z as "-z LOW:HI
 BuildOptions is cli.Cli { memory as "--memory SIZE", spill as "--spill FOLDER" }
 
 fn run_pack(text: cli.FileOrDash, points: cli.File) -> u8 {
-  {
-    if text.path() is some(path) and io.is_same_file(path, points.path()) {
-      return report("{text}: the output would replace it")
-    }
-
-    pack.pack(text.path(), points.path())
-  } catch e {
+  pack.pack(text.path(), points.path()) catch e {
     return match e {
+      pack.IsOutput(_) => report("{text}: the output would replace it")
       pack.BadLine(bad) => report("{text}: line {bad.number}: {bad.mistake.message}")
       io.Error(failure) => report(failure.unquoted())
     }

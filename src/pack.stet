@@ -7,6 +7,9 @@ import ./xyz { Mistake, Parsed }
 
 pub data BadLine { number: Size, mistake: Mistake }
 
+// The text is the file that the points would replace.
+pub data IsOutput {}
+
 const byte_order_mark: [u8; 3] = [0xef, 0xbb, 0xbf]
 
 // A piece of a file is small enough to stay in one core's cache.
@@ -17,13 +20,16 @@ const overhang_bytes = 128
 
 // Reads standard input if there's no `text_path`.
 pub fn pack(text_path: Path?, points_path: Path) {
+  earlier = io.stat(points_path)
+
   // An Output can't be /dev/null, which is a way to just check a text.
-  if io.stat(points_path) is some(stat) and stat.kind != :file {
+  if earlier is some(stat) and stat.kind != :file {
     return io.save_with(points_path, add => pack_stream(io.reader_or_stdin(text_path), add))
   }
 
   output.save(points_path, (take packed) => {
     file = open_regular(text_path) else return pack_in_order(io.reader_or_stdin(text_path), packed)
+    if earlier is some(stat) and stat.is_same_file(file.stat()) { fail IsOutput {} }
 
     var waiting: Output? = packed
     file.fail_if_changed(() => {
