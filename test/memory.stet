@@ -1,4 +1,5 @@
-// Measures the peak memory of builds, on clouds that are piled up in the ways that cost the most.
+// Measures the peak memory of builds, on clouds that are piled up in the ways that cost the most,
+// and of packing texts that have no end to a line.
 //
 // The lists that keep track of a cloud only grow large at billions of points. So besides the built
 // program, this runs itself as a build that has the budget of the largest cloud allowed.
@@ -6,6 +7,7 @@ import error
 import exec
 import io
 import settings
+import system
 import unix
 import /src/build
 import /src/chunks { Budget, Memory }
@@ -89,11 +91,14 @@ fn build_as_largest(memory: Memory, workers: Int, is_scaled: Bool) {
   build.build("points", "ordered", _ => budget, ".")
 }
 
-fn expect_within(memory: Int, label: Str, command: Command) {
+fn expect_within(memory: Int, label: Str, command: Command, exit_code: Int = 0) {
   :started(child) = exec.start(command) else fail error.other("{label}: it didn't start")
   _ = Exec.wait_without_reaping(child)
   usage = Exec.resource_usage(child)
-  if exec.wait_for_end(child) is not :exited(0) { fail error.other("{label}: it failed") }
+  if exec.wait_for_end(child) != :exited(exit_code) {
+    fail error.other("{label}: it didn't exit with {exit_code}")
+  }
+
   :ok(_, _, measured) = usage else fail error.other("{label}: its memory wasn't measured")
 
   // A peak isn't known if it's below this script's own, which is a few MB.
@@ -104,6 +109,22 @@ fn expect_within(memory: Int, label: Str, command: Command) {
   if peak > memory {
     fail error.other("{label}: {peak} bytes is more than {memory}")
   }
+}
+
+const pack_memory = 64 << 20
+
+// Saves a text that's twice as large as the memory that pack is allowed.
+fn save_text(start: Str, repeated: Str) {
+  piece = repeated.repeat((1 << 16) / repeated.size)
+  io.save_with("text", durable: false, add => {
+    add(start)
+    for _ in 0..2 * pack_memory / piece.size { add(piece) }
+  })
+}
+
+fn check_pack(program: system.Setting) {
+  save_text("", "1 2 3\r")
+  expect_within(pack_memory, "lines that end in CR", "{program} pack text points", 1)
 }
 
 fn main() {
@@ -118,6 +139,7 @@ fn main() {
   }
 
   program = settings.text("PROGRAM") else fail error.other("PROGRAM isn't set")
+  check_pack(program)
   for shape in Shape.all {
     shape.save(many_points)
     for (memory, workers) in [(16 << 20, 1), (32 << 20, 2), (64 << 20, 4)] {
