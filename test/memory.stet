@@ -122,9 +122,18 @@ fn save_text(start: Str, repeated: Str) {
   })
 }
 
+// Whatever fills an endless line, and wherever it starts, it's refused without being loaded.
 fn check_pack(program: system.Setting) {
-  save_text("", "1 2 3\r")
-  expect_within(pack_memory, "lines that end in CR", "{program} pack text points", 1)
+  for filler in ["1 2 3\r", "\u{0}", " ", "0"] {
+    for good_lines in [0, 100_000] {
+      save_text("1 2 3\n".repeat(good_lines), filler)
+      label = "an endless line of byte {filler.bytes[filler.size - 1]} after {good_lines}"
+      expect_within(pack_memory, label, "{program} pack text points", 1)
+
+      // A text that's only checked is read in order, as a pipe is.
+      expect_within(pack_memory, "{label}, in order", "{program} pack text /dev/null", 1)
+    }
+  }
 }
 
 fn main() {
