@@ -44,5 +44,6 @@
   Neither will replace its input file. `pack` can't check either of those for a pipe, or for a
   standard input that has been partly read.
 - `pack` skips blank lines, takes a missing value as 0, and writes nothing if any line is wrong.
+  Lines end in LF or CR LF, and one of more than 65,536 bytes is wrong.
 - Ctrl-C leaves no file behind. A kill or a power cut may leave a hidden, unfinished copy of the
   output beside it, or an empty temporary file, which can be deleted.

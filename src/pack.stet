@@ -84,10 +84,11 @@ fn pack_file(file: io.File, piece_size: Size, take packed: Output) -> Output {
   take progress.packed
 }
 
-// A range of a file. It owns the line after each of its line feeds, however far that goes.
+// A range of a file. It owns the line after each of its line feeds, even past its own end.
 data Piece { from: Size, to: Size, is_first: Bool }
 
-// Returns where the piece's lines start and end in `text`.
+// Returns where the piece's lines start and end in `text`. Of a line that's too long, it only reads
+// enough to show that.
 fn Piece.read_lines(self, file: io.File, file_size: Size, edit text: Page) -> (Size, Size) {
   own = @to - @from
   text.read_more(file, @from, min(own + overhang_bytes, file_size - @from))
@@ -95,7 +96,7 @@ fn Piece.read_lines(self, file: io.File, file_size: Size, edit text: Page) -> (S
   loop {
     if text.bytes()[own..].find('\n') is some(at) { return (first, own + at + 1) }
     next = @from + text.size
-    if next == file_size { return (first, text.size) }
+    if next == file_size or text.size - own > xyz.max_line_bytes { return (first, text.size) }
     text.read_more(file, next, min(text.size, file_size - next))
   }
 }
@@ -118,9 +119,10 @@ fn pack_stream(take reader: io.Reader, add: fn([u8]) fails io.Error) {
 }
 
 // Reads until a line or the input ends, and returns how many of the buffered bytes are whole lines.
+// Of a line that's too long, it only reads enough to show that.
 fn fill_whole_lines(edit reader: io.Reader) -> Size {
   var searched: Size = 0
-  while reader.fill(searched + 1) > searched {
+  while searched <= xyz.max_line_bytes and reader.fill(searched + 1) > searched {
     if reader.buffered()[searched..].find_last('\n') is some(at) { return searched + at + 1 }
     searched = reader.buffered().size
   }

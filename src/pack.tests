@@ -46,3 +46,11 @@ test "a byte-order mark is only dropped at the start" {
   expect_plain_outcome(byte_order_mark, 1)
   expect_plain_outcome(concat([byte_order_mark, "1 2 3\n", byte_order_mark, "4 5 6"]), each(1..12))
 }
+
+test "a line is refused just when it's too long, wherever the text is cut" {
+  size = xyz.max_line_bytes + each(-1, 0, 1, 200_000)
+  text = concat(["1 2 3\n", "4 5 6".pad_start(size), each("", "\n7 8 9\n")])
+  expect_plain_outcome(text, each(1000, xyz.max_line_bytes + 6, piece_bytes))
+  expect (outcome_of(plain_pack) == :refused(BadLine { number: 2, mistake: :too_long }))
+    == (size > 65_536)
+}

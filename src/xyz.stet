@@ -2,7 +2,11 @@
 import ./point { Point, record_bytes }
 import ./scanning { Scanner }
 
+// A point takes under 50 bytes. This keeps a file with no line feeds from being loaded whole.
+pub const max_line_bytes = 64 << 10
+
 pub table Mistake | message: Str {
+  too_long        | "there's no line feed within 65,536 bytes"
   field_count     | "expected x, y, z and an optional value"
   coordinate      | "a coordinate has to be a whole number from -2147483648 to 2147483647"
   value           | "a value has to be a whole number from 0 to 4294967295"
@@ -10,6 +14,8 @@ pub table Mistake | message: Str {
 
 // Returns none for a blank line.
 pub fn parse(line: [u8]) -> Point? fails Mistake {
+  if line.size > max_line_bytes { fail :too_long }
+
   var numbers: [Int?; 4] = [none, none, none, 0], count = 0
   for word in line.words() {
     if count == numbers.size { fail :field_count }
