@@ -62,6 +62,8 @@ tail -c 8000000 many-ordered | cmp - out
 if [ -w /dev/full ]; then
   expect_exit 1 sh -c '"$PROGRAM" read many-ordered > /dev/full'
   expect_text err 'standard output: the disk is full'
+  expect_exit 1 sh -c '"$PROGRAM" info many-ordered > /dev/full'
+  expect_text err 'standard output: the disk is full'
 fi
 expect_exit 0 sh -c '{ "$PROGRAM" read many-ordered --text; echo $? >&2; } | head -n 1'
 [ "$(cat err)" = 141 ] || { echo "a closed pipe gave $(cat err)"; exit 1; }
