@@ -87,14 +87,16 @@ fn run_build(points: cli.File, ordered: cli.File, options: BuildOptions) -> u8 {
 }
 
 fn run_info(ordered: cli.File) -> u8 {
-  file = query.open(ordered.path()) catch e {
+  {
+    file = query.open(ordered.path())
+    print("{summary.describe(file.header, file.first_incomplete_level())}\n")
+  } catch e {
     return match e {
       layout.Fault(fault) => report("{ordered}: {fault.message}")
       io.Error(failure) => report(failure.unquoted())
     }
   }
 
-  Console.print(summary.describe(file.header, file.first_incomplete_level()))
   0
 }
 
@@ -123,8 +125,10 @@ fn run_read(ordered: cli.File, options: ReadOptions) -> u8 {
 
 type Printer {}
 
+fn Printer.print(edit self, bytes: [u8]) { print(bytes) }
+
 // Any core can call this. If the reader has gone, as with `| head`, the program ends quietly.
-fn Printer.print(edit self, bytes: [u8]) {
+fn print(bytes: [u8]) {
   Stdout.write(bytes)
   if Stdout.flush() is :failed(reason) { fail io.Error { path: "standard output", reason } }
 }
