@@ -4,9 +4,16 @@
 - **What does the robot's file look like?** The spec names no format. A point is taken to be three
   32-bit whole-number coordinates, as in LAS, and a 32-bit value that travels with it. Floats
   aren't accepted, since rounding them to a grid would change them.
+- **Should `build` guess that it was given the wrong file?** A file of points has no header, so any
+  file whose size is a multiple of 16 is taken for one. That includes some texts and some ordered
+  files, which give false points without a warning. An ordered file could be refused by its header,
+  but telling a text for certain would need a header on points too.
+- **Should a text have to end in a line feed?** It needn't, so if a text was cut short inside a
+  point's z or value, `pack` stores the shortened number. Requiring one would catch that, but refuse
+  some whole files.
 - **How even is a prefix that ends inside a level?** It can't be perfectly even while each region's
   detail is contiguous. Here it is even to within one level: part of the survey already has the
-  next level's detail, and the rest doesn't yet.
+  next level's detail, and the rest doesn't yet. On a seabed that part is about four times as dense.
 - **Is a region's detail one run, or one for each level?** The output is ordered by level, so it is
   one run in each level, for any cube of the octree.
 - **What does a region mean at a coarse level?** A cube that the region cuts may have its
@@ -33,6 +40,8 @@
 - A `--level` beyond the file's last, up to 33, reads everything.
 - `read` refuses a level that a prefix doesn't have whole, before it prints anything. It only finds a
   damaged block when it gets there, so what it printed before exiting with 1 is incomplete.
+- `info` checks the header, the directory and the file's size, and not the points. To check those,
+  `read` the whole file.
 - `--memory` is at least 16M. A build uses one core for each 16M, up to eight, or fewer for a cloud
   that's tiny, or huge for that memory. It only takes as much of the memory as makes it faster.
 - A cloud whose directory wouldn't fit is refused at the start, which at 16M is one of about 850
@@ -45,5 +54,7 @@
   standard input that has been partly read.
 - `pack` skips blank lines, takes a missing value as 0, and writes nothing if any line is wrong.
   Lines end in LF or CR LF, and one of more than 65,536 bytes is wrong.
+- If the disk fails at the very last step, the sync of the output's folder, the exit code is 1 though
+  the whole new output has replaced the old.
 - Ctrl-C leaves no file behind. A kill or a power cut may leave a hidden, unfinished copy of the
   output beside it, or an empty temporary file, which can be deleted.
