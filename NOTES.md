@@ -1,9 +1,6 @@
 # Notes
 
 ## Open questions about the spec
-- **What does the robot's file look like?** The spec names no format. A point is taken to be three
-  32-bit whole-number coordinates, as in LAS, and a 32-bit value that travels with it. Floats
-  aren't accepted, since rounding them to a grid would change them.
 - **Should `build` guess that it was given the wrong file?** A file of points has no header, so any
   file whose size is a multiple of 16 is taken for one. That includes some texts and some ordered
   files, which give false points without a warning. An ordered file could be refused by its header,
@@ -11,14 +8,6 @@
 - **Should a text have to end in a line feed?** It needn't, so if a text was cut short inside a
   point's z or value, `pack` stores the shortened number. Requiring one would catch that, but refuse
   some whole files.
-- **How even is a prefix that ends inside a level?** It can't be perfectly even while each region's
-  detail is contiguous. Here it is even to within one level: part of the survey already has the
-  next level's detail, and the rest doesn't yet. On a seabed that part is about four times as dense.
-- **Is a region's detail one run, or one for each level?** The output is ordered by level, so it is
-  one run in each level, for any cube of the octree.
-- **What does a region mean at a coarse level?** A cube that the region cuts may have its
-  representative outside it. Clipping would show a hole where there is seabed, so the region is
-  widened to whole cubes of that level. At full detail it is exact.
 
 ## Rules that must always hold
 1. Every point that I put in is stored exactly once, with its coordinates and value unchanged.
@@ -31,12 +20,16 @@
 7. A damaged or incomplete file is reported, and never passed off as a whole answer.
 
 ## Other rules that a user would notice
+- Floats aren't accepted as coordinates, since rounding them to a grid would change them.
+- A prefix that ends inside a level is even to within one level: part of the survey already has the
+  next level's detail, and the rest doesn't yet. On a seabed that part is about four times as dense.
 - The output depends only on which points were given, and not on their order, the memory or the cores.
 - The root cube starts at the cloud's lowest corner, and is the smallest power of two wide that
   holds it. So a level's cube width differs from file to file, and wild echoes add coarse levels.
 - A cube's representative is its first point in Z-order, which is toward its lowest corner. Among
   points with the same coordinates, the lowest value comes first.
 - A range includes both its ends. The part of a region that's outside the cloud's bounds is ignored.
+  At full detail a region is exact, and isn't widened.
 - A `--level` beyond the file's last, up to 33, reads everything.
 - `read` refuses a level that a prefix doesn't have whole, before it prints anything. It only finds a
   damaged block when it gets there, so what it printed before exiting with 1 is incomplete.
