@@ -84,6 +84,19 @@ test "pack names a bad line, and writes nothing" with scenarios {
   })
 }
 
+const unended = "it has no line feed, so the text may have been cut short"
+
+test "pack refuses a text that's cut inside its last line" with scenarios {
+  with_sample(() => {
+    text = "0 0 -80000\n100 0 -80"
+    write_file("text", text)
+    input = each("text", "-")
+    expect run_command("pack {input} {each("points", "/dev/null")}", input: text)
+      == failure("{input}: line 2: {unended}")
+    expect read_file_bytes("points") is none
+  })
+}
+
 test "pack doesn't make up a point from a text that's rewritten meanwhile" with scenarios {
   with_sample(() => {
     write_file("text", "1 2 3\n")
