@@ -1,5 +1,7 @@
 import sim
 import system { FakeDisk, FakeStdin }
+import ./helpers { records_of, text_of }
+import ./point { Point }
 
 with Fs, Disk, FileInfo, FileControl = FakeDisk.new(), Stdin = FakeStdin.new("")
 
@@ -19,15 +21,39 @@ fn outcome_of(work: fn() fails BadLine | io.Error) -> Outcome {
   :packed(io.read("points"))
 }
 
-fn expect_plain_outcome(text: [u8], piece_size: Size) {
+// Packs a text both in pieces and in order, which have to agree.
+fn outcome_for(text: [u8], piece_size: Size) -> Outcome {
   io.save("text", text)
-  expected = outcome_of(plain_pack)
-  expect expected == outcome_of(() => {
+  in_pieces = outcome_of(() => {
     output.save("points", (take packed) => pack_file(io.open("text"), piece_size, packed))
   })
 
-  expect expected
+  expect in_pieces
     == outcome_of(() => io.save_with("points", add => pack_stream(io.reader("text"), add)))
+  in_pieces
+}
+
+fn expect_plain_outcome(text: [u8], piece_size: Size) {
+  expect outcome_for(text, piece_size) == outcome_of(plain_pack)
+}
+
+type FewPoints = List<Point> where it.size <= 12
+
+// This knows the points that the text was made from, so it needs no parser to say what's right.
+test "a copy that stops at any byte gives the points of its whole lines, or is refused" (
+  points: FewPoints,
+  piece_size: u8,
+) {
+  mark = sim.one_of([List<u8>(), byte_order_mark.list()])
+  whole = text_of(points).replace("\n", sim.one_of(["\n", "\r\n", " \n"]))
+  copied = whole[..Sim.below(whole.size + 1)]
+  ended = copied.count(byte => byte == '\n')
+  outcome = outcome_for(concat([mark, copied]), 1 + Int(piece_size))
+  if copied.is_empty() or copied.ends_with("\n") {
+    expect outcome == :packed(records_of(points[..ended]))
+  } else {
+    expect outcome is :refused(bad) and bad.number == ended + 1
+  }
 }
 
 test "wherever a text is cut, it packs as it does line by line" (lines: u8, piece_size: u8) {

@@ -42,6 +42,9 @@ pub data Parsed { lines: Size = 0, points: Size = 0, mistake: Mistake? = none }
 
 // Writes the lines' records over the start of `records`, which grows if need be.
 pub fn parse_lines(text: [u8], edit records: List<u8>) -> Parsed {
+  // A text that stops inside a line never passes for whole.
+  claim if result.mistake is none { text.is_empty() or text[text.size - 1] == '\n' }
+
   var parsed = Parsed {}, scanner = Scanner.new(), at: Size = 0
   while at < text.size and parsed.mistake is none {
     records.grow_to((parsed.points + scanning.max_points) * record_bytes, 0)
