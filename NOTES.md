@@ -5,9 +5,6 @@
   file whose size is a multiple of 16 is taken for one. That includes some texts and some ordered
   files, which give false points without a warning. An ordered file could be refused by its header,
   but telling a text for certain would need a header on points too.
-- **Should a text have to end in a line feed?** It needn't, so if a text was cut short inside a
-  point's z or value, `pack` stores the shortened number. Requiring one would catch that, but refuse
-  some whole files.
 
 ## Rules that must always hold
 1. Every point that I put in is stored exactly once, with its coordinates and value unchanged.
@@ -18,6 +15,7 @@
 5. A build ends, and keeps to the memory that I gave it, however the points are piled up.
 6. A build that fails or is killed leaves my input and my earlier output as they were.
 7. A damaged or incomplete file is reported, and never passed off as a whole answer.
+8. `pack` never stores a point from a line that didn't end.
 
 ## Other rules that a user would notice
 - Floats aren't accepted as coordinates, since rounding them to a grid would change them.
@@ -47,6 +45,9 @@
   standard input that has been partly read.
 - `pack` skips blank lines, takes a missing value as 0, and writes nothing if any line is wrong.
   Lines end in LF or CR LF, and one of more than 65,536 bytes is wrong.
+- `pack` reports the first wrong line. Any bytes after the last line feed, even spaces, are a line
+  with no line feed, unless there are enough to be too long. An empty text, or a byte-order mark
+  alone, packs no points.
 - If the disk fails at the very last step, the sync of the output's folder, the exit code is 1 though
   the whole new output has replaced the old.
 - Ctrl-C leaves no file behind. A kill or a power cut may leave a hidden, unfinished copy of the

@@ -60,7 +60,7 @@ test "read refuses a wrong option or file" with scenarios {
 
 test "text goes in by pack, and comes out by read" with scenarios {
   with_sample(() => {
-    text = "13 23 -7 1\n10 20 -10 3\r\n\n11 20 -10 4\n10 20 -10 2\n12 20 -10 5"
+    text = "13 23 -7 1\n10 20 -10 3\r\n\n11 20 -10 4\n10 20 -10 2\n12 20 -10 5\n"
     expect run_command("pack - packed", input: text) == CommandResult {}
     expect read_file_bytes("packed") == records_of(sample)
     expect run_command("build packed out") == CommandResult {}
@@ -94,6 +94,33 @@ test "pack refuses a text that's cut inside its last line" with scenarios {
     expect run_command("pack {input} {each("points", "/dev/null")}", input: text)
       == failure("{input}: line 2: {unended}")
     expect read_file_bytes("points") is none
+  })
+}
+
+test "any bytes after the last line feed are wrong, unless an earlier line is" with scenarios {
+  with_sample(() => {
+    (text, message) = each(
+      ("5 6 -70\r\n\r\n7 8 -90\r", "line 3: {unended}"),
+      ("1 2 3\n ", "line 2: {unended}"),
+      ("1 2 3\n4 x", "line 2: {unended}"),
+      ("\u{feff}1 2 3", "line 1: {unended}"),
+      ("1 2\n3 4 5", "line 1: expected x, y, z and an optional value"),
+    )
+
+    write_file("text", text)
+    write_file("points", "earlier")
+    input = each("text", "-")
+    expect run_command("pack {input} points", input: text) == failure("{input}: {message}")
+    expect read_file_bytes("points") == "earlier".bytes
+  })
+}
+
+test "an empty text, or a byte-order mark alone, packs no points" with scenarios {
+  with_sample(() => {
+    text = each("", "\u{feff}")
+    write_file("text", text)
+    expect run_command("pack {each("text", "-")} points", input: text) == CommandResult {}
+    expect read_file_bytes("points") == "".bytes
   })
 }
 

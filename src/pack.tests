@@ -6,12 +6,20 @@ import ./point { Point }
 with Fs, Disk, FileInfo, FileControl = FakeDisk.new(), Stdin = FakeStdin.new("")
 
 fn plain_pack() {
-  var number: Size = 0
-  io.save_with("points", add => io.open("text").each_line(line => {
-    number += 1
-    found = xyz.parse(line) catch mistake { fail BadLine { number, mistake } }
-    if found is some(each) { add(each.record()) }
-  }))
+  text = io.read("text")
+  lines = (text.strip_prefix(byte_order_mark) else text).split('\n').list()
+  io.save_with(
+    "points",
+    add => for index, line in lines {
+      number = index + 1
+      if number == lines.size and 0 < line.size <= 65_536 {
+        fail BadLine { number, mistake: :unended }
+      }
+
+      found = xyz.parse(line) catch mistake { fail BadLine { number, mistake } }
+      if found is some(each) { add(each.record()) }
+    },
+  )
 }
 
 type Outcome = packed(List<u8>) | refused(BadLine)
@@ -64,16 +72,17 @@ test "wherever a text is cut, it packs as it does line by line" (lines: u8, piec
     text.extend(sim.one_of(["\n", "\r\n"]))
   }
 
-  text.extend(sim.one_of(["", "7 8 9"]))
+  text.extend(sim.one_of(["", "", "7 8 9", "7 8", " ", "\r"]))
   expect_plain_outcome(text, 1 + Int(piece_size))
 }
 
 test "a byte-order mark is only dropped at the start" {
   expect_plain_outcome(byte_order_mark, 1)
-  expect_plain_outcome(concat([byte_order_mark, "1 2 3\n", byte_order_mark, "4 5 6"]), each(1..12))
+  last = each("4 5 6", "4 5 6\n")
+  expect_plain_outcome(concat([byte_order_mark, "1 2 3\n", byte_order_mark, last]), each(1..12))
 }
 
-test "a line is refused just when it's too long, wherever the text is cut" {
+test "a line is called too long just when it is, ended or not, wherever the text is cut" {
   size = xyz.max_line_bytes + each(-1, 0, 1, 200_000)
   text = concat(["1 2 3\n", "4 5 6".pad_start(size), each("", "\n7 8 9\n")])
   expect_plain_outcome(text, each(1000, xyz.max_line_bytes + 6, piece_bytes))

@@ -7,6 +7,7 @@ pub const max_line_bytes = 64 << 10
 
 pub table Mistake | message: Str {
   too_long        | "there's no line feed within 65,536 bytes"
+  unended         | "it has no line feed, so the text may have been cut short"
   field_count     | "expected x, y, z and an optional value"
   coordinate      | "a coordinate has to be a whole number from -2147483648 to 2147483647"
   value           | "a value has to be a whole number from 0 to 4294967295"
@@ -45,6 +46,17 @@ pub fn parse_lines(text: [u8], edit records: List<u8>) -> Parsed {
   // A text that stops inside a line never passes for whole.
   claim if result.mistake is none { text.is_empty() or text[text.size - 1] == '\n' }
 
+  ended = if text.find_last('\n') is some(at) { at + 1 } else { 0 }
+  var parsed = parse_ended_lines(text[..ended], edit records)
+  if parsed.mistake is none and ended < text.size {
+    parsed.lines += 1
+    parsed.mistake = if text.size - ended > max_line_bytes { :too_long } else { :unended }
+  }
+
+  parsed
+}
+
+fn parse_ended_lines(text: [u8], edit records: List<u8>) -> Parsed {
   var parsed = Parsed {}, scanner = Scanner.new(), at: Size = 0
   while at < text.size and parsed.mistake is none {
     records.grow_to((parsed.points + scanning.max_points) * record_bytes, 0)

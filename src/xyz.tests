@@ -17,9 +17,15 @@ test "a number that would have to be changed is refused" {
 }
 
 fn plain_parse_lines(text: [u8]) -> (Parsed, List<u8>) {
+  feeds = text.count(byte => byte == '\n')
   var points = List<Point>(), lines = 0, mistake: Mistake? = none
   for line in text.lines() {
     lines += 1
+    if lines > feeds {
+      mistake = :unended
+      break
+    }
+
     found = parse(line) catch e {
       mistake = e
       break
@@ -34,7 +40,8 @@ fn plain_parse_lines(text: [u8]) -> (Parsed, List<u8>) {
 // The lines around the text keep it away from the ends, where every line is parsed in the plain
 // way.
 fn expect_plain_result(text: [u8]) {
-  for whole in [copy text, concat(["1 2 3\n".repeat(4), text, "\n1 2 3".repeat(15)])] {
+  surrounded = concat(["1 2 3\n".repeat(4), text, "\n", "1 2 3\n".repeat(15)])
+  for whole in [copy text, concat([text, "\n"]), surrounded] {
     var records = List<u8>()
     parsed = parse_lines(whole, edit records)
     records.truncate(parsed.points * record_bytes)

@@ -78,6 +78,19 @@ expect_exit 0 "$PROGRAM" pack text /dev/null
 cp text kept
 expect_exit 1 "$PROGRAM" pack - kept < kept
 cmp text kept
+
+# A text that's cut short is refused however it's read, and README.md's remedy ends its last line.
+head -c $(($(wc -c < text) - 1)) text > cut
+for output in from-file /dev/null; do
+  for command in '"$PROGRAM" pack cut' '< cut "$PROGRAM" pack -' 'cat cut | "$PROGRAM" pack -'; do
+    expect_exit 1 sh -c "$command $output"
+    expect_text err 'line 500000: it has no line feed, so the text may have been cut short'
+    cmp from-file from-pipe
+  done
+done
+echo >> cut
+cmp cut text
+
 echo 1 2 >> text
 expect_exit 1 "$PROGRAM" pack text from-file
 expect_text err 'line 500001:'
