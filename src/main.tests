@@ -48,6 +48,32 @@ test "build refuses an input that it can't order, and writes nothing" with scena
   })
 }
 
+const looks_like_text = "it looks like text, so use `pack` first to turn it into points"
+const already_ordered = "it's already ordered, and `read` gives its points"
+
+test "build refuses a text" with scenarios {
+  with_sample(() => {
+    write_file("text", each("100 200 -8000 7\n101 200 -8003 9\n", "x,y,z\r\n1.5,2.5,-80.25\r\n"))
+    expect run_command("build text out") == failure("text: {looks_like_text}")
+    expect read_file_bytes("out") is none
+    expect run_command("build text ./text") == failure("text: the output would replace it")
+  })
+}
+
+// These points' first bytes are those of an ordered file.
+test "build refuses an ordered file, but not the points that it was made from" with scenarios {
+  with_sample(() => {
+    text = "1380011843 171001171 -80000 7\n1380011943 171001171 -80000 9\n"
+    write_file("text", text.replace("\n", "\r\n"))
+    expect run_command("pack text points") == CommandResult {}
+    expect run_command("build points ordered") == CommandResult {}
+    expect run_command("build ordered again") == failure("ordered: {already_ordered}")
+    expect read_file_bytes("again") is none
+    expect run_command("build ordered ./ordered") == failure("ordered: the output would replace it")
+    expect run_command("read ordered --text") == CommandResult { stdout: text }
+  })
+}
+
 test "read refuses a wrong option or file" with scenarios {
   with_sample(() => {
     expect run_command("read in") == failure("in: it isn't an ordered point file")
