@@ -1,9 +1,11 @@
 import random
-import system { FakeDisk }
+import sim
+import system { FakeDisk, FakeStdin }
 import ./clouds { Clusters, cloud_of }
 import ./helpers { points_of, records_of }
 import ./layout
 import ./model
+import ./pack
 import ./point { Point }
 
 with Fs, Disk, FileInfo, FileControl = FakeDisk.new()
@@ -142,4 +144,38 @@ test "so are they when the fitted grid has too many cells" {
   points = small_dive(each(256, 1 << 32)) + List.filled(200, Point { x: 40, y: 20, z: 9 })
   budget = Budget { ..four_at_a_time, chunk_points: 60, sample_spacing: 3, max_cells: 20 }
   expect levels_from(points, budget) == model.levels_of(points)
+}
+
+// Returns why a file with these bytes isn't built, if it isn't.
+fn refusal_of(bytes: [u8]) -> Problem? {
+  io.save("in", bytes)
+  io.save("out", "earlier")
+  build("in", "out", _ => four_at_a_time, ".") catch Problem(problem) {
+    expect io.read_text("out") == "earlier"
+    return problem
+  }
+
+  none
+}
+
+// This asks pack what a text is, so it would notice if pack began to take other bytes.
+test "no text that pack accepts is built into points" with Stdin = FakeStdin.new("") {
+  line = each("12 -3  45 +678\r\n", "\u{feff}12 -3  45 6\r\n")
+  at = each(0..point.record_bytes)
+  for byte in 0..256 {
+    var text = copy line.bytes
+    text[at] = u8(byte)
+    io.save("text", text)
+    pack.pack("text", "/dev/null") catch pack.BadLine(_) { continue }
+    expect refusal_of(text) is not none
+  }
+}
+
+test "no ordered file is built into points, and nor is a prefix that has its header" (
+  clusters: Clusters,
+) {
+  expect refusal_of(records_of(cloud_of(clusters))) is none
+  ordered = io.read("out")
+  prefix = ordered[..layout.header_bytes + Sim.below(ordered.size - layout.header_bytes)]
+  expect refusal_of(ordered) is not none and refusal_of(prefix) is not none
 }
