@@ -1,10 +1,7 @@
 # Notes
 
 ## Open questions about the spec
-- **Should `build` guess that it was given the wrong file?** A file of points has no header, so any
-  file whose size is a multiple of 16 is taken for one. That includes some texts and some ordered
-  files, which give false points without a warning. An ordered file could be refused by its header,
-  but telling a text for certain would need a header on points too.
+None.
 
 ## Rules that must always hold
 1. Every point that I put in is stored exactly once, with its coordinates and value unchanged.
@@ -16,6 +13,7 @@
 6. A build that fails or is killed leaves my input and my earlier output as they were.
 7. A damaged or incomplete file is reported, and never passed off as a whole answer.
 8. `pack` never stores a point from a line that didn't end.
+9. Neither a text that `pack` accepts nor an undamaged ordered file is ever built into false points.
 
 ## Other rules that a user would notice
 - Floats aren't accepted as coordinates, since rounding them to a grid would change them.
@@ -40,6 +38,9 @@
 - `read` uses all cores for a large answer, and `pack` for a regular file. A pipe is packed on one.
 - A cloud that's empty, or all one identical point, needs no temporary files, so `--spill` isn't tried.
 - `build` needs a regular file that's a whole number of points, which may be none.
+- `build` reports an output that would replace its input first, and says that an input is ordered or
+  is text before it judges its size. A byte-order mark alone is text, and an empty file isn't. A
+  header whose checksum is right counts as one, even if `read` would find its counts impossible.
 - `build` and `pack` fail if their input file changes while it's being read, even if it only grows.
   Neither will replace its input file. `pack` can't check either of those for a pipe, or for a
   standard input that has been partly read.

@@ -5,6 +5,7 @@ import ./census { Census }
 import ./chunks { Budget }
 import ./gather
 import ./grid { Grid }
+import ./guess
 import ./levels { Levels }
 import ./octree { Octree }
 import ./output
@@ -15,6 +16,8 @@ import ./survey { Survey }
 
 pub table Problem | message: Str {
   not_a_file      | "it's read several times, so it has to be a regular file"
+  already_ordered | "it's already ordered, and `read` gives its points"
+  looks_like_text | "it looks like text, so use `pack` first to turn it into points"
   partial_point   | "its size isn't a whole number of 16-byte points"
   too_many_points | "it has too many points for so little --memory"
   is_output       | "the output would replace it"
@@ -28,6 +31,10 @@ pub fn build(
   budget_for: fn(Size) -> Budget,
   spill_folder: Path,
 ) {
+  claim if succeeds {
+    guess.is_ordered returned false and guess.is_text returned false
+  }
+
   if io.is_same_file(input_path, output_path) { fail Problem.is_output }
 
   // This comes before the open, which would wait for a named pipe's writer.
@@ -37,6 +44,9 @@ pub fn build(
   // The output is begun first, so that a wrong path is reported before the long work.
   output.save(output_path, (take ordered) => {
     (tree, spilled, fingerprint) = input.fail_if_changed(() => {
+      if guess.is_ordered(input) { fail Problem.already_ordered }
+      if guess.is_text(input) { fail Problem.looks_like_text }
+
       size = input.size()
       if size % record_bytes != 0 { fail Problem.partial_point }
 

@@ -167,7 +167,7 @@ test "no text that pack accepts is built into points" with Stdin = FakeStdin.new
     text[at] = u8(byte)
     io.save("text", text)
     pack.pack("text", "/dev/null") catch pack.BadLine(_) { continue }
-    expect refusal_of(text) is not none
+    expect refusal_of(text) == :looks_like_text
   }
 }
 
@@ -177,5 +177,11 @@ test "no ordered file is built into points, and nor is a prefix that has its hea
   expect refusal_of(records_of(cloud_of(clusters))) is none
   ordered = io.read("out")
   prefix = ordered[..layout.header_bytes + Sim.below(ordered.size - layout.header_bytes)]
-  expect refusal_of(ordered) is not none and refusal_of(prefix) is not none
+  expect refusal_of(ordered) == :already_ordered and refusal_of(prefix) == :already_ordered
+}
+
+test "a text is called a text, even if it would be too many points" {
+  no_room = Budget { ..four_at_a_time, working_bytes: 1 }
+  io.save("in", "1 2 3 4\n".repeat(each(2, 3)))
+  expect build("in", "out", _ => no_room, ".") fails Problem.looks_like_text
 }

@@ -87,6 +87,11 @@ pub fn Header.encode(self) -> List<u8> {
   seal(bytes)
 }
 
+// Whether these bytes begin with a whole header whose checksum is right, whatever it says.
+pub fn has_header(bytes: [u8]) -> Bool {
+  bytes.size >= header_bytes and bytes.starts_with(magic) and is_sealed(bytes[..header_bytes])
+}
+
 // `bytes` is the start of a file, which may be shorter than a header.
 pub fn decode_header(bytes: [u8]) -> Header fails Fault {
   claim never panics

@@ -3,14 +3,12 @@ import io
 import ./output { Output }
 import ./point { record_bytes }
 import ./relay { Page }
-import ./xyz { Mistake, Parsed }
+import ./xyz { Mistake, Parsed, byte_order_mark }
 
 pub data BadLine { number: Size, mistake: Mistake }
 
 // The text is the file that the points would replace.
 pub data IsOutput {}
-
-const byte_order_mark: [u8; 3] = [0xef, 0xbb, 0xbf]
 
 // A piece of a file is small enough to stay in one core's cache.
 const piece_bytes = 256 << 10

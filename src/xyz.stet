@@ -2,6 +2,8 @@
 import ./point { Point, record_bytes }
 import ./scanning { Scanner }
 
+pub const byte_order_mark: [u8; 3] = [0xef, 0xbb, 0xbf]
+
 // A point takes under 50 bytes. This keeps a file with no line feeds from being loaded whole.
 pub const max_line_bytes = 64 << 10
 

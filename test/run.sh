@@ -125,6 +125,14 @@ done
 kill "$build"
 expect_exit 143 wait "$build"
 [ -z "$(ls -A stopped)" ] || { echo "a stopped build left $(ls -A stopped)"; exit 1; }
+
+# A wrong file is called that, however large it is.
+dd if=again of=huge conv=notrunc 2> err
+expect_exit 1 "$PROGRAM" build huge wrong --memory 16M
+expect_text err 'already ordered'
+expect_exit 1 "$PROGRAM" build text wrong
+expect_text err 'looks like text'
+[ ! -e wrong ] || { echo "a wrong file was built"; exit 1; }
 rm huge
 
 mkfifo pipe
