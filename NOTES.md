@@ -1,7 +1,11 @@
 # Notes
 
 ## Open questions about the spec
-None.
+- **What should happen if the disk fails at the very last step, the sync of the output's folder?**
+  By then the whole new output has replaced the old, but a power cut could still undo that. `pack`
+  and `build` exit with 1, which is an exception to rule 6. Exiting with 0 would promise an output
+  that may not last, and putting the old one back would need the same failing disk. A kill just
+  after the replacement leaves the whole new output too.
 
 ## Rules that must always hold
 1. Every point that I put in is stored exactly once, with its coordinates and value unchanged.
@@ -10,7 +14,7 @@ None.
 3. Within a level, the points of any cube are next to each other in the file.
 4. Reading a region gives me all that's stored for it at that detail, and nothing from elsewhere.
 5. A build ends, and keeps to the memory that I gave it, however the points are piled up.
-6. A build that fails or is killed leaves my input and my earlier output as they were.
+6. A `build` or a `pack` that fails or is killed leaves my input and my earlier output as they were.
 7. A damaged or incomplete file is reported, and never passed off as a whole answer.
 8. `pack` never stores a point from a line that didn't end.
 9. Neither a text that `pack` accepts nor an undamaged ordered file is ever built into false points.
@@ -49,7 +53,5 @@ None.
 - `pack` reports the first wrong line. Any bytes after the last line feed, even spaces, are a line
   with no line feed, unless there are enough to be too long. An empty text, or a byte-order mark
   alone, packs no points.
-- If the disk fails at the very last step, the sync of the output's folder, the exit code is 1 though
-  the whole new output has replaced the old.
-- Ctrl-C leaves no file behind. A kill or a power cut may leave a hidden, unfinished copy of the
-  output beside it, or an empty temporary file, which can be deleted.
+- Ctrl-C leaves no file behind. A kill, a power cut or a disk error may leave a hidden, unfinished
+  copy of the output beside it, or an empty temporary file, which can be deleted.

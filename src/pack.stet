@@ -18,6 +18,13 @@ const overhang_bytes = 128
 
 // Reads standard input if there's no `text_path`.
 pub fn pack(text_path: Path?, points_path: Path) {
+  // A failed read never passes for the end of the text.
+  claim if succeeds {
+    io.Reader.fill never failed _ and io.File.read_at never failed _
+  }
+
+  claim if succeeds { io.File.read_exact never failed _ }
+
   earlier = io.stat(points_path)
 
   // An Output can't be /dev/null, which is a way to just check a text.
