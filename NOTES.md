@@ -1,11 +1,13 @@
 # Notes
 
 ## Open questions about the spec
-- **What should happen if the disk fails at the very last step, the sync of the output's folder?**
-  By then the whole new output has replaced the old, but a power cut could still undo that. `pack`
-  and `build` exit with 1, which is an exception to rule 6. Exiting with 0 would promise an output
-  that may not last, and putting the old one back would need the same failing disk. A kill just
-  after the replacement leaves the whole new output too.
+- **Is it all right that one point can't begin a plain file of points?** A file with decimals begins
+  with a 16-byte mark, so that `build` can tell when it's cut. Any 16 bytes are also a point, so
+  `build` refuses a plain file that begins with that one, even an old file. To keep rule 10, `pack`
+  without `--decimals` refuses it as its first point. README.md gives the point.
+- **Should a range with no step in it give an empty file of points, with its decimals?** The ticket
+  says that nothing is printed, so `read` prints no bytes at all, which `build` takes as an empty
+  plain file. Any other region with no points gives an empty file with the same decimals.
 
 ## Rules that must always hold
 1. Every point that I put in is stored exactly once, with its coordinates and value unchanged.
@@ -15,12 +17,24 @@
 4. Reading a region gives me all that's stored for it at that detail, and nothing from elsewhere.
 5. A build ends, and keeps to the memory that I gave it, however the points are piled up.
 6. A `build` or a `pack` that fails or is killed leaves my input and my earlier output as they were.
+   The exception is a failure of the last sync, of the output's folder, or a kill just before it,
+   which leaves the whole new output.
 7. A damaged or incomplete file is reported, and never passed off as a whole answer.
 8. `pack` never stores a point from a line that didn't end.
 9. Neither a text that `pack` accepts nor an undamaged ordered file is ever built into false points.
+10. Every coordinate comes back as exactly the number that I wrote, or `pack` refuses it. Nothing is
+    ever rounded, wrapped or shifted.
+11. `pack` never replaces one of my texts.
 
 ## Other rules that a user would notice
-- Floats aren't accepted as coordinates, since rounding them to a grid would change them.
+- A coordinate's point needs a digit on each side, so `.5` and `5.` are wrong, and so is `1e3`.
+  Without `--decimals` a coordinate has no point, even in `5.0`, and a value never has one.
+- Each line is split by its own commas or blanks, so a text can mix the two. A comma at the end of a
+  line makes an empty field, which is wrong.
+- A line is `too far apart` if it is from all the lines before it, in its own text and earlier ones.
+- A text that's named twice is packed twice. Giving `-` twice is a wrong argument.
+- `pack` says that the output is one of its texts before it says that it looks like text, and both
+  before it reads a line. It looks at the output again when it has read them all.
 - A prefix that ends inside a level is even to within one level: part of the survey already has the
   next level's detail, and the rest doesn't yet. On a seabed that part is about four times as dense.
 - The output depends only on which points were given, and not on their order, the memory or the cores.
@@ -30,6 +44,8 @@
   points with the same coordinates, the lowest value comes first.
 - A range includes both its ends. The part of a region that's outside the cloud's bounds is ignored.
   At full detail a region is exact, and isn't widened.
+- A range's ends can be any coordinates under 1,000,000,000,000, even for a plain file. A range with
+  no step in it reaches no cube, at any level.
 - A `--level` beyond the file's last, up to 33, reads everything.
 - `read` refuses a level that a prefix doesn't have whole, before it prints anything. It only finds a
   damaged block when it gets there, so what it printed before exiting with 1 is incomplete.
@@ -41,7 +57,8 @@
   million points.
 - `read` uses all cores for a large answer, and `pack` for a regular file. A pipe is packed on one.
 - A cloud that's empty, or all one identical point, needs no temporary files, so `--spill` isn't tried.
-- `build` needs a regular file that's a whole number of points, which may be none.
+- `build` needs a regular file that's a whole number of points, which may be none, or a whole file
+  of points with decimals.
 - `build` reports an output that would replace its input first, and says that an input is ordered or
   is text before it judges its size. A byte-order mark alone is text, and an empty file isn't. A
   header whose checksum is right counts as one, even if `read` would find its counts impossible.
