@@ -110,6 +110,15 @@ test "pack names a bad line, and writes nothing" with scenarios {
   })
 }
 
+test "pack splits a line at its commas, and then not at its blanks" with scenarios {
+  with_sample(() => {
+    expect run_command("pack - points", input: "12,5,-80\n") == CommandResult {}
+    expect read_file_bytes("points") == records_of([Point { x: 12, y: 5, z: -80 }])
+    expect run_command("pack - points", input: "12,5,-80\n12,5 7 80\n")
+      == failure("-: line 2: expected x, y, z and an optional value")
+  })
+}
+
 const unended = "it has no line feed, so the text may have been cut short"
 
 test "pack refuses a text that's cut inside its last line" with scenarios {

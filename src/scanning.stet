@@ -32,26 +32,26 @@ pub fn Scanner.scan(edit self, text: [u8], start: Size, edit records: [u8]) -> B
   require start < text.size, records.size >= max_points * record_bytes
 
   // A slot is filled from the bytes before a number's end, which a text's first lines don't have.
-  batch = if start < slot_bytes {
-    Batch { end: start }
-  } else {
-    fill_slots(text, start, edit @slots)
-  }
+  first_end = min(start + text[start..].find_or_end('\n') + 1, text.size)
+  if start < slot_bytes { return Batch { end: first_end } }
 
-  if batch.end == start {
-    return Batch { end: min(start + text[start..].find_or_end('\n') + 1, text.size) }
-  }
+  // Allowing for commas would slow a text that has none, so the first line decides.
+  has_commas = text[start..first_end].has(',')
+  batch = fill_slots(text, start, has_commas, edit @slots)
+  if batch.end == start { return Batch { end: first_end } }
 
   used = batch.points * slots_per_point
   for spare in used..used.round_up(lanes) { @slots.chunk(spare, slot_bytes).copy_from(zero_slot) }
-  slots = @slots[..used.round_up(lanes) * slot_bytes]
-  is_usual = has_only_numbers(text[start - 1..batch.end])
+  edit slots = @slots[..used.round_up(lanes) * slot_bytes]
+  if has_commas { blank_commas(edit slots) }
+  is_usual = has_only_numbers(text[start - 1..batch.end], has_commas)
     and (convert_slots<2>(slots, edit records) or convert_slots<3>(slots, edit records))
+
   Batch { ..batch, is_usual }
 }
 
-// Stops at a line that's long, near the text's end, or has the wrong number of words.
-simd fn fill_slots(text: [u8], start: Size, edit slots: [u8]) -> Batch {
+// Stops at a line that's long, near the text's end, or has the wrong words or commas.
+simd fn fill_slots(text: [u8], start: Size, has_commas: Bool, edit slots: [u8]) -> Batch {
   require start >= slot_bytes, slots.size == max_points * slots_per_point * slot_bytes
 
   var at = start, blanks: Size = 0, points: Size = 0, feeds_ahead = u64(0)
@@ -68,7 +68,14 @@ simd fn fill_slots(text: [u8], start: Size, edit slots: [u8]) -> Batch {
       continue
     }
 
-    words = masks.bitmask_x64(lane => window[slot_bytes + lane] > ' ') & (feeds ^ (feeds - 1))
+    in_line = feeds ^ (feeds - 1)
+    var words = masks.bitmask_x64(lane => window[slot_bytes + lane] > ' ') & in_line
+    if has_commas {
+      commas = masks.bitmask_x64(lane => window[slot_bytes + lane] == ',') & in_line
+      words &= ~commas
+      if commas != 0 and not has_a_word_in_each_field(words, (commas | feeds) & in_line) { break }
+    }
+
     var ends = (words <<% 1) & ~words
     count = ends.count_ones()
     if count is 3 | 4 {
@@ -97,6 +104,14 @@ simd fn fill_slots(text: [u8], start: Size, edit slots: [u8]) -> Batch {
   Batch { end: at, lines: points + blanks, points }
 }
 
+// `stops` has a bit for each comma and the line feed. Those have to be just what follows the words.
+inline fn has_a_word_in_each_field(words: u64, stops: u64) -> Bool {
+  skip_runs((words <<% 1) & ~words, ~(words | stops)) == stops
+}
+
+// Moves each bit that's at the start of a run to just after it, by carrying it through.
+inline fn skip_runs(bits: u64, runs: u64) -> u64 { (bits +% runs) & ~runs }
+
 // `ends` has a bit just after each word that's left in the line.
 inline fn fill_slot(edit slot: [u8], window: [u8], edit ends: u64) {
   end = masks.first_set_bit(ends)
@@ -105,17 +120,33 @@ inline fn fill_slot(edit slot: [u8], window: [u8], edit ends: u64) {
 }
 
 // Whether every word is digits after an optional sign. The first and last bytes are line feeds.
-simd fn has_only_numbers(text: [u8]) -> Bool {
+simd fn has_only_numbers(text: [u8], has_commas: Bool) -> Bool {
   simd512.enable()
+
+  // Each call is compiled for its own constant, so the loop only tests what it has to.
+  if has_commas { check_bytes(text, true) } else { check_bytes(text, false) }
+}
+
+inline fn check_bytes(text: [u8], has_commas: Bool) -> Bool {
   var faults = u8(0)
   for at in 1..text.size - 1 {
-    byte = text[at]
-    is_gap = (byte == ' ') | (byte == '\n') | (byte == '\t') | (byte == '\r')
-    is_sign = ((byte == '-') | (byte == '+')) & (text[at - 1] <= ' ') & (text[at + 1] >= '0')
+    (before, byte, after) = (text[at - 1], text[at], text[at + 1])
+    is_blank = (byte == ' ') | (byte == '\n') | (byte == '\t') | (byte == '\r')
+    is_gap = is_blank | (has_commas & (byte == ','))
+    is_first = (before <= ' ') | (has_commas & (before == ','))
+    is_sign = ((byte == '-') | (byte == '+')) & is_first & (after >= '0')
     faults |= if is_gap | is_sign | (byte -% '0' < 10) { 0 } else { 1 }
   }
 
   faults == 0
+}
+
+// A `Reading` would take a comma for a minus.
+simd fn blank_commas(edit slots: [u8]) {
+  simd512.enable()
+  for edit byte in slots {
+    byte = if byte == ',' { ' ' } else { byte }
+  }
 }
 
 // The largest magnitudes for each of a point's fields.

@@ -18,3 +18,7 @@ test "printed points are usual, and read back" (first: Point, others: List<Point
 test "so are tabs, plus signs, missing values, blank lines and Windows's line endings" {
   expect_usual(" +1\t-2  003\r\n\r\n", [Point { x: 1, y: -2, z: 3 }])
 }
+
+test "so are commas, with or without blanks" {
+  expect_usual("1,-2 , +3,4\r\n", [Point { x: 1, y: -2, z: 3, value: 4 }])
+}

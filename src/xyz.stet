@@ -1,4 +1,4 @@
-// Points as text, one on each line: x, y, z and an optional value, with spaces between them.
+// Points as text, one on each line: x, y, z and an optional value, with blanks or commas between.
 import ./point { Point, record_bytes }
 import ./scanning { Scanner }
 
@@ -11,34 +11,45 @@ pub table Mistake | message: Str {
   too_long        | "there's no line feed within 65,536 bytes"
   unended         | "it has no line feed, so the text may have been cut short"
   field_count     | "expected x, y, z and an optional value"
+  empty_field     | "a field is empty"
   coordinate      | "a coordinate has to be a whole number from -2147483648 to 2147483647"
   value           | "a value has to be a whole number from 0 to 4294967295"
+}
+
+// A line's fields so far. A missing value is 0.
+data Fields { texts: [[u8]; 4] = ["", "", "", "0"], count: Size = 0 }
+
+inline fn Fields.add(edit self, take field: [u8]) fails Mistake {
+  if field.is_empty() { fail :empty_field }
+  if @count == @texts.size { fail :field_count }
+  @texts[@count] = field
+  @count += 1
 }
 
 // Returns none for a blank line.
 pub fn parse(line: [u8]) -> Point? fails Mistake {
   if line.size > max_line_bytes { fail :too_long }
 
-  var numbers: [Int?; 4] = [none, none, none, 0], count = 0
-  for word in line.words() {
-    if count == numbers.size { fail :field_count }
-    numbers[count] = word.to_int()
-    count += 1
+  var fields = Fields {}
+  if line.has(',') {
+    for field in line.split(',') { fields.add(field.trim()) }
+  } else {
+    for word in line.words() { fields.add(word) }
   }
 
-  if count == 0 { return none }
-  if count < 3 { fail :field_count }
+  if fields.count == 0 { return none }
+  if fields.count < 3 { fail :field_count }
   Point {
-    x: coordinate(numbers[0]) else fail :coordinate,
-    y: coordinate(numbers[1]) else fail :coordinate,
-    z: coordinate(numbers[2]) else fail :coordinate,
-    value: value(numbers[3]) else fail :value,
+    x: coordinate(fields.texts[0]) else fail :coordinate,
+    y: coordinate(fields.texts[1]) else fail :coordinate,
+    z: coordinate(fields.texts[2]) else fail :coordinate,
+    value: value(fields.texts[3]) else fail :value,
   }
 }
 
-fn coordinate(number: Int?) -> i32? { i32.of(try number) }
+fn coordinate(field: [u8]) -> i32? { i32.of(try field.to_int()) }
 
-fn value(number: Int?) -> u32? { u32.of(try number) }
+fn value(field: [u8]) -> u32? { u32.of(try field.to_int()) }
 
 // How far `parse_lines` got. If there's a mistake, it's in the last of the lines.
 pub data Parsed { lines: Size = 0, points: Size = 0, mistake: Mistake? = none }

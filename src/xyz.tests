@@ -13,7 +13,14 @@ test "the value is optional, and spacing is free" {
 test "a number that would have to be changed is refused" {
   expect parse(each("1.5 2 3", "1 2147483648 3", "1 2 -2147483649", "x y z")) fails :coordinate
   expect parse("1 2 3 {each("-1", "4294967296", "0.5")}") fails :value
-  expect parse(each("1", "1 2", "1 2 3 4 5", "1,2,3")) fails :field_count
+  expect parse(each("1", "1 2", "1 2 3 4 5")) fails :field_count
+}
+
+test "a line with a comma is split only at commas" {
+  expect parse(each("1,-2,3", " 1 ,\t-2 , +3,0\r")) == Point { x: 1, y: -2, z: 3 }
+  expect parse(each("12,5 7 80", "1,2,3,4,5")) fails :field_count
+  expect parse("1 2,3,4") fails :coordinate
+  expect parse(each(",", "1,2,3,", "1,2,3,4,\r", ",1,2,3", "1, ,2,3")) fails :empty_field
 }
 
 fn plain_parse_lines(text: [u8]) -> (Parsed, List<u8>) {
@@ -41,7 +48,8 @@ fn plain_parse_lines(text: [u8]) -> (Parsed, List<u8>) {
 // way.
 fn expect_plain_result(text: [u8]) {
   surrounded = concat(["1 2 3\n".repeat(4), text, "\n", "1 2 3\n".repeat(15)])
-  for whole in [copy text, concat([text, "\n"]), surrounded] {
+  among_commas = concat(["1,2,3\n".repeat(4), text, "\n", "1,2,3\n".repeat(15)])
+  for whole in [copy text, concat([text, "\n"]), surrounded, among_commas] {
     var records = List<u8>()
     parsed = parse_lines(whole, edit records)
     records.truncate(parsed.points * record_bytes)
@@ -63,17 +71,27 @@ test "an odd word in any field is judged as the plain parser does" {
       var words: List<Text> = ["1", "-22", "333", "4444", ""]
       words[field] = word
       expect_plain_result(words.join(" "))
+      expect_plain_result(words.join(",").trim_suffix(","))
     }
   }
 }
 
 test "any byte in any place is judged as the plain parser does" {
-  for at in 0..11 {
+  usual = each("12 -3  45 6", "12,-3 ,45,6")
+  for at in 0..usual.size {
     for byte in 0..256 {
-      var line = copy "12 -3  45 6".bytes
+      var line = copy usual.bytes
       line[at] = u8(byte)
       expect_plain_result(line)
     }
+  }
+}
+
+test "any arrangement of words and commas is judged as the plain parser does" {
+  for arrangement in 0..4.pow(5) {
+    gaps = List.filled_by(5, at => [" ", ",", " , ", ", ,"][(arrangement >> (2 * at)) % 4])
+    expect_plain_result("{gaps[0]}1{gaps[1]}2{gaps[2]}3{gaps[3]}")
+    expect_plain_result("{gaps[0]}1{gaps[1]}2{gaps[2]}3{gaps[3]}4{gaps[4]}")
   }
 }
 
