@@ -3,6 +3,9 @@ import ./key { Key }
 import ./point { Bounds, Point }
 import ./printing
 
+// Stands for an earlier output. It isn't text, which `pack` wouldn't replace.
+pub const earlier = "earlier\u{0}"
+
 pub fn records_of(points: [Point]) -> List<u8> { points.flat_map(each => each.record().list()) }
 
 // Returns which cube of this width the point is in, counting from the lowest corner of `bounds`.

@@ -57,6 +57,7 @@ fn run_pack(text: cli.FileOrDash, points: cli.File) -> u8 {
   pack.pack(text.path(), points.path()) catch e {
     return match e {
       pack.IsOutput(_) => report("{text}: the output would replace it")
+      pack.OutputIsText(_) => report("{points}: it looks like text, so `pack` won't replace it")
       pack.BadLine(bad) => report("{text}: line {bad.number}: {bad.mistake.message}")
       io.Error(failure) => report(failure.unquoted())
     }

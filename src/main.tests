@@ -1,7 +1,7 @@
 // These tests run the real main on a simulated machine.
 import sim
 import server/scenarios { CommandResult, main_host, read_file_bytes, run_command, write_file }
-import ./helpers { records_of, text_of }
+import ./helpers { earlier, records_of, text_of }
 import ./layout
 import ./point { Point }
 
@@ -119,6 +119,39 @@ test "pack splits a line at its commas, and then not at its blanks" with scenari
   })
 }
 
+const keeps_text = "it looks like text, so `pack` won't replace it"
+
+test "pack doesn't replace a text, even one that it wasn't given or couldn't pack" with scenarios {
+  with_sample(() => {
+    kept = each("4 5 6\n", "x,y,z\r\n1.5,2.5", "\u{feff}")
+    write_file("a.xyz", each("1 2 3\n", "1 2\n"))
+    write_file("b.xyz", kept)
+    expect run_command("pack {each("a.xyz", "-")} b.xyz", input: "1 2 3\n")
+      == failure("b.xyz: {keeps_text}")
+    expect read_file_bytes("b.xyz") == kept.bytes
+  })
+}
+
+test "nor one that's written while it waits for its pipe" with scenarios {
+  with_sample(() => {
+    packing = scenarios.start_command("pack - copy")
+    packing.type_text("1 2 3\n")
+    expect packing.wait_for_exit(1s) is none
+    write_file("copy", "1 2 3\n")
+    packing.close_input()
+    expect packing.wait_for_exit(1s) == 1
+    expect read_file_bytes("copy") == "1 2 3\n".bytes
+  })
+}
+
+test "pack does replace an empty file, or one that isn't text" with scenarios {
+  with_sample(() => {
+    write_file("points", each("", earlier))
+    expect run_command("pack - points", input: "1 2 3\n") == CommandResult {}
+    expect read_file_bytes("points") == records_of([Point { x: 1, y: 2, z: 3 }])
+  })
+}
+
 const unended = "it has no line feed, so the text may have been cut short"
 
 test "pack refuses a text that's cut inside its last line" with scenarios {
@@ -143,10 +176,10 @@ test "any bytes after the last line feed are wrong, unless an earlier line is" w
     )
 
     write_file("text", text)
-    write_file("points", "earlier")
+    write_file("points", earlier)
     input = each("text", "-")
     expect run_command("pack {input} points", input: text) == failure("{input}: {message}")
-    expect read_file_bytes("points") == "earlier".bytes
+    expect read_file_bytes("points") == earlier.bytes
   })
 }
 
@@ -189,7 +222,7 @@ fn outcomes_of_a_change(command: Str, before: [u8], after: [u8]) -> List<Outcome
   var outcomes = List<Outcome>(), operation = 1
   loop {
     write_file("input", before)
-    write_file("out", "earlier")
+    write_file("out", earlier)
     (result, change) = sim.pause_at_file_operation(
       operation,
       1m,
@@ -200,7 +233,7 @@ fn outcomes_of_a_change(command: Str, before: [u8], after: [u8]) -> List<Outcome
     if change is none { break }
     output = read_file_bytes("out")
     outcomes.push(
-      if result.exit_code == 1 and output == "earlier".bytes {
+      if result.exit_code == 1 and output == earlier.bytes {
         :refused
       } else if result.exit_code == 0 and outputs.has(output) {
         if output == outputs[0] { :from_old } else { :from_new }

@@ -1,5 +1,6 @@
 // Turns lines of text into a file of point records.
 import io
+import ./guess
 import ./output { Output }
 import ./point { record_bytes }
 import ./relay { Page }
@@ -9,6 +10,9 @@ pub data BadLine { number: Size, mistake: Mistake }
 
 // The text is the file that the points would replace.
 pub data IsOutput {}
+
+// The file that the points would replace is probably a text that was meant to be packed.
+pub data OutputIsText {}
 
 // A piece of a file is small enough to stay in one core's cache.
 const piece_bytes = 256 << 10
@@ -25,6 +29,8 @@ pub fn pack(text_path: Path?, points_path: Path) {
 
   claim if succeeds { io.File.read_exact never failed _ }
 
+  claim if succeeds { guess.is_text never returned true }
+
   earlier = io.stat(points_path)
 
   // An Output can't be /dev/null, which is a way to just check a text.
@@ -32,18 +38,40 @@ pub fn pack(text_path: Path?, points_path: Path) {
     return io.save_with(points_path, add => pack_stream(io.reader_or_stdin(text_path), add))
   }
 
+  if earlier is some(stat) and stat_of(text_path) is some(text) and text.is_same_file(stat) {
+    fail IsOutput {}
+  }
+
+  refuse_if_text(points_path)
   output.save(points_path, (take packed) => {
-    file = open_regular(text_path) else return pack_in_order(io.reader_or_stdin(text_path), packed)
-    if earlier is some(stat) and stat.is_same_file(file.stat()) { fail IsOutput {} }
+    filled = pack_text(text_path, packed)
 
-    var waiting: Output? = packed
-    file.fail_if_changed(() => {
-      unfilled = waiting.take() else panic("the text is only read once")
+    // A text may have been put there meanwhile, as by `tee` in the pipe that was just read.
+    refuse_if_text(points_path)
+    filled
+  })
+}
 
-      // Some files don't give their size, and seem to be empty until they're read.
-      if file.size() == 0 { return pack_in_order(file.reader(), unfilled) }
-      pack_file(file, piece_bytes, unfilled)
-    })
+fn stat_of(text_path: Path?) -> io.Stat? {
+  if text_path is some(path) { return io.stat(path) }
+  if Stdin.stat_file() is :ok(stat) { stat } else { none }
+}
+
+fn refuse_if_text(path: Path) {
+  if io.stat(path) is some(stat) and stat.kind == :file and guess.is_text(io.open(path)) {
+    fail OutputIsText {}
+  }
+}
+
+fn pack_text(text_path: Path?, take packed: Output) -> Output {
+  file = open_regular(text_path) else return pack_in_order(io.reader_or_stdin(text_path), packed)
+  var waiting: Output? = packed
+  file.fail_if_changed(() => {
+    unfilled = waiting.take() else panic("the text is only read once")
+
+    // Some files don't give their size, and seem to be empty until they're read.
+    if file.size() == 0 { return pack_in_order(file.reader(), unfilled) }
+    pack_file(file, piece_bytes, unfilled)
   })
 }
 

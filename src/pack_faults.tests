@@ -4,7 +4,7 @@ import server/scenarios {
   CommandResult, check_all_or_nothing, main_host, read_file_bytes, run_command, start_command,
   write_file,
 }
-import ./helpers { records_of }
+import ./helpers { earlier, records_of }
 import ./main as tool
 import ./point { Point }
 
@@ -16,7 +16,7 @@ const packed = records_of(List.filled(5, Point { x: 1, y: 2, z: 3 }))
 fn with_files(main: concurrent fn() -> u8, scene: fn()) {
   scenarios.run(main, autostart: false, () => {
     write_file("text", text)
-    write_file("out", "earlier")
+    write_file("out", earlier)
     scene()
   })
 }
@@ -36,7 +36,7 @@ test "a full disk is reported, and leaves the files as they were" with scenarios
     main_host().edit_disk((edit disk) => { disk.free_bytes = each(0, 16, packed.size - 1) })
     expect run_command("pack {each("text", "-")} out", input: text)
       == CommandResult { exit_code: 1, stderr: "coarse: out: the disk is full\n" }
-    expect_only_files("earlier")
+    expect_only_files(earlier)
   })
 }
 
@@ -48,8 +48,8 @@ test "a pack that's stopped while its pipe is open saves nothing" with scenarios
     (signal, exit_code) = each((unix.SignalKind.kill, 137), (:int, 130), (:term, 143), (:hup, 129))
     packing.signal(signal)
     expect packing.wait_for_exit(1s) == exit_code
-    expect read_file_bytes("out") == "earlier".bytes and read_file_bytes("text") == text.bytes
-    if signal != :kill { expect_only_files("earlier") }
+    expect read_file_bytes("out") == earlier.bytes and read_file_bytes("text") == text.bytes
+    if signal != :kill { expect_only_files(earlier) }
   })
 }
 
@@ -59,7 +59,7 @@ test "whichever call to the disk fails, pack saves every point or else nothing" 
     command = "pack {each("text", "-")} out"
     var results = List<(Int, List<u8>?)>()
     loop {
-      write_file("out", "earlier")
+      write_file("out", earlier)
       main_host().edit_disk((edit disk) => { disk.failing_calls = [results.size] })
       exit_code = run_command(command, input: text).exit_code
       unused = main_host().edit_disk((edit disk) => replace(edit disk.failing_calls, []))
@@ -71,7 +71,7 @@ test "whichever call to the disk fails, pack saves every point or else nothing" 
     // The last call is the sync of the output's folder, which has to come after the rename.
     expect results.pop() == (1, packed)
     for (exit_code, out) in results {
-      expect (exit_code == 0 and out == packed) or (exit_code == 1 and out == "earlier".bytes)
+      expect (exit_code == 0 and out == packed) or (exit_code == 1 and out == earlier.bytes)
     }
   })
 }
@@ -106,7 +106,7 @@ test "a read error isn't taken for the end of the text, wherever it comes" with 
         stderr: "coarse: standard input: the system reported an error\n",
       }
 
-      expect_only_files("earlier")
+      expect_only_files(earlier)
     },
   )
 }
