@@ -166,7 +166,7 @@ test "no text that pack accepts is built into points" with Stdin = FakeStdin.new
     var text = copy line.bytes
     text[at] = u8(byte)
     io.save("text", text)
-    pack.pack("text", "/dev/null") catch pack.BadLine(_) { continue }
+    pack.pack(["text"], "/dev/null") catch pack.BadLine(_) { continue }
     expect refusal_of(text) == :looks_like_text
   }
 }

@@ -17,10 +17,13 @@ import ./summary
 // Reorders a point cloud so that any prefix is an even overview, and reads regions of it.
 type Command =
   // turn lines of "x y z [value]" into 16-byte points
-  | pack(text: cli.FileOrDash, points: cli.File)
+  | pack(text: Texts, points: cli.File)
   | build(points: cli.File, ordered: cli.File, BuildOptions)  // order a file of 16-byte points
   | info(ordered: cli.File)  // print the bounds, and the size of each level
   | read(ordered: cli.File, ReadOptions)  // print the points of a region, through a level
+
+type Texts = List<cli.FileOrDash>
+  where it.size > 0, it.count(text => text.file() is none) <= 1, "can only have `-` once"
 
 data BuildOptions {
   memory: MemoryOption = MemoryOption { bytes: 512 << 20 },  // the most memory to use
@@ -53,12 +56,12 @@ Command is cli.Cli
 ReadOptions is cli.Cli { x as "-x LOW:HIGH", y as "-y LOW:HIGH", z as "-z LOW:HIGH" }
 BuildOptions is cli.Cli { memory as "--memory SIZE", spill as "--spill FOLDER" }
 
-fn run_pack(text: cli.FileOrDash, points: cli.File) -> u8 {
-  pack.pack(text.path(), points.path()) catch e {
+fn run_pack(texts: [cli.FileOrDash], points: cli.File) -> u8 {
+  pack.pack(texts.map(text => text.path()), points.path()) catch e {
     return match e {
-      pack.IsOutput(_) => report("{text}: the output would replace it")
+      pack.IsOutput(same) => report("{texts[same.text]}: the output would replace it")
       pack.OutputIsText(_) => report("{points}: it looks like text, so `pack` won't replace it")
-      pack.BadLine(bad) => report("{text}: line {bad.number}: {bad.mistake.message}")
+      pack.BadLine(bad) => report("{texts[bad.text]}: line {bad.number}: {bad.mistake.message}")
       io.Error(failure) => report(failure.unquoted())
     }
   }
@@ -146,7 +149,7 @@ fn with_cleanup_on_signal(work: fn() -> u8) -> u8 {
 fn main() -> u8 {
   command = cli.read<Command>("coarse") catch e { return cli.report(e) }
   match command {
-    :pack(text, points) => with_cleanup_on_signal(() => run_pack(text, points))
+    :pack(texts, points) => with_cleanup_on_signal(() => run_pack(texts, points))
     :build(points, ordered, options) =>
       with_cleanup_on_signal(() => run_build(points, ordered, options))
     :info(ordered) => run_info(ordered)

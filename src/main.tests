@@ -119,6 +119,46 @@ test "pack splits a line at its commas, and then not at its blanks" with scenari
   })
 }
 
+test "texts are packed in order, each with its own byte-order mark" with scenarios {
+  with_sample(() => {
+    write_file("a", concat(["\u{feff}", text_of(sample[..2])]))
+    write_file("empty", "")
+    write_file("b", concat(["\u{feff}", text_of(sample[3..])]))
+    expect run_command("pack a empty - b points", input: "\u{feff}11,20,-10,4\n")
+      == CommandResult {}
+    expect read_file_bytes("points") == records_of(sample)
+  })
+}
+
+test "the first text that fails is named with its own line, and nothing is written" with scenarios {
+  with_sample(() => {
+    write_file("good", "1 2 3\n4 5 6\n7 8 9\n")
+    write_file("cut", "1 2 3\n4 5 6")
+    write_file("points", earlier)
+    (texts, message) = each(
+      ("good cut good", "cut: line 2: {unended}"),
+      ("good - cut", "-: line 1: a field is empty"),
+      ("cut missing", "cut: line 2: {unended}"),
+      ("good missing cut", "missing: no such file or folder"),
+    )
+
+    expect run_command("pack {texts} {each("points", "/dev/null")}", input: "1,,3\n")
+      == failure(message)
+    expect read_file_bytes("points") == earlier.bytes
+  })
+}
+
+test "pack needs a text, takes - once, and doesn't replace any of its texts" with scenarios {
+  with_sample(() => {
+    write_file("a", "1 2 3\n")
+    write_file("empty", "")
+    expect run_command(each("pack points", "pack - a - points")).exit_code == 2
+    expect run_command("pack a empty ./empty") == failure("empty: the output would replace it")
+    expect run_command("pack empty a empty ./a") == failure("a: the output would replace it")
+    expect run_command("pack empty empty a") == failure("a: {keeps_text}")
+  })
+}
+
 const keeps_text = "it looks like text, so `pack` won't replace it"
 
 test "pack doesn't replace a text, even one that it wasn't given or couldn't pack" with scenarios {

@@ -6,10 +6,11 @@ import ./point { record_bytes }
 import ./relay { Page }
 import ./xyz { Mistake, Parsed, byte_order_mark }
 
-pub data BadLine { number: Size, mistake: Mistake }
+// `text` is an index among the texts, and `number` counts from that text's first line.
+pub data BadLine { text: Size = 0, number: Size, mistake: Mistake }
 
-// The text is the file that the points would replace.
-pub data IsOutput {}
+// This text is the file that the points would replace.
+pub data IsOutput { text: Size }
 
 // The file that the points would replace is probably a text that was meant to be packed.
 pub data OutputIsText {}
@@ -20,8 +21,8 @@ const piece_bytes = 256 << 10
 // How far past a piece to read at first, to find the end of its last line.
 const overhang_bytes = 128
 
-// Reads standard input if there's no `text_path`.
-pub fn pack(text_path: Path?, points_path: Path) {
+// A text with no path is standard input.
+pub fn pack(text_paths: [Path?], points_path: Path) {
   // A failed read never passes for the end of the text.
   claim if succeeds {
     io.Reader.fill never failed _ and io.File.read_at never failed _
@@ -33,22 +34,35 @@ pub fn pack(text_path: Path?, points_path: Path) {
 
   earlier = io.stat(points_path)
 
-  // An Output can't be /dev/null, which is a way to just check a text.
+  // An Output can't be /dev/null, which is a way to just check texts.
   if earlier is some(stat) and stat.kind != :file {
-    return io.save_with(points_path, add => pack_stream(io.reader_or_stdin(text_path), add))
+    var tally = Tally {}
+    return io.save_with(
+      points_path,
+      add => for text_path in text_paths {
+        pack_stream(io.reader_or_stdin(text_path), edit tally, add)
+        tally.end_text()
+      },
+    )
   }
 
-  if earlier is some(stat) and stat_of(text_path) is some(text) and text.is_same_file(stat) {
-    fail IsOutput {}
+  for text, text_path in text_paths {
+    if earlier is some(stat) and stat_of(text_path)?.is_same_file(stat) == true {
+      fail IsOutput { text }
+    }
   }
 
   refuse_if_text(points_path)
   output.save(points_path, (take packed) => {
-    filled = pack_text(text_path, packed)
+    var progress = Progress { packed, tally: Tally {} }
+    for text_path in text_paths {
+      progress = pack_text(text_path, progress)
+      progress.tally.end_text()
+    }
 
-    // A text may have been put there meanwhile, as by `tee` in the pipe that was just read.
+    // A text may have been put there meanwhile, as by `tee` in a pipe that was just read.
     refuse_if_text(points_path)
-    filled
+    take progress.packed
   })
 }
 
@@ -63,15 +77,27 @@ fn refuse_if_text(path: Path) {
   }
 }
 
-fn pack_text(text_path: Path?, take packed: Output) -> Output {
-  file = open_regular(text_path) else return pack_in_order(io.reader_or_stdin(text_path), packed)
-  var waiting: Output? = packed
+// How far the texts have been read. `lines` only counts those of the current text.
+data Tally { text: Size = 0, lines: Size = 0 }
+
+fn Tally.add(edit self, parsed: Parsed) {
+  @lines += parsed.lines
+  if parsed.mistake is some(mistake) { fail BadLine { text: @text, number: @lines, mistake } }
+}
+
+fn Tally.end_text(edit self) { (@text, @lines) = (@text + 1, 0) }
+
+type Progress { packed: Output, tally: Tally }
+
+fn pack_text(text_path: Path?, take before: Progress) -> Progress {
+  file = open_regular(text_path) else return pack_in_order(io.reader_or_stdin(text_path), before)
+  var waiting: Progress? = before
   file.fail_if_changed(() => {
-    unfilled = waiting.take() else panic("the text is only read once")
+    progress = waiting.take() else panic("the text is only read once")
 
     // Some files don't give their size, and seem to be empty until they're read.
-    if file.size() == 0 { return pack_in_order(file.reader(), unfilled) }
-    pack_file(file, piece_bytes, unfilled)
+    if file.size() == 0 { return pack_in_order(file.reader(), progress) }
+    pack_file(file, piece_bytes, progress)
   })
 }
 
@@ -81,14 +107,12 @@ fn open_regular(text_path: Path?) -> io.File? {
   if io.stat(path) is some(stat) and stat.kind == :file { io.open(path) } else { none }
 }
 
-fn pack_in_order(take reader: io.Reader, take packed: Output) -> Output {
-  pack_stream(reader, records => packed.add(records))
-  packed
+fn pack_in_order(take reader: io.Reader, take progress: Progress) -> Progress {
+  pack_stream(reader, edit progress.tally, records => progress.packed.add(records))
+  progress
 }
 
-type Progress { packed: Output, lines: Size = 0 }
-
-fn pack_file(file: io.File, piece_size: Size, take packed: Output) -> Output {
+fn pack_file(file: io.File, piece_size: Size, take progress: Progress) -> Progress {
   require piece_size > 0
 
   size = file.size()
@@ -98,9 +122,9 @@ fn pack_file(file: io.File, piece_size: Size, take packed: Output) -> Output {
     0
   }
 
-  var progress = relay.run(
+  relay.run(
     List.filled_by((size - start).ceil_div(piece_size), index => start + index * piece_size),
-    Progress { packed },
+    progress,
     (from, edit text, edit records) => {
       piece = Piece { from, to: min(from + piece_size, size), is_first: from == start }
       (first, end) = piece.read_lines(file, size, edit text)
@@ -109,12 +133,10 @@ fn pack_file(file: io.File, piece_size: Size, take packed: Output) -> Output {
       parsed
     },
     (edit so_far, records, parsed) => {
-      count_lines(edit so_far.lines, parsed)
+      so_far.tally.add(parsed)
       so_far.packed.add(records)
     },
   )
-
-  take progress.packed
 }
 
 // A range of a file. It owns the line after each of its line feeds, even past its own end.
@@ -134,18 +156,18 @@ fn Piece.read_lines(self, file: io.File, file_size: Size, edit text: Page) -> (S
   }
 }
 
-fn pack_stream(take reader: io.Reader, add: fn([u8]) fails io.Error) {
+fn pack_stream(take reader: io.Reader, edit tally: Tally, add: fn([u8]) fails io.Error) {
   if reader.fill(byte_order_mark.size) > 0 and reader.buffered().starts_with(byte_order_mark) {
     reader.skip(byte_order_mark.size)
   }
 
-  var records = List<u8>(), lines: Size = 0
+  var records = List<u8>()
   loop {
     size = fill_whole_lines(edit reader)
     if size == 0 { return }
 
     parsed = xyz.parse_lines(reader.buffered()[..size], edit records)
-    count_lines(edit lines, parsed)
+    tally.add(parsed)
     add(records[..parsed.points * record_bytes])
     reader.skip(size)
   }
@@ -161,9 +183,4 @@ fn fill_whole_lines(edit reader: io.Reader) -> Size {
   }
 
   searched
-}
-
-fn count_lines(edit lines: Size, parsed: Parsed) {
-  lines += parsed.lines
-  if parsed.mistake is some(mistake) { fail BadLine { number: lines, mistake } }
 }

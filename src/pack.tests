@@ -33,11 +33,16 @@ fn outcome_of(work: fn() fails BadLine | io.Error) -> Outcome {
 fn outcome_for(text: [u8], piece_size: Size) -> Outcome {
   io.save("text", text)
   in_pieces = outcome_of(() => {
-    output.save("points", (take packed) => pack_file(io.open("text"), piece_size, packed))
+    output.save("points", (take packed) => {
+      var progress = pack_file(io.open("text"), piece_size, Progress { packed, tally: Tally {} })
+      take progress.packed
+    })
   })
 
-  expect in_pieces
-    == outcome_of(() => io.save_with("points", add => pack_stream(io.reader("text"), add)))
+  var tally = Tally {}
+  expect in_pieces == outcome_of(
+    () => io.save_with("points", add => pack_stream(io.reader("text"), edit tally, add))
+  )
   in_pieces
 }
 
