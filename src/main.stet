@@ -10,8 +10,9 @@ import ./chunks { Budget, Memory }
 import ./layout
 import ./octree { Level }
 import ./pack
-import ./point { Bounds, Span, whole_axis }
+import ./point { Bounds, whole_axis }
 import ./query
+import ./range { Range }
 import ./summary
 
 // Reorders a point cloud so that any prefix is an even overview, and reads regions of it.
@@ -32,9 +33,9 @@ data BuildOptions {
 
 data ReadOptions {
   level: Level?,  // the finest level to read (all of them by default)
-  x: Span?,       // only the cubes that reach into this range of x
-  y: Span?,       // the same for y
-  z: Span?,       // the same for z
+  x: Range?,      // only the cubes that reach into this range of x
+  y: Range?,      // the same for y
+  z: Range?,      // the same for z
   text: Bool,     // print lines of "x y z value", and not 16-byte points
 }
 
@@ -106,9 +107,9 @@ fn run_info(ordered: cli.File) -> u8 {
 
 fn run_read(ordered: cli.File, options: ReadOptions) -> u8 {
   region = Bounds {
-    x: options.x else whole_axis,
-    y: options.y else whole_axis,
-    z: options.z else whole_axis,
+    x: options.x?.span(0, 0) else whole_axis,
+    y: options.y?.span(0, 0) else whole_axis,
+    z: options.z?.span(0, 0) else whole_axis,
   }
 
   level = options.level else octree.finest_level

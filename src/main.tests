@@ -79,7 +79,8 @@ test "read refuses a wrong option or file" with scenarios {
     expect run_command("read in") == failure("in: it isn't an ordered point file")
     expect run_command("read in -x 5:4").exit_code == 2
     expect run_command("read in -x 5").exit_code == 2
-    expect run_command("read in -x 0:2147483648").exit_code == 2
+    expect run_command("read in -x 0:1000000000000").exit_code == 2
+    expect run_command("read in -x 4.8:4.2").exit_code == 2
     expect run_command("read in --level 34").exit_code == 2
   })
 }
@@ -97,6 +98,15 @@ test "text goes in by pack, and comes out by read" with scenarios {
     expect run_command("read out --text -x 11:12").stdout == "12 20 -10 5\n11 20 -10 4\n"
     expect run_command("read out --text -y 21:99").stdout == "13 23 -7 1\n"
     expect run_command("read out --text -x 11:11 -z -10:-10 --level 1").stdout == "10 20 -10 2\n"
+  })
+}
+
+test "a plain file's ranges can have places, and can go beyond 32 bits" with scenarios {
+  with_sample(() => {
+    expect run_command("build in out") == CommandResult {}
+    expect run_command("read out --text -x 10.01:12.99").stdout == "12 20 -10 5\n11 20 -10 4\n"
+    expect run_command("read out --text -z -9.5:2147483648").stdout == "13 23 -7 1\n"
+    expect run_command("read out -x 11.2:11.8 --level {each(0, 3)}") == CommandResult {}
   })
 }
 

@@ -68,16 +68,6 @@ pub Span is Shown {
   fn text(self) -> Text { "{@low}:{@high}" }
 }
 
-pub Span is FromText {
-  misfit = "must be LOW:HIGH, two 32-bit whole numbers in order"
-
-  fn read(text: Str) -> Span? {
-    (low, high) = text.cut(':')
-    span = Span { low: try i32.of(try low.to_int()), high: try i32.of(try (try high).to_int()) }
-    if span.low <= span.high { span } else { none }
-  }
-}
-
 pub const whole_axis = Span { low: i32.min_value(), high: i32.max_value() }
 
 pub inline fn Span.has(self, coordinate: i32) -> Bool { @low <= coordinate <= @high }
@@ -91,7 +81,7 @@ inline fn Span.union(self, other: Span) -> Span {
 // A box whose sides are parallel to the axes.
 pub data Bounds { x: Span, y: Span, z: Span }
 
-const no_span = Span { low: i32.max_value(), high: i32.min_value() }
+pub const no_span = Span { low: i32.max_value(), high: i32.min_value() }
 pub const everywhere = Bounds { x: whole_axis, y: whole_axis, z: whole_axis }
 pub const nowhere = Bounds { x: no_span, y: no_span, z: no_span }
 

@@ -1,0 +1,37 @@
+// A range of coordinates on one axis, as it's given to `read`.
+import ./number { Places, Steps, max_places, steps_per_unit }
+import ./point { Span, no_span, whole_axis }
+
+// It's read before the file says what a step is, so its ends are kept in millionths. They've
+// already been moved inward to those, and so may have crossed.
+pub data Range { low: Steps, high: Steps }
+
+pub Range is Shown {
+  fn text(self) -> Text {
+    "{number.text_of(@low, max_places)}:{number.text_of(@high, max_places)}"
+  }
+}
+
+pub Range is FromText {
+  misfit = "must be LOW:HIGH, two coordinates in order, such as -81.5:0"
+
+  fn read(text: Str) -> Range? {
+    (first, second) = text.cut(':')
+    (low, high) = (try number.parse(first), try number.parse(try second))
+    if low.is_above(high) { return none }
+    Range { low: low.steps_around(max_places).1, high: high.steps_around(max_places).0 }
+  }
+}
+
+// Returns the first and the last step in the range. If it has none, the first is the greater.
+fn Range.steps(self, places: Places) -> (Steps, Steps) {
+  step = steps_per_unit(max_places - places)
+  (@low.ceil_div(step), @high.floor_div(step))
+}
+
+// Returns the stored coordinates that are in the range, if each counts steps from `origin`.
+pub fn Range.span(self, places: Places, origin: Int) -> Span {
+  (first, last) = @steps(places)
+  (low, high) = (max(first - origin, whole_axis.low), min(last - origin, whole_axis.high))
+  if low <= high { Span { low: i32(low), high: i32(high) } } else { no_span }
+}
