@@ -1,5 +1,6 @@
 // Turns lines of text into a file of point records.
 import io
+import ./frame { Extent }
 import ./guess
 import ./output { Output }
 import ./point { record_bytes }
@@ -128,7 +129,7 @@ fn pack_file(file: io.File, piece_size: Size, take progress: Progress) -> Progre
     (from, edit text, edit records) => {
       piece = Piece { from, to: min(from + piece_size, size), is_first: from == start }
       (first, end) = piece.read_lines(file, size, edit text)
-      parsed = xyz.parse_lines(text.bytes()[first..end], edit records.room)
+      parsed = xyz.parse_lines(text.bytes()[first..end], none, Extent {}, edit records.room)
       records.size = parsed.points * record_bytes
       parsed
     },
@@ -166,7 +167,7 @@ fn pack_stream(take reader: io.Reader, edit tally: Tally, add: fn([u8]) fails io
     size = fill_whole_lines(edit reader)
     if size == 0 { return }
 
-    parsed = xyz.parse_lines(reader.buffered()[..size], edit records)
+    parsed = xyz.parse_lines(reader.buffered()[..size], none, Extent {}, edit records)
     tally.add(parsed)
     add(records[..parsed.points * record_bytes])
     reader.skip(size)

@@ -17,7 +17,7 @@ fn plain_pack() {
       }
 
       found = xyz.parse(line) catch mistake { fail BadLine { number, mistake } }
-      if found is some(each) { add(each.record()) }
+      if found is some(each) { add(each.wrapped().record()) }
     },
   )
 }

@@ -1,10 +1,12 @@
 // Points as text, one on each line: x, y, z and an optional value, with blanks or commas between.
-import ./point { Point, record_bytes }
+import ./frame { Extent, Sounding }
+import ./number { Places, Steps }
+import ./point { record_bytes }
 import ./scanning { Scanner }
 
 pub const byte_order_mark: [u8; 3] = [0xef, 0xbb, 0xbf]
 
-// A point takes under 50 bytes. This keeps a file with no line feeds from being loaded whole.
+// A point takes under 80 bytes. This keeps a file with no line feeds from being loaded whole.
 pub const max_line_bytes = 64 << 10
 
 pub table Mistake | message: Str {
@@ -13,6 +15,9 @@ pub table Mistake | message: Str {
   field_count     | "expected x, y, z and an optional value"
   empty_field     | "a field is empty"
   coordinate      | "a coordinate has to be a whole number from -2147483648 to 2147483647"
+  decimal         | "a coordinate has to be a number such as -81.32, and under 1000000000000"
+  too_many_places | "a coordinate has more decimal places than --decimals keeps"
+  too_far_apart   | "it and an earlier point are too far apart, at over 4294967295 steps on one axis"
   value           | "a value has to be a whole number from 0 to 4294967295"
 }
 
@@ -26,8 +31,8 @@ inline fn Fields.add(edit self, take field: [u8]) fails Mistake {
   @count += 1
 }
 
-// Returns none for a blank line.
-pub fn parse(line: [u8]) -> Point? fails Mistake {
+// Returns none for a blank line. With no `places`, coordinates are plain 32-bit numbers.
+pub fn parse(line: [u8], places: Places? = none) -> Sounding? fails Mistake {
   if line.size > max_line_bytes { fail :too_long }
 
   var fields = Fields {}
@@ -39,28 +44,41 @@ pub fn parse(line: [u8]) -> Point? fails Mistake {
 
   if fields.count == 0 { return none }
   if fields.count < 3 { fail :field_count }
-  Point {
-    x: coordinate(fields.texts[0]) else fail :coordinate,
-    y: coordinate(fields.texts[1]) else fail :coordinate,
-    z: coordinate(fields.texts[2]) else fail :coordinate,
-    value: value(fields.texts[3]) else fail :value,
+  [x, y, z, last] = fields.texts
+  Sounding {
+    position: [coordinate(x, places), coordinate(y, places), coordinate(z, places)],
+    value: value(last) else fail :value,
   }
 }
 
-fn coordinate(field: [u8]) -> i32? { i32.of(try field.to_int()) }
+fn coordinate(field: [u8], places: Places?) -> Steps fails Mistake {
+  kept = places else return Int(plain_coordinate(field) else fail :coordinate)
+  (below, above) = (number.parse(field) else fail :decimal).steps_around(kept)
+  if below != above { fail :too_many_places }
+  below
+}
+
+fn plain_coordinate(field: [u8]) -> i32? { i32.of(try field.to_int()) }
 
 fn value(field: [u8]) -> u32? { u32.of(try field.to_int()) }
 
-// How far `parse_lines` got. If there's a mistake, it's in the last of the lines.
-pub data Parsed { lines: Size = 0, points: Size = 0, mistake: Mistake? = none }
+// How far `parse_lines` got. If there's a mistake, it's in the last of the lines. The extent is
+// only kept for decimals. It includes a point that's too far from the others.
+pub data Parsed {
+  lines: Size = 0,
+  points: Size = 0,
+  extent: Extent = Extent {},
+  mistake: Mistake? = none,
+}
 
-// Writes the lines' records over the start of `records`, which grows if need be.
-pub fn parse_lines(text: [u8], edit records: List<u8>) -> Parsed {
+// Writes the lines' records over the start of `records`, which grows if need be. `earlier` is the
+// extent of the points before these.
+pub fn parse_lines(text: [u8], places: Places?, earlier: Extent, edit records: List<u8>) -> Parsed {
   // A text that stops inside a line never passes for whole.
   claim if result.mistake is none { text.is_empty() or text[text.size - 1] == '\n' }
 
   ended = if text.find_last('\n') is some(at) { at + 1 } else { 0 }
-  var parsed = parse_ended_lines(text[..ended], edit records)
+  var parsed = parse_ended_lines(text[..ended], places, earlier, edit records)
   if parsed.mistake is none and ended < text.size {
     parsed.lines += 1
     parsed.mistake = if text.size - ended > max_line_bytes { :too_long } else { :unended }
@@ -69,16 +87,21 @@ pub fn parse_lines(text: [u8], edit records: List<u8>) -> Parsed {
   parsed
 }
 
-fn parse_ended_lines(text: [u8], edit records: List<u8>) -> Parsed {
-  var parsed = Parsed {}, scanner = Scanner.new(), at: Size = 0
+fn parse_ended_lines(
+  text: [u8],
+  places: Places?,
+  earlier: Extent,
+  edit records: List<u8>,
+) -> Parsed {
+  var parsed = Parsed { extent: earlier }, scanner = Scanner.new(), at: Size = 0
   while at < text.size and parsed.mistake is none {
     records.grow_to((parsed.points + scanning.max_points) * record_bytes, 0)
     batch = scanner.scan(text, at, edit records[parsed.points * record_bytes..])
-    if batch.is_usual {
+    if batch.is_usual and places is none {
       parsed.lines += batch.lines
       parsed.points += batch.points
     } else {
-      parsed.add_plainly(text[at..batch.end], edit records)
+      parsed.add_plainly(text[at..batch.end], places, edit records)
     }
 
     at = batch.end
@@ -87,17 +110,22 @@ fn parse_ended_lines(text: [u8], edit records: List<u8>) -> Parsed {
   parsed
 }
 
-fn Parsed.add_plainly(edit self, lines: [u8], edit records: [u8]) {
+fn Parsed.add_plainly(edit self, lines: [u8], places: Places?, edit records: [u8]) {
   for line in (lines.strip_suffix("\n") else lines).split('\n') {
     @lines += 1
-    found = parse(line) catch mistake {
+    found = parse(line, places) catch mistake {
       @mistake = mistake
       return
     }
 
-    if found is some(each) {
-      each.store(edit records, @points)
-      @points += 1
+    sounding = found else continue
+    if places is not none { @extent = @extent.union(Extent.of(sounding.position)) }
+    if not @extent.fits() {
+      @mistake = :too_far_apart
+      return
     }
+
+    sounding.wrapped().store(edit records, @points)
+    @points += 1
   }
 }

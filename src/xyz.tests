@@ -1,12 +1,13 @@
 import sim
 import ./helpers { records_of, text_of }
+import ./point { Point }
 
 test "text reads back as the same points" (points: List<Point>) {
-  expect text_of(points).lines().filter_map(line => parse(line)) == points
+  expect text_of(points).lines().filter_map(line => parse(line)?.wrapped()) == points
 }
 
 test "the value is optional, and spacing is free" {
-  expect parse(" 1\t-2  +3 ") == Point { x: 1, y: -2, z: 3, value: 0 }
+  expect parse(" 1\t-2  +3 ") == Sounding { position: [1, -2, 3], value: 0 }
   expect parse(each("", " \t")) is none
 }
 
@@ -17,15 +18,37 @@ test "a number that would have to be changed is refused" {
 }
 
 test "a line with a comma is split only at commas" {
-  expect parse(each("1,-2,3", " 1 ,\t-2 , +3,0\r")) == Point { x: 1, y: -2, z: 3 }
+  expect parse(each("1,-2,3", " 1 ,\t-2 , +3,0\r")) == Sounding { position: [1, -2, 3] }
   expect parse(each("12,5 7 80", "1,2,3,4,5")) fails :field_count
   expect parse("1 2,3,4") fails :coordinate
   expect parse(each(",", "1,2,3,", "1,2,3,4,\r", ",1,2,3", "1, ,2,3")) fails :empty_field
 }
 
-fn plain_parse_lines(text: [u8]) -> (Parsed, List<u8>) {
+test "with decimals, a coordinate is an exact number of steps, and a value is as before" {
+  expect parse("512251.09,-0.5,+7.000000000,1970", 3)
+    == Sounding { position: [512_251_090, -500, 7000], value: 1970 }
+  expect parse(each("1.0001 2 3", "1 2 -3.00000000000000000001"), 3) fails :too_many_places
+  expect parse("1 2 3.5", 0) fails :too_many_places
+  expect parse(each("1. 2 3", "1 .2 3", "1 2 -1000000000000"), 3) fails :decimal
+  expect parse("1 2 3 {each("4.0", "-1", "4294967296")}", 3) fails :value
+  expect parse("1.0 2 3") fails :coordinate
+}
+
+test "coordinates may be 4294967295 steps apart, on any axis and wherever they lie" {
+  (axis, start, sign) = (each(0..3), each(0, -999_000_000_000_000, 6_123_456_780), each(1, -1))
+  var text = "", records = List<u8>()
+  for distance in [5, 4_294_967_295, 0, 4_294_967_296, 7] {
+    fields = List.filled_by(3, at => if at == axis { start + sign * distance } else { 0 })
+    text.add("{fields.map(steps => number.text_of(steps, 3)).join(" ")}\n")
+  }
+
+  parsed = parse_lines(text, 3, Extent {}, edit records)
+  expect (parsed.lines, parsed.points, parsed.mistake) == (4, 3, :too_far_apart)
+}
+
+fn plain_parse_lines(text: [u8], places: Places?) -> (Parsed, List<u8>) {
   feeds = text.count(byte => byte == '\n')
-  var points = List<Point>(), lines = 0, mistake: Mistake? = none
+  var points = List<Point>(), lines = 0, extent = Extent {}, mistake: Mistake? = none
   for line in text.lines() {
     lines += 1
     if lines > feeds {
@@ -33,27 +56,34 @@ fn plain_parse_lines(text: [u8]) -> (Parsed, List<u8>) {
       break
     }
 
-    found = parse(line) catch e {
+    found = parse(line, places) catch e {
       mistake = e
       break
     }
 
-    if found is some(each) { points.push(each) }
+    sounding = found else continue
+    if places is not none { extent = extent.union(Extent.of(sounding.position)) }
+    if not extent.fits() {
+      mistake = :too_far_apart
+      break
+    }
+
+    points.push(sounding.wrapped())
   }
 
-  (Parsed { lines, points: points.size, mistake }, records_of(points))
+  (Parsed { lines, points: points.size, extent, mistake }, records_of(points))
 }
 
 // The lines around the text keep it away from the ends, where every line is parsed in the plain
 // way.
-fn expect_plain_result(text: [u8]) {
+fn expect_plain_result(text: [u8], places: Places? = none) {
   surrounded = concat(["1 2 3\n".repeat(4), text, "\n", "1 2 3\n".repeat(15)])
   among_commas = concat(["1,2,3\n".repeat(4), text, "\n", "1,2,3\n".repeat(15)])
   for whole in [copy text, concat([text, "\n"]), surrounded, among_commas] {
     var records = List<u8>()
-    parsed = parse_lines(whole, edit records)
+    parsed = parse_lines(whole, places, Extent {}, edit records)
     records.truncate(parsed.points * record_bytes)
-    expect (parsed, records) == plain_parse_lines(whole)
+    expect (parsed, records) == plain_parse_lines(whole, places)
   }
 }
 
