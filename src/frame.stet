@@ -1,6 +1,6 @@
 // Where a cloud with decimals lies. Its coordinates can need 61 bits, and a record has 32 for each.
 // Those are enough because the cloud is never more than 2^32 - 1 steps wide.
-import ./number { Steps, max_steps }
+import ./number { Places, Steps, max_steps }
 import ./point { Point }
 
 // An x, a y and a z.
@@ -33,4 +33,33 @@ pub fn Extent.union(self, other: Extent) -> Extent {
 // Whether 32 bits can tell all its coordinates apart.
 pub fn Extent.fits(self) -> Bool {
   every axis in 0..3 { @highest[axis] - @lowest[axis] <= u32.max_value() }
+}
+
+// What a file has to remember to give its coordinates back. `lowest` is the cloud's lowest corner.
+pub data Frame { places: Places, lowest: Position }
+
+pub fn Frame.around(extent: Extent, places: Places) -> Frame {
+  Frame { places, lowest: if extent == Extent {} { [0; 3] } else { extent.lowest } }
+}
+
+pub const frame_bytes = 1 + 3 * 8
+
+pub fn Frame.encode(self) -> List<u8> {
+  var bytes: List<u8> = [u8(@places)]
+  for steps in @lowest { bytes.put_le64(u64.wrap(steps)) }
+  bytes
+}
+
+// Returns none for a frame that no text could have given.
+pub fn decode(bytes: [u8]) -> Frame? {
+  require bytes.size >= frame_bytes
+
+  var found = Frame { places: try Places.of(bytes[0]), lowest: [0; 3] }
+  for axis in 0..3 {
+    steps = Int.wrap(bytes.load_le64(1 + 8 * axis))
+    if not number.is_in_range(steps, found.places) { return none }
+    found.lowest[axis] = steps
+  }
+
+  found
 }

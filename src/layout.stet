@@ -16,7 +16,7 @@ import ./point { Bounds, Span, record_bytes }
 
 const magic = "COARSE1\n"
 const bounds_bytes = 24
-const checksum_bytes = 4
+pub const checksum_bytes = 4
 const counts_at = 8 + bounds_bytes
 const entry_bytes = bounds_bytes + checksum_bytes
 pub const header_bytes = counts_at + 8 * max_levels + checksum_bytes
@@ -142,12 +142,12 @@ pub inline fn Directory.entry(self, index: Size) -> Entry {
 }
 
 // Adds a checksum to the end.
-fn seal(take bytes: List<u8>) -> List<u8> {
+pub fn seal(take bytes: List<u8>) -> List<u8> {
   bytes.put_le32(checksum_of(bytes))
   bytes
 }
 
-fn is_sealed(bytes: [u8]) -> Bool {
+pub fn is_sealed(bytes: [u8]) -> Bool {
   end = bytes.size - checksum_bytes
   end >= 0 and bytes.load_le32(end) == checksum_of(bytes[..end])
 }

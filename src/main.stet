@@ -8,6 +8,7 @@ import system
 import ./build
 import ./chunks { Budget, Memory }
 import ./layout
+import ./number { Places }
 import ./octree { Level }
 import ./pack
 import ./point { Bounds, whole_axis }
@@ -18,13 +19,17 @@ import ./summary
 // Reorders a point cloud so that any prefix is an even overview, and reads regions of it.
 type Command =
   // turn lines of "x y z [value]" into 16-byte points
-  | pack(text: Texts, points: cli.File)
+  | pack(text: Texts, points: cli.File, PackOptions)
   | build(points: cli.File, ordered: cli.File, BuildOptions)  // order a file of 16-byte points
   | info(ordered: cli.File)  // print the bounds, and the size of each level
   | read(ordered: cli.File, ReadOptions)  // print the points of a region, through a level
 
 type Texts = List<cli.FileOrDash>
   where it.size > 0, it.count(text => text.file() is none) <= 1, "can only have `-` once"
+
+data PackOptions {
+  decimals: Places?,  // take coordinates with up to this many decimal places, from 0 to 6
+}
 
 data BuildOptions {
   memory: MemoryOption = MemoryOption { bytes: 512 << 20 },  // the most memory to use
@@ -54,14 +59,19 @@ MemoryOption is FromText {
 }
 
 Command is cli.Cli
+PackOptions is cli.Cli { decimals as "--decimals N" }
 ReadOptions is cli.Cli { x as "-x LOW:HIGH", y as "-y LOW:HIGH", z as "-z LOW:HIGH" }
 BuildOptions is cli.Cli { memory as "--memory SIZE", spill as "--spill FOLDER" }
 
-fn run_pack(texts: [cli.FileOrDash], points: cli.File) -> u8 {
-  pack.pack(texts.map(text => text.path()), points.path()) catch e {
+fn run_pack(texts: [cli.FileOrDash], points: cli.File, options: PackOptions) -> u8 {
+  pack.pack(texts.map(text => text.path()), points.path(), options.decimals) catch e {
     return match e {
       pack.IsOutput(same) => report("{texts[same.text]}: the output would replace it")
       pack.OutputIsText(_) => report("{points}: it looks like text, so `pack` won't replace it")
+      pack.StartsWithMark(first) => report(
+        "{texts[first.text]}: its first point would be taken for the mark of a file with decimals,"
+          + " so put another first"
+      )
       pack.BadLine(bad) => report("{texts[bad.text]}: line {bad.number}: {bad.mistake.message}")
       io.Error(failure) => report(failure.unquoted())
     }
@@ -150,7 +160,7 @@ fn with_cleanup_on_signal(work: fn() -> u8) -> u8 {
 fn main() -> u8 {
   command = cli.read<Command>("coarse") catch e { return cli.report(e) }
   match command {
-    :pack(texts, points) => with_cleanup_on_signal(() => run_pack(texts, points))
+    :pack(texts, points, options) => with_cleanup_on_signal(() => run_pack(texts, points, options))
     :build(points, ordered, options) =>
       with_cleanup_on_signal(() => run_build(points, ordered, options))
     :info(ordered) => run_info(ordered)

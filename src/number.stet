@@ -19,6 +19,10 @@ pub table steps_per_unit(places: Places) -> Int {
   6 => 1_000_000
 }
 
+pub fn is_in_range(steps: Int, places: Places) -> Bool {
+  -limit * steps_per_unit(places) < steps < limit * steps_per_unit(places)
+}
+
 // `fraction` is the digits after the point, without any zeros at their end. Zero isn't negative.
 pub type Number { is_negative: Bool, whole: Int where 0 <= it < limit, fraction: [u8] }
 

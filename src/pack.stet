@@ -1,7 +1,9 @@
 // Turns lines of text into a file of point records.
 import io
-import ./frame { Extent }
+import ./envelope { Footer }
+import ./frame { Extent, Frame }
 import ./guess
+import ./number { Places }
 import ./output { Output }
 import ./point { record_bytes }
 import ./relay { Page }
@@ -16,14 +18,17 @@ pub data IsOutput { text: Size }
 // The file that the points would replace is probably a text that was meant to be packed.
 pub data OutputIsText {}
 
+// The first point of a plain file would be taken for the mark of one with decimals.
+pub data StartsWithMark { text: Size }
+
 // A piece of a file is small enough to stay in one core's cache.
 const piece_bytes = 256 << 10
 
 // How far past a piece to read at first, to find the end of its last line.
 const overhang_bytes = 128
 
-// A text with no path is standard input.
-pub fn pack(text_paths: [Path?], points_path: Path) {
+// A text with no path is standard input. With no `places`, the file of points is plain.
+pub fn pack(text_paths: [Path?], points_path: Path, places: Places? = none) {
   // A failed read never passes for the end of the text.
   claim if succeeds {
     io.Reader.fill never failed _ and io.File.read_at never failed _
@@ -37,7 +42,7 @@ pub fn pack(text_paths: [Path?], points_path: Path) {
 
   // An Output can't be /dev/null, which is a way to just check texts.
   if earlier is some(stat) and stat.kind != :file {
-    var tally = Tally {}
+    var tally = Tally { places }
     return io.save_with(
       points_path,
       add => for text_path in text_paths {
@@ -55,11 +60,14 @@ pub fn pack(text_paths: [Path?], points_path: Path) {
 
   refuse_if_text(points_path)
   output.save(points_path, (take packed) => {
-    var progress = Progress { packed, tally: Tally {} }
+    var progress = Progress { packed, tally: Tally { places } }
+    if places is not none { progress.packed.add(envelope.mark) }
     for text_path in text_paths {
       progress = pack_text(text_path, progress)
       progress.tally.end_text()
     }
+
+    if progress.tally.footer() is some(footer) { progress.packed.add(footer.encode()) }
 
     // A text may have been put there meanwhile, as by `tee` in a pipe that was just read.
     refuse_if_text(points_path)
@@ -78,12 +86,28 @@ fn refuse_if_text(path: Path) {
   }
 }
 
-// How far the texts have been read. `lines` only counts those of the current text.
-data Tally { text: Size = 0, lines: Size = 0 }
+// How far the texts have been read.
+data Tally {
+  places: Places?,
+  text: Size = 0,
+  lines: Size = 0,  // of the current text
+  points: Size = 0,
+  extent: Extent = Extent {},
+}
 
-fn Tally.add(edit self, parsed: Parsed) {
+fn Tally.add(edit self, parsed: Parsed, records: [u8]) {
+  if @places is none and @points == 0 and records.starts_with(envelope.mark) {
+    fail StartsWithMark { text: @text }
+  }
+
   @lines += parsed.lines
   if parsed.mistake is some(mistake) { fail BadLine { text: @text, number: @lines, mistake } }
+  @points += parsed.points
+  @extent = @extent.union(parsed.extent)
+}
+
+fn Tally.footer(self) -> Footer? {
+  Footer { frame: Frame.around(@extent, try @places), count: @points }
 }
 
 fn Tally.end_text(edit self) { (@text, @lines) = (@text + 1, 0) }
@@ -123,18 +147,25 @@ fn pack_file(file: io.File, piece_size: Size, take progress: Progress) -> Progre
     0
   }
 
+  places = progress.tally.places
   relay.run(
     List.filled_by((size - start).ceil_div(piece_size), index => start + index * piece_size),
     progress,
     (from, edit text, edit records) => {
       piece = Piece { from, to: min(from + piece_size, size), is_first: from == start }
-      (first, end) = piece.read_lines(file, size, edit text)
-      parsed = xyz.parse_lines(text.bytes()[first..end], none, Extent {}, edit records.room)
-      records.size = parsed.points * record_bytes
-      parsed
+      (piece, piece.parse(file, size, places, Extent {}, edit text, edit records))
     },
-    (edit so_far, records, parsed) => {
-      so_far.tally.add(parsed)
+    (edit so_far, records, (piece, parsed)) => {
+      // A piece is parsed before the earlier ones' extent is known. So if the two don't fit
+      // together, it has to be parsed again to find the first line that's too far.
+      if not so_far.tally.extent.union(parsed.extent).fits() {
+        var text = Page {}, unused = Page {}
+        again = piece.parse(file, size, places, so_far.tally.extent, edit text, edit unused)
+        so_far.tally.add(again, [])
+        fail file.error(:changed)
+      }
+
+      so_far.tally.add(parsed, records)
       so_far.packed.add(records)
     },
   )
@@ -142,6 +173,21 @@ fn pack_file(file: io.File, piece_size: Size, take progress: Progress) -> Progre
 
 // A range of a file. It owns the line after each of its line feeds, even past its own end.
 data Piece { from: Size, to: Size, is_first: Bool }
+
+fn Piece.parse(
+  self,
+  file: io.File,
+  file_size: Size,
+  places: Places?,
+  earlier: Extent,
+  edit text: Page,
+  edit records: Page,
+) -> Parsed {
+  (first, end) = @read_lines(file, file_size, edit text)
+  parsed = xyz.parse_lines(text.bytes()[first..end], places, earlier, edit records.room)
+  records.size = parsed.points * record_bytes
+  parsed
+}
 
 // Returns where the piece's lines start and end in `text`. Of a line that's too long, it only reads
 // enough to show that.
@@ -167,9 +213,10 @@ fn pack_stream(take reader: io.Reader, edit tally: Tally, add: fn([u8]) fails io
     size = fill_whole_lines(edit reader)
     if size == 0 { return }
 
-    parsed = xyz.parse_lines(reader.buffered()[..size], none, Extent {}, edit records)
-    tally.add(parsed)
-    add(records[..parsed.points * record_bytes])
+    parsed = xyz.parse_lines(reader.buffered()[..size], tally.places, tally.extent, edit records)
+    packed = records[..parsed.points * record_bytes]
+    tally.add(parsed, packed)
+    add(packed)
     reader.skip(size)
   }
 }

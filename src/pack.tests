@@ -1,6 +1,7 @@
 import sim
 import system { FakeDisk, FakeStdin }
 import ./helpers { records_of, text_of }
+import ./number
 import ./point { Point }
 
 with Fs, Disk, FileInfo, FileControl = FakeDisk.new(), Stdin = FakeStdin.new("")
@@ -24,25 +25,28 @@ fn plain_pack() {
 
 type Outcome = packed(List<u8>) | refused(BadLine)
 
-fn outcome_of(work: fn() fails BadLine | io.Error) -> Outcome {
+fn outcome_of(work: fn() fails BadLine | StartsWithMark | io.Error) -> Outcome {
   work() catch BadLine(bad) { return :refused(bad) }
   :packed(io.read("points"))
 }
 
 // Packs a text both in pieces and in order, which have to agree.
-fn outcome_for(text: [u8], piece_size: Size) -> Outcome {
+fn outcome_for(text: [u8], piece_size: Size, places: Places? = none) -> Outcome {
   io.save("text", text)
+  var of_pieces = Tally { places }, of_stream = Tally { places }
   in_pieces = outcome_of(() => {
     output.save("points", (take packed) => {
-      var progress = pack_file(io.open("text"), piece_size, Progress { packed, tally: Tally {} })
+      var progress = pack_file(io.open("text"), piece_size, Progress { packed, tally: of_pieces })
+      of_pieces = progress.tally
       take progress.packed
     })
   })
 
-  var tally = Tally {}
-  expect in_pieces == outcome_of(
-    () => io.save_with("points", add => pack_stream(io.reader("text"), edit tally, add))
-  )
+  expect in_pieces == outcome_of(() => {
+    io.save_with("points", add => pack_stream(io.reader("text"), edit of_stream, add))
+  })
+
+  expect in_pieces is :refused(_) or of_pieces == of_stream
   in_pieces
 }
 
@@ -93,4 +97,23 @@ test "a line is called too long just when it is, ended or not, wherever the text
   expect_plain_outcome(text, each(1000, xyz.max_line_bytes + 6, piece_bytes))
   expect (outcome_of(plain_pack) == :refused(BadLine { number: 2, mistake: :too_long }))
     == (size > 65_536)
+}
+
+// A piece by itself may find no wrong line, or a later one.
+test "the first line that's too far from any before it is named, wherever the text is cut" (
+  piece_size: u8,
+) {
+  var text = "", given = List<Int>(), first_wrong: Int? = none
+  for line in 1..=12 {
+    given.push(7_000_000_000 + sim.one_of([0, 0, 1, -1, 2]) * (1 << 31) - Sim.below(2))
+    is_broken = Sim.below(20) == 0
+    text.add("0 {number.text_of(given[line - 1], 2)}{if is_broken { "" } else { " 0" }}\n")
+    is_far = given.any(steps => (steps - given[line - 1]).abs() > 4_294_967_295)
+    if first_wrong is none and (is_broken or is_far) { first_wrong = line }
+  }
+
+  match outcome_for(text, 1 + Int(piece_size), 2) {
+    :refused(bad) => expect bad.number == first_wrong
+    :packed(_) => expect first_wrong is none
+  }
 }

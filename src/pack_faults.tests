@@ -30,7 +30,10 @@ fn expect_only_files(out: [u8]) {
 test "after a kill, a power loss or a disk error, the output is the old or the new" with scenarios {
   with_files(
     tool.main,
-    () => check_all_or_nothing("pack {each("text", "-", "text - text")} out", input: text),
+    () => check_all_or_nothing(
+      "pack {each("text", "-", "text - text", "--decimals 2 text -")} out",
+      input: text,
+    ),
   )
 }
 
