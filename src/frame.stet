@@ -42,6 +42,10 @@ pub fn Frame.around(extent: Extent, places: Places) -> Frame {
   Frame { places, lowest: if extent == Extent {} { [0; 3] } else { extent.lowest } }
 }
 
+// An ordered file counts steps from this, which puts the lowest corner at the lowest 32-bit number.
+// So the whole cloud fits, and what's stored doesn't depend on the order of its points.
+pub inline fn Frame.origin(self, axis: Int) -> Int { @lowest[axis] - i32.min_value() }
+
 pub const frame_bytes = 1 + 3 * 8
 
 pub fn Frame.encode(self) -> List<u8> {

@@ -1,4 +1,5 @@
 // Helpers that several modules' tests share.
+import ./frame { Frame }
 import ./key { Key }
 import ./point { Bounds, Point }
 import ./printing
@@ -21,9 +22,9 @@ pub fn points_of(records: [u8]) -> List<Point> {
   List.filled_by(records.size / point.record_bytes, index => point.load(records, index))
 }
 
-pub fn text_of(points: [Point]) -> List<u8> {
+pub fn text_of(points: [Point], frame: Frame? = none) -> List<u8> {
   var text = List<u8>()
-  size = printing.print(records_of(points), edit text)
+  size = printing.print(records_of(points), frame, edit text)
   text.truncate(size)
   text
 }

@@ -1,8 +1,13 @@
 // Prints points as lines of "x y z value", by looking up four digits at a time.
+import ./frame { Frame }
+import ./number { Places, max_places, steps_per_unit }
 import ./point { record_bytes }
 
 // Three coordinates of 11 characters and a value of 10, each with a byte after it.
-pub const max_line_bytes = 47
+const plain_line_bytes = 47
+
+// With decimals, a coordinate has a sign, 13 digits at most, a point and six places.
+pub const max_line_bytes = 3 * 22 + 11
 
 const batch_points = 512
 
@@ -34,24 +39,27 @@ fn leading_table() -> [Leading; group_range] {
 }
 
 // Writes over the start of `text`, which grows if need be, and returns how many bytes the lines
-// take.
-pub fn print(records: [u8], edit text: List<u8>) -> Size {
+// take. With a frame, the records are as an ordered file stores them.
+pub fn print(records: [u8], frame: Frame?, edit text: List<u8>) -> Size {
   var size: Size = 0
   for batch in records.chunks(batch_points * record_bytes) {
     text.grow_to(size + batch.size / record_bytes * max_line_bytes, 0)
-    size += print_batch(batch, edit text[size..])
+    size += match frame {
+      some(placed) => print_decimal_batch(batch, placed, edit text[size..])
+      none => print_batch(batch, edit text[size..])
+    }
   }
 
   size
 }
 
 simd fn print_batch(records: [u8], edit text: [u8]) -> Size {
-  require text.size >= records.size / record_bytes * max_line_bytes
+  require text.size >= records.size / record_bytes * plain_line_bytes
 
   var size: Size = 0
   for index in 0..records.size / record_bytes {
     each = point.load(records, index)
-    edit line = text[size..size + max_line_bytes]
+    edit line = text[size..size + plain_line_bytes]
     y_at = print_coordinate(each.x, edit line, 0)
     z_at = print_coordinate(each.y, edit line, y_at)
     value_at = print_coordinate(each.z, edit line, z_at)
@@ -63,7 +71,52 @@ simd fn print_batch(records: [u8], edit text: [u8]) -> Size {
   size
 }
 
+simd fn print_decimal_batch(records: [u8], frame: Frame, edit text: [u8]) -> Size {
+  require text.size >= records.size / record_bytes * max_line_bytes
+
+  (places, step) = (frame.places, u64(steps_per_unit(max_places - frame.places)))
+  var size: Size = 0
+  for index in 0..records.size / record_bytes {
+    each = point.load(records, index)
+    edit line = text[size..size + max_line_bytes]
+    y_at = print_decimal(frame.origin(0) + each.x, places, step, edit line, 0)
+    z_at = print_decimal(frame.origin(1) + each.y, places, step, edit line, y_at)
+    value_at = print_decimal(frame.origin(2) + each.z, places, step, edit line, z_at)
+    end = print_digits(each.value, edit line, value_at)
+    line[end] = '\n'
+    size += end + 1
+  }
+
+  size
+}
+
 // Each of these returns where it ended.
+//
+// `step` is in millionths. Working in those makes every divisor a constant. What comes next goes
+// over any bytes that aren't wanted.
+inline fn print_decimal(steps: Int, places: Places, step: u64, edit line: [u8], at: Size) -> Size {
+  millionths = u64(steps.abs()) * step
+  (whole, fraction) = (millionths / 1_000_000, u32(millionths % 1_000_000))
+  line[at] = '-'
+  whole_at = if steps < 0 { at + 1 } else { at }
+  point_at = if u32.of(whole) is some(short) {
+    print_digits(short, edit line, whole_at)
+  } else {
+    last_at = print_digits(u32(whole / group_range), edit line, whole_at)
+    print_padded(Int(whole % group_range), edit line, last_at)
+  }
+
+  line[point_at] = '.'
+  line.store_le32(point_at + 1, padded[Int(fraction / 100)])
+  if places > 4 {
+    line.store_le16(point_at + 5, u16(padded[Int(fraction % 100)] >> 16))
+  }
+
+  end = if places == 0 { point_at } else { point_at + 1 + places }
+  line[end] = ' '
+  end + 1
+}
+
 inline fn print_coordinate(coordinate: i32, edit line: [u8], at: Size) -> Size {
   end = if coordinate < 0 {
     line[at] = '-'

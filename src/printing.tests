@@ -33,3 +33,34 @@ test "lines run on from one batch to the next" {
     z: 0,
   }))
 }
+
+fn expect_decimal_text(points: [Point], frame: Frame) {
+  var text = ""
+  for each in points {
+    for axis, stored in [each.x, each.y, each.z] {
+      text.add("{number.text_of(frame.lowest[axis] + (1 << 31) + stored, frame.places)} ")
+    }
+
+    text.add("{each.value}\n")
+  }
+
+  expect helpers.text_of(points, frame) == text.bytes
+}
+
+test "points in any frame print as they do one number at a time" (
+  points: List<Point>,
+  any_frame: Frame,
+) {
+  var placed = any_frame
+  for edit steps in placed.lowest { steps %= number.limit * steps_per_unit(placed.places) }
+  expect_decimal_text(points, placed)
+}
+
+test "so do numbers of every length, with any number of places" {
+  places = Places(each(0..=6))
+  for zeros in 0..=12 + places {
+    frame = Frame { places, lowest: [10.pow(zeros) - 1, 1 - 10.pow(zeros), -1] }
+    near = List.filled_by(3, n => i32.min_value() + i32(n)) + [i32.max_value()]
+    expect_decimal_text(near.map(n => Point { x: n, y: n, z: n, value: u32.max_value() }), frame)
+  }
+}

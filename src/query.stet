@@ -83,7 +83,7 @@ pub fn OrderedFile.read<S: Owned>(
       :text => {
         @load(block, entry, wanted, edit scratch)
         page.reserve(@block_points * printing.max_line_bytes)
-        page.size = printing.print(scratch.bytes(), edit page.room)
+        page.size = printing.print(scratch.bytes(), none, edit page.room)
       }
     },
     (edit so_far, bytes, _) => deliver(edit so_far, bytes),
