@@ -3,6 +3,8 @@ import cores
 import io
 import ./census { Census }
 import ./chunks { Budget }
+import ./envelope { footer_bytes }
+import ./frame { Frame }
 import ./gather
 import ./grid { Grid }
 import ./guess
@@ -19,6 +21,9 @@ pub table Problem | message: Str {
   already_ordered | "it's already ordered, and `read` gives its points"
   looks_like_text | "it looks like text, so use `pack` first to turn it into points"
   partial_point   | "its size isn't a whole number of 16-byte points"
+  bad_start       | "it ends as a file with decimals does, so its start is damaged or has something joined to it"
+  bad_end         | "it has decimals, and is cut short, has something joined to its end, or is damaged there"
+  bad_points      | "its points don't lie where its footer says, so they're damaged"
   too_many_points | "it has too many points for so little --memory"
   is_output       | "the output would replace it"
   points_differ   | "the points to be saved aren't the ones first read, so it changed or a disk is faulty"
@@ -43,20 +48,19 @@ pub fn build(
 
   // The output is begun first, so that a wrong path is reported before the long work.
   output.save(output_path, (take ordered) => {
-    (tree, spilled, fingerprint) = input.fail_if_changed(() => {
+    (tree, frame, spilled, fingerprint) = input.fail_if_changed(() => {
       if guess.is_ordered(input) { fail Problem.already_ordered }
       if guess.is_text(input) { fail Problem.looks_like_text }
 
-      size = input.size()
-      if size % record_bytes != 0 { fail Problem.partial_point }
-
-      count = size / record_bytes
+      (count, placed) = contents_of(input)
       budget = budget_for(count)
       if not budget.can_write(count) { fail Problem.too_many_points }
       cores.at_most(budget.workers)
 
-      stripes = runs.stripes_of(input, count, budget.workers)
+      stripes = runs.stripes_of(input, count, budget.workers, placed)
       var survey = Survey.of(stripes, budget.sample_spacing)
+      if placed is some(given) and not given.suits(survey.bounds) { fail Problem.bad_points }
+
       around = Octree.around(survey.bounds)
       grid = Grid.fitted(
         around.key_bits(),
@@ -65,11 +69,28 @@ pub fn build(
         budget.max_cells,
       )
       census = Census.of(stripes, around, grid, survey.value_width, budget)
-      (around, spill.distribute(stripes, around, census, budget, spill_folder), survey.fingerprint)
+      distributed = spill.distribute(stripes, around, census, budget, spill_folder)
+      (around, placed, distributed, survey.fingerprint)
     })
 
-    var written = gather.write(Levels.of(tree, spilled), ordered)
+    var written = gather.write(Levels.of(tree, spilled), frame, ordered)
     if written.fingerprint != fingerprint { fail Problem.points_differ }
     take written.file
   })
+}
+
+// Returns how many points a file has, and their frame if they have decimals.
+fn contents_of(input: io.File) -> (Size, Frame?) {
+  size = input.size()
+  has_mark = input.read_exact(0, envelope.mark.size) == envelope.mark
+  if not has_mark and size % record_bytes == 0 { return (size / record_bytes, none) }
+
+  end = input.read_exact(max(size - footer_bytes, 0), footer_bytes)
+  footer = if end is some(bytes) { envelope.decode_footer(bytes) } else { none }
+  if not has_mark {
+    fail if footer is none { Problem.partial_point } else { Problem.bad_start }
+  }
+
+  if footer is some(found) and found.file_bytes() == size { return (found.count, found.frame) }
+  fail Problem.bad_end
 }

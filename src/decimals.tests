@@ -68,3 +68,118 @@ test "a plain file can hold the mark of a file with decimals, but can't begin wi
     expect run_command("pack --decimals 0 mark points") == CommandResult {}
   })
 }
+
+// Packs and builds the ticket's example, into "points" and "ordered".
+fn with_example(scene: fn()) {
+  on_machine(() => {
+    write_file(
+      "line1.csv",
+      "\u{feff}512251.09,6123490.21,-81.32,1970\r\n512251.940 , 6123489.88 , -81.3 , 2673\r\n"
+        + "512260,6123500.0050,-0.5\r\n",
+    )
+    piped = "\u{feff}512252.821 6123489.58 -81.34 2462\n\n+512251.09\t6123490.21\t-81.32\t7\n"
+      + "512259.999 6123500 -0.000 5\n"
+    expect run_command("pack --decimals 3 line1.csv - points", input: piped) == CommandResult {}
+    expect run_command("build points ordered") == CommandResult {}
+    scene()
+  })
+}
+
+const example_text = """
+  512251.090 6123490.210 -81.320 7
+  512260.000 6123500.005 -0.500 0
+  512252.821 6123489.580 -81.340 2462
+  512259.999 6123500.000 0.000 5
+  512251.940 6123489.880 -81.300 2673
+  512251.090 6123490.210 -81.320 1970
+
+  """
+
+test "read takes ranges and answers in the numbers that were packed" with scenarios {
+  with_example(() => {
+    expect run_command("read ordered --text") == CommandResult { stdout: example_text }
+    expect run_command("read ordered -x 512251.0901:512259.99999 -z -81.3399:0 --text").stdout
+      == "512259.999 6123500.000 0.000 5\n512251.940 6123489.880 -81.300 2673\n"
+
+    // The first has no step, and the others are 2^32 steps from some of the points.
+    expect run_command("read ordered -x 512251.0901:512251.0909 --level 0 {each("", "--text")}")
+      == CommandResult {}
+    expect run_command("read ordered --text -x {each("4807218:4807228", "-3782717:-3782707")}")
+      == CommandResult {}
+  })
+}
+
+test "so does info" with scenarios {
+  with_example(() => {
+    lines = run_command("info ordered").stdout.lines().map(line => line.words().list().join(" "))
+    expect lines[0]
+      == "6 points in x 512251.090:512260.000, y 6123489.580:6123500.005, z -81.340:0.000"
+    expect lines[2].starts_with("0 131.072 1 1 ") and lines[19].starts_with("17 0.001 0 5 ")
+    expect lines[20] == "18 repeats 1 6 {bytes_of("ordered").size}"
+  })
+}
+
+fn expect_unbuilt(bytes: [u8], message: Str) {
+  write_file("wrong", bytes)
+  expect_failure("build wrong unbuilt", message)
+  expect read_file_bytes("unbuilt") is none
+}
+
+const partial = "whole number of 16-byte points"
+
+test "build refuses a file with decimals that's cut after any byte" with scenarios {
+  with_example(() => {
+    whole = bytes_of("points")
+    for size in 1..whole.size {
+      expect_unbuilt(whole[..size], if size < 16 { partial } else { "cut short" })
+    }
+  })
+}
+
+test "or that's joined to anything" with scenarios {
+  with_example(() => {
+    whole = bytes_of("points")
+    for size in 1..=whole.size {
+      expect_unbuilt(concat([whole, whole[..size]]), "joined to its end")
+      expect_unbuilt(concat([whole, whole.last_items(size)]), "joined to its end")
+    }
+
+    plain = records_of([Point { x: 1, y: 2, z: 3 }])
+    expect_unbuilt(concat([whole, plain]), "joined to its end")
+    expect_unbuilt(concat([plain, whole]), "has something joined to it")
+    expect_unbuilt(concat([plain, whole, plain]), partial)
+  })
+}
+
+test "or whose mark or footer has any byte changed, or that has lost its corner" with scenarios {
+  with_example(() => {
+    whole = bytes_of("points")
+    for at in 0..whole.size {
+      var damaged = copy whole
+      damaged[at] ^= 1
+
+      // Points have no checksum, but the fourth has the lowest y, which the footer knows.
+      if at < 16 or at >= 16 + 6 * 16 or at == 16 + 3 * 16 + 7 {
+        expect_unbuilt(damaged, "damaged")
+      }
+    }
+  })
+}
+
+test "an ordered file with decimals isn't built again, and its header's damage is reported"
+    with scenarios {
+  with_example(() => {
+    whole = bytes_of("ordered")
+    expect_unbuilt(whole, "already ordered")
+    for at in 0..333 {
+      var damaged = copy whole
+      damaged[at] ^= 3  // This also turns the 2 of the format's name into a plain file's 1.
+      write_file("damaged", damaged)
+      message = if at < 8 and at != 6 { "isn't an ordered" } else { "its header is damaged" }
+      expect_failure("{if at % 2 == 0 { "read" } else { "info" }} damaged", message)
+    }
+
+    write_file("damaged", whole[..332])
+    expect_failure("read damaged", "it ends inside its header")
+  })
+}

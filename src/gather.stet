@@ -1,5 +1,6 @@
 // Writes the ordered file, by gathering each level's pieces from all the chunks.
 import cpu/simd512
+import ./frame { Frame }
 import ./key { Key, Offset, key_bytes }
 import ./layout { Entry, Header, PointCount }
 import ./levels { Levels, Piece }
@@ -15,8 +16,8 @@ pub data Written { file: Output, entries: List<Entry> = [], fingerprint: u64 = 0
 // A block of the output, which begins `skipped` points into a piece of its level.
 data Source { level: Level, piece: Size, skipped: Size, count: Size }
 
-pub fn write(levels: Levels, take file: Output) -> Written {
-  header = header_of(levels)
+pub fn write(levels: Levels, frame: Frame?, take file: Output) -> Written {
+  header = header_of(levels, frame)
   file.add(header.encode())
   file.add(List.filled(header.directory_bytes(), u8(0)))
   block_bytes = layout.points_per_block(header.point_count()) * record_bytes
@@ -36,11 +37,11 @@ pub fn write(levels: Levels, take file: Output) -> Written {
     },
   )
 
-  written.file.rewrite(layout.header_bytes, layout.encode_directory(written.entries))
+  written.file.rewrite(header.size(), layout.encode_directory(written.entries))
   written
 }
 
-fn header_of(levels: Levels) -> Header {
+fn header_of(levels: Levels, frame: Frame?) -> Header {
   var counts = [PointCount(0); max_levels]
   for level in 0..=levels.tree.last_level() {
     for number in 0..levels.pieces_per_level() {
@@ -48,7 +49,7 @@ fn header_of(levels: Levels) -> Header {
     }
   }
 
-  Header { tree: levels.tree, counts }
+  Header { tree: levels.tree, counts, frame }
 }
 
 fn sources_of(levels: Levels, header: Header) -> List<Source> {

@@ -7,7 +7,9 @@ const text_bytes = ascii_set_where(byte => byte is 9..=13 | 32..=126)
 const batch_bytes = 64 << 10
 
 pub fn is_ordered(file: io.File) -> Bool {
-  file.read_exact(0, layout.header_bytes) is some(start) and layout.has_header(start)
+  var start = [u8(0); layout.decimal_header_bytes]
+  size = file.read_at(0, edit start)
+  layout.has_header(start[..size])
 }
 
 spec fn mark_size(contents: [u8]) -> Int {

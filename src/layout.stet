@@ -1,25 +1,33 @@
 // The layout of an ordered file. Numbers are little-endian, and checksums are zlib's CRC-32.
 //
-//   header     8 bytes   "COARSE1\n"
+//   header     8 bytes   "COARSE1\n", or "COARSE2\n" if it has decimals
 //              24 bytes  the cloud's bounds: the lowest and highest x, then y, then z
 //              34 x 8    how many points each level has
+//              1 byte    only with decimals: the number of places
+//              3 x 8     only with decimals: the lowest x, y and z in steps
 //              4 bytes   the checksum of the header so far
 //   directory  28 bytes for each block: its points' bounds, and the checksum of their records
 //              4 bytes   the checksum of the directory so far
 //   points     16 bytes each, by level, and in Z-order within a level
 //
+// With decimals, the bounds and the points hold their steps above the lowest, minus 2^31.
+//
 // Each level is cut into blocks of isqrt(points in the file) + 1 points, of which the last may be
 // short. So the directory and the least that a query reads both grow only as the square root.
 import crc
+import ./frame { Frame, frame_bytes }
 import ./octree { Level, Octree, max_levels }
 import ./point { Bounds, Span, record_bytes }
 
 const magic = "COARSE1\n"
+const decimal_magic = "COARSE2\n"
 const bounds_bytes = 24
 pub const checksum_bytes = 4
 const counts_at = 8 + bounds_bytes
 const entry_bytes = bounds_bytes + checksum_bytes
-pub const header_bytes = counts_at + 8 * max_levels + checksum_bytes
+const frame_at = counts_at + 8 * max_levels
+pub const header_bytes = frame_at + checksum_bytes
+pub const decimal_header_bytes = header_bytes + frame_bytes
 
 // A file's size is a Size, so no file can hold more points than this.
 pub type PointCount = Int where 0 <= it <= (1 << 56) / record_bytes
@@ -33,7 +41,7 @@ pub table Fault    | message: Str {
   too_long         | "it has more bytes than its header says"
 }
 
-pub data Header { tree: Octree, counts: [PointCount; max_levels] }
+pub data Header { tree: Octree, counts: [PointCount; max_levels], frame: Frame? = none }
 
 // The place of a run of one level's points. `at` is its offset in the file.
 pub data Block { level: Level, at: Int, count: Int }
@@ -58,8 +66,12 @@ pub fn Header.directory_bytes(self) -> Int {
   @counts.sum(count => count.ceil_div(block_points)) * entry_bytes + checksum_bytes
 }
 
+pub fn Header.size(self) -> Size {
+  if @frame is none { header_bytes } else { decimal_header_bytes }
+}
+
 // The offset of the first point.
-pub fn Header.points_at(self) -> Int { header_bytes + @directory_bytes() }
+pub fn Header.points_at(self) -> Int { @size() + @directory_bytes() }
 
 // How much of the file is needed to read through a level.
 pub fn Header.bytes_through(self, level: Level) -> Int {
@@ -81,24 +93,31 @@ pub inline fn Header.each_block(self, through: Level, visit: fn(Size, Block)) {
 }
 
 pub fn Header.encode(self) -> List<u8> {
-  var bytes = copy magic.bytes
+  var bytes = copy (if @frame is none { magic } else { decimal_magic }).bytes
   put_bounds(edit bytes, @tree.bounds)
   for count in @counts { bytes.put_le64(u64(count)) }
+  if @frame is some(placed) { bytes.extend(placed.encode()) }
   seal(bytes)
+}
+
+// Returns the size of the header that these bytes begin, going by its first eight.
+fn header_size(bytes: [u8]) -> Size? {
+  if bytes.starts_with(magic) { return header_bytes }
+  if bytes.starts_with(decimal_magic) { decimal_header_bytes } else { none }
 }
 
 // Whether these bytes begin with a whole header whose checksum is right, whatever it says.
 pub fn has_header(bytes: [u8]) -> Bool {
-  bytes.size >= header_bytes and bytes.starts_with(magic) and is_sealed(bytes[..header_bytes])
+  header_size(bytes) is some(size) and bytes.size >= size and is_sealed(bytes[..size])
 }
 
 // `bytes` is the start of a file, which may be shorter than a header.
 pub fn decode_header(bytes: [u8]) -> Header fails Fault {
   claim never panics
 
-  if not bytes.starts_with(magic) { fail :wrong_format }
-  if bytes.size < header_bytes { fail :cut_in_header }
-  if not is_sealed(bytes[..header_bytes]) { fail :bad_header }
+  size = header_size(bytes) else fail :wrong_format
+  if bytes.size < size { fail :cut_in_header }
+  if not is_sealed(bytes[..size]) { fail :bad_header }
 
   tree = Octree.around(load_bounds(bytes[magic.size..]))
   var counts = [PointCount(0); max_levels]
@@ -108,7 +127,11 @@ pub fn decode_header(bytes: [u8]) -> Header fails Fault {
     counts[level] = count
   }
 
-  Header { tree, counts }
+  if size == header_bytes { return Header { tree, counts } }
+
+  placed = frame.decode(bytes[frame_at..]) else fail :bad_header
+  if not placed.suits(tree.bounds) { fail :bad_header }
+  Header { tree, counts, frame: placed }
 }
 
 pub fn encode_directory(entries: [Entry]) -> List<u8> {

@@ -7,6 +7,7 @@ import sockets
 import system
 import ./build
 import ./chunks { Budget, Memory }
+import ./frame
 import ./layout
 import ./number { Places }
 import ./octree { Level }
@@ -116,16 +117,19 @@ fn run_info(ordered: cli.File) -> u8 {
 }
 
 fn run_read(ordered: cli.File, options: ReadOptions) -> u8 {
-  region = Bounds {
-    x: options.x?.span(0, 0) else whole_axis,
-    y: options.y?.span(0, 0) else whole_axis,
-    z: options.z?.span(0, 0) else whole_axis,
-  }
-
+  ranges = [options.x, options.y, options.z]
   level = options.level else octree.finest_level
-  form: query.Form = if options.text { :text } else { :records }
   {
     file = query.open(ordered.path())
+    placed = file.header.frame else frame.plain
+    span_on = List.filled_by(3, axis => {
+      ranges[axis]?.span(placed.places, placed.origin(axis)) else whole_axis
+    })
+
+    // If a range has no step, nothing is printed, so there mustn't be even a mark and a footer.
+    has_steps = ranges.all(range => range?.has_a_step(placed.places) else true)
+    form: query.Form = if options.text or not has_steps { :text } else { :records }
+    region = Bounds { x: span_on[0], y: span_on[1], z: span_on[2] }
     _ = file.read(region, level, form, Printer {}, Printer.print)
   } catch e {
     return match e {

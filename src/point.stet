@@ -64,10 +64,6 @@ pub fn Point.record(self) -> [u8; record_bytes] {
 // The coordinates from `low` to `high` on one axis, including both.
 pub data Span { low: i32, high: i32 }
 
-pub Span is Shown {
-  fn text(self) -> Text { "{@low}:{@high}" }
-}
-
 pub const whole_axis = Span { low: i32.min_value(), high: i32.max_value() }
 
 pub inline fn Span.has(self, coordinate: i32) -> Bool { @low <= coordinate <= @high }

@@ -1,7 +1,9 @@
 // Reads an ordered file, or a prefix of one.
 import cores
 import io
-import ./layout { Block, Directory, Entry, Fault, Header, header_bytes }
+import ./envelope { Footer }
+import ./frame { Frame }
+import ./layout { Block, Directory, Entry, Fault, Header, decimal_header_bytes }
 import ./octree { Level }
 import ./point { Bounds, record_bytes }
 import ./printing
@@ -35,11 +37,11 @@ pub type OrderedFile {
 pub fn open(path: Path) -> OrderedFile {
   file = io.open(path)
   size = file.size()
-  header = layout.decode_header(read_part(file, 0, min(size, header_bytes)))
+  header = layout.decode_header(read_part(file, 0, min(size, decimal_header_bytes)))
   if size < header.points_at() { fail Fault.cut_in_directory }
   if size > header.bytes_through(octree.finest_level) { fail Fault.too_long }
 
-  directory = layout.decode_directory(read_part(file, header_bytes, header.directory_bytes()))
+  directory = layout.decode_directory(read_part(file, header.size(), header.directory_bytes()))
   block_points = layout.points_per_block(header.point_count())
   OrderedFile { file, size, header, directory, block_points }
 }
@@ -59,7 +61,8 @@ pub fn OrderedFile.first_incomplete_level(self) -> Level? {
 }
 
 // Passes on the points of levels 0 to `through` that are in the cubes which the region reaches
-// into, in the file's order. It reads only the blocks whose bounds overlap those cubes.
+// into, in the file's order. It reads only the blocks whose bounds overlap those cubes. The
+// region is in stored coordinates. Records come as a file of points that `build` takes.
 pub fn OrderedFile.read<S: Owned>(
   self,
   region: Bounds,
@@ -75,6 +78,10 @@ pub fn OrderedFile.read<S: Owned>(
   wanted = @header.tree.widen(region, through)
   blocks = @blocks_in(wanted, through)
   cores.at_most(1 + blocks.sum(((block, _)) => block.count) / form.points_per_core)
+  if form == :records and @header.frame is some(placed) {
+    return @read_with_envelope(blocks, wanted, placed, receiver, deliver)
+  }
+
   relay.run(
     blocks,
     receiver,
@@ -83,11 +90,45 @@ pub fn OrderedFile.read<S: Owned>(
       :text => {
         @load(block, entry, wanted, edit scratch)
         page.reserve(@block_points * printing.max_line_bytes)
-        page.size = printing.print(scratch.bytes(), none, edit page.room)
+        page.size = printing.print(scratch.bytes(), @header.frame, edit page.room)
       }
     },
     (edit so_far, bytes, _) => deliver(edit so_far, bytes),
   )
+}
+
+// The receiver, with the stored bounds and the number of the points that it's been given.
+type Answer<S> { receiver: S, bounds: Bounds = point.nowhere, count: Size = 0 }
+
+fn OrderedFile.read_with_envelope<S: Owned>(
+  self,
+  blocks: [(Block, Entry)],
+  wanted: Bounds,
+  placed: Frame,
+  take receiver: S,
+  deliver: concurrent fn(edit S, [u8]) fails io.Error,
+) -> S {
+  deliver(edit receiver, envelope.mark)
+  var answer = relay.run(
+    blocks,
+    Answer { receiver },
+    ((block, entry), _, edit page) => {
+      @load(block, entry, wanted, edit page)
+      is_whole = page.size == block.count * record_bytes
+      bounds = if is_whole { entry.bounds } else { point.bounds_of(page.bytes()) }
+      placed.to_wrapped(edit page.bytes())
+      bounds
+    },
+    (edit so_far, records, bounds) => {
+      deliver(edit so_far.receiver, records)
+      so_far.bounds = so_far.bounds.union(bounds)
+      so_far.count += records.size / record_bytes
+    },
+  )
+
+  footer = Footer { frame: placed.of_part(answer.bounds), count: answer.count }
+  deliver(edit answer.receiver, footer.encode())
+  take answer.receiver
 }
 
 fn OrderedFile.blocks_in(self, wanted: Bounds, through: Level) -> List<(Block, Entry)> {

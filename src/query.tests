@@ -1,12 +1,13 @@
-import system { FakeDisk }
+import system { FakeDisk, FakeStdin }
 import ./build
 import ./chunks { Budget }
 import ./clouds { Clusters, cloud_of }
 import ./helpers { cube_of, points_of, records_of }
 import ./model
+import ./pack
 import ./point { Point, Span, everywhere }
 
-with Fs, Disk, FileInfo, FileControl = FakeDisk.new()
+with Fs, Disk, FileInfo, FileControl = FakeDisk.new(), Stdin = FakeStdin.new("")
 
 fn build_from(points: [Point]) -> List<u8> {
   io.save("in", records_of(points))
@@ -14,10 +15,12 @@ fn build_from(points: [Point]) -> List<u8> {
   io.read("out")
 }
 
+fn read_bytes(path: Path, region: Bounds, through: Level, form: Form) -> List<u8> {
+  open(path).read(region, through, form, List<u8>(), (edit all, part) => all.extend(part))
+}
+
 fn read_points(path: Path, region: Bounds, through: Level) -> List<Point> {
-  points_of(
-    open(path).read(region, through, :records, List<u8>(), (edit all, part) => all.extend(part))
-  )
+  points_of(read_bytes(path, region, through, :records))
 }
 
 // A sloping seabed, with a point at each whole x and y.
@@ -100,7 +103,7 @@ test "a prefix gives the levels that it has whole, and refuses the others" {
 
 test "a change to any byte after the header is noticed, and so is an extra byte" {
   whole = build_from(slope(3))
-  for at in header_bytes..whole.size {
+  for at in layout.header_bytes..whole.size {
     var damaged = copy whole
     damaged[at] ^= 0x10
     io.save("damaged", damaged)
@@ -113,4 +116,20 @@ test "a change to any byte after the header is noticed, and so is an extra byte"
 
   io.save("damaged", whole + [0])
   expect read_points("damaged", everywhere, 3) fails Fault.too_long
+}
+
+fn packed(text: [u8], places: Int) -> List<u8> {
+  io.save("text", text)
+  pack.pack(["text"], "in", places)
+  io.read("in")
+}
+
+test "with decimals, a region's records are the file that its text would be packed into" {
+  _ = packed(helpers.text_of(slope(9)).replace(" ", ".25 "), 2)
+  build.build("in", "out", count => Budget.of(1 << 30, 1, count), ".")
+  lowest = i32.min_value()
+  y = each(point.whole_axis, point.no_span, Span { low: lowest + 150, high: lowest + 500 })
+  (region, level) = (Bounds { ..everywhere, y }, each(0, 8, 33))
+  expect read_bytes("out", region, level, :records)
+    == packed(read_bytes("out", region, level, :text), 2)
 }

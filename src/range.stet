@@ -29,6 +29,11 @@ fn Range.steps(self, places: Places) -> (Steps, Steps) {
   (@low.ceil_div(step), @high.floor_div(step))
 }
 
+pub fn Range.has_a_step(self, places: Places) -> Bool {
+  (first, last) = @steps(places)
+  first <= last
+}
+
 // Returns the stored coordinates that are in the range, if each counts steps from `origin`.
 pub fn Range.span(self, places: Places, origin: Int) -> Span {
   (first, last) = @steps(places)

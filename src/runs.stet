@@ -5,6 +5,8 @@
 import io
 import masks
 import cpu/simd512
+import ./envelope
+import ./frame { Frame }
 import ./grid { Grid }
 import ./key { Key, KeyRange }
 import ./narrow { ValueWidth }
@@ -15,26 +17,35 @@ import ./point { record_bytes }
 const batch_points = 4096
 const lanes = 16
 
-// One core's part of the input. `first` and `count` are in points.
-pub data Stripe { file: read io.File, first: Size, count: Size }
+// One core's part of the input. `first` and `count` are in points. Only a file with decimals has a
+// frame.
+pub data Stripe { file: read io.File, frame: Frame?, first: Size, count: Size }
 
 // Cuts a file into parts of nearly equal size.
-pub fn stripes_of(file: read io.File, count: Size, parts: Int) -> List<Stripe> {
+pub fn stripes_of(
+  file: read io.File,
+  count: Size,
+  parts: Int,
+  frame: Frame? = none,
+) -> List<Stripe> {
   List.filled_by(parts, part => {
     first = count * part / parts
-    Stripe { file, first, count: count * (part + 1) / parts - first }
+    Stripe { file, frame, first, count: count * (part + 1) / parts - first }
   })
 }
 
-// Passes on the records, a batch at a time. It fails if the file no longer has them all.
+// Passes on the records as an ordered file stores them, a batch at a time. It fails if the file no
+// longer has them all.
 pub fn Stripe.each_batch<E>(self, visit: fn([u8]) fails E) {
   var buffer = List.filled(min(@count, batch_points) * record_bytes, u8(0))
+  start = if @frame is none { 0 } else { envelope.mark.size }
   for done in 0..@count by batch_points {
     size = min(@count - done, batch_points) * record_bytes
-    if @file.read_at((@first + done) * record_bytes, edit buffer[..size]) < size {
+    if @file.read_at(start + (@first + done) * record_bytes, edit buffer[..size]) < size {
       fail @file.error(:changed)
     }
 
+    if @frame is some(placed) { placed.to_stored(edit buffer[..size]) }
     visit(buffer[..size])
   }
 }

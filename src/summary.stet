@@ -1,22 +1,29 @@
 // What the info command prints.
+import ./frame { Frame }
 import ./layout { Header }
+import ./number
 import ./octree { Level }
+import ./point { Span }
 
 pub fn describe(header: Header, first_incomplete: Level?) -> Text {
   tree = header.tree
   if header.point_count() == 0 { return "0 points" }
 
+  placed = header.frame else frame.plain
+  x = span_text(tree.bounds.x, placed, 0)
+  y = span_text(tree.bounds.y, placed, 1)
+  z = span_text(tree.bounds.z, placed, 2)
   var lines: List<Text> = [
-    "{header.point_count().with_noun("point", "points")}"
-      + " in x {tree.bounds.x}, y {tree.bounds.y}, z {tree.bounds.z}",
+    "{header.point_count().with_noun("point", "points")} in x {x}, y {y}, z {z}",
     row("level", "cube width", "new points", "points so far", "prefix bytes"),
   ]
 
   for level in 0..=tree.last_level() {
+    width = number.text_of(tree.cube_width(level), placed.places)
     lines.push(
       row(
         "{level}",
-        if level == tree.last_level() { "repeats" } else { "{tree.cube_width(level)}" },
+        if level == tree.last_level() { "repeats" } else { width },
         "{header.counts[level]}",
         "{header.points_through(level)}",
         "{header.bytes_through(level)}",
@@ -29,6 +36,11 @@ pub fn describe(header: Header, first_incomplete: Level?) -> Text {
   }
 
   lines.join("\n")
+}
+
+fn span_text(span: Span, placed: Frame, axis: Int) -> Text {
+  low = number.text_of(placed.origin(axis) + span.low, placed.places)
+  "{low}:{number.text_of(placed.origin(axis) + span.high, placed.places)}"
 }
 
 fn row(level: Str, width: Str, added: Str, total: Str, bytes: Str) -> Text {
