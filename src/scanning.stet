@@ -1,34 +1,52 @@
 // Parses a batch of usual lines with vector instructions. A usual line is under 64 bytes, and is
-// blank or a valid point whose numbers have at most 11 digits. Others are for `xyz.parse` to judge.
+// blank or a valid point whose numbers have at most 11 digits, or with decimals, 15 before the
+// point and 14 after it. Others are for `xyz.parse` to judge.
 //
 // Each number is first copied to the end of a slot of its own. Then all the slots have one shape,
 // and can be converted side by side.
+part scanning_decimals
+
 import masks
 import cpu/simd512
+import ./frame { Extent }
+import ./number { Places, max_steps, steps_per_unit }
 import ./point { record_bytes }
 
 pub const max_points = 128
 
 const slot_bytes = 16
+const wide_slot_bytes = 2 * slot_bytes
 const slots_per_point = 4
 const window_bytes = 64
 const lanes = 16
 
-// Stands in for a missing value.
-const zero_slot = "               0"
+// Stands in for a missing value. A narrow slot takes its first half.
+const zero_slot = "               0                "
 
-pub type Scanner { slots: [u8; max_points * slots_per_point * slot_bytes] }
+pub type Scanner { slots: [u8; max_points * slots_per_point * wide_slot_bytes] }
 
 pub fn Scanner.new() -> Scanner {
-  Scanner { slots: [0; max_points * slots_per_point * slot_bytes] }
+  Scanner { slots: [0; max_points * slots_per_point * wide_slot_bytes] }
 }
 
 // At least one line, and at most `max_points` that aren't blank. The counts only hold if it's
-// usual.
-pub data Batch { end: Size, is_usual: Bool = false, lines: Size = 0, points: Size = 0 }
+// usual, and the extent if it also has decimals.
+pub data Batch {
+  end: Size,
+  is_usual: Bool = false,
+  lines: Size = 0,
+  points: Size = 0,
+  extent: Extent = Extent {},
+}
 
 // Scans the lines from `start`, and writes their records if they're usual.
-pub fn Scanner.scan(edit self, text: [u8], start: Size, edit records: [u8]) -> Batch {
+pub fn Scanner.scan(
+  edit self,
+  text: [u8],
+  start: Size,
+  places: Places?,
+  edit records: [u8],
+) -> Batch {
   require start < text.size, records.size >= max_points * record_bytes
 
   // A slot is filled from the bytes before a number's end, which a text's first lines don't have.
@@ -37,26 +55,42 @@ pub fn Scanner.scan(edit self, text: [u8], start: Size, edit records: [u8]) -> B
 
   // Allowing for commas would slow a text that has none, so the first line decides.
   has_commas = text[start..first_end].has(',')
-  batch = fill_slots(text, start, has_commas, edit @slots)
+  batch = if places is none {
+    fill_slots<slot_bytes>(text, start, has_commas, edit @slots)
+  } else {
+    fill_slots<wide_slot_bytes>(text, start, has_commas, edit @slots)
+  }
+
   if batch.end == start { return Batch { end: first_end } }
+  if not has_only_numbers(text[start - 1..batch.end], has_commas, places is not none) {
+    return batch
+  }
 
-  used = batch.points * slots_per_point
-  for spare in used..used.round_up(lanes) { @slots.chunk(spare, slot_bytes).copy_from(zero_slot) }
-  edit slots = @slots[..used.round_up(lanes) * slot_bytes]
+  // The last row is filled up with its last line, which doesn't change the extent.
+  line_bytes = slots_per_point * if places is none { slot_bytes } else { wide_slot_bytes }
+  edit slots = @slots[..batch.points.round_up(lanes / slots_per_point) * line_bytes]
+  for spare in batch.points * line_bytes..slots.size { slots[spare] = slots[spare - line_bytes] }
   if has_commas { blank_commas(edit slots) }
-  is_usual = has_only_numbers(text[start - 1..batch.end], has_commas)
-    and (convert_slots<2>(slots, edit records) or convert_slots<3>(slots, edit records))
+  if places is some(kept) {
+    extent = convert_wide_slots<2>(slots, kept, edit records)
+      else convert_wide_slots<4>(slots, kept, edit records)
+      else return batch
+    return Batch { ..batch, is_usual: true, extent }
+  }
 
+  is_usual = convert_slots<2>(slots, edit records) or convert_slots<3>(slots, edit records)
   Batch { ..batch, is_usual }
 }
 
-// Stops at a line that's long, near the text's end, or has the wrong words or commas.
-simd fn fill_slots(text: [u8], start: Size, has_commas: Bool, edit slots: [u8]) -> Batch {
-  require start >= slot_bytes, slots.size == max_points * slots_per_point * slot_bytes
+// Stops at a line that's long, near the text's end, or has the wrong words or commas. A slot has
+// n bytes, and only a wide one is for a number that may have a point.
+simd fn fill_slots<n>(text: [u8], start: Size, has_commas: Bool, edit slots: [u8]) -> Batch {
+  require start >= slot_bytes, slots.size >= max_points * slots_per_point * n
 
+  reach = window_bytes + n - slot_bytes
   var at = start, blanks: Size = 0, points: Size = 0, feeds_ahead = u64(0)
-  while at + window_bytes <= text.size and points < max_points {
-    window = text[at - slot_bytes..at + window_bytes]
+  while at + reach <= text.size and points < max_points {
+    window = text[at - slot_bytes..at + reach]
     feeds = masks.bitmask_x64(lane => window[slot_bytes + lane] == '\n')
     if feeds == 0 { break }
 
@@ -77,16 +111,23 @@ simd fn fill_slots(text: [u8], start: Size, has_commas: Bool, edit slots: [u8]) 
     }
 
     var ends = (words <<% 1) & ~words
+    if n == wide_slot_bytes {
+      // A whole part ends at its word's first point, and a word may only have one.
+      dots = masks.bitmask_x64(lane => window[slot_bytes + lane] == '.') & in_line
+      ends = skip_runs(words & ~(words <<% 1), words & ~dots)
+      if dots & ~ends != 0 { break }
+    }
+
     count = ends.count_ones()
     if count is 3 | 4 {
-      edit line = slots.chunk(points, slots_per_point * slot_bytes)
-      fill_slot(edit line.chunk(0, slot_bytes), window, edit ends)
-      fill_slot(edit line.chunk(1, slot_bytes), window, edit ends)
-      fill_slot(edit line.chunk(2, slot_bytes), window, edit ends)
+      edit line = slots.chunk(points, slots_per_point * n)
+      fill_slot<n>(edit line.chunk(0, n), window, edit ends)
+      fill_slot<n>(edit line.chunk(1, n), window, edit ends)
+      fill_slot<n>(edit line.chunk(2, n), window, edit ends)
       if count == 4 {
-        fill_slot(edit line.chunk(3, slot_bytes), window, edit ends)
+        fill_slot<n>(edit line.chunk(3, n), window, edit ends)
       } else {
-        line.chunk(3, slot_bytes).copy_from(zero_slot)
+        line.chunk(3, n).copy_from(zero_slot[..n])
       }
 
       points += 1
@@ -112,22 +153,28 @@ inline fn has_a_word_in_each_field(words: u64, stops: u64) -> Bool {
 // Moves each bit that's at the start of a run to just after it, by carrying it through.
 inline fn skip_runs(bits: u64, runs: u64) -> u64 { (bits +% runs) & ~runs }
 
-// `ends` has a bit just after each word that's left in the line.
-inline fn fill_slot(edit slot: [u8], window: [u8], edit ends: u64) {
+// `ends` has a bit just after each whole part that's left in the line.
+inline fn fill_slot<n>(edit slot: [u8], window: [u8], edit ends: u64) {
   end = masks.first_set_bit(ends)
-  slot.copy_from(window[end..end + slot_bytes])
+  slot.copy_from(window[end..end + n])
   ends = masks.clear_first_set_bit(ends)
 }
 
-// Whether every word is digits after an optional sign. The first and last bytes are line feeds.
-simd fn has_only_numbers(text: [u8], has_commas: Bool) -> Bool {
+// Whether every word is digits after an optional sign, with any points between digits. The first
+// and last bytes are line feeds.
+simd fn has_only_numbers(text: [u8], has_commas: Bool, has_points: Bool) -> Bool {
   simd512.enable()
 
-  // Each call is compiled for its own constant, so the loop only tests what it has to.
-  if has_commas { check_bytes(text, true) } else { check_bytes(text, false) }
+  // Each call is compiled for its own constants, so the loop only tests what it has to.
+  match (has_commas, has_points) {
+    (false, false) => check_bytes(text, false, false)
+    (false, true) => check_bytes(text, false, true)
+    (true, false) => check_bytes(text, true, false)
+    (true, true) => check_bytes(text, true, true)
+  }
 }
 
-inline fn check_bytes(text: [u8], has_commas: Bool) -> Bool {
+inline fn check_bytes(text: [u8], has_commas: Bool, has_points: Bool) -> Bool {
   var faults = u8(0)
   for at in 1..text.size - 1 {
     (before, byte, after) = (text[at - 1], text[at], text[at + 1])
@@ -135,7 +182,8 @@ inline fn check_bytes(text: [u8], has_commas: Bool) -> Bool {
     is_gap = is_blank | (has_commas & (byte == ','))
     is_first = (before <= ' ') | (has_commas & (before == ','))
     is_sign = ((byte == '-') | (byte == '+')) & is_first & (after >= '0')
-    faults |= if is_gap | is_sign | (byte -% '0' < 10) { 0 } else { 1 }
+    is_point = has_points & (byte == '.') & (min(before, after) >= '0')
+    faults |= if is_gap | is_sign | is_point | (byte -% '0' < 10) { 0 } else { 1 }
   }
 
   faults == 0
@@ -185,18 +233,24 @@ simd fn convert_slots<n>(slots: [u8], edit records: [u8]) -> Bool {
   true
 }
 
-// A number that's being read backward. `live` is all ones until its digits have ended, and then 0.
+// Digits that are being read away from where a whole part ends. `live` is all ones until its digits
+// have ended, and then 0.
 data Reading { live: u32 = 0xffff_ffff, minus: u32 = 0 }
 
-// Returns the value of the number's digits among four more bytes, of which the lowest is the last.
-// Of the bytes in a usual line, only digits have the bit 0x10, and only a minus has 0x20 and 0x04.
-inline fn Reading.next_group(edit self, bytes: u32) -> u32 {
+// Returns the digits among four more bytes, of which the lowest is the nearest, and zeros after
+// them. Of the bytes in a usual line, only digits have the bit 0x10, and only a minus has 0x20 and
+// 0x04.
+inline fn Reading.next_digits(edit self, bytes: u32) -> u32 {
   others = (~bytes >> 4) & 0x0101_0101
   stop = others & (0 -% others) & @live
   digits = bytes & 0x0f0f_0f0f & (stop -% 1) & @live
   @minus |= (bytes >> 5) & (bytes >> 2) & stop
   @live = if others == 0 { @live } else { 0 }
+  digits
+}
 
-  pairs = ((digits *% (0x100 + 10)) >> 8) & 0x00ff_00ff
+// Returns their value, for a whole part, which is read backward.
+inline fn Reading.next_group(edit self, bytes: u32) -> u32 {
+  pairs = ((@next_digits(bytes) *% (0x100 + 10)) >> 8) & 0x00ff_00ff
   (pairs *% (0x1_0000 + 100)) >> 16
 }

@@ -2,10 +2,10 @@
 import ./helpers { records_of, text_of }
 import ./point { Point }
 
-fn expect_usual(lines: [u8], points: [Point]) {
-  text = concat(["\n".repeat(slot_bytes), lines, " ".repeat(window_bytes)])
+fn expect_usual(lines: [u8], points: [Point], places: Places? = none) {
+  text = concat(["\n".repeat(slot_bytes), lines, " ".repeat(window_bytes + slot_bytes)])
   var records = [u8(0); max_points * record_bytes], scanner = Scanner.new()
-  batch = scanner.scan(text, slot_bytes, edit records)
+  batch = scanner.scan(text, slot_bytes, places, edit records)
   expect batch.is_usual and batch.end == slot_bytes + lines.size
   expect records[..batch.points * record_bytes] == records_of(points)
 }
@@ -21,4 +21,21 @@ test "so are tabs, plus signs, missing values, blank lines and Windows's line en
 
 test "so are commas, with or without blanks" {
   expect_usual("1,-2 , +3,4\r\n", [Point { x: 1, y: -2, z: 3, value: 4 }])
+}
+
+test "so are decimals, with any number of places, and zeros after those" {
+  places = Places(each(0..=6))
+  zeros = each("", "00000000")
+  gap = each(" ", ",")
+  for fraction in 0..=places {
+    written = if fraction == 0 { "" } else { ".{"123456"[..fraction]}{zeros}" }
+    part = 123_456 / 10.pow(6 - fraction) * 10.pow(places - fraction)
+    unit = 10.pow(places)
+    (x, y) = (i32.wrap(-999_999_999_999 * unit - part), i32.wrap(7 * unit + part))
+    expect_usual(
+      ["-999999999999{written}", "+7{written}", "-0", "4294967295\r\n"].join(gap),
+      [Point { x, y, z: 0, value: 4_294_967_295 }],
+      places,
+    )
+  }
 }

@@ -96,8 +96,10 @@ fn parse_ended_lines(
   var parsed = Parsed { extent: earlier }, scanner = Scanner.new(), at: Size = 0
   while at < text.size and parsed.mistake is none {
     records.grow_to((parsed.points + scanning.max_points) * record_bytes, 0)
-    batch = scanner.scan(text, at, edit records[parsed.points * record_bytes..])
-    if batch.is_usual and places is none {
+    batch = scanner.scan(text, at, places, edit records[parsed.points * record_bytes..])
+    extent = parsed.extent.union(batch.extent)
+    if batch.is_usual and extent.fits() {
+      parsed.extent = extent
       parsed.lines += batch.lines
       parsed.points += batch.points
     } else {

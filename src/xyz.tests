@@ -143,3 +143,61 @@ test "generated lines are judged as the plain parser does" (lines: u8) {
 test "the records grow from batch to batch" {
   expect_plain_result("1 2 3 4\n".repeat(2 * scanning.max_points + 1))
 }
+
+const odd_decimals = [
+  ".", "1.", ".5", "-.5", "1..5", "1.5.", "1.2.3", "1.-5", "1-.5", "-0.0", "-0.5", "+0.05", "5.0",
+  "1.234", "1.2345", "1.23456", "1.234567", "1.2345678", "1.2000000", "1.20000001",
+  "1.2000000000001", "1.20000000000000", "1.20000000000001", "1.200000000000000",
+  "1.200000000000001", "1.2000000000000001", "9999999.9", "-10000000.1", "4294.967296",
+  "999999999999.999999", "-999999999999", "1000000000000", "000999999999999.5",
+  "1000000000000001.5",
+]
+
+// Most of these are too far from the lines around them, so this also surrounds each with itself.
+test "with decimals, an odd word in any field is judged as the plain parser does" {
+  (places, gap) = (Places(each(0..=6)), each(" ", ","))
+  for word in odd_words.list() + odd_decimals.list() {
+    for field in 0..4 {
+      var words: List<Text> = ["1", "-22.0", "333", "4444"]
+      words[field] = word
+      expect_plain_result(words.join(gap), places)
+      expect_plain_result("{words.join(gap)}\n".repeat(9), places)
+    }
+  }
+}
+
+test "so is any byte in any place" {
+  usual = each("1.2 -3.40 5 67", "1.2,-3.40,5 ,6")
+  for at in 0..usual.size {
+    for byte in 0..256 {
+      var line = copy usual.bytes
+      line[at] = u8(byte)
+      expect_plain_result(line, 1)
+    }
+  }
+}
+
+// Each field stays near a center of its own, so that the lines are seldom too far apart.
+test "so are generated lines" (places: Places, lines: u8) {
+  centers = List.filled_by(3, _ => sim.one_of([1, -1]) * Sim.below(10.pow(Sim.below(13 + places))))
+  gaps = sim.one_of([[" ", "\t", "  "], [",", ", ", " ,"]])
+  var text = ""
+  for _ in 0..lines {
+    for center in centers {
+      written = number.text_of(center + Sim.below(1 << Sim.below(33)), places)
+      shortened = if places > 0 { written.without_trailing_zeros() } else { written }
+      text.add(
+        if Sim.below(500) == 0 {
+          sim.one_of(odd_decimals)
+        } else {
+          sim.one_of([written, shortened])
+        }
+      )
+      text.add(sim.one_of(gaps))
+    }
+
+    text.add("{Sim.below(1 << Sim.below(33))}{sim.one_of(["\n", "\r\n", "\n\n"])}")
+  }
+
+  expect_plain_result(text, places)
+}
