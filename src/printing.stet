@@ -71,17 +71,30 @@ simd fn print_batch(records: [u8], edit text: [u8]) -> Size {
   size
 }
 
-simd fn print_decimal_batch(records: [u8], frame: Frame, edit text: [u8]) -> Size {
+// Each number of places has its own loop, in which every divisor is a constant.
+fn print_decimal_batch(records: [u8], frame: Frame, edit text: [u8]) -> Size {
+  match frame.places {
+    0 => print_with_places<0>(records, frame, edit text)
+    1 => print_with_places<1>(records, frame, edit text)
+    2 => print_with_places<2>(records, frame, edit text)
+    3 => print_with_places<3>(records, frame, edit text)
+    4 => print_with_places<4>(records, frame, edit text)
+    5 => print_with_places<5>(records, frame, edit text)
+    6 => print_with_places<6>(records, frame, edit text)
+  }
+}
+
+simd fn print_with_places<n>(records: [u8], frame: Frame, edit text: [u8]) -> Size {
   require text.size >= records.size / record_bytes * max_line_bytes
 
-  (places, step) = (frame.places, u64(steps_per_unit(max_places - frame.places)))
+  (x_origin, y_origin, z_origin) = (frame.origin(0), frame.origin(1), frame.origin(2))
   var size: Size = 0
   for index in 0..records.size / record_bytes {
     each = point.load(records, index)
     edit line = text[size..size + max_line_bytes]
-    y_at = print_decimal(frame.origin(0) + each.x, places, step, edit line, 0)
-    z_at = print_decimal(frame.origin(1) + each.y, places, step, edit line, y_at)
-    value_at = print_decimal(frame.origin(2) + each.z, places, step, edit line, z_at)
+    y_at = print_decimal<n>(x_origin + each.x, edit line, 0)
+    z_at = print_decimal<n>(y_origin + each.y, edit line, y_at)
+    value_at = print_decimal<n>(z_origin + each.z, edit line, z_at)
     end = print_digits(each.value, edit line, value_at)
     line[end] = '\n'
     size += end + 1
@@ -90,15 +103,17 @@ simd fn print_decimal_batch(records: [u8], frame: Frame, edit text: [u8]) -> Siz
   size
 }
 
-// Each of these returns where it ended.
-//
-// `step` is in millionths. Working in those makes every divisor a constant. What comes next goes
-// over any bytes that aren't wanted.
-inline fn print_decimal(steps: Int, places: Places, step: u64, edit line: [u8], at: Size) -> Size {
-  millionths = u64(steps.abs()) * step
-  (whole, fraction) = (millionths / 1_000_000, u32(millionths % 1_000_000))
-  line[at] = '-'
-  whole_at = if steps < 0 { at + 1 } else { at }
+// Each of these returns where it ended. What comes next goes over any bytes written past that.
+inline fn print_decimal<n>(steps: Int, edit line: [u8], at: Size) -> Size {
+  (magnitude, unit) = (u64(steps.abs()), u64(steps_per_unit(n)))
+  (whole, fraction) = (magnitude / unit, u32(magnitude % unit))
+  whole_at = if steps < 0 {
+    line[at] = '-'
+    at + 1
+  } else {
+    at
+  }
+
   point_at = if u32.of(whole) is some(short) {
     print_digits(short, edit line, whole_at)
   } else {
@@ -106,15 +121,21 @@ inline fn print_decimal(steps: Int, places: Places, step: u64, edit line: [u8], 
     print_padded(Int(whole % group_range), edit line, last_at)
   }
 
-  line[point_at] = '.'
-  line.store_le32(point_at + 1, padded[Int(fraction / 100)])
-  if places > 4 {
-    line.store_le16(point_at + 5, u16(padded[Int(fraction % 100)] >> 16))
-  }
-
-  end = if places == 0 { point_at } else { point_at + 1 + places }
+  end = if n == 0 { point_at } else { print_fraction<n>(fraction, edit line, point_at) }
   line[end] = ' '
   end + 1
+}
+
+inline fn print_fraction<n>(fraction: u32, edit line: [u8], at: Size) -> Size {
+  line[at] = '.'
+  if n <= 4 {
+    line.store_le32(at + 1, padded[Int(fraction)] >> (8 * (4 - max(n, 1))))
+  } else {
+    line.store_le32(at + 1, padded[Int(fraction / group_range)] >> (8 * (8 - n)))
+    line.store_le32(at + n - 3, padded[Int(fraction % group_range)])
+  }
+
+  at + 1 + n
 }
 
 inline fn print_coordinate(coordinate: i32, edit line: [u8], at: Size) -> Size {
