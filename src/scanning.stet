@@ -51,7 +51,7 @@ pub fn Scanner.scan(
 
   // A slot is filled from the bytes before a number's end, which a text's first lines don't have.
   first_end = min(start + text[start..].find_or_end('\n') + 1, text.size)
-  if start < slot_bytes { return Batch { end: first_end } }
+  if start < slot_bytes or first_end - start > window_bytes { return Batch { end: first_end } }
 
   // Allowing for commas would slow a text that has none, so the first line decides.
   has_commas = text[start..first_end].has(',')

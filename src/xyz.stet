@@ -32,7 +32,7 @@ inline fn Fields.add(edit self, take field: [u8]) fails Mistake {
 }
 
 // Returns none for a blank line. With no `places`, coordinates are plain 32-bit numbers.
-pub fn parse(line: [u8], places: Places? = none) -> Sounding? fails Mistake {
+pub inline fn parse(line: [u8], places: Places? = none) -> Sounding? fails Mistake {
   if line.size > max_line_bytes { fail :too_long }
 
   var fields = Fields {}
@@ -51,7 +51,7 @@ pub fn parse(line: [u8], places: Places? = none) -> Sounding? fails Mistake {
   }
 }
 
-fn coordinate(field: [u8], places: Places?) -> Steps fails Mistake {
+inline fn coordinate(field: [u8], places: Places?) -> Steps fails Mistake {
   kept = places else return Int(plain_coordinate(field) else fail :coordinate)
   (below, above) = (number.parse(field) else fail :decimal).steps_around(kept)
   if below != above { fail :too_many_places }
@@ -97,9 +97,8 @@ fn parse_ended_lines(
   while at < text.size and parsed.mistake is none {
     records.grow_to((parsed.points + scanning.max_points) * record_bytes, 0)
     batch = scanner.scan(text, at, places, edit records[parsed.points * record_bytes..])
-    extent = parsed.extent.union(batch.extent)
-    if batch.is_usual and extent.fits() {
-      parsed.extent = extent
+    if batch.is_usual and parsed.extent.union(batch.extent).fits() {
+      parsed.extent = parsed.extent.union(batch.extent)
       parsed.lines += batch.lines
       parsed.points += batch.points
     } else {
@@ -112,7 +111,7 @@ fn parse_ended_lines(
   parsed
 }
 
-fn Parsed.add_plainly(edit self, lines: [u8], places: Places?, edit records: [u8]) {
+inline fn Parsed.add_plainly(edit self, lines: [u8], places: Places?, edit records: [u8]) {
   for line in (lines.strip_suffix("\n") else lines).split('\n') {
     @lines += 1
     found = parse(line, places) catch mistake {
@@ -121,10 +120,12 @@ fn Parsed.add_plainly(edit self, lines: [u8], places: Places?, edit records: [u8
     }
 
     sounding = found else continue
-    if places is not none { @extent = @extent.union(Extent.of(sounding.position)) }
-    if not @extent.fits() {
-      @mistake = :too_far_apart
-      return
+    if places is not none {
+      @extent = @extent.union(Extent.of(sounding.position))
+      if not @extent.fits() {
+        @mistake = :too_far_apart
+        return
+      }
     }
 
     sounding.wrapped().store(edit records, @points)

@@ -141,7 +141,7 @@ test "generated lines are judged as the plain parser does" (lines: u8) {
 }
 
 test "the records grow from batch to batch" {
-  expect_plain_result("1 2 3 4\n".repeat(2 * scanning.max_points + 1))
+  expect_plain_result("1 2 3 4\n".pad_start(each(0, 64, 65)).repeat(2 * scanning.max_points + 1))
 }
 
 const odd_decimals = [
