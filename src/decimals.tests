@@ -1,9 +1,13 @@
 // Soundings with decimals, through the real main on a simulated machine.
+import random
 import server/scenarios { CommandResult, read_file_bytes, run_command, write_file }
+import ./clouds { Clusters, cloud_of }
 import ./envelope { Footer }
 import ./frame { Frame }
 import ./helpers { earlier, points_of, records_of, text_of }
 import ./main as tool
+import ./model
+import ./number { Places }
 import ./point { Point }
 
 fn on_machine(scene: fn()) { scenarios.run(tool.main, autostart: false, scene) }
@@ -181,5 +185,74 @@ test "an ordered file with decimals isn't built again, and its header's damage i
 
     write_file("damaged", whole[..332])
     expect_failure("read damaged", "it ends inside its header")
+  })
+}
+
+// Writes a number by moving a point among its digits, and so shares nothing with the program.
+fn written(steps: Int, places: Int) -> Text {
+  digits = steps.abs().zero_pad(places + 1)
+  (whole, fraction) = (digits[..digits.size - places], digits[digits.size - places..])
+  "{if steps < 0 { "-" } else { "" }}{whole}{if places > 0 { "." } else { "" }}{fraction}"
+}
+
+// A plain cloud's points, moved by `offset` steps along x, and the other way along y.
+fn moved_text(points: [Point], offset: Int, places: Int) -> Text {
+  points
+    .map(each => {
+      [offset + each.x, Int(each.y) - offset, Int(each.z)]
+          .map(steps => written(steps, places))
+          .join(" ")
+        + " {each.value}\n"
+    })
+    .join("")
+}
+
+fn expect_built(texts: Str, places: Int, ordered: Str, input: Str = "") {
+  expect run_command("pack --decimals {places} {texts} points", input: input) == CommandResult {}
+  expect run_command("build points {ordered}") == CommandResult {}
+}
+
+test "wherever a cloud lies, it reads back as the model orders it in whole steps" (
+  clusters: Clusters,
+  places: Places,
+  seed: u16,
+) with scenarios {
+  var rng = random.new(seed), points = cloud_of(clusters)
+  furthest = 10.pow(12 + places) - (1 << 31) - 1
+  offset = [0, 1 << 31, furthest, -furthest, rng.below(furthest)][rng.below(5)]
+  levels = model.levels_of(points)
+  on_machine(() => {
+    expect_built("-", places, "ordered", moved_text(points, offset, places))
+    level = rng.below(levels.size)
+    expect run_command("read ordered --text --level {level}").stdout
+      == moved_text(levels[..level + 1].flatten(), offset, places)
+
+    // A range from one point to another, whose start is written with one more place.
+    if points.size > 0 {
+      ends = List.filled_by(2, _ => points[rng.below(points.size)].x).sorted()
+      (low, high) = (written(offset + ends[0], places), written(offset + ends[1], places))
+      extra = if places == 0 { ".0" } else { "0" }
+      inside = levels.flatten().filter(each => ends[0] <= each.x <= ends[1])
+      expect run_command("read ordered --text -x {low}{extra}:{high}").stdout
+        == moved_text(inside, offset, places)
+    }
+
+    // The same points in another order, and in two texts, make the same file.
+    rng.shuffle(edit points)
+    half = rng.below(points.size + 1)
+    write_file("text", moved_text(points[..half], offset, places))
+    expect_built("text -", places, "again", moved_text(points[half..], offset, places))
+    expect bytes_of("again") == bytes_of("ordered")
+  })
+}
+
+test "the furthest coordinates come back, from the widest cloud" with scenarios {
+  on_machine(() => {
+    places = each(0, 6)
+    (top, width) = (10.pow(12 + places) - 1, 4_294_967_295)
+    text = "{written(top - width, places)} {written(-top, places)} {written(-1, places)} 0\n"
+      + "{written(top, places)} {written(width - top, places)} {written(width - 1, places)} 1\n"
+    expect_built("-", places, "ordered", text)
+    expect run_command("read ordered --text") == CommandResult { stdout: text }
   })
 }

@@ -123,6 +123,7 @@ fn save_text(start: Str, repeated: Str) {
 }
 
 // Whatever fills an endless line, and wherever it starts, it's refused without being loaded.
+// Good lines with decimals take no more.
 fn check_pack(program: system.Setting) {
   for filler in ["1 2 3\r", "\u{0}", " ", "0"] {
     for good_lines in [0, 100_000] {
@@ -134,6 +135,10 @@ fn check_pack(program: system.Setting) {
       expect_within(pack_memory, "{label}, in order", "{program} pack text /dev/null", 1)
     }
   }
+
+  save_text("", "512251.09,6123490.21,-81.32,1970\n")
+  expect_within(pack_memory, "decimals", "{program} pack --decimals 3 text text points")
+  expect_within(16 << 20, "a build of those", "{program} build points ordered --memory 16M")
 }
 
 fn main() {

@@ -91,6 +91,39 @@ done
 echo >> cut
 cmp cut text
 
+# README.md's export goes from start to end, and takes a second dive through a pipe.
+printf '512251.09,6123490.21,-81.32,1970\r\n512251.94,6123489.88,-81.3,2673\r\n' > line1.csv
+printf '512252.82,6123489.58,-81.34,2462\r\n' > line2.csv
+expect_exit 0 "$PROGRAM" pack --decimals 2 line1.csv dive.points
+expect_exit 0 "$PROGRAM" build dive.points dive.ordered
+"$PROGRAM" read dive.ordered --text | expect_exit 0 "$PROGRAM" pack --decimals 2 - line2.csv dive.points
+expect_exit 0 "$PROGRAM" build dive.points dive.ordered
+expect_exit 0 "$PROGRAM" read dive.ordered -x 512251.5:512253 -z -81.345:-81.31 --text
+[ "$(cat out)" = '512252.82 6123489.58 -81.34 2462' ] || { echo "read gave $(cat out)"; exit 1; }
+
+# A forgotten output doesn't cost the last text, and nor does one that's hidden behind a pipe.
+expect_exit 1 "$PROGRAM" pack --decimals 2 line*.csv
+expect_text err 'line2.csv: it looks like text'
+cat line2.csv | expect_exit 1 "$PROGRAM" pack --decimals 2 - line2.csv
+expect_text line2.csv 512252.82
+
+# Half a million soundings with decimals come back exactly, from more texts than can be open at
+# once. They're nearly 2^32 steps wide on each axis.
+awk '{ printf "%.0f.%03d,%.0f.%03d,%.0f.%03d,%s\n", 512000000 + int($1 / 1001), NR % 1000,
+  -999990000000 + int($2 / 1001), NR % 997, 3000000 + int($3 / 1001), NR % 991, $4 }' text > export
+mkdir parts
+split -a 3 -l 1000 export parts/
+(ulimit -n 64 && expect_exit 0 "$PROGRAM" pack --decimals 3 parts/* export.points)
+expect_exit 0 "$PROGRAM" pack --decimals 3 export whole.points
+cmp export.points whole.points
+expect_exit 0 "$PROGRAM" build export.points export.ordered
+expect_exit 0 "$PROGRAM" read export.ordered --text
+tr , ' ' < export | LC_ALL=C sort > given
+LC_ALL=C sort out | cmp - given
+"$PROGRAM" read export.ordered > whole.points
+expect_exit 0 "$PROGRAM" build whole.points whole.ordered
+cmp export.ordered whole.ordered
+
 echo 1 2 >> text
 expect_exit 1 "$PROGRAM" pack text from-file
 expect_text err 'line 500001:'
