@@ -25,9 +25,43 @@ pub fn is_in_range(steps: Int, places: Places) -> Bool {
 
 // `fraction` is the digits after the point, without any zeros at their end. Zero isn't negative.
 pub type Number { is_negative: Bool, whole: Int where 0 <= it < limit, fraction: [u8] }
+  claim every byte in @fraction { '0' <= byte <= '9' }
+  claim @fraction.size == 0 or @fraction[@fraction.size - 1] != '0'
+
+spec fn digit_at(fraction: [u8], place: Int) -> Int {
+  if 0 <= place < fraction.size { Int(fraction[place]) - 0x30 } else { 0 }
+}
+
+spec fn millionths_of(is_negative: Bool, whole: Int, fraction: [u8]) -> Int {
+  size = whole * 1_000_000
+    + digit_at(fraction, 0) * 100_000
+    + digit_at(fraction, 1) * 10_000
+    + digit_at(fraction, 2) * 1000
+    + digit_at(fraction, 3) * 100
+    + digit_at(fraction, 4) * 10
+    + digit_at(fraction, 5)
+  if is_negative { -size } else { size }
+}
+
+// Whether the text is exactly this many millionths, with no digit left over.
+pub spec fn spells(text: [u8], millionths: Int) -> Bool {
+  has_sign = text.size > 0 and (text[0] == '-' or text[0] == '+')
+  (whole, after_point) = (if has_sign { text[1..] } else { text }).cut('.')
+  fraction = after_point else []
+  millionths == millionths_of(has_sign and text[0] == '-', value_of_digits(whole, 10), fraction)
+    and every place in 6..fraction.size { fraction[place] == '0' }
+}
+
+spec fn Number.millionths(self) -> Int { millionths_of(@is_negative, @whole, @fraction) }
+
+pub spec fn Number.is_spelled_by(self, text: [u8]) -> Bool {
+  @fraction.size > 6 or spells(text, @millionths())
+}
 
 // Takes an optional sign, digits, and optionally a point and more digits.
 pub fn parse(text: [u8]) -> Number? {
+  claim if result is some(found) { found.is_spelled_by(text) }
+
   has_minus = text.starts_with("-")
   unsigned = if has_minus or text.starts_with("+") { text[1..] } else { text }
   (before_point, after_point) = unsigned.cut('.')
@@ -36,14 +70,36 @@ pub fn parse(text: [u8]) -> Number? {
   if whole >= limit or digits.is_empty() or not digits.all(byte => byte.is_digit()) { return none }
 
   var size = digits.size
-  while size > 0 and digits[size - 1] == '0' { size -= 1 }
+  while size > 0 and digits[size - 1] == '0' {
+    invariant every place in size..digits.size { digits[place] == '0' }
+
+    size -= 1
+  }
+
   Number { is_negative: has_minus and (whole > 0 or size > 0), whole, fraction: digits[..size] }
+}
+
+spec fn leading_value(fraction: [u8], places: Int) -> Int {
+  if places <= 0 {
+    0
+  } else {
+    leading_value(fraction, places - 1) * 10 + digit_at(fraction, places - 1)
+  }
 }
 
 // Returns the nearest steps below and above, which are the same if the number is a whole step.
 pub fn Number.steps_around(self, places: Places) -> (Steps, Steps) {
+  claim (result.0 == result.1) == (@fraction.size <= places)
+  claim if result.0 == result.1 {
+    result.0 * steps_per_unit(max_places - places) == @millionths()
+  } by {
+    cases places
+  }
+
   var part = 0
   for place in 0..places {
+    invariant part == leading_value(@fraction, place)
+
     part = part * 10 + if place < @fraction.size { Int(@fraction[place] - '0') } else { 0 }
   }
 

@@ -36,43 +36,59 @@ pub fn pack(text_paths: [Path?], points_path: Path, places: Places? = none) {
 
   claim if succeeds { io.File.read_exact never failed _ }
 
+  // Nothing is saved over a file that was found to be text.
   claim if succeeds { guess.is_text never returned true }
 
   earlier = io.stat(points_path)
 
   // An Output can't be /dev/null, which is a way to just check texts.
   if earlier is some(stat) and stat.kind != :file {
-    var tally = Tally { places }
-    return io.save_with(
-      points_path,
-      add => for text_path in text_paths {
-        pack_stream(io.reader_or_stdin(text_path), edit tally, add)
-        tally.end_text()
-      },
-    )
+    return io.save_with(points_path, _ => check_texts(text_paths, places))
   }
 
-  for text, text_path in text_paths {
-    if earlier is some(stat) and stat_of(text_path)?.is_same_file(stat) == true {
-      fail IsOutput { text }
-    }
-  }
-
+  if earlier is some(stat) { refuse_if_among(text_paths, stat) }
   refuse_if_text(points_path)
   output.save(points_path, (take packed) => {
-    var progress = Progress { packed, tally: Tally { places } }
-    if places is not none { progress.packed.add(envelope.mark) }
-    for text_path in text_paths {
-      progress = pack_text(text_path, progress)
-      progress.tally.end_text()
-    }
-
-    if progress.tally.footer() is some(footer) { progress.packed.add(footer.encode()) }
+    filled = pack_texts(text_paths, places, packed)
 
     // A text may have been put there meanwhile, as by `tee` in a pipe that was just read.
     refuse_if_text(points_path)
-    take progress.packed
+    filled
   })
+}
+
+fn check_texts(text_paths: [Path?], places: Places?) {
+  claim if succeeds { io.Reader.fill never failed _ }
+
+  var tally = Tally { places }
+  for text_path in text_paths {
+    pack_stream(io.reader_or_stdin(text_path), edit tally, _ => {})
+    tally.end_text()
+  }
+}
+
+fn pack_texts(text_paths: [Path?], places: Places?, take packed: Output) -> Output {
+  claim if succeeds {
+    io.Reader.fill never failed _ and io.File.read_at never failed _
+  }
+
+  claim if succeeds { io.File.read_exact never failed _ }
+
+  if places is not none { packed.add(envelope.mark) }
+  var progress = Progress { packed, tally: Tally { places } }
+  for text_path in text_paths {
+    progress = pack_text(text_path, progress)
+    progress.tally.end_text()
+  }
+
+  if progress.tally.footer() is some(footer) { progress.packed.add(footer.encode()) }
+  take progress.packed
+}
+
+fn refuse_if_among(text_paths: [Path?], earlier: io.Stat) {
+  for text, text_path in text_paths {
+    if stat_of(text_path) is some(stat) and stat.is_same_file(earlier) { fail IsOutput { text } }
+  }
 }
 
 fn stat_of(text_path: Path?) -> io.Stat? {

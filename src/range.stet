@@ -36,6 +36,10 @@ pub fn Range.has_a_step(self, places: Places) -> Bool {
 
 // Returns the stored coordinates that are in the range, if each counts steps from `origin`.
 pub fn Range.span(self, places: Places, origin: Int) -> Span {
+  claim every stored: i32 {
+    result.has(stored) == (@low <= (origin + stored) * steps_per_unit(max_places - places) <= @high)
+  }
+
   (first, last) = @steps(places)
   (low, high) = (max(first - origin, whole_axis.low), min(last - origin, whole_axis.high))
   if low <= high { Span { low: i32(low), high: i32(high) } } else { no_span }

@@ -52,6 +52,11 @@ pub inline fn parse(line: [u8], places: Places? = none) -> Sounding? fails Mista
 }
 
 inline fn coordinate(field: [u8], places: Places?) -> Steps fails Mistake {
+  // A coordinate is never rounded.
+  claim if succeeds and places is some(kept) {
+    number.spells(field, result * number.steps_per_unit(number.max_places - kept))
+  }
+
   kept = places else return Int(plain_coordinate(field) else fail :coordinate)
   (below, above) = (number.parse(field) else fail :decimal).steps_around(kept)
   if below != above { fail :too_many_places }
@@ -76,6 +81,9 @@ pub data Parsed {
 pub fn parse_lines(text: [u8], places: Places?, earlier: Extent, edit records: List<u8>) -> Parsed {
   // A text that stops inside a line never passes for whole.
   claim if result.mistake is none { text.is_empty() or text[text.size - 1] == '\n' }
+
+  // Nor do points that are too far apart.
+  claim if result.mistake is none and earlier.fits() { result.extent.fits() }
 
   ended = if text.find_last('\n') is some(at) { at + 1 } else { 0 }
   var parsed = parse_ended_lines(text[..ended], places, earlier, edit records)
