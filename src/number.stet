@@ -70,11 +70,7 @@ pub fn parse(text: [u8]) -> Number? {
   if whole >= limit or digits.is_empty() or not digits.all(byte => byte.is_digit()) { return none }
 
   var size = digits.size
-  while size > 0 and digits[size - 1] == '0' {
-    invariant every place in size..digits.size { digits[place] == '0' }
-
-    size -= 1
-  }
+  while size > 0 and digits[size - 1] == '0' { size -= 1 }
 
   Number { is_negative: has_minus and (whole > 0 or size > 0), whole, fraction: digits[..size] }
 }
@@ -92,8 +88,6 @@ pub fn Number.steps_around(self, places: Places) -> (Steps, Steps) {
   claim (result.0 == result.1) == (@fraction.size <= places)
   claim if result.0 == result.1 {
     result.0 * steps_per_unit(max_places - places) == @millionths()
-  } by {
-    cases places
   }
 
   var part = 0
