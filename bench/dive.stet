@@ -1,9 +1,11 @@
-// Prints a made-up multibeam survey as text, in the order recorded: `dive [SOUNDINGS]`.
+// Prints a made-up multibeam survey as text, in the order recorded: `dive [SOUNDINGS [export]]`.
 //
 // The robot runs 16 overlapping lines over 2.5 km by 2.5 km of rolling seabed. On the way it
-// circles a wreck, and its sonar sticks for a while. All lengths are in millimeters.
+// circles a wreck, and its sonar sticks for a while. All lengths are in millimeters, except
+// in an export, which has meters on a map grid, with three decimals and commas.
 import io
 import random
+import /src/number
 
 const beams = 512
 const lines = 16
@@ -29,14 +31,21 @@ fn footprint(progress: F64, across: F64) -> (F64, F64) {
   (x + across * swath_width, y + across * 4000.0 * (along * 90.0).sin())
 }
 
+fn line_of(x: Int, y: Int, z: Int, value: Int, is_export: Bool) -> Text {
+  if not is_export { return "{x} {y} {z} {value}\n" }
+  meters = [512_000_000 + x, 6_123_000_000 + y, z].map(steps => number.text_of(steps, 3))
+  "{meters.join(",")},{value}\n"
+}
+
 fn main() {
   count = Env.args().first()?.to_int() else 100_000_000
+  is_export = Env.args() is [_, "export"]
   var rng = random.new(1)
   io.with_stdout(
     add => for index in 0..count {
       progress = F64(index / beams * beams) / F64(count)
       if 0.70 <= progress < 0.71 {
-        add("1796875 2000000 -151234 17\n")
+        add(line_of(1_796_875, 2_000_000, -151_234, 17, is_export))
         continue
       }
 
@@ -46,7 +55,7 @@ fn main() {
         (exact.to_int() else panic("the survey is only kilometers wide")) + rng.below(61) - 30
       }) else panic("there are three axes")
 
-      add("{noisy_x} {noisy_y} {noisy_z + wild} {rng.below(256)}\n")
+      add(line_of(noisy_x, noisy_y, noisy_z + wild, rng.below(256), is_export))
     }
   )
 }
