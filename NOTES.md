@@ -8,6 +8,8 @@
 - **Should a range with no step in it give an empty file of points, with its decimals?** The ticket
   says that nothing is printed, so `read` prints no bytes at all, which `build` takes as an empty
   plain file. Any other region with no points gives an empty file with the same decimals.
+- **Should `pack` also spare a last file that's empty, or isn't ASCII?** `build`'s rule doesn't call
+  those text, so `pack *.xyz` would replace one. `pack` couldn't have taken a point from it.
 
 ## Rules that must always hold
 1. Every point that I put in is stored exactly once, with its coordinates and value unchanged.
@@ -55,7 +57,7 @@
   that's tiny, or huge for that memory. It only takes as much of the memory as makes it faster.
 - A cloud whose directory wouldn't fit is refused at the start, which at 16M is one of about 850
   million points.
-- `read` uses all cores for a large answer, and `pack` for a regular file. A pipe is packed on one.
+- `read` uses all cores for a large answer, and `pack` for each regular file. A pipe is packed on one.
 - A cloud that's empty, or all one identical point, needs no temporary files, so `--spill` isn't tried.
 - `build` needs a regular file that's a whole number of points, which may be none, or a whole file
   of points with decimals.
@@ -64,7 +66,9 @@
   header whose checksum is right counts as one, even if `read` would find its counts impossible.
 - `build` and `pack` fail if their input file changes while it's being read, even if it only grows.
   Neither will replace its input file. `pack` can't check either of those for a pipe, or for a
-  standard input that has been partly read.
+  standard input that has been partly read, though it still won't replace what looks like text.
+- `pack` fails if it can't read the file that it would replace, since that might be a text.
+- `build` refuses a file with decimals whose lowest coordinates aren't those that it remembers.
 - `pack` skips blank lines, takes a missing value as 0, and writes nothing if any line is wrong.
   Lines end in LF or CR LF, and one of more than 65,536 bytes is wrong.
 - `pack` reports the first wrong line. Any bytes after the last line feed, even spaces, are a line

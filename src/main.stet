@@ -29,7 +29,7 @@ type Texts = List<cli.FileOrDash>
   where it.size > 0, it.count(text => text.file() is none) <= 1, "can only have `-` once"
 
 data PackOptions {
-  decimals: Places?,  // take coordinates with up to this many decimal places, from 0 to 6
+  decimals: Places?,  // take coordinates with up to this many decimal places
 }
 
 data BuildOptions {
