@@ -1,15 +1,11 @@
 # Notes
 
 ## Open questions about the spec
-- **Is it all right that one point can't begin a plain file of points?** A file with decimals begins
-  with a 16-byte mark, so that `build` can tell when it's cut. Any 16 bytes are also a point, so
-  `build` refuses a plain file that begins with that one, even an old file. To keep rule 10, `pack`
-  without `--decimals` refuses it as its first point. README.md gives the point.
-- **Should a range with no step in it give an empty file of points, with its decimals?** The ticket
-  says that nothing is printed, so `read` prints no bytes at all, which `build` takes as an empty
-  plain file. Any other region with no points gives an empty file with the same decimals.
-- **Should `pack` also spare a last file that's empty, or isn't ASCII?** `build`'s rule doesn't call
-  those text, so `pack *.xyz` would replace one. `pack` couldn't have taken a point from it.
+- **Is it all right that `pack` refuses a text with no soundings if it could be a file of points?** A
+  comment or a heading can hold any bytes, so the packed point `1 2 3 167772160` is also a heading
+  and its line feed. Rule 9 doesn't let both commands take such a file. If it has no soundings, is a
+  multiple of 16 bytes and has a byte 0 or 255, it's points, so old files still build and `pack`
+  refuses it. Otherwise it's a text, and `build` refuses it. README.md says which points that costs.
 
 ## Rules that must always hold
 1. Every point that I put in is stored exactly once, with its coordinates and value unchanged.
@@ -27,12 +23,21 @@
 10. Every coordinate comes back as exactly the number that I wrote, or `pack` refuses it. Nothing is
     ever rounded, wrapped or shifted.
 11. `pack` never replaces one of my texts.
+12. A line that was a point before `pack` took comments and headings is the same point now, and is
+    never skipped.
+13. No point ever comes from a comment or a heading.
 
 ## Other rules that a user would notice
 - A coordinate's point needs a digit on each side, so `.5` and `5.` are wrong, and so is `1e3`.
   Without `--decimals` a coordinate has no point, even in `5.0`, and a value never has one.
 - Each line is split by its own commas or blanks, so a text can mix the two. A comma at the end of a
   line makes an empty field, which is wrong.
+- A comment or a heading can be in any encoding that keeps ASCII as it is. The blanks before a `#` are
+  those that separate fields: spaces, tabs, carriage returns and form feeds.
+- Any first line with no digit is a heading, even `,,,` or `nan nan nan`. One with a digit isn't, even
+  `x,y,z,beam1`. Texts that are joined by `cat` are one text, and so can only have one heading.
+- `build` refuses, and `pack` won't replace, any file that `pack` could take with some `--decimals`,
+  unless it's empty. So an accented letter in a comment or a heading doesn't stop it being a text.
 - A line is `too far apart` if it is from all the lines before it, in its own text and earlier ones.
 - A text that's named twice is packed twice. Giving `-` twice is a wrong argument.
 - `pack` says that the output is one of its texts before it says that it looks like text, and both
@@ -47,7 +52,8 @@
 - A range includes both its ends. The part of a region that's outside the cloud's bounds is ignored.
   At full detail a region is exact, and isn't widened.
 - A range's ends can be any coordinates under 1,000,000,000,000, even for a plain file. A range with
-  no step in it reaches no cube, at any level.
+  no step in it reaches no cube, at any level, and `read` prints no bytes. Any other region with no
+  points gives an empty file with the same decimals.
 - A `--level` beyond the file's last, up to 33, reads everything.
 - `read` refuses a level that a prefix doesn't have whole, before it prints anything. It only finds a
   damaged block when it gets there, so what it printed before exiting with 1 is incomplete.
