@@ -11,6 +11,7 @@ import ./guess
 import ./levels { Levels }
 import ./octree { Octree }
 import ./output
+import ./pack
 import ./point { record_bytes }
 import ./runs
 import ./spill
@@ -40,6 +41,8 @@ pub fn build(
     guess.is_ordered returned false and guess.is_text returned false
   }
 
+  claim if succeeds { pack.would_take returned false }
+
   if io.is_same_file(input_path, output_path) { fail Problem.is_output }
 
   // This comes before the open, which would wait for a named pipe's writer.
@@ -50,7 +53,7 @@ pub fn build(
   output.save(output_path, (take ordered) => {
     (tree, frame, spilled, fingerprint) = input.fail_if_changed(() => {
       if guess.is_ordered(input) { fail Problem.already_ordered }
-      if guess.is_text(input) { fail Problem.looks_like_text }
+      if guess.is_text(input) or pack.would_take(input) { fail Problem.looks_like_text }
 
       (count, placed) = contents_of(input)
       budget = budget_for(count)

@@ -5,7 +5,6 @@ import ./clouds { Clusters, cloud_of }
 import ./helpers { points_of, records_of }
 import ./layout
 import ./model
-import ./pack
 import ./point { Point }
 
 with Fs, Disk, FileInfo, FileControl = FakeDisk.new()
@@ -160,7 +159,7 @@ fn refusal_of(bytes: [u8]) -> Problem? {
 
 // This asks pack what a text is, so it would notice if pack began to take other bytes.
 test "no text that pack accepts is built into points" with Stdin = FakeStdin.new("") {
-  line = each("12 -3  45 +678\r\n", "\u{feff}12 -3  45 6\r\n")
+  line = each("12 -3  45 +678\r\n", "\u{feff}12 -3  45 6\r\n", "# a note\n1 -2 3\n")
   at = each(0..point.record_bytes)
   for byte in 0..256 {
     var text = copy line.bytes

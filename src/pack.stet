@@ -3,7 +3,7 @@ import io
 import ./envelope { Footer }
 import ./frame { Extent, Frame }
 import ./guess
-import ./number { Places }
+import ./number { Places, max_places }
 import ./output { Output }
 import ./point { record_bytes }
 import ./relay { Page }
@@ -37,7 +37,9 @@ pub fn pack(text_paths: [Path?], points_path: Path, places: Places? = none) {
   claim if succeeds { io.File.read_exact never failed _ }
 
   // Nothing is saved over a file that was found to be text.
-  claim if succeeds { guess.is_text never returned true }
+  claim if succeeds {
+    guess.is_text never returned true and would_take never returned true
+  }
 
   earlier = io.stat(points_path)
 
@@ -97,9 +99,33 @@ fn stat_of(text_path: Path?) -> io.Stat? {
 }
 
 fn refuse_if_text(path: Path) {
-  if io.stat(path) is some(stat) and stat.kind == :file and guess.is_text(io.open(path)) {
-    fail OutputIsText {}
+  if io.stat(path) is some(stat) and stat.kind == :file {
+    file = io.open(path)
+    if guess.is_text(file) or would_take(file) { fail OutputIsText {} }
   }
+}
+
+// Whether a file that isn't empty can be packed, with some number of places. A line that's skipped
+// can hold any bytes, so `guess.is_text` doesn't find all of those.
+pub fn would_take(file: io.File) -> Bool {
+  size = file.size()
+  if size == 0 or file.read_exact(size - 1, 1) != "\n".bytes { return false }
+
+  // A plain text also packs with no places. The fewest that will do let points be furthest apart.
+  for places in 0..=max_places {
+    var tally = Tally { places }
+    pack_stream(file.reader(), edit tally, _ => {}) catch e {
+      match e {
+        BadLine(bad) if bad.mistake == :too_many_places => continue
+        io.Error(failure) => fail failure
+        else => return false
+      }
+    }
+
+    return true
+  }
+
+  false
 }
 
 // How far the texts have been read.

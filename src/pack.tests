@@ -17,6 +17,8 @@ fn plain_pack() {
         fail BadLine { number, mistake: :unended }
       }
 
+      if line.size > 65_536 { fail BadLine { number, mistake: :too_long } }
+      if line.words().first() is some(word) and word[0] == '#' { continue }
       found = xyz.parse(line) catch mistake { fail BadLine { number, mistake } }
       if found is some(each) { add(each.wrapped().record()) }
     },
@@ -77,11 +79,13 @@ test "wherever a text is cut, it packs as it does line by line" (lines: u8, piec
   var text = sim.one_of([List<u8>(), byte_order_mark.list()])
   for n in 0..lines % 20 {
     padding = " ".repeat(sim.one_of([0, 0, 0, Sim.below(3 * overhang_bytes)]))
-    text.extend(if Sim.below(30) == 0 { "1 2" } else { sim.one_of(["", "{n} -2 {padding}3 4"]) })
+    sounding = "{n} -2 {padding}3 4"
+    good = ["", sounding, sounding, "#{sounding}", "{padding}# a note"]
+    text.extend(if Sim.below(30) == 0 { "1 2" } else { sim.one_of(good) })
     text.extend(sim.one_of(["\n", "\r\n"]))
   }
 
-  text.extend(sim.one_of(["", "", "7 8 9", "7 8", " ", "\r"]))
+  text.extend(sim.one_of(["", "", "7 8 9", "7 8", " ", "\r", "#"]))
   expect_plain_outcome(text, 1 + Int(piece_size))
 }
 
@@ -93,7 +97,7 @@ test "a byte-order mark is only dropped at the start" {
 
 test "a line is called too long just when it is, ended or not, wherever the text is cut" {
   size = xyz.max_line_bytes + each(-1, 0, 1, 200_000)
-  text = concat(["1 2 3\n", "4 5 6".pad_start(size), each("", "\n7 8 9\n")])
+  text = concat(["1 2 3\n", each("4 5 6", "#").pad_start(size), each("", "\n7 8 9\n")])
   expect_plain_outcome(text, each(1000, xyz.max_line_bytes + 6, piece_bytes))
   expect (outcome_of(plain_pack) == :refused(BadLine { number: 2, mistake: :too_long }))
     == (size > 65_536)

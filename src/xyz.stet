@@ -1,4 +1,5 @@
 // Points as text, one on each line: x, y, z and an optional value, with blanks or commas between.
+// A text may also have comments, which begin with `#`.
 import ./frame { Extent, Sounding }
 import ./number { Places, Steps }
 import ./point { record_bytes }
@@ -29,6 +30,19 @@ inline fn Fields.add(edit self, take field: [u8]) fails Mistake {
   if @count == @texts.size { fail :field_count }
   @texts[@count] = field
   @count += 1
+}
+
+pub type Line = sounding(Sounding) | blank | comment
+
+// Only a line that isn't a point is tried as anything else, so points don't pay for that.
+pub inline fn classify(line: [u8], places: Places?) -> Line fails Mistake {
+  found = parse(line, places) catch mistake {
+    if mistake == :too_long { fail mistake }
+    if line.trim_start().starts_with("#") { return :comment }
+    fail mistake
+  }
+
+  if found is some(sounding) { :sounding(sounding) } else { :blank }
 }
 
 // Returns none for a blank line. With no `places`, coordinates are plain 32-bit numbers.
@@ -122,12 +136,12 @@ fn parse_ended_lines(
 inline fn Parsed.add_plainly(edit self, lines: [u8], places: Places?, edit records: [u8]) {
   for line in (lines.strip_suffix("\n") else lines).split('\n') {
     @lines += 1
-    found = parse(line, places) catch mistake {
+    kind = classify(line, places) catch mistake {
       @mistake = mistake
       return
     }
 
-    sounding = found else continue
+    :sounding(sounding) = kind else continue
     if places is not none {
       @extent = @extent.union(Extent.of(sounding.position))
       if not @extent.fits() {

@@ -34,6 +34,18 @@ test "with decimals, a coordinate is an exact number of steps, and a value is as
   expect parse("1.0 2 3") fails :coordinate
 }
 
+test "a comment begins with #, after any blanks, whatever follows" {
+  blanks = each("", " ", "\t \r\u{c}")
+  rest = each("", " Dive 12, UTM zone 33N", "1 2 3", " 1,2,3,4\r", "#", "81°N\u{0}")
+  expect classify("{blanks}#{rest}", each(none, Places(2))) == :comment
+}
+
+test "a # later in a line starts no comment" {
+  expect classify("1 2 3 # wreck", none) fails :field_count
+  expect classify(each("1 2 3 #", "1 2 3 4#", "1,2,3,#"), none) fails :value
+  expect classify(",# 1", none) fails :empty_field
+}
+
 test "coordinates may be 4294967295 steps apart, on any axis and wherever they lie" {
   (axis, start, sign) = (each(0..3), each(0, -999_000_000_000_000, 6_123_456_780), each(1, -1))
   var text = "", records = List<u8>()
@@ -56,6 +68,7 @@ fn plain_parse_lines(text: [u8], places: Places?) -> (Parsed, List<u8>) {
       break
     }
 
+    if line.words().first() is some(word) and word[0] == '#' { continue }
     found = parse(line, places) catch e {
       mistake = e
       break
@@ -92,7 +105,7 @@ const odd_words = [
   "-123456789", "2147483647", "2147483648", "-2147483648", "-2147483649", "4294967295",
   "4294967296", "4299999999", "4300000000", "-4294967295", "00000000001", "-00000000001",
   "1000000000001", "+", "+-1", "0000000000000001", "00000000000000001", "9999999999999999",
-  "18446744073709551617",
+  "18446744073709551617", "#", "#1", "1#",
 ]
 
 test "an odd word in any field is judged as the plain parser does" {
