@@ -159,13 +159,27 @@ fn refusal_of(bytes: [u8]) -> Problem? {
 
 // This asks pack what a text is, so it would notice if pack began to take other bytes.
 test "no text that pack accepts is built into points" with Stdin = FakeStdin.new("") {
-  line = each("12 -3  45 +678\r\n", "\u{feff}12 -3  45 6\r\n", "# a note\n1 -2 3\n")
+  line = each(
+    "12 -3  45 +678\r\n",
+    "\u{feff}12 -3  45 6\r\n",
+    "# a note\n1 -2 3\n",
+    "x,y,z,v\n1,-2,34\n",
+  )
   at = each(0..point.record_bytes)
   for byte in 0..256 {
     var text = copy line.bytes
     text[at] = u8(byte)
     io.save("text", text)
-    pack.pack(["text"], "/dev/null") catch pack.BadLine(_) { continue }
+    pack.pack(["text"], "/dev/null") catch e {
+      match e {
+        pack.BadLine(_) => {}
+        pack.MayBePoints(_) => expect refusal_of(text) is none
+        else => fail e
+      }
+
+      continue
+    }
+
     expect refusal_of(text) == :looks_like_text
   }
 }

@@ -20,14 +20,61 @@ test "a comment is skipped anywhere, even if it has a sounding" with scenarios {
   })
 }
 
+test "each text has its own heading, and packs as it would with only its soundings" with scenarios {
+  on_machine(() => {
+    soundings = [
+      "512251.09,6123490.21,-81.32,1970\r\n",
+      "512251.94,6123489.88,-81.3,2673\r\n",
+      "512252.82 6123489.58 -81.34 2462\n",
+      "512260,6123500.05,-80.5\n",
+    ]
+
+    write_file(
+      "a.csv",
+      "\u{feff}# Dive 12, UTM zone 33N\r\n\r\nEasting,Northing,Depth,Intensity\r\n{soundings[0]}"
+        + "#512251.5,6123490,-12.5,9\r\n{soundings[1]}",
+    )
+    piped = "\u{feff}y x depth (m)\n \t# turn at 14:05\n{soundings[2]}#\n"
+    write_file("c.csv", "{soundings[3]}# 1 sounding\n")
+    expect run_command("pack --decimals 2 a.csv - c.csv points", input: piped) == CommandResult {}
+    expect run_command("build points ordered") == CommandResult {}
+    expect run_command("read ordered --text") == CommandResult {
+      stdout: "512251.09 6123490.21 -81.32 1970\n512260.00 6123500.05 -80.50 0\n"
+        + "512252.82 6123489.58 -81.34 2462\n512251.94 6123489.88 -81.30 2673\n",
+    }
+
+    expect run_command("pack --decimals 2 - trimmed", input: soundings.join("")) == CommandResult {}
+    expect read_file_bytes("points") == read_file_bytes("trimmed")
+  })
+}
+
+test "a text with only a comment and a heading packs no points" with scenarios {
+  on_machine(() => {
+    write_file("empty.xyz", "# no soundings on this line\nx y z\n")
+    expect run_command("pack empty.xyz - points", input: "7 8 -90\n") == CommandResult {}
+    expect read_file_bytes("points") == records_of([Point { x: 7, y: 8, z: -90 }])
+  })
+}
+
+const not_whole = "a coordinate has to be a whole number from -2147483648 to 2147483647"
+const unended = "it has no line feed, so the text may have been cut short"
+
+test "column names further down are wrong" with scenarios {
+  on_machine(() => {
+    write_file("a.csv", "x,y,z\n1,2,-80\n")
+    write_file("b.csv", "# second line of the dive\n\nx,y,z\n3,4,-81\nx,y,z\n5,6,-82\n")
+    expect run_command("pack a.csv b.csv {each("points", "/dev/null")}")
+      == failure("b.csv: line 5: {not_whole}")
+  })
+}
+
 test "a wrong line is named by a number that counts those that were skipped" with scenarios {
   on_machine(() => {
     (text, message) = each(
-      (
-        "# depth in mm\n1O0 200 -80000\n101 200 -80003\n",
-        "line 2: a coordinate has to be a whole number from -2147483648 to 2147483647",
-      ),
-      ("1 2 3\n# end of li", "line 2: it has no line feed, so the text may have been cut short"),
+      ("# depth in mm\n1O0 200 -80000\n101 200 -80003\n", "line 2: {not_whole}"),
+      ("x y z\n1 2 3 # wreck\n", "line 2: expected x, y, z and an optional value"),
+      ("x y z\n1 2 3\n# end of li", "line 3: {unended}"),
+      ("# Dive 12\nx y z", "line 2: {unended}"),
     )
 
     write_file("text", text)
@@ -47,10 +94,12 @@ fn save_padded(name: Str, start: [u8], rest: [u8]) -> List<u8> {
   text
 }
 
+type Place = heading | first | last
+
 test "an export isn't built or replaced, whatever bytes it has in a line that's skipped"
     with scenarios {
   on_machine(() => {
-    note = each("# 81°N".bytes.list(), ['#', 0xb0], ['#', 0, 0xff])
+    note = each("# °N".bytes.list(), ['#', 0xb0], ['#', 0, 0xff])
     (options, soundings) = each(
       ("", "-2147483648 2 3\n2147483647 5 6\n"),
       ("--decimals 0", "999999999999,2,3\n"),
@@ -58,10 +107,10 @@ test "an export isn't built or replaced, whatever bytes it has in a line that's 
       ("--decimals 6", "1.5 2 3\n1.000001 2 3\n"),
     )
 
-    text = if each(true, false) {
-      save_padded("text", note, "\n{soundings}")
-    } else {
-      save_padded("text", concat([soundings, note]), "\n")
+    text = match each(Place.all) {
+      :heading => save_padded("text", note[1..], "\n{soundings}")
+      :first => save_padded("text", note, "\n{soundings}")
+      :last => save_padded("text", concat([soundings, note]), "\n")
     }
 
     expect run_command("pack {options} text points") == CommandResult {}
@@ -71,11 +120,24 @@ test "an export isn't built or replaced, whatever bytes it has in a line that's 
   })
 }
 
-test "points that only begin and end as an export does are still built and replaced"
+test "points that could be comments and a heading are still built and replaced, and aren't packed"
     with scenarios {
   on_machine(() => {
-    write_file("points", records_of([Point { x: 35, y: 10, z: -80, value: 0x0a00_0000 }]))
+    (x, y, z) = each((1, 2, 3), (35, 10, -80), (-1, -2, -3), (0x23bf_bbef, 49, 50))
+    points = records_of([Point { x: i32(x), y: i32(y), z: i32(z), value: 0x0a01_0101 }])
+    write_file("points", points)
     expect run_command("build points ordered") == CommandResult {}
+    expect run_command("pack - points {each("more", "/dev/null")}", input: "1 2 3\n")
+      == failure("points: it looks like points, and not a text")
     expect run_command("pack - points", input: "1 2 3\n") == CommandResult {}
+  })
+}
+
+test "any other text with no soundings is packed, and isn't built or replaced" with scenarios {
+  on_machine(() => {
+    write_file("text", each("# none at 81°N\n", "Ost Nord Höhe \n", "# \u{0}\n"))
+    expect run_command("pack text {each("points", "/dev/null")}") == CommandResult {}
+    expect run_command("build text ordered") == failure("text: {needs_pack}")
+    expect run_command("pack - text", input: "1 2 3\n") == failure("text: {keeps_text}")
   })
 }

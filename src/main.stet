@@ -73,6 +73,7 @@ fn run_pack(texts: [cli.FileOrDash], points: cli.File, options: PackOptions) -> 
         "{texts[first.text]}: its first point would be taken for the mark of a file with decimals,"
           + " so put another first"
       )
+      pack.MayBePoints(odd) => report("{texts[odd.text]}: it looks like points, and not a text")
       pack.BadLine(bad) => report("{texts[bad.text]}: line {bad.number}: {bad.mistake.message}")
       io.Error(failure) => report(failure.unquoted())
     }

@@ -7,7 +7,7 @@ import ./number { Places, max_places }
 import ./output { Output }
 import ./point { record_bytes }
 import ./relay { Page }
-import ./xyz { Mistake, Parsed, byte_order_mark }
+import ./xyz { Earlier, Mistake, Parsed, byte_order_mark }
 
 // `text` is an index among the texts, and `number` counts from that text's first line.
 pub data BadLine { text: Size = 0, number: Size, mistake: Mistake }
@@ -20,6 +20,9 @@ pub data OutputIsText {}
 
 // The first point of a plain file would be taken for the mark of one with decimals.
 pub data StartsWithMark { text: Size }
+
+// This text has no soundings, and is also a plain file of points, as which `build` has to take it.
+pub data MayBePoints { text: Size }
 
 // A piece of a file is small enough to stay in one core's cache.
 const piece_bytes = 256 << 10
@@ -128,11 +131,19 @@ pub fn would_take(file: io.File) -> Bool {
   false
 }
 
+// What one text has had so far.
+data Seen {
+  lines: Size = 0,
+  has_heading: Bool = false,
+  has_points: Bool = false,
+  has_binary: Bool = false,
+}
+
 // How far the texts have been read.
 data Tally {
   places: Places?,
   text: Size = 0,
-  lines: Size = 0,  // of the current text
+  seen: Seen = Seen {},  // in the current text
   points: Size = 0,
   extent: Extent = Extent {},
 }
@@ -142,17 +153,34 @@ fn Tally.add(edit self, parsed: Parsed, records: [u8]) {
     fail StartsWithMark { text: @text }
   }
 
-  @lines += parsed.lines
-  if parsed.mistake is some(mistake) { fail BadLine { text: @text, number: @lines, mistake } }
+  @seen = Seen {
+    lines: @seen.lines + parsed.lines,
+    has_heading: @seen.has_heading or parsed.has_heading,
+    has_points: @seen.has_points or parsed.points > 0,
+    has_binary: @seen.has_binary or parsed.has_binary,
+  }
+
+  if parsed.mistake is some(mistake) { fail BadLine { text: @text, number: @seen.lines, mistake } }
   @points += parsed.points
   @extent = @extent.union(parsed.extent)
+}
+
+fn Tally.earlier(self) -> Earlier {
+  Earlier { extent: @extent, has_begun: @seen.has_heading or @seen.has_points }
+}
+
+// A few records whose last byte is a line feed can pass for a heading or a comment.
+fn Tally.refuse_if_records(self, text_size: Size) {
+  if @seen.has_binary and not @seen.has_points and text_size % record_bytes == 0 {
+    fail MayBePoints { text: @text }
+  }
 }
 
 fn Tally.footer(self) -> Footer? {
   Footer { frame: Frame.around(@extent, try @places), count: @points }
 }
 
-fn Tally.end_text(edit self) { (@text, @lines) = (@text + 1, 0) }
+fn Tally.end_text(edit self) { (@text, @seen) = (@text + 1, Seen {}) }
 
 type Progress { packed: Output, tally: Tally }
 
@@ -190,19 +218,19 @@ fn pack_file(file: io.File, piece_size: Size, take progress: Progress) -> Progre
   }
 
   places = progress.tally.places
-  relay.run(
+  finished = relay.run(
     List.filled_by((size - start).ceil_div(piece_size), index => start + index * piece_size),
     progress,
     (from, edit text, edit records) => {
       piece = Piece { from, to: min(from + piece_size, size), is_first: from == start }
-      (piece, piece.parse(file, size, places, Extent {}, edit text, edit records))
+      (piece, piece.parse(file, size, places, Earlier {}, edit text, edit records))
     },
     (edit so_far, records, (piece, parsed)) => {
-      // A piece is parsed before the earlier ones' extent is known. So if the two don't fit
-      // together, it has to be parsed again to find the first line that's too far.
-      if not so_far.tally.extent.union(parsed.extent).fits() {
+      // A piece is parsed before the earlier ones are known. So if it's too far from them, or its
+      // heading comes too late, it has to be parsed again to find the first wrong line.
+      if not parsed.can_follow(so_far.tally.earlier()) {
         var text = Page {}, unused = Page {}
-        again = piece.parse(file, size, places, so_far.tally.extent, edit text, edit unused)
+        again = piece.parse(file, size, places, so_far.tally.earlier(), edit text, edit unused)
         so_far.tally.add(again, [])
         fail file.error(:changed)
       }
@@ -211,6 +239,9 @@ fn pack_file(file: io.File, piece_size: Size, take progress: Progress) -> Progre
       so_far.packed.add(records)
     },
   )
+
+  finished.tally.refuse_if_records(size)
+  finished
 }
 
 // A range of a file. It owns the line after each of its line feeds, even past its own end.
@@ -221,7 +252,7 @@ fn Piece.parse(
   file: io.File,
   file_size: Size,
   places: Places?,
-  earlier: Extent,
+  earlier: Earlier,
   edit text: Page,
   edit records: Page,
 ) -> Parsed {
@@ -253,9 +284,9 @@ fn pack_stream(take reader: io.Reader, edit tally: Tally, add: fn([u8]) fails io
   var records = List<u8>()
   loop {
     size = fill_whole_lines(edit reader)
-    if size == 0 { return }
+    if size == 0 { return tally.refuse_if_records(reader.position()) }
 
-    parsed = xyz.parse_lines(reader.buffered()[..size], tally.places, tally.extent, edit records)
+    parsed = xyz.parse_lines(reader.buffered()[..size], tally.places, tally.earlier(), edit records)
     packed = records[..parsed.points * record_bytes]
     tally.add(parsed, packed)
     add(packed)

@@ -9,6 +9,7 @@ with Fs, Disk, FileInfo, FileControl = FakeDisk.new(), Stdin = FakeStdin.new("")
 fn plain_pack() {
   text = io.read("text")
   lines = (text.strip_prefix(byte_order_mark) else text).split('\n').list()
+  var others = 0
   io.save_with(
     "points",
     add => for index, line in lines {
@@ -18,7 +19,10 @@ fn plain_pack() {
       }
 
       if line.size > 65_536 { fail BadLine { number, mistake: :too_long } }
-      if line.words().first() is some(word) and word[0] == '#' { continue }
+      word = line.words().first() else continue
+      if word[0] == '#' { continue }
+      others += 1
+      if others == 1 and line.all(byte => byte is not '0'..='9') { continue }
       found = xyz.parse(line) catch mistake { fail BadLine { number, mistake } }
       if found is some(each) { add(each.wrapped().record()) }
     },
@@ -27,7 +31,7 @@ fn plain_pack() {
 
 type Outcome = packed(List<u8>) | refused(BadLine)
 
-fn outcome_of(work: fn() fails BadLine | StartsWithMark | io.Error) -> Outcome {
+fn outcome_of(work: fn() fails BadLine | MayBePoints | StartsWithMark | io.Error) -> Outcome {
   work() catch BadLine(bad) { return :refused(bad) }
   :packed(io.read("points"))
 }
@@ -89,6 +93,22 @@ test "wherever a text is cut, it packs as it does line by line" (lines: u8, piec
   expect_plain_outcome(text, 1 + Int(piece_size))
 }
 
+// A piece by itself can't tell whether its first line is the text's first.
+test "any four lines have a heading just where they do line by line, wherever the text is cut" {
+  arrangement = each(0..4.pow(4))
+  kinds = ["\n", "# 1 2 3\n", "x y z\n", "4 5 6\n"]
+  text = List.filled_by(4, at => kinds[(arrangement >> (2 * at)) % 4]).join("")
+  for piece_size in [1, 7, 13, 99] { expect_plain_outcome(text, piece_size) }
+}
+
+test "a text's heading may come after many pieces, and many reads of a pipe" {
+  notes = "# a note\n".repeat(piece_bytes / 4)
+  expect outcome_for("{notes}x y z\n{notes}1 2 3\n", piece_bytes)
+    == :packed(records_of([Point { x: 1, y: 2, z: 3 }]))
+  expect outcome_for("{each("x y z", "1 2 3")}\n{notes}x y z\n", piece_bytes)
+    == :refused(BadLine { number: piece_bytes / 4 + 2, mistake: :coordinate })
+}
+
 test "a byte-order mark is only dropped at the start" {
   expect_plain_outcome(byte_order_mark, 1)
   last = each("4 5 6", "4 5 6\n")
@@ -97,7 +117,8 @@ test "a byte-order mark is only dropped at the start" {
 
 test "a line is called too long just when it is, ended or not, wherever the text is cut" {
   size = xyz.max_line_bytes + each(-1, 0, 1, 200_000)
-  text = concat(["1 2 3\n", each("4 5 6", "#").pad_start(size), each("", "\n7 8 9\n")])
+  (first, second) = each(("1 2 3\n", "4 5 6"), ("1 2 3\n", "#"), ("# one\n", "x y z"))
+  text = concat([first, second.pad_start(size), each("", "\n7 8 9\n")])
   expect_plain_outcome(text, each(1000, xyz.max_line_bytes + 6, piece_bytes))
   expect (outcome_of(plain_pack) == :refused(BadLine { number: 2, mistake: :too_long }))
     == (size > 65_536)

@@ -1,5 +1,5 @@
 // Points as text, one on each line: x, y, z and an optional value, with blanks or commas between.
-// A text may also have comments, which begin with `#`.
+// A text may also have comments, which begin with `#`, and a heading before its points.
 import ./frame { Extent, Sounding }
 import ./number { Places, Steps }
 import ./point { record_bytes }
@@ -32,13 +32,14 @@ inline fn Fields.add(edit self, take field: [u8]) fails Mistake {
   @count += 1
 }
 
-pub type Line = sounding(Sounding) | blank | comment
+pub type Line = sounding(Sounding) | blank | comment | heading
 
 // Only a line that isn't a point is tried as anything else, so points don't pay for that.
-pub inline fn classify(line: [u8], places: Places?) -> Line fails Mistake {
+pub inline fn classify(line: [u8], places: Places?, has_begun: Bool) -> Line fails Mistake {
   found = parse(line, places) catch mistake {
     if mistake == :too_long { fail mistake }
     if line.trim_start().starts_with("#") { return :comment }
+    if not has_begun and not line.any(byte => byte.is_digit()) { return :heading }
     fail mistake
   }
 
@@ -81,23 +82,38 @@ fn plain_coordinate(field: [u8]) -> i32? { i32.of(try field.to_int()) }
 
 fn value(field: [u8]) -> u32? { u32.of(try field.to_int()) }
 
+// What the lines before some others leave behind. A text has begun once it has a heading or a
+// point.
+pub data Earlier { extent: Extent = Extent {}, has_begun: Bool = false }
+
 // How far `parse_lines` got. If there's a mistake, it's in the last of the lines. The extent is
 // only kept for decimals. It includes a point that's too far from the others.
 pub data Parsed {
   lines: Size = 0,
   points: Size = 0,
+  has_heading: Bool = false,
+  has_binary: Bool = false,  // a byte 0 or 255, which nearly every record has
   extent: Extent = Extent {},
   mistake: Mistake? = none,
 }
 
-// Writes the lines' records over the start of `records`, which grows if need be. `earlier` is the
-// extent of the points before these.
-pub fn parse_lines(text: [u8], places: Places?, earlier: Extent, edit records: List<u8>) -> Parsed {
+// Whether lines that were parsed by themselves can come after these others.
+pub fn Parsed.can_follow(self, earlier: Earlier) -> Bool {
+  earlier.extent.union(@extent).fits() and not (earlier.has_begun and @has_heading)
+}
+
+// Writes the lines' records over the start of `records`, which grows if need be.
+pub fn parse_lines(
+  text: [u8],
+  places: Places?,
+  earlier: Earlier,
+  edit records: List<u8>,
+) -> Parsed {
   // A text that stops inside a line never passes for whole.
   claim if result.mistake is none { text.is_empty() or text[text.size - 1] == '\n' }
 
   // Nor do points that are too far apart.
-  claim if result.mistake is none and earlier.fits() { result.extent.fits() }
+  claim if result.mistake is none and earlier.extent.fits() { result.extent.fits() }
 
   ended = if text.find_last('\n') is some(at) { at + 1 } else { 0 }
   var parsed = parse_ended_lines(text[..ended], places, earlier, edit records)
@@ -112,10 +128,10 @@ pub fn parse_lines(text: [u8], places: Places?, earlier: Extent, edit records: L
 fn parse_ended_lines(
   text: [u8],
   places: Places?,
-  earlier: Extent,
+  earlier: Earlier,
   edit records: List<u8>,
 ) -> Parsed {
-  var parsed = Parsed { extent: earlier }, scanner = Scanner.new(), at: Size = 0
+  var parsed = Parsed { extent: earlier.extent }, scanner = Scanner.new(), at: Size = 0
   while at < text.size and parsed.mistake is none {
     records.grow_to((parsed.points + scanning.max_points) * record_bytes, 0)
     batch = scanner.scan(text, at, places, edit records[parsed.points * record_bytes..])
@@ -124,7 +140,7 @@ fn parse_ended_lines(
       parsed.lines += batch.lines
       parsed.points += batch.points
     } else {
-      parsed.add_plainly(text[at..batch.end], places, edit records)
+      parsed.add_plainly(text[at..batch.end], places, earlier.has_begun, edit records)
     }
 
     at = batch.end
@@ -133,15 +149,26 @@ fn parse_ended_lines(
   parsed
 }
 
-inline fn Parsed.add_plainly(edit self, lines: [u8], places: Places?, edit records: [u8]) {
+inline fn Parsed.add_plainly(
+  edit self,
+  lines: [u8],
+  places: Places?,
+  had_begun: Bool,
+  edit records: [u8],
+) {
   for line in (lines.strip_suffix("\n") else lines).split('\n') {
     @lines += 1
-    kind = classify(line, places) catch mistake {
+    kind = classify(line, places, had_begun or @has_heading or @points > 0) catch mistake {
       @mistake = mistake
       return
     }
 
-    :sounding(sounding) = kind else continue
+    :sounding(sounding) = kind else {
+      if kind is :heading { @has_heading = true }
+      if line.has(0) or line.has(255) { @has_binary = true }
+      continue
+    }
+
     if places is not none {
       @extent = @extent.union(Extent.of(sounding.position))
       if not @extent.fits() {

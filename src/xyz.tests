@@ -37,13 +37,36 @@ test "with decimals, a coordinate is an exact number of steps, and a value is as
 test "a comment begins with #, after any blanks, whatever follows" {
   blanks = each("", " ", "\t \r\u{c}")
   rest = each("", " Dive 12, UTM zone 33N", "1 2 3", " 1,2,3,4\r", "#", "81°N\u{0}")
-  expect classify("{blanks}#{rest}", each(none, Places(2))) == :comment
+  expect classify("{blanks}#{rest}", each(none, Places(2)), each(true, false)) == :comment
 }
 
 test "a # later in a line starts no comment" {
-  expect classify("1 2 3 # wreck", none) fails :field_count
-  expect classify(each("1 2 3 #", "1 2 3 4#", "1,2,3,#"), none) fails :value
-  expect classify(",# 1", none) fails :empty_field
+  expect classify("1 2 3 # wreck", none, false) fails :field_count
+  expect classify(each("1 2 3 #", "1 2 3 4#", "1,2,3,#"), none, false) fails :value
+  expect classify(",# 1", none, false) fails :empty_field
+}
+
+fn mistake_in(later_line: [u8]) -> Mistake? {
+  _ = classify(later_line, none, true) catch mistake { return mistake }
+  none
+}
+
+test "a line with no digit is a heading, but only before the text has begun" {
+  (line, mistake) = each(
+    ("Easting,Northing,Depth,Intensity\r", Mistake.coordinate),
+    ("y x depth (m) # names", :field_count),
+    (",,", :empty_field),
+    ("Höhe m² /:", :coordinate),
+  )
+
+  expect classify(line, none, false) == :heading
+  expect mistake_in(line) == mistake
+}
+
+test "a line with any digit is never a heading, and nor is a blank one" {
+  expect classify("x,y,z{each(0..=9)}", none, false) fails :coordinate
+  expect classify("1 2 3", none, false) == :sounding(Sounding { position: [1, 2, 3] })
+  expect classify(each("", " \t\r\u{c}"), none, false) == :blank
 }
 
 test "coordinates may be 4294967295 steps apart, on any axis and wherever they lie" {
@@ -54,13 +77,14 @@ test "coordinates may be 4294967295 steps apart, on any axis and wherever they l
     text.add("{fields.map(steps => number.text_of(steps, 3)).join(" ")}\n")
   }
 
-  parsed = parse_lines(text, 3, Extent {}, edit records)
+  parsed = parse_lines(text, 3, Earlier {}, edit records)
   expect (parsed.lines, parsed.points, parsed.mistake) == (4, 3, :too_far_apart)
 }
 
 fn plain_parse_lines(text: [u8], places: Places?) -> (Parsed, List<u8>) {
   feeds = text.count(byte => byte == '\n')
   var points = List<Point>(), lines = 0, extent = Extent {}, mistake: Mistake? = none
+  var others = 0, has_heading = false, has_binary = false
   for line in text.lines() {
     lines += 1
     if lines > feeds {
@@ -68,7 +92,15 @@ fn plain_parse_lines(text: [u8], places: Places?) -> (Parsed, List<u8>) {
       break
     }
 
-    if line.words().first() is some(word) and word[0] == '#' { continue }
+    word = line.words().first() else continue
+    is_comment = word[0] == '#'
+    if not is_comment { others += 1 }
+    if is_comment or (others == 1 and line.all(byte => byte is not '0'..='9')) {
+      has_heading = has_heading or not is_comment
+      has_binary = has_binary or line.any(byte => byte is 0 | 255)
+      continue
+    }
+
     found = parse(line, places) catch e {
       mistake = e
       break
@@ -84,7 +116,10 @@ fn plain_parse_lines(text: [u8], places: Places?) -> (Parsed, List<u8>) {
     points.push(sounding.wrapped())
   }
 
-  (Parsed { lines, points: points.size, extent, mistake }, records_of(points))
+  (
+    Parsed { lines, points: points.size, has_heading, has_binary, extent, mistake },
+    records_of(points),
+  )
 }
 
 // The lines around the text keep it away from the ends, where every line is parsed in the plain
@@ -94,7 +129,7 @@ fn expect_plain_result(text: [u8], places: Places? = none) {
   among_commas = concat(["1,2,3\n".repeat(4), text, "\n", "1,2,3\n".repeat(15)])
   for whole in [copy text, concat([text, "\n"]), surrounded, among_commas] {
     var records = List<u8>()
-    parsed = parse_lines(whole, places, Extent {}, edit records)
+    parsed = parse_lines(whole, places, Earlier {}, edit records)
     records.truncate(parsed.points * record_bytes)
     expect (parsed, records) == plain_parse_lines(whole, places)
   }
