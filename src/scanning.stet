@@ -82,8 +82,8 @@ pub fn Scanner.scan(
   Batch { ..batch, is_usual }
 }
 
-// Stops at a line that's long, near the text's end, or has the wrong words or commas. A slot has
-// n bytes, and only a wide one is for a number that may have a point.
+// Stops at a line that's long, near the text's end, or has a `#` or the wrong words or commas. A
+// slot has n bytes, and only a wide one is for a number that may have a point.
 simd fn fill_slots<n>(text: [u8], start: Size, has_commas: Bool, edit slots: [u8]) -> Batch {
   require start >= slot_bytes, slots.size >= max_points * slots_per_point * n
 
@@ -103,6 +103,10 @@ simd fn fill_slots<n>(text: [u8], start: Size, has_commas: Bool, edit slots: [u8
     }
 
     in_line = feeds ^ (feeds - 1)
+
+    // A comment would make the whole batch unusual.
+    if masks.bitmask_x64(lane => window[slot_bytes + lane] == '#') & in_line != 0 { break }
+
     var words = masks.bitmask_x64(lane => window[slot_bytes + lane] > ' ') & in_line
     if has_commas {
       commas = masks.bitmask_x64(lane => window[slot_bytes + lane] == ',') & in_line

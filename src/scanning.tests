@@ -2,8 +2,8 @@
 import ./helpers { records_of, text_of }
 import ./point { Point }
 
-fn expect_usual(lines: [u8], points: [Point], places: Places? = none) {
-  text = concat(["\n".repeat(slot_bytes), lines, " ".repeat(window_bytes + slot_bytes)])
+fn expect_usual(lines: [u8], points: [Point], places: Places? = none, next: Str = "") {
+  text = concat(["\n".repeat(slot_bytes), lines, next, " ".repeat(window_bytes + slot_bytes)])
   var records = [u8(0); max_points * record_bytes], scanner = Scanner.new()
   batch = scanner.scan(text, slot_bytes, places, edit records)
   expect batch.is_usual and batch.end == slot_bytes + lines.size
@@ -21,6 +21,11 @@ test "so are tabs, plus signs, missing values, blank lines and Windows's line en
 
 test "so are commas, with or without blanks" {
   expect_usual("1,-2 , +3,4\r\n", [Point { x: 1, y: -2, z: 3, value: 4 }])
+}
+
+test "so are the lines before a comment, even one that's shaped like a point" {
+  next = each("#4 5 6\n", " # turn at 14:05\n")
+  expect_usual("1 2 3\n", [Point { x: 1, y: 2, z: 3 }], each(none, Places(0)), next)
 }
 
 test "so are decimals, with any number of places, and zeros after those" {
