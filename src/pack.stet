@@ -111,6 +111,11 @@ fn refuse_if_text(path: Path) {
 // Whether a file that isn't empty can be packed, with some number of places. A line that's skipped
 // can hold any bytes, so `guess.is_text` doesn't find all of those.
 pub fn would_take(file: io.File) -> Bool {
+  // A file that can't be read is never taken for one that can't be packed.
+  claim if succeeds {
+    io.Reader.fill never failed _ and io.File.read_exact never failed _
+  }
+
   size = file.size()
   if size == 0 or file.read_exact(size - 1, 1) != "\n".bytes { return false }
 

@@ -32,10 +32,73 @@ inline fn Fields.add(edit self, take field: [u8]) fails Mistake {
   @count += 1
 }
 
+inline fn Fields.of(line: [u8]) -> Fields fails Mistake {
+  claim never (fails :too_long)
+  claim if succeeds { (result.count == 0) == is_blank(line) }
+  claim if succeeds and result.count > 0 { line.trim_start().starts_with(result.texts[0]) }
+
+  var fields = Fields {}
+  if line.has(',') {
+    for field in line.split(',') {
+      invariant if fields.count == 0 {
+        _rest.remaining() == line.parts(',')
+      } else {
+        line.trim_start().starts_with(fields.texts[0])
+      }
+
+      fields.add(field.trim())
+    }
+  } else {
+    for word in line.words() {
+      invariant if fields.count == 0 {
+        _rest.remaining() == line.word_list()
+      } else {
+        not is_blank(line) and line.trim_start().starts_with(fields.texts[0])
+      }
+
+      fields.add(word)
+    }
+  }
+
+  fields
+}
+
 pub type Line = sounding(Sounding) | blank | comment | heading
+
+spec fn starts_with_number(bytes: [u8]) -> Bool {
+  first = if bytes.size > 0 and bytes[0] is '-' | '+' { 1 } else { 0 }
+  first < bytes.size and '0' <= bytes[first] <= '9'
+}
+
+spec fn has_digit(line: [u8]) -> Bool {
+  any byte in line { '0' <= byte <= '9' }
+}
+
+spec fn is_blank(bytes: [u8]) -> Bool {
+  every byte in bytes { byte is ' ' | '\t' | '\n' | '\r' | '\u{c}' }
+}
+
+spec fn is_comment(line: [u8]) -> Bool {
+  any at in 0..line.size { line[at] == '#' and is_blank(line[..at]) }
+}
 
 // Only a line that isn't a point is tried as anything else, so points don't pay for that.
 pub inline fn classify(line: [u8], places: Places?, has_begun: Bool) -> Line fails Mistake {
+  // A point is never skipped or changed.
+  claim if parse(line, places) succeeds and parse(line, places) is some(point) {
+    succeeds and result == :sounding(point)
+  }
+
+  // No point comes from a comment, or from a line that could be a heading.
+  claim if succeeds and result is :sounding(_) { has_digit(line) and not is_comment(line) }
+
+  // Just the lines that the rules name are skipped.
+  claim (succeeds and result is :comment) == (line.size <= 65_536 and is_comment(line))
+  claim (succeeds and result is :blank) == (line.size <= 65_536 and is_blank(line))
+  claim (succeeds and result is :heading)
+    == (line.size <= 65_536
+      and not (has_begun or has_digit(line) or is_blank(line) or is_comment(line)))
+
   found = parse(line, places) catch mistake {
     if mistake == :too_long { fail mistake }
     if line.trim_start().starts_with("#") { return :comment }
@@ -48,15 +111,13 @@ pub inline fn classify(line: [u8], places: Places?, has_begun: Bool) -> Line fai
 
 // Returns none for a blank line. With no `places`, coordinates are plain 32-bit numbers.
 pub inline fn parse(line: [u8], places: Places? = none) -> Sounding? fails Mistake {
+  claim (fails :too_long) == (line.size > 65_536)
+  claim if succeeds { (result is none) == is_blank(line) }
+  claim if succeeds and result is not none { starts_with_number(line.trim_start()) }
+
   if line.size > max_line_bytes { fail :too_long }
 
-  var fields = Fields {}
-  if line.has(',') {
-    for field in line.split(',') { fields.add(field.trim()) }
-  } else {
-    for word in line.words() { fields.add(word) }
-  }
-
+  fields = Fields.of(line)
   if fields.count == 0 { return none }
   if fields.count < 3 { fail :field_count }
   [x, y, z, last] = fields.texts
@@ -71,6 +132,8 @@ inline fn coordinate(field: [u8], places: Places?) -> Steps fails Mistake {
   claim if succeeds and places is some(kept) {
     number.spells(field, result * number.steps_per_unit(number.max_places - kept))
   }
+
+  claim if succeeds { starts_with_number(field) }
 
   kept = places else return Int(plain_coordinate(field) else fail :coordinate)
   (below, above) = (number.parse(field) else fail :decimal).steps_around(kept)
@@ -114,6 +177,9 @@ pub fn parse_lines(
 
   // Nor do points that are too far apart.
   claim if result.mistake is none and earlier.extent.fits() { result.extent.fits() }
+
+  // No heading is skipped in a text that has begun.
+  claim if earlier.has_begun { not result.has_heading }
 
   ended = if text.find_last('\n') is some(at) { at + 1 } else { 0 }
   var parsed = parse_ended_lines(text[..ended], places, earlier, edit records)
