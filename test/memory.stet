@@ -125,7 +125,7 @@ fn save_text(start: Str, repeated: Str) {
 // Whatever fills an endless line, and wherever it starts, it's refused without being loaded.
 // Good lines with decimals take no more.
 fn check_pack(program: system.Setting) {
-  for filler in ["1 2 3\r", "\u{0}", " ", "0"] {
+  for filler in ["1 2 3\r", "\u{0}", " ", "0", "#"] {
     for good_lines in [0, 100_000] {
       save_text("1 2 3\n".repeat(good_lines), filler)
       label = "an endless line of byte {filler.bytes[filler.size - 1]} after {good_lines}"

@@ -92,7 +92,8 @@ echo >> cut
 cmp cut text
 
 # README.md's export goes from start to end, and takes a second dive through a pipe.
-printf '512251.09,6123490.21,-81.32,1970\r\n512251.94,6123489.88,-81.3,2673\r\n' > line1.csv
+printf '# Dive 12, UTM zone 33N\r\nEasting,Northing,Depth,Intensity\r\n' > line1.csv
+printf '512251.09,6123490.21,-81.32,1970\r\n512251.94,6123489.88,-81.3,2673\r\n' >> line1.csv
 printf '512252.82,6123489.58,-81.34,2462\r\n' > line2.csv
 expect_exit 0 "$PROGRAM" pack --decimals 2 line1.csv dive.points
 expect_exit 0 "$PROGRAM" build dive.points dive.ordered
@@ -123,6 +124,22 @@ LC_ALL=C sort out | cmp - given
 "$PROGRAM" read export.ordered > whole.points
 expect_exit 0 "$PROGRAM" build whole.points whole.ordered
 cmp export.ordered whole.ordered
+
+# With a heading and comments, in Latin-1, they pack the same, and are still known for a text.
+{
+  printf '# 81\260N\nOst,Nord,H\366he\n'
+  awk 'NR % 37 == 0 { print " #" $0 } { print }' export
+} > noted
+cp noted kept
+for command in '"$PROGRAM" pack noted' '< noted "$PROGRAM" pack -' 'cat noted | "$PROGRAM" pack -'; do
+  expect_exit 0 sh -c "$command noted.points --decimals 3"
+  cmp export.points noted.points
+done
+expect_exit 1 "$PROGRAM" build noted wrong
+expect_text err 'looks like text'
+expect_exit 1 "$PROGRAM" pack --decimals 3 export noted
+expect_text err 'noted: it looks like text'
+cmp noted kept
 
 echo 1 2 >> text
 expect_exit 1 "$PROGRAM" pack text from-file
