@@ -48,3 +48,48 @@ warning. The worst is first.
 5. **Other wrong files are built into false points** if their size is a multiple of 16. I saw it with a
    text in UTF-16, the first 160 bytes of an ordered file, and the text `# Mont\xff 1234567\n`, which
    is NOTES.md's open question.
+
+## 2027-01-08, of d05586f
+**No bug found.** This review looked where the one above didn't, and its gaps still stand.
+
+### What I tried
+- The release build, and one with `--no-avx512`, which is what most laptops will run. They agreed with
+  my own model on 30,000 texts, half of them wrong. With the plain build they also agreed on 1,970
+  builds, using 1 to 64 cores and 16M to 100G, and kept within that memory.
+- Counts past 2^32: a pile of 4,294,968,296 repeats (69 GB, built in 146 s and 20M, and
+  read back), and a wrong line whose number is 4,294,967,301.
+- 1,589 failed, interrupted or short system calls, one to a run, in the built `pack`, `build` and
+  `read`, including each sync in the background. Every run gave the right answer or reported a
+  failure. A failure left the earlier output as it was, apart from rule 6's exception.
+- Ctrl-C once and twice throughout a build, and during a sync that took 70 s. None left a file behind.
+  Also stopping and continuing, and limits on a file's size and on open files.
+- Standard input and output that were closed, nonblocking, slow or sockets, and input from a terminal,
+  including one that hung up. Also a deleted current folder, and extreme values for the options.
+- The program as it was before the tuning, before decimals and before comments. On one cloud of
+  200,000 plain points, each wrote the same bytes as today's.
+
+### Gaps for the owner to decide
+As above, none breaks a rule as README.md gives it. The worst is first.
+
+6. **An empty field between tabs shifts the columns, and makes a false sounding.** Here a beam has no
+   depth, so its echo strength is stored as one, with exit code 0 and no warning:
+
+       printf 'x\ty\tz\techo\n512251.94\t6123489.88\t\t2673\n' > line.tsv
+       coarse pack --decimals 2 line.tsv p && coarse build p o && coarse read o --text
+       # 512251.94 6123489.88 2673.00 0
+
+   With commas, the same line is refused with `a field is empty`. Tabs are only blanks, and rule 12
+   keeps this line a point. Should a line of three numbers with two tabs in a row be refused?
+7. **A plain file of points that's cut at a disk block is built as if it were whole,** since a block is
+   a multiple of 16 bytes. Pack 1,000 points without `--decimals`, and keep the first 4,096 bytes.
+   `build` gives 256 points and exits with 0. Rule 7 says that an incomplete file is reported, and
+   README.md only excepts this by implication. Packing with `--decimals 0` avoids it.
+8. **`build` replaces another dive's points if the output's name is forgotten.** With two such files,
+   `coarse build dive?.points` exits with 0, and the second one's points are gone. This is like gap 3,
+   but a file with decimals could be known by its mark.
+9. **A repeated range drops the earlier one.** `read o -x 1:2 -x 5:6` prints only 5:6 and exits with 0,
+   so someone who wanted both strips sees nothing in the first.
+10. **A damaged first dive still replaces the joined points.** In README.md's way to add a dive, `read`
+    stops at a damaged block after a whole line, so `pack` saves what came and exits with 0. I got 474
+    of 1,000 points. `read` does report it, and `pipefail` stops the build, but the earlier
+    `both.points` is gone.
