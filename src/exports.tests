@@ -141,3 +141,21 @@ test "any other text with no soundings is packed, and isn't built or replaced" w
     expect run_command("pack - text", input: "1 2 3\n") == failure("text: {keeps_text}")
   })
 }
+
+test "an export with a ° isn't replaced when it's cut, or has a wrong line" with scenarios {
+  on_machine(() => {
+    text = "# Heading 270°\nx,y,z\n4.5,5{each(",-8", "\n")}"
+    write_file("l1.csv", "# Heading 270°\nx,y,z\n1.5,2,-81\n")
+    write_file("l2.csv", text)
+    expect run_command("pack --decimals 1 l1.csv l2.csv") == failure("l2.csv: {keeps_text}")
+    expect read_file_bytes("l2.csv") == text.bytes
+  })
+}
+
+test "nor is it built into points" with scenarios {
+  on_machine(() => {
+    write_file("cut.csv", "# Heading 270°\nx,y,z\n4.5,5,6\n7.5,8,-81.25\n9,9,-")
+    expect run_command("build cut.csv ordered") == failure("cut.csv: {needs_pack}")
+    expect read_file_bytes("ordered") is none
+  })
+}
