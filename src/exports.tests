@@ -159,3 +159,16 @@ test "nor is it built into points" with scenarios {
     expect read_file_bytes("ordered") is none
   })
 }
+
+test "nor is any export in UTF-8, whatever it says and wherever it's cut" (note: Text, cut: u8)
+    with scenarios {
+  on_machine(() => {
+    written = note.bytes.filter(byte => byte >= ' ' or byte is '\t' | '\n' | '\r')
+    whole = concat([each("", "\u{feff}"), "# ", written, "\r\nx,y,z\n4.5,\u{c}5,6\n", written])
+    text = whole[..1 + Int(cut) % whole.size]
+    write_file("text", text)
+    expect run_command("pack - text", input: "1 2 3\n") == failure("text: {keeps_text}")
+    expect run_command("build text ordered") == failure("text: {needs_pack}")
+    expect read_file_bytes("text") == text and read_file_bytes("ordered") is none
+  })
+}

@@ -22,12 +22,24 @@ spec fn is_text_through(contents: [u8], end: Int) -> Bool {
   every at in mark_size(contents)..end { 9 <= contents[at] <= 13 or 32 <= contents[at] <= 126 }
 }
 
+// UTF-8 has no byte over 0xf4, and an export has no control characters but blanks and line ends.
+spec fn may_be_in_export(byte: u8) -> Bool {
+  byte <= 0xf4 and (byte >= ' ' or byte is '\t' | '\n' | '\r' | '\u{c}')
+}
+
 // Only the last byte may tell, but among real points one of the first few does.
 pub fn is_text(file: io.File) -> Bool {
   claim never uses files except [files.read]
   claim every contents: List<u8> {
     if succeeds and io.holds(file.name, contents) {
       result == (contents.size > 0 and is_text_through(contents, contents.size))
+    }
+  }
+
+  // Whatever it says and wherever it stops, an export in UTF-8 is a text.
+  claim every contents: List<u8> {
+    if succeeds and io.holds(file.name, contents) and contents.size > 0 {
+      result or any byte in contents { not may_be_in_export(byte) }
     }
   }
 
