@@ -26,6 +26,8 @@
 12. A line that was a point before `pack` took comments and headings is the same point now, and is
     never skipped.
 13. No point ever comes from a comment or a heading.
+14. An export in UTF-8, with no control characters but blanks and line ends, is never replaced or
+    built into points, so long as a byte is left.
 
 ## Other rules that a user would notice
 - A coordinate's point needs a digit on each side, so `.5` and `5.` are wrong, and so is `1e3`.
@@ -36,8 +38,8 @@
   those that separate fields: spaces, tabs, carriage returns and form feeds.
 - Any first line with no digit is a heading, even `,,,` or `nan nan nan`. One with a digit isn't, even
   `x,y,z,beam1`. Texts that are joined by `cat` are one text, and so can only have one heading.
-- `build` refuses, and `pack` won't replace, any file that `pack` could take with some `--decimals`,
-  unless it's empty. So an accented letter in a comment or a heading doesn't stop it being a text.
+- A file that `pack` could take, with any `--decimals`, looks like text even if a comment or its
+  heading has a byte 0 or 255. So does the first part of the mark of a file with decimals.
 - A line is `too far apart` if it is from all the lines before it, in its own text and earlier ones.
 - A text that's named twice is packed twice. Giving `-` twice is a wrong argument.
 - `pack` says that the output is one of its texts before it says that it looks like text, and both

@@ -1,7 +1,7 @@
 import random
 import sim
 import system { FakeDisk, FakeStdin }
-import ./clouds { Clusters, cloud_of }
+import ./clouds { Clusters, plain_cloud_of }
 import ./helpers { points_of, records_of }
 import ./layout
 import ./model
@@ -49,7 +49,7 @@ test "the levels are the model's, however little memory there is" (
   clusters: Clusters,
   tiny: TinyBudget,
 ) {
-  points = cloud_of(clusters)
+  points = plain_cloud_of(clusters)
   expect levels_from(points, tiny.budget()) == model.levels_of(points)
 }
 
@@ -58,7 +58,7 @@ test "no point is lost, no cube is missed or crowded, and no cube's points are s
   clusters: Clusters,
   tiny: TinyBudget,
 ) {
-  points = cloud_of(clusters)
+  points = plain_cloud_of(clusters)
   found = levels_from(points, tiny.budget())
   expect found.flatten().map(p => (p.x, p.y, p.z, p.value)).sorted()
     == points.map(p => (p.x, p.y, p.z, p.value)).sorted()
@@ -184,10 +184,16 @@ test "no text that pack accepts is built into points" with Stdin = FakeStdin.new
   }
 }
 
+test "points that have only text bytes are refused, and one other byte is enough" {
+  point = Point { x: 151_587_081, y: -16_843_010, z: 0x20b0_7f0d, value: 151_587_081 }
+  expect refusal_of(records_of([point])) == :looks_like_text
+  expect refusal_of(records_of([point, Point { ..point, y: each(point.y + 1, 2) }])) is none
+}
+
 test "no ordered file is built into points, and nor is a prefix that has its header" (
   clusters: Clusters,
 ) {
-  expect refusal_of(records_of(cloud_of(clusters))) is none
+  expect refusal_of(records_of(plain_cloud_of(clusters))) is none
   ordered = io.read("out")
   prefix = ordered[..layout.header_bytes + Sim.below(ordered.size - layout.header_bytes)]
   expect refusal_of(ordered) == :already_ordered and refusal_of(prefix) == :already_ordered

@@ -1,5 +1,6 @@
 // Generated clouds. Points that are simply random never share a small cube, so these are clustered.
 import random
+import ./helpers { records_of }
 import ./point { Point }
 
 // `scale` is the number of bits by which a coordinate may differ from the center's.
@@ -28,5 +29,15 @@ pub fn cloud_of(clusters: [Cluster]) -> List<Point> {
   }
 
   rng.shuffle(edit points)
+  points
+}
+
+// `build` refuses a plain file that has only text bytes, so such a cloud gets one small value.
+pub fn plain_cloud_of(clusters: [Cluster]) -> List<Point> {
+  var points = cloud_of(clusters)
+  if points.size > 0 and records_of(points).all(byte => byte is 9..=13 | 32..=254) {
+    points[0].value %= 1 << 24
+  }
+
   points
 }

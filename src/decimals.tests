@@ -131,11 +131,12 @@ fn expect_unbuilt(bytes: [u8], message: Str) {
 
 const partial = "whole number of 16-byte points"
 
+// Only the last byte of the mark is one that a text can't have.
 test "build refuses a file with decimals that's cut after any byte" with scenarios {
   with_example(() => {
     whole = bytes_of("points")
     for size in 1..whole.size {
-      expect_unbuilt(whole[..size], if size < 16 { partial } else { "cut short" })
+      expect_unbuilt(whole[..size], if size < 16 { "looks like text" } else { "cut short" })
     }
   })
 }

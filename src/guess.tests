@@ -9,14 +9,14 @@ fn file_of(bytes: [u8]) -> io.File {
   io.open("file")
 }
 
-test "a text has only bytes from 9 to 13 and from 32 to 126, after one byte-order mark" {
+test "a text isn't empty, and has only bytes from 9 to 13 and from 32 to 254" {
   for byte in 0..256 {
-    expect is_text(file_of([u8(byte)])) == (9 <= byte <= 13 or 32 <= byte <= 126)
+    expect is_text(file_of([u8(byte)])) == (9 <= byte <= 13 or 32 <= byte <= 254)
   }
 
-  expect is_text(file_of(each("\u{feff}", "\u{feff}1")))
-  expect not is_text(file_of(each("", "1\u{feff}", "\u{feff}\u{feff}", "\u{feff}\u{0}")))
-  expect not is_text(file_of(byte_order_mark[..2]))
+  expect is_text(file_of(each("\u{feff}", "\u{feff}1", "1\u{feff}", "\u{feff}\u{feff}")))
+  expect is_text(file_of("\u{feff}".bytes[..2]))
+  expect not is_text(file_of(each("", "\u{feff}\u{0}")))
 }
 
 test "one other byte is enough, however late it comes" {

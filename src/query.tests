@@ -1,7 +1,7 @@
 import system { FakeDisk, FakeStdin }
 import ./build
 import ./chunks { Budget }
-import ./clouds { Clusters, cloud_of }
+import ./clouds { Clusters, plain_cloud_of }
 import ./helpers { cube_of, points_of, records_of }
 import ./model
 import ./pack
@@ -29,7 +29,7 @@ fn slope(width: Int) -> List<Point> {
 }
 
 test "reading through each level gives the model's points" (clusters: Clusters) {
-  points = cloud_of(clusters)
+  points = plain_cloud_of(clusters)
   _ = build_from(points)
   levels = model.levels_of(points)
   for level in 0..octree.max_levels {
@@ -42,7 +42,7 @@ test "a region gives what's stored in the cubes that it reaches into, and no mor
   corner_picks: (u8, u8),
   level: Level,
 ) {
-  points = cloud_of(clusters)
+  points = plain_cloud_of(clusters)
   if points.is_empty() { return }
   _ = build_from(points)
   cloud = point.bounds_of(records_of(points))
