@@ -172,3 +172,31 @@ test "nor is any export in UTF-8, whatever it says and wherever it's cut" (note:
     expect read_file_bytes("text") == text and read_file_bytes("ordered") is none
   })
 }
+
+test "an empty field between tabs is refused, and doesn't make a false depth" with scenarios {
+  on_machine(() => {
+    write_file(
+      "line.tsv",
+      "x\ty\tz\techo\n512251.09\t6123490.21\t-81.32\t1970\n512251.94\t6123489.88\t\t2673\n",
+    )
+    expect run_command("pack --decimals 2 line.tsv points")
+      == failure("line.tsv: line 3: a field is empty")
+    expect read_file_bytes("points") is none
+  })
+}
+
+// Two tabs before the last of three numbers, any after it, and any among four.
+const good_tabs = "# Dive 12\r \r\n1\t2\t-80\t\t\r\n\t2 3 -81\n5\t\t6 -82\n\t6\t\t7\t\t-83\t\t9\n"
+
+test "other tabs are only blanks" with scenarios {
+  on_machine(() => {
+    write_file("good.tsv", good_tabs)
+    expect run_command("pack good.tsv points") == CommandResult {}
+    expect read_file_bytes("points") == records_of([
+      Point { x: 1, y: 2, z: -80 },
+      Point { x: 2, y: 3, z: -81 },
+      Point { x: 5, y: 6, z: -82 },
+      Point { x: 6, y: 7, z: -83, value: 9 },
+    ])
+  })
+}
