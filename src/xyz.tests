@@ -188,6 +188,32 @@ test "generated lines are judged as the plain parser does" (lines: u8) {
   expect_plain_result(text)
 }
 
+// This knows which column each number came from, so it needs no parser to say what's right. The
+// first line is for the plain parser, and a later one for the fast one, with or without commas.
+test "a number among four tab-separated columns stays in its column, or its line is refused" (
+  columns: [u8?; 4],
+  places: Places?,
+) {
+  if columns.all(column => column is none) { return }
+  fields = columns.map(column => {
+    written = if column is some(given) { "{given}" } else { "" }
+    "{" ".repeat(Sim.below(3))}{written}{" ".repeat(Sim.below(3))}"
+  })
+
+  (usual, before) = each(("0 0 0\n", 0), ("0 0 0\n", 4), ("0,0,0\n", 4))
+  text = "{usual.repeat(before)}{fields.join("\t")}{each("\n", "\r\n")}{usual.repeat(15)}"
+  var records = List<u8>()
+  parsed = parse_lines(text, places, Earlier {}, edit records)
+  if columns is [some(x), some(y), some(z), echo] {
+    unit = i32(number.steps_per_unit(places else 0))
+    expect parsed.mistake is none
+    expect point.load(records, before)
+      == Point { x: unit * x, y: unit * y, z: unit * z, value: echo else 0 }
+  } else {
+    expect parsed.mistake is not none and (parsed.lines, parsed.points) == (before + 1, before)
+  }
+}
+
 test "the records grow from batch to batch" {
   expect_plain_result("1 2 3 4\n".pad_start(each(0, 64, 65)).repeat(2 * scanning.max_points + 1))
 }
