@@ -24,16 +24,20 @@
     ever rounded, wrapped or shifted.
 11. `pack` never replaces one of my texts.
 12. A line that was a point before `pack` took comments and headings is the same point now, and is
-    never skipped.
+    never skipped. The one exception is a line of three numbers and no comma, with three or more tabs
+    before the last number, which is wrong.
 13. No point ever comes from a comment or a heading.
 14. An export in UTF-8, with no control characters but blanks and line ends, is never replaced or
     built into points, so long as a byte is left.
+15. An empty field among four tab-separated columns never moves my echo strength into a coordinate.
 
 ## Other rules that a user would notice
 - A coordinate's point needs a digit on each side, so `.5` and `5.` are wrong, and so is `1e3`.
   Without `--decimals` a coordinate has no point, even in `5.0`, and a value never has one.
 - Each line is split by its own commas or blanks, so a text can mix the two. A comma at the end of a
   line makes an empty field, which is wrong.
+- Three numbers with too many tabs get `a field is empty`, even if one has too many places or doesn't
+  fit in 32 bits. If a word isn't a number under 1,000,000,000,000, the message is about a coordinate.
 - A comment or a heading can be in any encoding that keeps ASCII as it is. The blanks before a `#` are
   those that separate fields: spaces, tabs, carriage returns and form feeds.
 - Any first line with no digit is a heading, even `,,,` or `nan nan nan`. One with a digit isn't, even

@@ -82,8 +82,8 @@ pub fn Scanner.scan(
   Batch { ..batch, is_usual }
 }
 
-// Stops at a line that's long, near the text's end, or has a `#` or the wrong words or commas. A
-// slot has n bytes, and only a wide one is for a number that may have a point.
+// Stops at a line that's long, near the text's end, or has a `#` or the wrong words, commas or
+// tabs. A slot has n bytes, and only a wide one is for a number that may have a point.
 simd fn fill_slots<n>(text: [u8], start: Size, has_commas: Bool, edit slots: [u8]) -> Batch {
   require start >= slot_bytes, slots.size >= max_points * slots_per_point * n
 
@@ -108,6 +108,7 @@ simd fn fill_slots<n>(text: [u8], start: Size, has_commas: Bool, edit slots: [u8
     if masks.bitmask_x64(lane => window[slot_bytes + lane] == '#') & in_line != 0 { break }
 
     var words = masks.bitmask_x64(lane => window[slot_bytes + lane] > ' ') & in_line
+    var commas = u64(0)
     if has_commas {
       commas = masks.bitmask_x64(lane => window[slot_bytes + lane] == ',') & in_line
       words &= ~commas
@@ -127,10 +128,14 @@ simd fn fill_slots<n>(text: [u8], start: Size, has_commas: Bool, edit slots: [u8
       edit line = slots.chunk(points, slots_per_point * n)
       fill_slot<n>(edit line.chunk(0, n), window, edit ends)
       fill_slot<n>(edit line.chunk(1, n), window, edit ends)
-      fill_slot<n>(edit line.chunk(2, n), window, edit ends)
       if count == 4 {
+        fill_slot<n>(edit line.chunk(2, n), window, edit ends)
         fill_slot<n>(edit line.chunk(3, n), window, edit ends)
       } else {
+        // Only the last number's end is left. After three tabs, it's in a fourth column.
+        tabs = masks.bitmask_x64(lane => window[slot_bytes + lane] == '\t')
+        if commas == 0 and (tabs & (ends -% 1)).count_ones() >= 3 { break }
+        fill_slot<n>(edit line.chunk(2, n), window, edit ends)
         line.chunk(3, n).copy_from(zero_slot[..n])
       }
 

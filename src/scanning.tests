@@ -19,6 +19,11 @@ test "so are tabs, plus signs, missing values, blank lines and Windows's line en
   expect_usual(" +1\t-2  003\r\n\r\n", [Point { x: 1, y: -2, z: 3 }])
 }
 
+test "so are many tabs, if they leave no column empty" {
+  line = each("1\t2\t3\t\t\t\n", "\t1\t\t2\t\t3\t\t0\n", "\t1,\t2,\t3\n")
+  expect_usual(line.repeat(2), List.filled(2, Point { x: 1, y: 2, z: 3 }), each(none, Places(0)))
+}
+
 test "so are commas, with or without blanks" {
   expect_usual("1,-2 , +3,4\r\n", [Point { x: 1, y: -2, z: 3, value: 4 }])
 }

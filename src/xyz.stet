@@ -121,11 +121,22 @@ pub inline fn parse(line: [u8], places: Places? = none) -> Sounding? fails Mista
   if fields.count == 0 { return none }
   if fields.count < 3 { fail :field_count }
   [x, y, z, last] = fields.texts
+  if fields.count == 3 and ends_in_fourth_column(line) and [x, y, z].all(is_number) {
+    fail :empty_field
+  }
+
   Sounding {
     position: [coordinate(x, places), coordinate(y, places), coordinate(z, places)],
     value: value(last) else fail :value,
   }
 }
+
+// Tabs are blanks, but an export may also use them for columns, and leave one of those empty.
+fn ends_in_fourth_column(line: [u8]) -> Bool {
+  line.trim_end().count(byte => byte == '\t') >= 3 and not line.has(',')
+}
+
+fn is_number(field: [u8]) -> Bool { number.parse(field) is not none }
 
 inline fn coordinate(field: [u8], places: Places?) -> Steps fails Mistake {
   // A coordinate is never rounded.

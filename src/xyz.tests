@@ -24,6 +24,32 @@ test "a line with a comma is split only at commas" {
   expect parse(each(",", "1,2,3,", "1,2,3,4,\r", ",1,2,3", "1, ,2,3")) fails :empty_field
 }
 
+test "three numbers with no comma are wrong just if three or more tabs come before the last" {
+  places = each(none, Places(2))
+  for arrangement in 0..4.pow(4) {
+    tabs = List.filled_by(4, at => (arrangement >> (2 * at)) % 4)
+    gaps = tabs.map(count => [" ", "\t", "\t \t", "\t\t\t\r"][count])
+    line = "{gaps[0]}1{gaps[1]}2{gaps[2]}3{gaps[3]}"
+    if tabs[..3].sum() >= 3 {
+      expect parse(line, places) fails :empty_field
+    } else {
+      expect parse(line, places) == parse("1 2 3", places)
+    }
+
+    with_commas = "{gaps[0]}1,{gaps[1]}2,{gaps[2]}3{gaps[3]}"
+    expect parse(with_commas, places) == parse("1 2 3", places)
+    expect parse("{line}4", places) == parse("1 2 3 4", places)
+    for text in [line, with_commas, "{line}4"] { expect_plain_result(text, places) }
+  }
+}
+
+test "that's reported before what's wrong with a number, but other lines keep their mistakes" {
+  expect parse("1.25\t2\t\t{each("3", "4294967295")}", each(none, Places(1))) fails :empty_field
+  expect parse("1\t2\t\t{each("x", "3.", "-")}") fails :coordinate
+  expect parse("1\t\t\t2") fails :field_count
+  expect classify("x\ty\t\tz", none, false) == :heading
+}
+
 test "with decimals, a coordinate is an exact number of steps, and a value is as before" {
   expect parse("512251.09,-0.5,+7.000000000,1970", 3)
     == Sounding { position: [512_251_090, -500, 7000], value: 1970 }
@@ -151,6 +177,15 @@ test "an odd word in any field is judged as the plain parser does" {
       expect_plain_result(words.join(" "))
       expect_plain_result(words.join(",").trim_suffix(","))
     }
+  }
+}
+
+test "no odd word gets an empty column past either parser" {
+  places = each(none, Places(0), Places(6))
+  for word in odd_words.list() + odd_decimals.list() {
+    line = "1\t2\t\t{word}"
+    expect parse(line, places) fails _
+    expect_plain_result(line, places)
   }
 }
 
