@@ -200,3 +200,18 @@ test "other tabs are only blanks" with scenarios {
     ])
   })
 }
+
+const has_return = "a comment has more after a carriage return, but only a line feed ends a line"
+
+test "a comment doesn't swallow lines that end in a carriage return alone" with scenarios {
+  on_machine(() => {
+    text = "# Dive\rx,y,z\r1,2,3\r4,5,6\r"
+    input = each("text", "-")
+    for (given, message) in [(copy text, unended), ("{text}\n", has_return)] {
+      write_file("text", given)
+      expect run_command("pack {input} points", input: given)
+        == failure("{input}: line 1: {message}")
+      expect read_file_bytes("points") is none
+    }
+  })
+}
