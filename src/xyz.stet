@@ -92,6 +92,13 @@ pub inline fn classify(line: [u8], places: Places?, has_begun: Bool) -> Line fai
   // No point comes from a comment, or from a line that could be a heading.
   claim if succeeds and result is :sounding(_) { has_digit(line) and not is_comment(line) }
 
+  // Nothing that's skipped hides a sounding behind a carriage return, which may have ended a line.
+  claim if succeeds and result is not :sounding(_) {
+    every at in 0..line.size {
+      if line[at] == '\r' and has_digit(line[at..]) { is_blank(line[..at]) }
+    }
+  }
+
   // Just the lines that the rules name are skipped.
   claim (succeeds and result is :comment) == (line.size <= 65_536 and is_comment(line))
   claim (succeeds and result is :blank) == (line.size <= 65_536 and is_blank(line))
