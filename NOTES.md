@@ -82,7 +82,8 @@
 - `pack` fails if it can't read the file that it would replace, since that might be a text.
 - `build` refuses a file with decimals whose lowest coordinates aren't those that it remembers.
 - `pack` skips blank lines, takes a missing value as 0, and writes nothing if any line is wrong.
-  Lines end in LF or CR LF, and one of more than 65,536 bytes is wrong.
+  Lines end in LF or CR LF, and one of more than 65,536 bytes is wrong. A comment that's unended or
+  too long is reported as that, even if it also has more after a carriage return.
 - `pack` reports the first wrong line. Any bytes after the last line feed, even spaces, are a line
   with no line feed, unless there are enough to be too long. An empty text, or a byte-order mark
   alone, packs no points.

@@ -34,3 +34,10 @@ pub fn stored<n>(keys: [Key]) -> List<u8> {
   for index, each in keys { each.store<n>(edit bytes, index) }
   bytes
 }
+
+// Whether anything but blanks follows a carriage return that's after the `#`.
+pub fn goes_on_after_return(comment: [u8]) -> Bool {
+  note = comment.cut('#').1 else panic("a comment has a #")
+  after_return = note.cut('\r').1 else return false
+  after_return.any(byte => byte is not ' ' | '\t' | '\r' | '\u{c}')
+}

@@ -1,6 +1,6 @@
 import sim
 import system { FakeDisk, FakeStdin }
-import ./helpers { records_of, text_of }
+import ./helpers { goes_on_after_return, records_of, text_of }
 import ./number
 import ./point { Point }
 
@@ -20,7 +20,11 @@ fn plain_pack() {
 
       if line.size > 65_536 { fail BadLine { number, mistake: :too_long } }
       word = line.words().first() else continue
-      if word[0] == '#' { continue }
+      if word[0] == '#' {
+        if goes_on_after_return(line) { fail BadLine { number, mistake: :carriage_return } }
+        continue
+      }
+
       others += 1
       if others == 1 and line.all(byte => byte is not '0'..='9') { continue }
       found = xyz.parse(line) catch mistake { fail BadLine { number, mistake } }
@@ -85,7 +89,9 @@ test "wherever a text is cut, it packs as it does line by line" (lines: u8, piec
     padding = " ".repeat(sim.one_of([0, 0, 0, Sim.below(3 * overhang_bytes)]))
     sounding = "{n} -2 {padding}3 4"
     good = ["", sounding, sounding, "#{sounding}", "{padding}# a note"]
-    text.extend(if Sim.below(30) == 0 { "1 2" } else { sim.one_of(good) })
+    text.extend(
+      if Sim.below(30) == 0 { sim.one_of(["1 2", "#\r{sounding}"]) } else { sim.one_of(good) }
+    )
     text.extend(sim.one_of(["\n", "\r\n"]))
   }
 
@@ -117,7 +123,8 @@ test "a byte-order mark is only dropped at the start" {
 
 test "a line is called too long just when it is, ended or not, wherever the text is cut" {
   size = xyz.max_line_bytes + each(-1, 0, 1, 200_000)
-  (first, second) = each(("1 2 3\n", "4 5 6"), ("1 2 3\n", "#"), ("# one\n", "x y z"))
+  (first, second) =
+    each(("1 2 3\n", "4 5 6"), ("1 2 3\n", "#"), ("1 2 3\n", "#\r4"), ("# one\n", "x y z"))
   text = concat([first, second.pad_start(size), each("", "\n7 8 9\n")])
   expect_plain_outcome(text, each(1000, xyz.max_line_bytes + 6, piece_bytes))
   expect (outcome_of(plain_pack) == :refused(BadLine { number: 2, mistake: :too_long }))

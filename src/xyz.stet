@@ -20,6 +20,7 @@ pub table Mistake | message: Str {
   too_many_places | "a coordinate has more decimal places than --decimals keeps"
   too_far_apart   | "it and an earlier point are too far apart, at over 4294967295 steps on one axis"
   value           | "a value has to be a whole number from 0 to 4294967295"
+  carriage_return | "a comment has more after a carriage return, but only a line feed ends a line"
 }
 
 // A line's fields so far. A missing value is 0.
@@ -82,6 +83,12 @@ spec fn is_comment(line: [u8]) -> Bool {
   any at in 0..line.size { line[at] == '#' and is_blank(line[..at]) }
 }
 
+spec fn has_inner_return(line: [u8]) -> Bool {
+  any at in 0..line.size {
+    line[at] == '\r' and not is_blank(line[..at]) and not is_blank(line[at..])
+  }
+}
+
 // Only a line that isn't a point is tried as anything else, so points don't pay for that.
 pub inline fn classify(line: [u8], places: Places?, has_begun: Bool) -> Line fails Mistake {
   // A point is never skipped or changed.
@@ -100,7 +107,8 @@ pub inline fn classify(line: [u8], places: Places?, has_begun: Bool) -> Line fai
   }
 
   // Just the lines that the rules name are skipped.
-  claim (succeeds and result is :comment) == (line.size <= 65_536 and is_comment(line))
+  claim (succeeds and result is :comment)
+    == (line.size <= 65_536 and is_comment(line) and not has_inner_return(line))
   claim (succeeds and result is :blank) == (line.size <= 65_536 and is_blank(line))
   claim (succeeds and result is :heading)
     == (line.size <= 65_536
@@ -108,7 +116,11 @@ pub inline fn classify(line: [u8], places: Places?, has_begun: Bool) -> Line fai
 
   found = parse(line, places) catch mistake {
     if mistake == :too_long { fail mistake }
-    if line.trim_start().starts_with("#") { return :comment }
+    if line.trim_start().starts_with("#") {
+      if line.trim().has('\r') { fail :carriage_return }
+      return :comment
+    }
+
     if not has_begun and not line.any(byte => byte.is_digit()) { return :heading }
     fail mistake
   }

@@ -1,5 +1,5 @@
 import sim
-import ./helpers { records_of, text_of }
+import ./helpers { goes_on_after_return, records_of, text_of }
 import ./point { Point }
 
 test "text reads back as the same points" (points: List<Point>) {
@@ -60,10 +60,20 @@ test "with decimals, a coordinate is an exact number of steps, and a value is as
   expect parse("1.0 2 3") fails :coordinate
 }
 
-test "a comment begins with #, after any blanks, whatever follows" {
+test "a comment begins with #, after any blanks, and may hold any other bytes" {
   blanks = each("", " ", "\t \r\u{c}")
-  rest = each("", " Dive 12, UTM zone 33N", "1 2 3", " 1,2,3,4\r", "#", "81°N\u{0}")
+  rest = each("", " Dive 12, UTM zone 33N", "1 2 3", " 1,2,3,4\r", "#", "81°N\u{0}", "\r \t\r\u{c}")
   expect classify("{blanks}#{rest}", each(none, Places(2)), each(true, false)) == :comment
+}
+
+test "a comment is wrong if anything but blanks follows a carriage return in it" {
+  line =
+    "{each("", " \r")}#{each("", " Dive")}\r{each("", " \r")}{each("1,2,3", "x", "#", "\u{b}")}"
+  expect classify(
+    "{line}{each("", "\r")}",
+    each(none, Places(2)),
+    each(true, false),
+  ) fails :carriage_return
 }
 
 test "a # later in a line starts no comment" {
@@ -121,6 +131,11 @@ fn plain_parse_lines(text: [u8], places: Places?) -> (Parsed, List<u8>) {
     word = line.words().first() else continue
     is_comment = word[0] == '#'
     if not is_comment { others += 1 }
+    if is_comment and goes_on_after_return(line) {
+      mistake = :carriage_return
+      break
+    }
+
     if is_comment or (others == 1 and line.all(byte => byte is not '0'..='9')) {
       has_heading = has_heading or not is_comment
       has_binary = has_binary or line.any(byte => byte is 0 | 255)
@@ -166,7 +181,7 @@ const odd_words = [
   "-123456789", "2147483647", "2147483648", "-2147483648", "-2147483649", "4294967295",
   "4294967296", "4299999999", "4300000000", "-4294967295", "00000000001", "-00000000001",
   "1000000000001", "+", "+-1", "0000000000000001", "00000000000000001", "9999999999999999",
-  "18446744073709551617", "#", "#1", "1#",
+  "18446744073709551617", "#", "#1", "1#", "#\r",
 ]
 
 test "an odd word in any field is judged as the plain parser does" {
