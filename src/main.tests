@@ -74,6 +74,19 @@ test "build refuses an ordered file, but not the points that it was made from" w
   })
 }
 
+const not_ordered = "it's not an ordered file, so `build` won't replace it"
+
+test "build replaces neither an export nor another dive's points" with scenarios {
+  with_sample(() => {
+    write_file("line1.csv", "x,y,z\n1,2,-80\n")
+    expect run_command("pack {each("", "--decimals 2")} line1.csv dive2.points") == CommandResult {}
+    output = each("line1.csv", "dive2.points")
+    kept = read_file_bytes(output)
+    expect run_command("build in {output}") == failure("{output}: {not_ordered}")
+    expect read_file_bytes(output) == kept
+  })
+}
+
 test "read refuses a wrong option or file" with scenarios {
   with_sample(() => {
     expect run_command("read in") == failure("in: it isn't an ordered point file")
