@@ -30,6 +30,7 @@
 14. An export in UTF-8, with no control characters but blanks and line ends, is never replaced or
     built into points, so long as a byte is left.
 15. An empty field among four tab-separated columns never moves my echo strength into a coordinate.
+16. `build` never replaces a file that's neither empty nor ordered.
 
 ## Other rules that a user would notice
 - A coordinate's point needs a digit on each side, so `.5` and `5.` are wrong, and so is `1e3`.
@@ -47,7 +48,9 @@
 - A line is `too far apart` if it is from all the lines before it, in its own text and earlier ones.
 - A text that's named twice is packed twice. Giving `-` twice is a wrong argument.
 - `pack` says that the output is one of its texts before it says that it looks like text, and both
-  before it reads a line. It looks at the output again when it has read them all.
+  before it reads a line.
+- `build` and `pack` look at the output again once the new one is written and synced. Only a file
+  that's put there in the moment between that look and the rename is replaced unseen.
 - A prefix that ends inside a level is even to within one level: part of the survey already has the
   next level's detail, and the rest doesn't yet. On a seabed that part is about four times as dense.
 - The output depends only on which points were given, and not on their order, the memory or the cores.
@@ -73,13 +76,15 @@
 - A cloud that's empty, or all one identical point, needs no temporary files, so `--spill` isn't tried.
 - `build` needs a regular file that's a whole number of points, which may be none, or a whole file
   of points with decimals.
-- `build` reports an output that would replace its input first, and says that an input is ordered or
-  is text before it judges its size. A byte-order mark alone is text, and an empty file isn't. A
-  header whose checksum is right counts as one, even if `read` would find its counts impossible.
+- `build` reports an output that would replace its input first, and then one that isn't ordered. It
+  says that an input is ordered or is text before it judges its size. A byte-order mark alone is text,
+  and an empty file isn't. A header whose checksum is right counts as one, in an input or an output,
+  even if `read` would find its counts impossible.
 - `build` and `pack` fail if their input file changes while it's being read, even if it only grows.
   Neither will replace its input file. `pack` can't check either of those for a pipe, or for a
   standard input that has been partly read, though it still won't replace what looks like text.
-- `pack` fails if it can't read the file that it would replace, since that might be a text.
+- `pack` and `build` fail if they can't read the file that they would replace, since that might be a
+  text. `build` needn't read an empty one.
 - `build` refuses a file with decimals whose lowest coordinates aren't those that it remembers.
 - `pack` skips blank lines, takes a missing value as 0, and writes nothing if any line is wrong.
   Lines end in LF or CR LF, and one of more than 65,536 bytes is wrong. A comment that's unended or

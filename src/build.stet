@@ -30,6 +30,9 @@ pub table Problem | message: Str {
   points_differ   | "the points to be saved aren't the ones first read, so it changed or a disk is faulty"
 }
 
+// The file that the output would replace is one that `build` didn't make.
+pub data OutputNotOrdered {}
+
 // `budget_for` gets the number of points.
 pub fn build(
   input_path: Path,
@@ -43,14 +46,20 @@ pub fn build(
 
   claim if succeeds { pack.would_take returned false }
 
+  // It never succeeds once the output has been found to be another kind of file.
+  claim if succeeds {
+    may_replace(output_path) returned true and may_replace never returned false
+  }
+
   if io.is_same_file(input_path, output_path) { fail Problem.is_output }
+  refuse_if_unordered(output_path)
 
   // This comes before the open, which would wait for a named pipe's writer.
   if io.stat(input_path) is some(stat) and stat.kind != :file { fail Problem.not_a_file }
   input = io.open(input_path)
 
   // The output is begun first, so that a wrong path is reported before the long work.
-  output.save(output_path, (take ordered) => {
+  output.save(output_path, refuse_if_unordered, (take ordered) => {
     (tree, frame, spilled, fingerprint) = input.fail_if_changed(() => {
       if guess.is_ordered(input) { fail Problem.already_ordered }
       if guess.is_text(input) or pack.would_take(input) { fail Problem.looks_like_text }
@@ -80,6 +89,16 @@ pub fn build(
     if written.fingerprint != fingerprint { fail Problem.points_differ }
     take written.file
   })
+}
+
+fn refuse_if_unordered(path: Path) {
+  if not may_replace(path) { fail OutputNotOrdered {} }
+}
+
+// What isn't a regular file is left for the save to refuse.
+fn may_replace(path: Path) -> Bool {
+  stat = io.stat(path) else return true
+  stat.kind != :file or stat.size == 0 or guess.is_ordered(io.open(path))
 }
 
 // Returns how many points a file has, and their frame if they have decimals.

@@ -58,7 +58,7 @@ test "pack refuses the first line that's too far from those of any text" with sc
     write_file("text", text)
     input = each("text", "-")
     expect_failure("pack --decimals 3 north {input} {output}", "{input}: line 2: {too_far}", text)
-    expect bytes_of("points") == earlier.bytes
+    expect bytes_of("points") == earlier
   })
 }
 

@@ -198,6 +198,11 @@ test "other tabs are only blanks" with scenarios {
       Point { x: 5, y: 6, z: -82 },
       Point { x: 6, y: 7, z: -83, value: 9 },
     ])
+
+    write_file("ordered", "")
+    expect run_command("build points good.tsv")
+      == failure("good.tsv: it's not an ordered file, so `build` won't replace it")
+    expect run_command("build points ordered") == CommandResult {}
   })
 }
 

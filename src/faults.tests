@@ -8,7 +8,7 @@ import server/scenarios {
 }
 import ./build
 import ./chunks { Budget }
-import ./helpers { records_of }
+import ./helpers { earlier, records_of }
 import ./point { Point }
 
 // With this budget, `cloud` has chunks that fit, an overfull one and a pile.
@@ -32,6 +32,7 @@ fn main() -> u8 {
   build.build("{input}", "{output}", _ => budget, ".") catch e {
     return match e {
       build.Problem(problem) => io.report(1, "{system.unquoted_line(problem.name)}")
+      build.OutputNotOrdered(_) => io.report(1, "not_ordered")
       io.Error(failure) => io.report(1, "{system.unquoted_line(failure.reason.name)}")
     }
   }
@@ -44,7 +45,7 @@ fn with_files(scene: fn()) {
   scenarios.run(main, autostart: false, () => {
     write_file("in", cloud(1))
     write_file("other", cloud(2))
-    write_file("out", "earlier")
+    write_file("out", earlier)
     scene()
   })
 }
@@ -62,8 +63,7 @@ test "a full disk is reported, and leaves the files as they were" with scenarios
     main_host().edit_disk((edit disk) => { disk.free_bytes = each(0, 100, 200, 500) })
     expect run_command("in out") == CommandResult { exit_code: 1, stderr: "full\n" }
     main_host().edit_disk((edit disk) => {
-      expect disk.files
-        == Map.of_pairs([("in", cloud(1)), ("other", cloud(2)), ("out", "earlier".bytes.list())])
+      expect disk.files == Map.of_pairs([("in", cloud(1)), ("other", cloud(2)), ("out", earlier)])
     })
   })
 }
@@ -97,7 +97,7 @@ test "an input that changes during a build never gives a mixed output" with scen
       expect [read_file_bytes("before"), read_file_bytes("after")].has(read_file_bytes("out"))
     } else {
       expect result.exit_code == 1 and result.stderr is "changed\n" | "points_differ\n"
-      expect read_file_bytes("out") == "earlier".bytes
+      expect read_file_bytes("out") == earlier
     }
   })
 }

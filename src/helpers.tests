@@ -1,11 +1,16 @@
 // Helpers that several modules' tests share.
 import ./frame { Frame }
 import ./key { Key }
+import ./layout
+import ./octree { Octree }
 import ./point { Bounds, Point }
 import ./printing
 
-// Stands for an earlier output. It isn't text, which `pack` wouldn't replace.
-pub const earlier = "earlier\u{0}"
+// Stands for an earlier output. It's an ordered file's header, so either command will replace it.
+pub const earlier = layout.Header {
+  tree: Octree.around(point.nowhere),
+  counts: [layout.PointCount(0); octree.max_levels],
+}.encode()
 
 pub fn records_of(points: [Point]) -> List<u8> { points.flat_map(each => each.record().list()) }
 

@@ -92,6 +92,8 @@ fn run_build(points: cli.File, ordered: cli.File, options: BuildOptions) -> u8 {
   ) catch e {
     return match e {
       build.Problem(problem) => report("{points}: {problem.message}")
+      build.OutputNotOrdered(_) =>
+        report("{ordered}: it's not an ordered file, so `build` won't replace it")
       io.Error(failure)
           if failure.path == "." and failure.reason is :full | :denied | :read_only => {
         report("{failure.unquoted()} (--spill puts temporary files in another folder)")

@@ -167,7 +167,7 @@ test "the first text that fails is named with its own line, and nothing is writt
 
     expect run_command("pack {texts} {each("points", "/dev/null")}", input: "1,,3\n")
       == failure(message)
-    expect read_file_bytes("points") == earlier.bytes
+    expect read_file_bytes("points") == earlier
   })
 }
 
@@ -209,7 +209,7 @@ test "nor one that's written while it waits for its pipe" with scenarios {
 
 test "pack does replace an empty file, or one that isn't text" with scenarios {
   with_sample(() => {
-    write_file("points", each("", earlier))
+    write_file("points", each(List<u8>(), earlier, records_of(sample)))
     expect run_command("pack - points", input: "1 2 3\n") == CommandResult {}
     expect read_file_bytes("points") == records_of([Point { x: 1, y: 2, z: 3 }])
   })
@@ -242,7 +242,7 @@ test "any bytes after the last line feed are wrong, unless an earlier line is" w
     write_file("points", earlier)
     input = each("text", "-")
     expect run_command("pack {input} points", input: text) == failure("{input}: {message}")
-    expect read_file_bytes("points") == earlier.bytes
+    expect read_file_bytes("points") == earlier
   })
 }
 
@@ -296,7 +296,7 @@ fn outcomes_of_a_change(command: Str, before: [u8], after: [u8]) -> List<Outcome
     if change is none { break }
     output = read_file_bytes("out")
     outcomes.push(
-      if result.exit_code == 1 and output == earlier.bytes {
+      if result.exit_code == 1 and output == earlier {
         :refused
       } else if result.exit_code == 0 and outputs.has(output) {
         if output == outputs[0] { :from_old } else { :from_new }

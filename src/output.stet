@@ -9,13 +9,20 @@ const bytes_between_syncs = 64 << 20
 pub type Output { writer: Writer, sync_started_at: Size = 0 }
 
 // `fill` has to return the Output that it's given, which can be a fold's accumulator meanwhile.
-pub fn save<E>(path: Path, fill: fn(take Output) -> Output fails E | io.Error) {
+// A file may be put at `path` meanwhile, as by `tee`, so `last_look` can refuse to replace it after
+// all the slow work.
+pub fn save<E>(
+  path: Path,
+  last_look: fn(Path) fails E | io.Error,
+  fill: fn(take Output) -> Output fails E | io.Error,
+) {
   file_changes.save_by_writer(path, (edit writer) => {
     var filled = fill(Output { writer: writer.take() })
 
-    // This waits for any sync that's under way and reports its failure. The save then makes its
-    // own.
-    if filled.sync_started_at > 0 { filled.writer.sync() }
+    // This also waits for any sync that's under way and reports its failure. The save then makes
+    // its own, which has nothing left to write.
+    filled.writer.sync()
+    last_look(path)
     writer = take filled.writer
   })
 }

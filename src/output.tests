@@ -3,12 +3,16 @@ import system { FakeDisk }
 with Fs, Disk, FileInfo, FileControl = FakeDisk.new()
 
 fn save_with_an_early_sync() {
-  save("out", (take output) => {
-    output.add("before, ")
-    output.start_sync()
-    output.add("after")
-    output
-  })
+  save(
+    "out",
+    _ => {},
+    (take output) => {
+      output.add("before, ")
+      output.start_sync()
+      output.add("after")
+      output
+    },
+  )
 }
 
 test "a file whose early sync ran out of time is still durable once it's saved" {
@@ -24,4 +28,15 @@ test "nothing is saved if an early sync fails, whether at once or later" {
   Disk.sync_yielding.answer_next(:failed(:full))
   expect save_with_an_early_sync() fails io.Error { reason: :full, .. }
   expect io.read_text("out") == "earlier"
+}
+
+test "the last look comes after a sync, and can still keep the earlier file" {
+  io.save("out", "earlier")
+  before = Disk.sync_yielding.calls.size
+  expect save(
+    "out",
+    path => if Disk.sync_yielding.calls.size > before { fail io.error(path, :exists) },
+    (take output) => output,
+  ) fails io.Error { reason: :exists, .. }
+  expect Fs.files == Map.of_pairs([("out", "earlier".bytes.list())])
 }

@@ -53,13 +53,7 @@ pub fn pack(text_paths: [Path?], points_path: Path, places: Places? = none) {
 
   if earlier is some(stat) { refuse_if_among(text_paths, stat) }
   refuse_if_text(points_path)
-  output.save(points_path, (take packed) => {
-    filled = pack_texts(text_paths, places, packed)
-
-    // A text may have been put there meanwhile, as by `tee` in a pipe that was just read.
-    refuse_if_text(points_path)
-    filled
-  })
+  output.save(points_path, refuse_if_text, (take packed) => pack_texts(text_paths, places, packed))
 }
 
 fn check_texts(text_paths: [Path?], places: Places?) {

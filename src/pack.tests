@@ -45,11 +45,15 @@ fn outcome_for(text: [u8], piece_size: Size, places: Places? = none) -> Outcome 
   io.save("text", text)
   var of_pieces = Tally { places }, of_stream = Tally { places }
   in_pieces = outcome_of(() => {
-    output.save("points", (take packed) => {
-      var progress = pack_file(io.open("text"), piece_size, Progress { packed, tally: of_pieces })
-      of_pieces = progress.tally
-      take progress.packed
-    })
+    output.save(
+      "points",
+      _ => {},
+      (take packed) => {
+        var progress = pack_file(io.open("text"), piece_size, Progress { packed, tally: of_pieces })
+        of_pieces = progress.tally
+        take progress.packed
+      },
+    )
   })
 
   expect in_pieces == outcome_of(() => {

@@ -54,7 +54,7 @@ test "a pack that's stopped while its pipe is open saves nothing" with scenarios
     (signal, exit_code) = each((unix.SignalKind.kill, 137), (:int, 130), (:term, 143), (:hup, 129))
     packing.signal(signal)
     expect packing.wait_for_exit(1s) == exit_code
-    expect read_file_bytes("out") == earlier.bytes and read_file_bytes("text") == text.bytes
+    expect read_file_bytes("out") == earlier and read_file_bytes("text") == text.bytes
     if signal != :kill { expect_only_files(earlier) }
   })
 }
@@ -77,7 +77,7 @@ test "whichever call to the disk fails, pack saves every point or else nothing" 
     // The last call is the sync of the output's folder, which has to come after the rename.
     expect results.pop() == (1, packed)
     for (exit_code, out) in results {
-      expect (exit_code == 0 and out == packed) or (exit_code == 1 and out == earlier.bytes)
+      expect (exit_code == 0 and out == packed) or (exit_code == 1 and out == earlier)
     }
   })
 }

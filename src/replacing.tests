@@ -53,6 +53,15 @@ test "build replaces a file just if it's empty, or begins with a whole and undam
   })
 }
 
+test "only an output that's the input is reported before one that isn't ordered" with scenarios {
+  with_points(() => {
+    write_file("out", "1 2 3\n")
+    write_file("text", "4 5 6\n")
+    expect run_command("build {each("in --spill missing", "text", "missing")} out") == refused
+    expect run_command("build out ./out").stderr == "coarse: out: the output would replace it\n"
+  })
+}
+
 // Looking and renaming are two steps, so the very last operations are too late.
 test "neither command replaces a text that arrives before the new output is all written"
     with scenarios {

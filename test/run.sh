@@ -108,6 +108,16 @@ expect_text err 'line2.csv: it looks like text'
 cat line2.csv | expect_exit 1 "$PROGRAM" pack --decimals 2 - line2.csv
 expect_text line2.csv 512252.82
 
+# Nor does build replace an export or points, even through a link.
+cp dive.points kept
+ln -s line2.csv linked.csv
+for output in line2.csv linked.csv dive.points; do
+  expect_exit 1 "$PROGRAM" build points $output
+  expect_text err "$output: it's not an ordered file"
+done
+expect_text line2.csv 512252.82
+cmp dive.points kept
+
 # Half a million soundings with decimals come back exactly, from more texts than can be open at
 # once. They're nearly 2^32 steps wide on each axis.
 awk '{ printf "%.0f.%03d,%.0f.%03d,%.0f.%03d,%s\n", 512000000 + int($1 / 1001), NR % 1000,
@@ -163,6 +173,10 @@ done
 dd if=/dev/null of=huge bs=1048576 seek=1048576 2> err
 expect_exit 1 "$PROGRAM" build huge ordered --memory 16M
 expect_text err 'too many points for so little --memory'
+
+# A wrong output is refused before the long work.
+expect_exit 1 "$PROGRAM" build huge line2.csv
+expect_text err 'not an ordered file'
 
 # A build that's told to stop leaves nothing behind. This one would take far longer than the test.
 mkdir stopped
