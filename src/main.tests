@@ -98,6 +98,14 @@ test "read refuses a wrong option or file" with scenarios {
   })
 }
 
+test "read refuses a second range for an axis, and doesn't drop the first" with scenarios {
+  with_sample(() => {
+    expect run_command("build in ordered") == CommandResult {}
+    result = run_command("read ordered -x 1:2 -x 5:6 --text")
+    expect result.exit_code == 2 and result.stdout == "" and result.stderr.contains("-x")
+  })
+}
+
 test "text goes in by pack, and comes out by read" with scenarios {
   with_sample(() => {
     text = "13 23 -7 1\n10 20 -10 3\r\n\n11 20 -10 4\n10 20 -10 2\n12 20 -10 5\n"
