@@ -106,6 +106,40 @@ test "read refuses a second range for an axis, and doesn't drop the first" with 
   })
 }
 
+type Axis = x | y | z
+
+data Asked {
+  axis: Axis,
+  low: Int where 0 <= it <= 3,
+  high: Int where 0 <= it <= 3,
+  is_joined: Bool,
+}
+
+type FewAsked = List<Asked> where it.size <= 4
+
+test "read obeys every range that it's given, or else names an axis that has two" (ranges: FewAsked)
+    with scenarios {
+  with_sample(() => {
+    expect run_command("build in out") == CommandResult {}
+    var command = "read out --text", inside = [3, 4, 0, 2, 1].map(at => sample[at])
+    for asked in ranges {
+      corner = [10, 20, -10][Int(asked.axis)]
+      (low, high) = (corner + min(asked.low, asked.high), corner + max(asked.low, asked.high))
+      command.add(" -{asked.axis.name}{if asked.is_joined { "" } else { " " }}{low}:{high}")
+      inside.retain(each => low <= [each.x, each.y, each.z][Int(asked.axis)] <= high)
+    }
+
+    repeated = Axis.all.filter(axis => ranges.count(asked => asked.axis == axis) > 1)
+    result = run_command(command)
+    if repeated.is_empty() {
+      expect result.exit_code == 0 and result.stdout.bytes == text_of(inside)
+    } else {
+      expect result.exit_code == 2 and result.stdout == ""
+      expect repeated.any(axis => result.stderr.lines()[0].contains("-{axis.name}"))
+    }
+  })
+}
+
 test "text goes in by pack, and comes out by read" with scenarios {
   with_sample(() => {
     text = "13 23 -7 1\n10 20 -10 3\r\n\n11 20 -10 4\n10 20 -10 2\n12 20 -10 5\n"
