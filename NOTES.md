@@ -63,6 +63,7 @@
 - A range's ends can be any coordinates under 1,000,000,000,000, even for a plain file. A range with
   no step in it reaches no cube, at any level, and `read` prints no bytes. Any other region with no
   points gives an empty file with the same decimals.
+- Any option but `-x`, `-y` and `-z` can be repeated, and its last value is used.
 - A `--level` beyond the file's last, up to 33, reads everything.
 - `read` refuses a level that a prefix doesn't have whole, before it prints anything. It only finds a
   damaged block when it gets there, so what it printed before exiting with 1 is incomplete.

@@ -39,11 +39,14 @@ data BuildOptions {
 
 data ReadOptions {
   level: Level?,  // the finest level to read (all of them by default)
-  x: Range?,      // only the cubes that reach into this range of x
-  y: Range?,      // the same for y
-  z: Range?,      // the same for z
+  x: OneRange,    // only the cubes that reach into this range of x
+  y: OneRange,    // the same for y
+  z: OneRange,    // the same for z
   text: Bool,     // print lines of "x y z value", and not 16-byte points
 }
+
+// Given twice, an option that isn't a List would keep only its last value.
+type OneRange = List<Range> where it.size <= 1, "can only be given once"
 
 data MemoryOption { bytes: Memory }
 
@@ -120,7 +123,7 @@ fn run_info(ordered: cli.File) -> u8 {
 }
 
 fn run_read(ordered: cli.File, options: ReadOptions) -> u8 {
-  ranges = [options.x, options.y, options.z]
+  ranges = [options.x.first(), options.y.first(), options.z.first()]
   level = options.level else octree.finest_level
   {
     file = query.open(ordered.path())
@@ -164,8 +167,17 @@ fn with_cleanup_on_signal(work: fn() -> u8) -> u8 {
   exit_code
 }
 
+// std/cli says that any List can be repeated, which isn't so of a OneRange.
+fn print_help(lines: [LogLine]) -> u8 {
+  for line in lines { Console.print("{line}".trim_suffix(" (can be repeated)")) }
+  0
+}
+
 fn main() -> u8 {
-  command = cli.read<Command>("coarse") catch e { return cli.report(e) }
+  command = cli.read<Command>("coarse", prints_help: false) catch e {
+    return if e.reason is :help { print_help(e.help) } else { cli.report(e) }
+  }
+
   match command {
     :pack(texts, points, options) => with_cleanup_on_signal(() => run_pack(texts, points, options))
     :build(points, ordered, options) =>

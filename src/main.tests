@@ -106,6 +106,22 @@ test "read refuses a second range for an axis, and doesn't drop the first" with 
   })
 }
 
+test "any other option that's repeated still takes its last value" with scenarios {
+  with_sample(() => {
+    expect run_command("build in out") == CommandResult {}
+    expect run_command("read out --text --level 2 --level 0 --text")
+      == CommandResult { stdout: "10 20 -10 2\n" }
+  })
+}
+
+test "the help doesn't say that a range can be repeated" with scenarios {
+  with_sample(() => {
+    help = run_command("read --help")
+    expect help.exit_code == 0 and help.stdout.contains("-z LOW:HIGH  the same for z\n")
+    expect not help.stdout.contains("repeated")
+  })
+}
+
 type Axis = x | y | z
 
 data Asked {
