@@ -1,11 +1,7 @@
 # Notes
 
 ## Open questions about the spec
-- **Is it all right that `pack` refuses a text with no soundings if it could be a file of points?** A
-  comment or a heading can hold any bytes, so the packed point `1 2 3 167772160` is also a heading
-  and its line feed. Rule 9 doesn't let both commands take such a file. If it has no soundings, is a
-  multiple of 16 bytes and has a byte 0 or 255, it's points, so old files still build and `pack`
-  refuses it. Otherwise it's a text, and `build` refuses it. README.md says which points that costs.
+None.
 
 ## Rules that must always hold
 1. Every point that I put in is stored exactly once, with its coordinates and value unchanged.
@@ -17,7 +13,9 @@
 6. A `build` or a `pack` that fails or is killed leaves my input and my earlier output as they were.
    The exception is a failure of the last sync, of the output's folder, or a kill just before it,
    which leaves the whole new output.
-7. A damaged or incomplete file is reported, and never passed off as a whole answer.
+7. A damaged or incomplete file is reported, and never passed off as a whole answer. The exceptions
+   are damage among packed points, a plain file that's cut between points, and a text that's cut just
+   after a line feed. README.md has the other limits that I've accepted.
 8. `pack` never stores a point from a line that didn't end.
 9. Neither a text that `pack` accepts nor an undamaged ordered file is ever built into false points.
 10. Every coordinate comes back as exactly the number that I wrote, or `pack` refuses it. Nothing is

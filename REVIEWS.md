@@ -93,3 +93,7 @@ As above, none breaks a rule as README.md gives it. The worst is first.
     stops at a damaged block after a whole line, so `pack` saves what came and exits with 0. I got 474
     of 1,000 points. `read` does report it, and `pipefail` stops the build, but the earlier
     `both.points` is gone.
+
+## What the owner decided
+Gaps 1, 3, 4, 6, 8 and 9 have been fixed. Gaps 2, 5, 7 and 10 are accepted as limits, which README.md
+gives.
