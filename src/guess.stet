@@ -46,7 +46,9 @@ pub fn is_text(file: io.File) -> Bool {
     }
 
     size = file.read_at(at, edit batch)
-    if not batch[..size].all(byte => byte is 9..=13 | 32..=254) { return false }
+
+    // Counting is done by vector instructions, and stopping at the first isn't.
+    if batch[..size].count(byte => byte is not 9..=13 | 32..=254) > 0 { return false }
     at += size
     if size < batch.size { return at > 0 }
   }
