@@ -4,7 +4,9 @@
 None.
 
 ## Rules that must always hold
-1. Every point that I put in is stored exactly once, with its coordinates and value unchanged.
+1. Every point that I put in is stored exactly once, with its value unchanged. Each coordinate comes
+   back as exactly the number that I wrote, or `pack` refuses it. Nothing is ever rounded, wrapped or
+   shifted.
 2. Reading through a level gives me a point from every occupied cube of that level, and only one,
    so no part of the overview is missing or crowded.
 3. Within a level, the points of any cube are next to each other in the file.
@@ -13,22 +15,18 @@ None.
 6. A `build` or a `pack` that fails or is killed leaves my input and my earlier output as they were.
    The exception is a failure of the last sync, of the output's folder, or a kill just before it,
    which leaves the whole new output.
-7. A damaged or incomplete file is reported, and never passed off as a whole answer. The exceptions
-   are damage among packed points, a plain file that's cut between points, and a text that's cut just
-   after a line feed. README.md has the other limits that I've accepted.
-8. `pack` never stores a point from a line that didn't end.
-9. Neither a text that `pack` accepts nor an undamaged ordered file is ever built into false points.
-10. Every coordinate comes back as exactly the number that I wrote, or `pack` refuses it. Nothing is
-    ever rounded, wrapped or shifted.
-11. `pack` never replaces one of my texts.
-12. A line that was a point before `pack` took comments and headings is the same point now, and is
-    never skipped. The one exception is a line of three numbers and no comma, with three or more tabs
-    before the last number, which is wrong.
-13. No point ever comes from a comment or a heading.
-14. An export in UTF-8, with no control characters but blanks and line ends, is never replaced or
-    built into points, so long as a byte is left.
-15. An empty field among four tab-separated columns never moves my echo strength into a coordinate.
-16. `build` never replaces a file that's neither empty nor ordered.
+7. A damaged or incomplete file is reported, and never passed off as a whole answer, and `pack` never
+   stores a point from a line that didn't end. The exceptions are damage among packed points, a plain
+   file that's cut between points, and a text that's cut just after a line feed. README.md has the
+   other limits that I've accepted.
+8. A good sounding is never skipped or changed, and no point ever comes from a comment or a heading.
+9. An empty field among four tab-separated columns never moves my echo strength into a coordinate. So
+   three numbers with no comma, and three or more tabs before the last, aren't a good sounding.
+10. My texts are never replaced by `pack` or built into false points. That holds for any text that
+    `pack` accepts, and for any export in UTF-8 with no control characters but blanks and line ends,
+    even a cut or wrong one, so long as a byte is left. Nor does `pack` replace a text that it's given.
+11. `build` never replaces a file that's neither empty nor ordered, and never builds an undamaged
+    ordered file into false points.
 
 ## Other rules that a user would notice
 - A coordinate's point needs a digit on each side, so `.5` and `5.` are wrong, and so is `1e3`.
