@@ -5,14 +5,11 @@ import ./clouds { Clusters, cloud_of }
 import ./envelope { Footer }
 import ./frame { Frame }
 import ./helpers { earlier, points_of, records_of, text_of }
-import ./main as tool
+import ./machine { bytes_of, on_machine }
+import ./messages { too_far }
 import ./model
 import ./number { Places }
 import ./point { Point }
-
-fn on_machine(scene: fn()) { scenarios.run(tool.main, autostart: false, scene) }
-
-fn bytes_of(name: Str) -> List<u8> { read_file_bytes(name) else panic("the file is missing") }
 
 fn expect_failure(command: Str, message: Str, input: Str = "") {
   result = run_command(command, input: input)
@@ -44,8 +41,6 @@ test "pack refuses what it would have to round, and a wrong number of places" wi
     expect read_file_bytes("points") is none
   })
 }
-
-const too_far = "it and an earlier point are too far apart"
 
 test "pack refuses the first line that's too far from those of any text" with scenarios {
   on_machine(() => {

@@ -1,14 +1,11 @@
 // Exports that have more than soundings in them, through the real main on a simulated machine.
 import server/scenarios { CommandResult, read_file_bytes, run_command, write_file }
 import ./helpers { records_of }
-import ./main as tool
-import ./point { Point }
-
-fn on_machine(scene: fn()) { scenarios.run(tool.main, autostart: false, scene) }
-
-fn failure(message: Str) -> CommandResult {
-  CommandResult { exit_code: 1, stderr: "coarse: {message}\n" }
+import ./machine { failure, on_machine }
+import ./messages {
+  empty_field, field_count, keeps_text, may_be_points, needs_pack, not_ordered, unended,
 }
+import ./point { Point }
 
 test "a comment is skipped anywhere, even if it has a sounding" with scenarios {
   on_machine(() => {
@@ -57,7 +54,6 @@ test "a text with only a comment and a heading packs no points" with scenarios {
 }
 
 const not_whole = "a coordinate has to be a whole number from -2147483648 to 2147483647"
-const unended = "it has no line feed, so the text may have been cut short"
 
 test "column names further down are wrong" with scenarios {
   on_machine(() => {
@@ -72,7 +68,7 @@ test "a wrong line is named by a number that counts those that were skipped" wit
   on_machine(() => {
     (text, message) = each(
       ("# depth in mm\n1O0 200 -80000\n101 200 -80003\n", "line 2: {not_whole}"),
-      ("x y z\n1 2 3 # wreck\n", "line 2: expected x, y, z and an optional value"),
+      ("x y z\n1 2 3 # wreck\n", "line 2: {field_count}"),
       ("x y z\n1 2 3\n# end of li", "line 3: {unended}"),
       ("# Dive 12\nx y z", "line 2: {unended}"),
     )
@@ -83,9 +79,6 @@ test "a wrong line is named by a number that counts those that were skipped" wit
     expect read_file_bytes("points") is none
   })
 }
-
-const keeps_text = "it looks like text, so `pack` won't replace it"
-const needs_pack = "it looks like text, so use `pack` first to turn it into points"
 
 // Each text is a whole number of points long, so that `build` can't refuse it for its size.
 fn save_padded(name: Str, start: [u8], rest: [u8]) -> List<u8> {
@@ -128,7 +121,7 @@ test "points that could be comments and a heading are still built and replaced, 
     write_file("points", points)
     expect run_command("build points ordered") == CommandResult {}
     expect run_command("pack - points {each("more", "/dev/null")}", input: "1 2 3\n")
-      == failure("points: it looks like points, and not a text")
+      == failure("points: {may_be_points}")
     expect run_command("pack - points", input: "1 2 3\n") == CommandResult {}
   })
 }
@@ -180,7 +173,7 @@ test "an empty field between tabs is refused, and doesn't make a false depth" wi
       "x\ty\tz\techo\n512251.09\t6123490.21\t-81.32\t1970\n512251.94\t6123489.88\t\t2673\n",
     )
     expect run_command("pack --decimals 2 line.tsv points")
-      == failure("line.tsv: line 3: a field is empty")
+      == failure("line.tsv: line 3: {empty_field}")
     expect read_file_bytes("points") is none
   })
 }
@@ -200,8 +193,7 @@ test "other tabs are only blanks" with scenarios {
     ])
 
     write_file("ordered", "")
-    expect run_command("build points good.tsv")
-      == failure("good.tsv: it's not an ordered file, so `build` won't replace it")
+    expect run_command("build points good.tsv") == failure("good.tsv: {not_ordered}")
     expect run_command("build points ordered") == CommandResult {}
   })
 }

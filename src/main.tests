@@ -3,32 +3,17 @@ import sim
 import server/scenarios { CommandResult, main_host, read_file_bytes, run_command, write_file }
 import ./helpers { earlier, records_of, text_of }
 import ./layout
+import ./machine { bytes_of, failure, sample, with_sample }
+import ./messages {
+  already_ordered, empty_field, field_count, is_output, keeps_text, needs_pack, not_ordered,
+  unended,
+}
 import ./point { Point }
-
-// Four units wide, with a pile at the lowest corner.
-const sample = [
-  Point { x: 13, y: 23, z: -7, value: 1 },
-  Point { x: 10, y: 20, z: -10, value: 3 },
-  Point { x: 11, y: 20, z: -10, value: 4 },
-  Point { x: 10, y: 20, z: -10, value: 2 },
-  Point { x: 12, y: 20, z: -10, value: 5 },
-]
-
-fn with_sample(scene: fn()) {
-  scenarios.run(main, autostart: false, () => {
-    write_file("in", records_of(sample))
-    scene()
-  })
-}
-
-fn failure(message: Str) -> CommandResult {
-  CommandResult { exit_code: 1, stderr: "coarse: {message}\n" }
-}
 
 test "the sample's file, worked by hand" with scenarios {
   with_sample(() => {
     expect run_command("build in out") == CommandResult {}
-    bytes = read_file_bytes("out") else panic("there's no output")
+    bytes = bytes_of("out")
     header = layout.decode_header(bytes)
     expect header.counts[..4] == [1, 2, 1, 1]
     expect bytes[header.points_at()..] == records_of([3, 4, 0, 2, 1].map(at => sample[at]))
@@ -43,20 +28,17 @@ test "build refuses an input that it can't order, and writes nothing" with scena
     expect run_command("build . out")
       == failure(".: it's read several times, so it has to be a regular file")
     expect run_command("build missing out") == failure("missing: no such file or folder")
-    expect run_command("build in ./in") == failure("in: the output would replace it")
+    expect run_command("build in ./in") == failure("in: {is_output}")
     expect read_file_bytes("out") is none and read_file_bytes("in") == records_of(sample)
   })
 }
 
-const looks_like_text = "it looks like text, so use `pack` first to turn it into points"
-const already_ordered = "it's already ordered, and `read` gives its points"
-
 test "build refuses a text" with scenarios {
   with_sample(() => {
     write_file("text", each("100 200 -8000 7\n101 200 -8003 9\n", "x,y,z\r\n1.5,2.5,-80.25\r\n"))
-    expect run_command("build text out") == failure("text: {looks_like_text}")
+    expect run_command("build text out") == failure("text: {needs_pack}")
     expect read_file_bytes("out") is none
-    expect run_command("build text ./text") == failure("text: the output would replace it")
+    expect run_command("build text ./text") == failure("text: {is_output}")
   })
 }
 
@@ -69,12 +51,10 @@ test "build refuses an ordered file, but not the points that it was made from" w
     expect run_command("build points ordered") == CommandResult {}
     expect run_command("build ordered again") == failure("ordered: {already_ordered}")
     expect read_file_bytes("again") is none
-    expect run_command("build ordered ./ordered") == failure("ordered: the output would replace it")
+    expect run_command("build ordered ./ordered") == failure("ordered: {is_output}")
     expect run_command("read ordered --text") == CommandResult { stdout: text }
   })
 }
-
-const not_ordered = "it's not an ordered file, so `build` won't replace it"
 
 test "build replaces neither an export nor another dive's points" with scenarios {
   with_sample(() => {
@@ -184,10 +164,9 @@ test "a plain file's ranges can have places, and can go beyond 32 bits" with sce
 test "pack names a bad line, and writes nothing" with scenarios {
   with_sample(() => {
     write_file("text", "1 2 3\n\n1 2\n")
-    expect run_command("pack text packed")
-      == failure("text: line 3: expected x, y, z and an optional value")
+    expect run_command("pack text packed") == failure("text: line 3: {field_count}")
     expect read_file_bytes("packed") is none
-    expect run_command("pack text ./text") == failure("text: the output would replace it")
+    expect run_command("pack text ./text") == failure("text: {is_output}")
   })
 }
 
@@ -196,7 +175,7 @@ test "pack splits a line at its commas, and then not at its blanks" with scenari
     expect run_command("pack - points", input: "12,5,-80\n") == CommandResult {}
     expect read_file_bytes("points") == records_of([Point { x: 12, y: 5, z: -80 }])
     expect run_command("pack - points", input: "12,5,-80\n12,5 7 80\n")
-      == failure("-: line 2: expected x, y, z and an optional value")
+      == failure("-: line 2: {field_count}")
   })
 }
 
@@ -218,7 +197,7 @@ test "the first text that fails is named with its own line, and nothing is writt
     write_file("points", earlier)
     (texts, message) = each(
       ("good cut good", "cut: line 2: {unended}"),
-      ("good - cut", "-: line 1: a field is empty"),
+      ("good - cut", "-: line 1: {empty_field}"),
       ("cut missing", "cut: line 2: {unended}"),
       ("good missing cut", "missing: no such file or folder"),
     )
@@ -234,13 +213,11 @@ test "pack needs a text, takes - once, and doesn't replace any of its texts" wit
     write_file("a", "1 2 3\n")
     write_file("empty", "")
     expect run_command(each("pack points", "pack - a - points")).exit_code == 2
-    expect run_command("pack a empty ./empty") == failure("empty: the output would replace it")
-    expect run_command("pack empty a empty ./a") == failure("a: the output would replace it")
+    expect run_command("pack a empty ./empty") == failure("empty: {is_output}")
+    expect run_command("pack empty a empty ./a") == failure("a: {is_output}")
     expect run_command("pack empty empty a") == failure("a: {keeps_text}")
   })
 }
-
-const keeps_text = "it looks like text, so `pack` won't replace it"
 
 test "pack doesn't replace a text, even one that it wasn't given or couldn't pack" with scenarios {
   with_sample(() => {
@@ -273,8 +250,6 @@ test "pack does replace an empty file, or one that isn't text" with scenarios {
   })
 }
 
-const unended = "it has no line feed, so the text may have been cut short"
-
 test "pack refuses a text that's cut inside its last line" with scenarios {
   with_sample(() => {
     text = "0 0 -80000\n100 0 -80"
@@ -293,7 +268,7 @@ test "any bytes after the last line feed are wrong, unless an earlier line is" w
       ("1 2 3\n ", "line 2: {unended}"),
       ("1 2 3\n4 x", "line 2: {unended}"),
       ("\u{feff}1 2 3", "line 1: {unended}"),
-      ("1 2\n3 4 5", "line 1: expected x, y, z and an optional value"),
+      ("1 2\n3 4 5", "line 1: {field_count}"),
     )
 
     write_file("text", text)
@@ -400,7 +375,7 @@ test "info says how long a prefix each level needs, and that prefix can be read"
     expect run_command("build in out") == CommandResult {}
     expect run_command("info out") == CommandResult { stdout: sample_info }
 
-    write_file("prefix", (read_file_bytes("out") else panic("there's no output"))[..472])
+    write_file("prefix", bytes_of("out")[..472])
     expect run_command("info prefix").stdout
       == sample_info + "This is only a prefix of the file, which ends inside level 2.\n"
     expect run_command("read prefix --text --level 1")

@@ -1,10 +1,10 @@
 // The real pack command, on a simulated machine where things go wrong.
 import unix
 import server/scenarios {
-  CommandResult, check_all_or_nothing, main_host, read_file_bytes, run_command, start_command,
-  write_file,
+  check_all_or_nothing, main_host, read_file_bytes, run_command, start_command, write_file,
 }
 import ./helpers { earlier, records_of }
+import ./machine { failure, on_machine, on_machine_with }
 import ./main as tool
 import ./point { Point }
 
@@ -13,13 +13,7 @@ const text = "1 2 3\n".pad_start(60_000).repeat(5)
 const packed = records_of(List.filled(5, Point { x: 1, y: 2, z: 3 }))
 
 // The machine has the text, and the output of an earlier pack.
-fn with_files(main: concurrent fn() -> u8, scene: fn()) {
-  scenarios.run(main, autostart: false, () => {
-    write_file("text", text)
-    write_file("out", earlier)
-    scene()
-  })
-}
+const files: [(Str, [u8])] = [("text", text), ("out", earlier)]
 
 fn expect_only_files(out: [u8]) {
   main_host().edit_disk((edit disk) => {
@@ -28,8 +22,8 @@ fn expect_only_files(out: [u8]) {
 }
 
 test "after a kill, a power loss or a disk error, the output is the old or the new" with scenarios {
-  with_files(
-    tool.main,
+  on_machine(
+    files,
     () => check_all_or_nothing(
       "pack {each("text", "-", "text - text", "--decimals 2 text -")} out",
       input: text,
@@ -38,16 +32,16 @@ test "after a kill, a power loss or a disk error, the output is the old or the n
 }
 
 test "a full disk is reported, and leaves the files as they were" with scenarios {
-  with_files(tool.main, () => {
+  on_machine(files, () => {
     main_host().edit_disk((edit disk) => { disk.free_bytes = each(0, 16, packed.size - 1) })
     expect run_command("pack {each("text", "-")} out", input: text)
-      == CommandResult { exit_code: 1, stderr: "coarse: out: the disk is full\n" }
+      == failure("out: the disk is full")
     expect_only_files(earlier)
   })
 }
 
 test "a pack that's stopped while its pipe is open saves nothing" with scenarios {
-  with_files(tool.main, () => {
+  on_machine(files, () => {
     packing = start_command("pack - out")
     packing.type_text(text)
     expect packing.wait_for_exit(1s) is none
@@ -61,7 +55,7 @@ test "a pack that's stopped while its pipe is open saves nothing" with scenarios
 
 // This asks more than the first test, which lets a pack that fails leave the new output.
 test "whichever call to the disk fails, pack saves every point or else nothing" with scenarios {
-  with_files(tool.main, () => {
+  on_machine(files, () => {
     command = "pack {each("text", "-")} out"
     var results = List<(Int, List<u8>?)>()
     loop {
@@ -104,15 +98,9 @@ BrokenPipe is Stdin {
 test "a read error isn't taken for the end of the text, wherever it comes" with scenarios {
   left = "1 2 3\n4 5 6\n".bytes.first_items(each(0..=12)).list()
   read_size = each(1, 12)
-  with_files(
-    () => with Stdin = BrokenPipe { left, read_size } { tool.main() },
-    () => {
-      expect run_command("pack - {each("out", "/dev/null")}") == CommandResult {
-        exit_code: 1,
-        stderr: "coarse: standard input: the system reported an error\n",
-      }
-
-      expect_only_files(earlier)
-    },
-  )
+  on_machine_with(() => with Stdin = BrokenPipe { left, read_size } { tool.main() }, files, () => {
+    expect run_command("pack - {each("out", "/dev/null")}")
+      == failure("standard input: the system reported an error")
+    expect_only_files(earlier)
+  })
 }

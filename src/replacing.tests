@@ -1,28 +1,15 @@
 // Which files are replaced, through the real main on a simulated machine.
 import sim
 import server/scenarios { CommandResult, main_host, read_file_bytes, run_command, write_file }
-import ./helpers { records_of }
 import ./layout
-import ./main as tool
-import ./point { Point }
-
-fn with_points(scene: fn()) {
-  scenarios.run(tool.main, autostart: false, () => {
-    write_file("in", records_of([Point { x: 1, y: 2, z: 3 }, Point { x: 4, y: 5, z: 6 }]))
-    scene()
-  })
-}
+import ./machine { bytes_of, failure, with_sample }
+import ./messages { is_output, not_ordered }
 
 // Runs a command that writes the file "out", where there's only an empty one.
 fn output_of(command: Str) -> List<u8> {
   write_file("out", "")
   expect run_command(command, input: "7 8 9\n") == CommandResult {}
-  read_file_bytes("out") else panic("there's no output")
-}
-
-const refused = CommandResult {
-  exit_code: 1,
-  stderr: "coarse: out: it's not an ordered file, so `build` won't replace it\n",
+  bytes_of("out")
 }
 
 // Each file is some of an ordered one, perhaps with a byte changed, and then any other bytes.
@@ -30,7 +17,7 @@ test "build replaces a file just if it's empty, or begins with a whole and undam
   rest: List<u8>,
   has_decimals: Bool,
 ) with scenarios {
-  with_points(() => {
+  with_sample(() => {
     built = output_of("build in out")
     write_file(
       "other",
@@ -47,25 +34,26 @@ test "build replaces a file just if it's empty, or begins with a whole and undam
       expect run_command("build in out") == CommandResult {}
       expect read_file_bytes("out") == built
     } else {
-      expect run_command("build in out") == refused
+      expect run_command("build in out") == failure("out: {not_ordered}")
       expect read_file_bytes("out") == there
     }
   })
 }
 
 test "only an output that's the input is reported before one that isn't ordered" with scenarios {
-  with_points(() => {
+  with_sample(() => {
     write_file("out", "1 2 3\n")
     write_file("text", "4 5 6\n")
-    expect run_command("build {each("in --spill missing", "text", "missing")} out") == refused
-    expect run_command("build out ./out").stderr == "coarse: out: the output would replace it\n"
+    expect run_command("build {each("in --spill missing", "text", "missing")} out")
+      == failure("out: {not_ordered}")
+    expect run_command("build out ./out") == failure("out: {is_output}")
   })
 }
 
 // Looking and renaming are two steps, so the very last operations are too late.
 test "neither command replaces a text that arrives before the new output is all written"
     with scenarios {
-  with_points(() => {
+  with_sample(() => {
     command = each("build in out", "pack - out")
     whole = output_of(command)
     var operation = 1

@@ -9,6 +9,7 @@ import server/scenarios {
 import ./build
 import ./chunks { Budget }
 import ./helpers { earlier, records_of }
+import ./machine { on_machine_with }
 import ./point { Point }
 
 // With this budget, `cloud` has chunks that fit, an overfull one and a pile.
@@ -41,25 +42,18 @@ fn main() -> u8 {
 }
 
 // The machine has two inputs, and the output of an earlier build.
-fn with_files(scene: fn()) {
-  scenarios.run(main, autostart: false, () => {
-    write_file("in", cloud(1))
-    write_file("other", cloud(2))
-    write_file("out", earlier)
-    scene()
-  })
-}
+const files: [(Str, [u8])] = [("in", cloud(1)), ("other", cloud(2)), ("out", earlier)]
 
 test "after a kill, a power loss or a disk error, the output is the old or the new" with scenarios {
-  with_files(() => check_all_or_nothing("in out"))
+  on_machine_with(main, files, () => check_all_or_nothing("in out"))
 }
 
 test "two builds can share a spill folder, and even an output" with scenarios {
-  with_files(() => check_concurrent("in out", each("other out", "other second")))
+  on_machine_with(main, files, () => check_concurrent("in out", each("other out", "other second")))
 }
 
 test "a full disk is reported, and leaves the files as they were" with scenarios {
-  with_files(() => {
+  on_machine_with(main, files, () => {
     main_host().edit_disk((edit disk) => { disk.free_bytes = each(0, 100, 200, 500) })
     expect run_command("in out") == CommandResult { exit_code: 1, stderr: "full\n" }
     main_host().edit_disk((edit disk) => {
@@ -72,7 +66,7 @@ const last_operation = 120
 
 // Each change keeps the file's size and time, so only the build's own checks can notice it.
 test "an input that changes during a build never gives a mixed output" with scenarios {
-  with_files(() => {
+  on_machine_with(main, files, () => {
     expect run_command("in before").exit_code == 0
 
     // One point moves to another chunk, to a cell that's in none, or out of the bounds, or it gets
