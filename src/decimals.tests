@@ -36,7 +36,6 @@ test "pack refuses what it would have to round, and a wrong number of places" wi
       "pack --decimals 2 a.xyz b.xyz points",
       "b.xyz: line 2: a coordinate has more decimal places",
     )
-    expect_failure("pack --decimals 2 a.xyz b.xyz", "b.xyz: it looks like text")
     expect run_command("pack --decimals {each("7", "-1", "2.0")} a.xyz points").exit_code == 2
     expect read_file_bytes("points") is none
   })

@@ -2,9 +2,7 @@
 import server/scenarios { CommandResult, read_file_bytes, run_command, write_file }
 import ./helpers { records_of }
 import ./machine { failure, on_machine }
-import ./messages {
-  empty_field, field_count, keeps_text, may_be_points, needs_pack, not_ordered, unended,
-}
+import ./messages { empty_field, field_count, unended }
 import ./point { Point }
 
 test "a comment is skipped anywhere, even if it has a sounding" with scenarios {
@@ -80,92 +78,6 @@ test "a wrong line is named by a number that counts those that were skipped" wit
   })
 }
 
-// Each text is a whole number of points long, so that `build` can't refuse it for its size.
-fn save_padded(name: Str, start: [u8], rest: [u8]) -> List<u8> {
-  text = concat([start, " ".repeat(16 - (start.size + rest.size) % 16), rest])
-  write_file(name, text)
-  text
-}
-
-type Place = heading | first | last
-
-test "an export isn't built or replaced, whatever bytes it has in a line that's skipped"
-    with scenarios {
-  on_machine(() => {
-    note = each("# °N".bytes.list(), ['#', 0xb0], ['#', 0, 0xff])
-    (options, soundings) = each(
-      ("", "-2147483648 2 3\n2147483647 5 6\n"),
-      ("--decimals 0", "999999999999,2,3\n"),
-      ("--decimals 2", "0,2,3\n512251.09,2,3\n"),
-      ("--decimals 6", "1.5 2 3\n1.000001 2 3\n"),
-    )
-
-    text = match each(Place.all) {
-      :heading => save_padded("text", note[1..], "\n{soundings}")
-      :first => save_padded("text", note, "\n{soundings}")
-      :last => save_padded("text", concat([soundings, note]), "\n")
-    }
-
-    expect run_command("pack {options} text points") == CommandResult {}
-    expect run_command("build text ordered") == failure("text: {needs_pack}")
-    expect run_command("pack - text", input: "1 2 3\n") == failure("text: {keeps_text}")
-    expect read_file_bytes("text") == text and read_file_bytes("ordered") is none
-  })
-}
-
-test "points that could be comments and a heading are still built and replaced, and aren't packed"
-    with scenarios {
-  on_machine(() => {
-    (x, y, z) = each((1, 2, 3), (35, 10, -80), (-1, -2, -3), (0x23bf_bbef, 49, 50))
-    points = records_of([Point { x: i32(x), y: i32(y), z: i32(z), value: 0x0a01_0101 }])
-    write_file("points", points)
-    expect run_command("build points ordered") == CommandResult {}
-    expect run_command("pack - points {each("more", "/dev/null")}", input: "1 2 3\n")
-      == failure("points: {may_be_points}")
-    expect run_command("pack - points", input: "1 2 3\n") == CommandResult {}
-  })
-}
-
-test "any other text with no soundings is packed, and isn't built or replaced" with scenarios {
-  on_machine(() => {
-    write_file("text", each("# none at 81°N\n", "Ost Nord Höhe \n", "# \u{0}\n"))
-    expect run_command("pack text {each("points", "/dev/null")}") == CommandResult {}
-    expect run_command("build text ordered") == failure("text: {needs_pack}")
-    expect run_command("pack - text", input: "1 2 3\n") == failure("text: {keeps_text}")
-  })
-}
-
-test "an export with a ° isn't replaced when it's cut, or has a wrong line" with scenarios {
-  on_machine(() => {
-    text = "# Heading 270°\nx,y,z\n4.5,5{each(",-8", "\n")}"
-    write_file("l1.csv", "# Heading 270°\nx,y,z\n1.5,2,-81\n")
-    write_file("l2.csv", text)
-    expect run_command("pack --decimals 1 l1.csv l2.csv") == failure("l2.csv: {keeps_text}")
-    expect read_file_bytes("l2.csv") == text.bytes
-  })
-}
-
-test "nor is it built into points" with scenarios {
-  on_machine(() => {
-    write_file("cut.csv", "# Heading 270°\nx,y,z\n4.5,5,6\n7.5,8,-81.25\n9,9,-")
-    expect run_command("build cut.csv ordered") == failure("cut.csv: {needs_pack}")
-    expect read_file_bytes("ordered") is none
-  })
-}
-
-test "nor is any export in UTF-8, whatever it says and wherever it's cut" (note: Text, cut: u8)
-    with scenarios {
-  on_machine(() => {
-    written = note.bytes.filter(byte => byte >= ' ' or byte is '\t' | '\n' | '\r')
-    whole = concat([each("", "\u{feff}"), "# ", written, "\r\nx,y,z\n4.5,\u{c}5,6\n", written])
-    text = whole[..1 + Int(cut) % whole.size]
-    write_file("text", text)
-    expect run_command("pack - text", input: "1 2 3\n") == failure("text: {keeps_text}")
-    expect run_command("build text ordered") == failure("text: {needs_pack}")
-    expect read_file_bytes("text") == text and read_file_bytes("ordered") is none
-  })
-}
-
 test "an empty field between tabs is refused, and doesn't make a false depth" with scenarios {
   on_machine(() => {
     write_file(
@@ -191,10 +103,6 @@ test "other tabs are only blanks" with scenarios {
       Point { x: 5, y: 6, z: -82 },
       Point { x: 6, y: 7, z: -83, value: 9 },
     ])
-
-    write_file("ordered", "")
-    expect run_command("build points good.tsv") == failure("good.tsv: {not_ordered}")
-    expect run_command("build points ordered") == CommandResult {}
   })
 }
 

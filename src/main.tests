@@ -3,11 +3,8 @@ import sim
 import server/scenarios { CommandResult, main_host, read_file_bytes, run_command, write_file }
 import ./helpers { earlier, records_of, text_of }
 import ./layout
-import ./machine { bytes_of, failure, sample, with_sample }
-import ./messages {
-  already_ordered, empty_field, field_count, is_output, keeps_text, needs_pack, not_ordered,
-  unended,
-}
+import ./machine { bytes_of, failure, on_machine, sample, with_sample }
+import ./messages { already_ordered, empty_field, field_count, needs_pack, unended }
 import ./point { Point }
 
 test "the sample's file, worked by hand" with scenarios {
@@ -21,49 +18,35 @@ test "the sample's file, worked by hand" with scenarios {
 }
 
 test "build refuses an input that it can't order, and writes nothing" with scenarios {
-  with_sample(() => {
+  on_machine(() => {
     write_file("odd", [u8(0); 17])
     expect run_command("build odd out")
       == failure("odd: its size isn't a whole number of 16-byte points")
     expect run_command("build . out")
       == failure(".: it's read several times, so it has to be a regular file")
     expect run_command("build missing out") == failure("missing: no such file or folder")
-    expect run_command("build in ./in") == failure("in: {is_output}")
-    expect read_file_bytes("out") is none and read_file_bytes("in") == records_of(sample)
+    expect read_file_bytes("out") is none
   })
 }
 
 test "build refuses a text" with scenarios {
-  with_sample(() => {
+  on_machine(() => {
     write_file("text", each("100 200 -8000 7\n101 200 -8003 9\n", "x,y,z\r\n1.5,2.5,-80.25\r\n"))
     expect run_command("build text out") == failure("text: {needs_pack}")
     expect read_file_bytes("out") is none
-    expect run_command("build text ./text") == failure("text: {is_output}")
   })
 }
 
 // These points' first bytes are those of an ordered file.
 test "build refuses an ordered file, but not the points that it was made from" with scenarios {
-  with_sample(() => {
+  on_machine(() => {
     text = "1380011843 171001171 -80000 7\n1380011943 171001171 -80000 9\n"
     write_file("text", text.replace("\n", "\r\n"))
     expect run_command("pack text points") == CommandResult {}
     expect run_command("build points ordered") == CommandResult {}
     expect run_command("build ordered again") == failure("ordered: {already_ordered}")
     expect read_file_bytes("again") is none
-    expect run_command("build ordered ./ordered") == failure("ordered: {is_output}")
     expect run_command("read ordered --text") == CommandResult { stdout: text }
-  })
-}
-
-test "build replaces neither an export nor another dive's points" with scenarios {
-  with_sample(() => {
-    write_file("line1.csv", "x,y,z\n1,2,-80\n")
-    expect run_command("pack {each("", "--decimals 2")} line1.csv dive2.points") == CommandResult {}
-    output = each("line1.csv", "dive2.points")
-    kept = read_file_bytes(output)
-    expect run_command("build in {output}") == failure("{output}: {not_ordered}")
-    expect read_file_bytes(output) == kept
   })
 }
 
@@ -95,7 +78,7 @@ test "any other option that's repeated still takes its last value" with scenario
 }
 
 test "the help doesn't say that a range can be repeated" with scenarios {
-  with_sample(() => {
+  on_machine(() => {
     help = run_command("read --help")
     expect help.exit_code == 0 and help.stdout.contains("-z LOW:HIGH  the same for z\n")
     expect not help.stdout.contains("repeated")
@@ -137,7 +120,7 @@ test "read obeys every range that it's given, or else names an axis that has two
 }
 
 test "text goes in by pack, and comes out by read" with scenarios {
-  with_sample(() => {
+  on_machine(() => {
     text = "13 23 -7 1\n10 20 -10 3\r\n\n11 20 -10 4\n10 20 -10 2\n12 20 -10 5\n"
     expect run_command("pack - packed", input: text) == CommandResult {}
     expect read_file_bytes("packed") == records_of(sample)
@@ -162,16 +145,15 @@ test "a plain file's ranges can have places, and can go beyond 32 bits" with sce
 }
 
 test "pack names a bad line, and writes nothing" with scenarios {
-  with_sample(() => {
+  on_machine(() => {
     write_file("text", "1 2 3\n\n1 2\n")
     expect run_command("pack text packed") == failure("text: line 3: {field_count}")
     expect read_file_bytes("packed") is none
-    expect run_command("pack text ./text") == failure("text: {is_output}")
   })
 }
 
 test "pack splits a line at its commas, and then not at its blanks" with scenarios {
-  with_sample(() => {
+  on_machine(() => {
     expect run_command("pack - points", input: "12,5,-80\n") == CommandResult {}
     expect read_file_bytes("points") == records_of([Point { x: 12, y: 5, z: -80 }])
     expect run_command("pack - points", input: "12,5,-80\n12,5 7 80\n")
@@ -180,7 +162,7 @@ test "pack splits a line at its commas, and then not at its blanks" with scenari
 }
 
 test "texts are packed in order, each with its own byte-order mark" with scenarios {
-  with_sample(() => {
+  on_machine(() => {
     write_file("a", concat(["\u{feff}", text_of(sample[..2])]))
     write_file("empty", "")
     write_file("b", concat(["\u{feff}", text_of(sample[3..])]))
@@ -191,7 +173,7 @@ test "texts are packed in order, each with its own byte-order mark" with scenari
 }
 
 test "the first text that fails is named with its own line, and nothing is written" with scenarios {
-  with_sample(() => {
+  on_machine(() => {
     write_file("good", "1 2 3\n4 5 6\n7 8 9\n")
     write_file("cut", "1 2 3\n4 5 6")
     write_file("points", earlier)
@@ -208,50 +190,14 @@ test "the first text that fails is named with its own line, and nothing is writt
   })
 }
 
-test "pack needs a text, takes - once, and doesn't replace any of its texts" with scenarios {
-  with_sample(() => {
-    write_file("a", "1 2 3\n")
-    write_file("empty", "")
+test "pack needs a text, and takes - only once" with scenarios {
+  on_machine([("a", "1 2 3\n")], () => {
     expect run_command(each("pack points", "pack - a - points")).exit_code == 2
-    expect run_command("pack a empty ./empty") == failure("empty: {is_output}")
-    expect run_command("pack empty a empty ./a") == failure("a: {is_output}")
-    expect run_command("pack empty empty a") == failure("a: {keeps_text}")
-  })
-}
-
-test "pack doesn't replace a text, even one that it wasn't given or couldn't pack" with scenarios {
-  with_sample(() => {
-    kept = each("4 5 6\n", "x,y,z\r\n1.5,2.5", "\u{feff}")
-    write_file("a.xyz", each("1 2 3\n", "1 2\n"))
-    write_file("b.xyz", kept)
-    expect run_command("pack {each("a.xyz", "-")} b.xyz", input: "1 2 3\n")
-      == failure("b.xyz: {keeps_text}")
-    expect read_file_bytes("b.xyz") == kept.bytes
-  })
-}
-
-test "nor one that's written while it waits for its pipe" with scenarios {
-  with_sample(() => {
-    packing = scenarios.start_command("pack - copy")
-    packing.type_text("1 2 3\n")
-    expect packing.wait_for_exit(1s) is none
-    write_file("copy", "1 2 3\n")
-    packing.close_input()
-    expect packing.wait_for_exit(1s) == 1
-    expect read_file_bytes("copy") == "1 2 3\n".bytes
-  })
-}
-
-test "pack does replace an empty file, or one that isn't text" with scenarios {
-  with_sample(() => {
-    write_file("points", each(List<u8>(), earlier, records_of(sample)))
-    expect run_command("pack - points", input: "1 2 3\n") == CommandResult {}
-    expect read_file_bytes("points") == records_of([Point { x: 1, y: 2, z: 3 }])
   })
 }
 
 test "pack refuses a text that's cut inside its last line" with scenarios {
-  with_sample(() => {
+  on_machine(() => {
     text = "0 0 -80000\n100 0 -80"
     write_file("text", text)
     input = each("text", "-")
@@ -262,7 +208,7 @@ test "pack refuses a text that's cut inside its last line" with scenarios {
 }
 
 test "any bytes after the last line feed are wrong, unless an earlier line is" with scenarios {
-  with_sample(() => {
+  on_machine(() => {
     (text, message) = each(
       ("5 6 -70\r\n\r\n7 8 -90\r", "line 3: {unended}"),
       ("1 2 3\n ", "line 2: {unended}"),
@@ -280,7 +226,7 @@ test "any bytes after the last line feed are wrong, unless an earlier line is" w
 }
 
 test "an empty text, or a byte-order mark alone, packs no points" with scenarios {
-  with_sample(() => {
+  on_machine(() => {
     text = each("", "\u{feff}")
     write_file("text", text)
     expect run_command("pack {each("text", "-")} points", input: text) == CommandResult {}
@@ -289,7 +235,7 @@ test "an empty text, or a byte-order mark alone, packs no points" with scenarios
 }
 
 test "pack doesn't make up a point from a text that's rewritten meanwhile" with scenarios {
-  with_sample(() => {
+  on_machine(() => {
     write_file("text", "1 2 3\n")
     (result, _) = sim.pause_at_file_operation(
       each(1..=30),
@@ -386,7 +332,7 @@ test "info says how long a prefix each level needs, and that prefix can be read"
 }
 
 test "an empty cloud makes a file with no points" with scenarios {
-  with_sample(() => {
+  on_machine(() => {
     write_file("empty", "")
     expect run_command("build empty out") == CommandResult {}
     expect run_command("info out") == CommandResult { stdout: "0 points\n" }

@@ -1,9 +1,42 @@
-// Which files are replaced, through the real main on a simulated machine.
+// Which files `build` and `pack` will replace. What `pack` spares as a text, `build` mustn't take
+// for points either, so the tests of what looks like text try both.
 import sim
 import server/scenarios { CommandResult, main_host, read_file_bytes, run_command, write_file }
+import ./helpers { earlier, records_of }
 import ./layout
-import ./machine { bytes_of, failure, with_sample }
-import ./messages { is_output, not_ordered }
+import ./machine { bytes_of, failure, on_machine, sample, with_sample }
+import ./messages { is_output, keeps_text, may_be_points, needs_pack, not_ordered }
+import ./point { Point }
+
+test "build doesn't replace its input, whatever kind of file that is" with scenarios {
+  with_sample(() => {
+    write_file("text", each("100 200 -8000 7\n101 200 -8003 9\n", "x,y,z\r\n1.5,2.5,-80.25\r\n"))
+    expect run_command("build in ordered") == CommandResult {}
+    input = each("in", "text", "ordered")
+    kept = bytes_of(input)
+    expect run_command("build {input} ./{input}") == failure("{input}: {is_output}")
+    expect bytes_of(input) == kept
+  })
+}
+
+test "build replaces neither an export nor another dive's points" with scenarios {
+  with_sample(() => {
+    write_file("line1.csv", "x,y,z\n1,2,-80\n")
+    expect run_command("pack {each("", "--decimals 2")} line1.csv dive2.points") == CommandResult {}
+    output = each("line1.csv", "dive2.points")
+    kept = read_file_bytes(output)
+    expect run_command("build in {output}") == failure("{output}: {not_ordered}")
+    expect read_file_bytes(output) == kept
+  })
+}
+
+test "build replaces an empty file, but not the text that its points came from" with scenarios {
+  on_machine([("good.tsv", "# Dive 12\r \r\n1\t2\t-80\t\t\r\n"), ("ordered", "")], () => {
+    expect run_command("pack good.tsv points") == CommandResult {}
+    expect run_command("build points good.tsv") == failure("good.tsv: {not_ordered}")
+    expect run_command("build points ordered") == CommandResult {}
+  })
+}
 
 // Runs a command that writes the file "out", where there's only an empty one.
 fn output_of(command: Str) -> List<u8> {
@@ -50,6 +83,57 @@ test "only an output that's the input is reported before one that isn't ordered"
   })
 }
 
+test "pack doesn't replace any of its texts, even one that's empty or wrong" with scenarios {
+  on_machine([("a", "1 2 3\n"), ("empty", ""), ("wrong", "1 2 3\n\n1 2\n")], () => {
+    expect run_command("pack a empty ./empty") == failure("empty: {is_output}")
+    expect run_command("pack empty a empty ./a") == failure("a: {is_output}")
+    expect run_command("pack wrong ./wrong") == failure("wrong: {is_output}")
+  })
+}
+
+test "pack doesn't replace the last text when the output's name is forgotten" with scenarios {
+  on_machine(() => {
+    write_file("empty", "")
+    write_file("a", "1 2 3\n")
+    expect run_command("pack empty empty a") == failure("a: {keeps_text}")
+
+    write_file("a.xyz", "1.25 2.5 -80\n")
+    write_file("b.xyz", "1.2500 2.5 -80.000\n1.25 2.5 -80.125\n")
+    expect run_command("pack --decimals 2 a.xyz b.xyz") == failure("b.xyz: {keeps_text}")
+  })
+}
+
+test "pack doesn't replace a text, even one that it wasn't given or couldn't pack" with scenarios {
+  on_machine(() => {
+    kept = each("4 5 6\n", "x,y,z\r\n1.5,2.5", "\u{feff}")
+    write_file("a.xyz", each("1 2 3\n", "1 2\n"))
+    write_file("b.xyz", kept)
+    expect run_command("pack {each("a.xyz", "-")} b.xyz", input: "1 2 3\n")
+      == failure("b.xyz: {keeps_text}")
+    expect read_file_bytes("b.xyz") == kept.bytes
+  })
+}
+
+test "nor one that's written while it waits for its pipe" with scenarios {
+  on_machine(() => {
+    packing = scenarios.start_command("pack - copy")
+    packing.type_text("1 2 3\n")
+    expect packing.wait_for_exit(1s) is none
+    write_file("copy", "1 2 3\n")
+    packing.close_input()
+    expect packing.wait_for_exit(1s) == 1
+    expect read_file_bytes("copy") == "1 2 3\n".bytes
+  })
+}
+
+test "pack does replace an empty file, or one that isn't text" with scenarios {
+  on_machine(() => {
+    write_file("points", each(List<u8>(), earlier, records_of(sample)))
+    expect run_command("pack - points", input: "1 2 3\n") == CommandResult {}
+    expect read_file_bytes("points") == records_of([Point { x: 1, y: 2, z: 3 }])
+  })
+}
+
 // Looking and renaming are two steps, so the very last operations are too late.
 test "neither command replaces a text that arrives before the new output is all written"
     with scenarios {
@@ -77,5 +161,91 @@ test "neither command replaces a text that arrives before the new output is all 
     }
 
     expect operation > 1
+  })
+}
+
+test "an export with a ° isn't replaced when it's cut, or has a wrong line" with scenarios {
+  on_machine(() => {
+    text = "# Heading 270°\nx,y,z\n4.5,5{each(",-8", "\n")}"
+    write_file("l1.csv", "# Heading 270°\nx,y,z\n1.5,2,-81\n")
+    write_file("l2.csv", text)
+    expect run_command("pack --decimals 1 l1.csv l2.csv") == failure("l2.csv: {keeps_text}")
+    expect read_file_bytes("l2.csv") == text.bytes
+  })
+}
+
+test "nor is it built into points" with scenarios {
+  on_machine(() => {
+    write_file("cut.csv", "# Heading 270°\nx,y,z\n4.5,5,6\n7.5,8,-81.25\n9,9,-")
+    expect run_command("build cut.csv ordered") == failure("cut.csv: {needs_pack}")
+    expect read_file_bytes("ordered") is none
+  })
+}
+
+test "nor is any export in UTF-8, whatever it says and wherever it's cut" (note: Text, cut: u8)
+    with scenarios {
+  on_machine(() => {
+    written = note.bytes.filter(byte => byte >= ' ' or byte is '\t' | '\n' | '\r')
+    whole = concat([each("", "\u{feff}"), "# ", written, "\r\nx,y,z\n4.5,\u{c}5,6\n", written])
+    text = whole[..1 + Int(cut) % whole.size]
+    write_file("text", text)
+    expect run_command("pack - text", input: "1 2 3\n") == failure("text: {keeps_text}")
+    expect run_command("build text ordered") == failure("text: {needs_pack}")
+    expect read_file_bytes("text") == text and read_file_bytes("ordered") is none
+  })
+}
+
+// Each text is a whole number of points long, so that `build` can't refuse it for its size.
+fn save_padded(name: Str, start: [u8], rest: [u8]) -> List<u8> {
+  text = concat([start, " ".repeat(16 - (start.size + rest.size) % 16), rest])
+  write_file(name, text)
+  text
+}
+
+type Place = heading | first | last
+
+test "an export isn't built or replaced, whatever bytes it has in a line that's skipped"
+    with scenarios {
+  on_machine(() => {
+    note = each("# °N".bytes.list(), ['#', 0xb0], ['#', 0, 0xff])
+    (options, soundings) = each(
+      ("", "-2147483648 2 3\n2147483647 5 6\n"),
+      ("--decimals 0", "999999999999,2,3\n"),
+      ("--decimals 2", "0,2,3\n512251.09,2,3\n"),
+      ("--decimals 6", "1.5 2 3\n1.000001 2 3\n"),
+    )
+
+    text = match each(Place.all) {
+      :heading => save_padded("text", note[1..], "\n{soundings}")
+      :first => save_padded("text", note, "\n{soundings}")
+      :last => save_padded("text", concat([soundings, note]), "\n")
+    }
+
+    expect run_command("pack {options} text points") == CommandResult {}
+    expect run_command("build text ordered") == failure("text: {needs_pack}")
+    expect run_command("pack - text", input: "1 2 3\n") == failure("text: {keeps_text}")
+    expect read_file_bytes("text") == text and read_file_bytes("ordered") is none
+  })
+}
+
+test "points that could be comments and a heading are still built and replaced, and aren't packed"
+    with scenarios {
+  on_machine(() => {
+    (x, y, z) = each((1, 2, 3), (35, 10, -80), (-1, -2, -3), (0x23bf_bbef, 49, 50))
+    points = records_of([Point { x: i32(x), y: i32(y), z: i32(z), value: 0x0a01_0101 }])
+    write_file("points", points)
+    expect run_command("build points ordered") == CommandResult {}
+    expect run_command("pack - points {each("more", "/dev/null")}", input: "1 2 3\n")
+      == failure("points: {may_be_points}")
+    expect run_command("pack - points", input: "1 2 3\n") == CommandResult {}
+  })
+}
+
+test "any other text with no soundings is packed, and isn't built or replaced" with scenarios {
+  on_machine(() => {
+    write_file("text", each("# none at 81°N\n", "Ost Nord Höhe \n", "# \u{0}\n"))
+    expect run_command("pack text {each("points", "/dev/null")}") == CommandResult {}
+    expect run_command("build text ordered") == failure("text: {needs_pack}")
+    expect run_command("pack - text", input: "1 2 3\n") == failure("text: {keeps_text}")
   })
 }
