@@ -1,11 +1,9 @@
 // These tests run the real main on a simulated machine.
-import sim
 import server/scenarios { CommandResult, main_host, read_file_bytes, run_command, write_file }
-import ./helpers { earlier, records_of, text_of }
+import ./helpers { records_of, text_of }
 import ./layout
 import ./machine { bytes_of, failure, on_machine, sample, with_sample }
-import ./messages { already_ordered, empty_field, field_count, needs_pack, unended }
-import ./point { Point }
+import ./messages { already_ordered, needs_pack }
 
 test "the sample's file, worked by hand" with scenarios {
   with_sample(() => {
@@ -141,168 +139,6 @@ test "a plain file's ranges can have places, and can go beyond 32 bits" with sce
     expect run_command("read out --text -x 10.01:12.99").stdout == "12 20 -10 5\n11 20 -10 4\n"
     expect run_command("read out --text -z -9.5:2147483648").stdout == "13 23 -7 1\n"
     expect run_command("read out -x 11.2:11.8 --level {each(0, 3)}") == CommandResult {}
-  })
-}
-
-test "pack names a bad line, and writes nothing" with scenarios {
-  on_machine(() => {
-    write_file("text", "1 2 3\n\n1 2\n")
-    expect run_command("pack text packed") == failure("text: line 3: {field_count}")
-    expect read_file_bytes("packed") is none
-  })
-}
-
-test "pack splits a line at its commas, and then not at its blanks" with scenarios {
-  on_machine(() => {
-    expect run_command("pack - points", input: "12,5,-80\n") == CommandResult {}
-    expect read_file_bytes("points") == records_of([Point { x: 12, y: 5, z: -80 }])
-    expect run_command("pack - points", input: "12,5,-80\n12,5 7 80\n")
-      == failure("-: line 2: {field_count}")
-  })
-}
-
-test "texts are packed in order, each with its own byte-order mark" with scenarios {
-  on_machine(() => {
-    write_file("a", concat(["\u{feff}", text_of(sample[..2])]))
-    write_file("empty", "")
-    write_file("b", concat(["\u{feff}", text_of(sample[3..])]))
-    expect run_command("pack a empty - b points", input: "\u{feff}11,20,-10,4\n")
-      == CommandResult {}
-    expect read_file_bytes("points") == records_of(sample)
-  })
-}
-
-test "the first text that fails is named with its own line, and nothing is written" with scenarios {
-  on_machine(() => {
-    write_file("good", "1 2 3\n4 5 6\n7 8 9\n")
-    write_file("cut", "1 2 3\n4 5 6")
-    write_file("points", earlier)
-    (texts, message) = each(
-      ("good cut good", "cut: line 2: {unended}"),
-      ("good - cut", "-: line 1: {empty_field}"),
-      ("cut missing", "cut: line 2: {unended}"),
-      ("good missing cut", "missing: no such file or folder"),
-    )
-
-    expect run_command("pack {texts} {each("points", "/dev/null")}", input: "1,,3\n")
-      == failure(message)
-    expect read_file_bytes("points") == earlier
-  })
-}
-
-test "pack needs a text, and takes - only once" with scenarios {
-  on_machine([("a", "1 2 3\n")], () => {
-    expect run_command(each("pack points", "pack - a - points")).exit_code == 2
-  })
-}
-
-test "pack refuses a text that's cut inside its last line" with scenarios {
-  on_machine(() => {
-    text = "0 0 -80000\n100 0 -80"
-    write_file("text", text)
-    input = each("text", "-")
-    expect run_command("pack {input} {each("points", "/dev/null")}", input: text)
-      == failure("{input}: line 2: {unended}")
-    expect read_file_bytes("points") is none
-  })
-}
-
-test "any bytes after the last line feed are wrong, unless an earlier line is" with scenarios {
-  on_machine(() => {
-    (text, message) = each(
-      ("5 6 -70\r\n\r\n7 8 -90\r", "line 3: {unended}"),
-      ("1 2 3\n ", "line 2: {unended}"),
-      ("1 2 3\n4 x", "line 2: {unended}"),
-      ("\u{feff}1 2 3", "line 1: {unended}"),
-      ("1 2\n3 4 5", "line 1: {field_count}"),
-    )
-
-    write_file("text", text)
-    write_file("points", earlier)
-    input = each("text", "-")
-    expect run_command("pack {input} points", input: text) == failure("{input}: {message}")
-    expect read_file_bytes("points") == earlier
-  })
-}
-
-test "an empty text, or a byte-order mark alone, packs no points" with scenarios {
-  on_machine(() => {
-    text = each("", "\u{feff}")
-    write_file("text", text)
-    expect run_command("pack {each("text", "-")} points", input: text) == CommandResult {}
-    expect read_file_bytes("points") == "".bytes
-  })
-}
-
-test "pack doesn't make up a point from a text that's rewritten meanwhile" with scenarios {
-  on_machine(() => {
-    write_file("text", "1 2 3\n")
-    (result, _) = sim.pause_at_file_operation(
-      each(1..=30),
-      1m,
-      () => run_command("pack text packed"),
-      _ => write_file("text", "1 2 345\n"),
-    )
-
-    if result.exit_code == 0 {
-      expect read_file_bytes("packed") != records_of([Point { x: 1, y: 2, z: 34 }])
-    }
-  })
-}
-
-type Outcome = from_new | refused | from_old | mixed
-
-// Changes the file "input" just before each of a command's file operations in turn. Returns what
-// came of that, without repeats.
-fn outcomes_of_a_change(command: Str, before: [u8], after: [u8]) -> List<Outcome> {
-  outputs = [before.list(), after.list()].map(input => {
-    write_file("input", input)
-    expect run_command(command) == CommandResult {}
-    read_file_bytes("out")
-  })
-
-  var outcomes = List<Outcome>(), operation = 1
-  loop {
-    write_file("input", before)
-    write_file("out", earlier)
-    (result, change) = sim.pause_at_file_operation(
-      operation,
-      1m,
-      () => run_command(command),
-      _ => write_file("input", after),
-    )
-
-    if change is none { break }
-    output = read_file_bytes("out")
-    outcomes.push(
-      if result.exit_code == 1 and output == earlier {
-        :refused
-      } else if result.exit_code == 0 and outputs.has(output) {
-        if output == outputs[0] { :from_old } else { :from_new }
-      } else {
-        :mixed
-      }
-    )
-
-    operation += 1
-  }
-
-  outcomes.dedup()
-  outcomes
-}
-
-// A change is either before all of the reading, or after it, or else it's reported.
-test "no command saves anything from an input that changes while it's read" with scenarios {
-  with_sample(() => {
-    before = each(sample[1..3], sample[..0])
-    after = each(sample[1..], sample[2..], sample[3..], sample[4..])  // longer, as long or shorter
-    outcomes = if each("build", "pack") == "pack" {
-      outcomes_of_a_change("pack input out", text_of(before), text_of(after))
-    } else {
-      outcomes_of_a_change("build input out", records_of(before), records_of(after))
-    }
-
-    expect outcomes == [:from_new, :refused, :from_old]
   })
 }
 

@@ -1,9 +1,99 @@
-// Exports that have more than soundings in them, through the real main on a simulated machine.
+// What `pack` makes of its texts, through the real main on a simulated machine.
 import server/scenarios { CommandResult, read_file_bytes, run_command, write_file }
-import ./helpers { records_of }
-import ./machine { failure, on_machine }
+import ./helpers { earlier, records_of, text_of }
+import ./machine { failure, on_machine, sample }
 import ./messages { empty_field, field_count, unended }
 import ./point { Point }
+
+test "pack names a bad line, and writes nothing" with scenarios {
+  on_machine(() => {
+    write_file("text", "1 2 3\n\n1 2\n")
+    expect run_command("pack text packed") == failure("text: line 3: {field_count}")
+    expect read_file_bytes("packed") is none
+  })
+}
+
+test "pack splits a line at its commas, and then not at its blanks" with scenarios {
+  on_machine(() => {
+    expect run_command("pack - points", input: "12,5,-80\n") == CommandResult {}
+    expect read_file_bytes("points") == records_of([Point { x: 12, y: 5, z: -80 }])
+    expect run_command("pack - points", input: "12,5,-80\n12,5 7 80\n")
+      == failure("-: line 2: {field_count}")
+  })
+}
+
+test "texts are packed in order, each with its own byte-order mark" with scenarios {
+  on_machine(() => {
+    write_file("a", concat(["\u{feff}", text_of(sample[..2])]))
+    write_file("empty", "")
+    write_file("b", concat(["\u{feff}", text_of(sample[3..])]))
+    expect run_command("pack a empty - b points", input: "\u{feff}11,20,-10,4\n")
+      == CommandResult {}
+    expect read_file_bytes("points") == records_of(sample)
+  })
+}
+
+test "the first text that fails is named with its own line, and nothing is written" with scenarios {
+  on_machine(() => {
+    write_file("good", "1 2 3\n4 5 6\n7 8 9\n")
+    write_file("cut", "1 2 3\n4 5 6")
+    write_file("points", earlier)
+    (texts, message) = each(
+      ("good cut good", "cut: line 2: {unended}"),
+      ("good - cut", "-: line 1: {empty_field}"),
+      ("cut missing", "cut: line 2: {unended}"),
+      ("good missing cut", "missing: no such file or folder"),
+    )
+
+    expect run_command("pack {texts} {each("points", "/dev/null")}", input: "1,,3\n")
+      == failure(message)
+    expect read_file_bytes("points") == earlier
+  })
+}
+
+test "pack needs a text, and takes - only once" with scenarios {
+  on_machine([("a", "1 2 3\n")], () => {
+    expect run_command(each("pack points", "pack - a - points")).exit_code == 2
+  })
+}
+
+test "pack refuses a text that's cut inside its last line" with scenarios {
+  on_machine(() => {
+    text = "0 0 -80000\n100 0 -80"
+    write_file("text", text)
+    input = each("text", "-")
+    expect run_command("pack {input} {each("points", "/dev/null")}", input: text)
+      == failure("{input}: line 2: {unended}")
+    expect read_file_bytes("points") is none
+  })
+}
+
+test "any bytes after the last line feed are wrong, unless an earlier line is" with scenarios {
+  on_machine(() => {
+    (text, message) = each(
+      ("5 6 -70\r\n\r\n7 8 -90\r", "line 3: {unended}"),
+      ("1 2 3\n ", "line 2: {unended}"),
+      ("1 2 3\n4 x", "line 2: {unended}"),
+      ("\u{feff}1 2 3", "line 1: {unended}"),
+      ("1 2\n3 4 5", "line 1: {field_count}"),
+    )
+
+    write_file("text", text)
+    write_file("points", earlier)
+    input = each("text", "-")
+    expect run_command("pack {input} points", input: text) == failure("{input}: {message}")
+    expect read_file_bytes("points") == earlier
+  })
+}
+
+test "an empty text, or a byte-order mark alone, packs no points" with scenarios {
+  on_machine(() => {
+    text = each("", "\u{feff}")
+    write_file("text", text)
+    expect run_command("pack {each("text", "-")} points", input: text) == CommandResult {}
+    expect read_file_bytes("points") == "".bytes
+  })
+}
 
 test "a comment is skipped anywhere, even if it has a sounding" with scenarios {
   on_machine(() => {
