@@ -139,7 +139,7 @@ test "a dive's levels are the model's, whether it's in the order recorded or shu
   expect levels_from(points, budget) == model.levels_of(points)
 }
 
-test "so are they when the fitted grid has too many cells" {
+test "a dive's levels are the model's when the fitted grid has too many cells" {
   points = small_dive(each(256, 1 << 32)) + List.filled(200, Point { x: 40, y: 20, z: 9 })
   budget = Budget { ..four_at_a_time, chunk_points: 60, sample_spacing: 3, max_cells: 20 }
   expect levels_from(points, budget) == model.levels_of(points)

@@ -5,7 +5,7 @@ import ./layout
 import ./machine { bytes_of, failure, on_machine, sample, with_sample }
 import ./messages { already_ordered, needs_pack }
 
-test "the sample's file, worked by hand" with scenarios {
+test "the sample's ordered file is the one worked by hand" with scenarios {
   with_sample(() => {
     expect run_command("build in out") == CommandResult {}
     bytes = bytes_of("out")

@@ -44,7 +44,8 @@ fn main() -> u8 {
 // The machine has two inputs, and the output of an earlier build.
 const files: [(Str, [u8])] = [("in", cloud(1)), ("other", cloud(2)), ("out", earlier)]
 
-test "after a kill, a power loss or a disk error, the output is the old or the new" with scenarios {
+test "after a kill, a power loss or a disk error, build's output is the old or the new"
+    with scenarios {
   on_machine_with(main, files, () => check_all_or_nothing("in out"))
 }
 
@@ -52,7 +53,7 @@ test "two builds can share a spill folder, and even an output" with scenarios {
   on_machine_with(main, files, () => check_concurrent("in out", each("other out", "other second")))
 }
 
-test "a full disk is reported, and leaves the files as they were" with scenarios {
+test "build reports a full disk, and leaves the files as they were" with scenarios {
   on_machine_with(main, files, () => {
     main_host().edit_disk((edit disk) => { disk.free_bytes = each(0, 100, 200, 500) })
     expect run_command("in out") == CommandResult { exit_code: 1, stderr: "full\n" }

@@ -67,8 +67,8 @@ test "a plain file can hold the mark of a file with decimals, but can't begin wi
   })
 }
 
-// Packs and builds the ticket's example, into "points" and "ordered".
-fn with_example(scene: fn()) {
+// Packs and builds six soundings, each written in another way, into "points" and "ordered".
+fn with_dive(scene: fn()) {
   on_machine(() => {
     write_file(
       "line1.csv",
@@ -83,7 +83,7 @@ fn with_example(scene: fn()) {
   })
 }
 
-const example_text = """
+const dive_text = """
   512251.090 6123490.210 -81.320 7
   512260.000 6123500.005 -0.500 0
   512252.821 6123489.580 -81.340 2462
@@ -94,8 +94,8 @@ const example_text = """
   """
 
 test "read takes ranges and answers in the numbers that were packed" with scenarios {
-  with_example(() => {
-    expect run_command("read ordered --text") == CommandResult { stdout: example_text }
+  with_dive(() => {
+    expect run_command("read ordered --text") == CommandResult { stdout: dive_text }
     expect run_command("read ordered -x 512251.0901:512259.99999 -z -81.3399:0 --text").stdout
       == "512259.999 6123500.000 0.000 5\n512251.940 6123489.880 -81.300 2673\n"
 
@@ -107,8 +107,8 @@ test "read takes ranges and answers in the numbers that were packed" with scenar
   })
 }
 
-test "so does info" with scenarios {
-  with_example(() => {
+test "info answers in the numbers that were packed" with scenarios {
+  with_dive(() => {
     lines = run_command("info ordered").stdout.lines().map(line => line.words().list().join(" "))
     expect lines[0]
       == "6 points in x 512251.090:512260.000, y 6123489.580:6123500.005, z -81.340:0.000"
@@ -127,7 +127,7 @@ const partial = "whole number of 16-byte points"
 
 // Only the last byte of the mark is one that a text can't have.
 test "build refuses a file with decimals that's cut after any byte" with scenarios {
-  with_example(() => {
+  with_dive(() => {
     whole = bytes_of("points")
     for size in 1..whole.size {
       expect_unbuilt(whole[..size], if size < 16 { "looks like text" } else { "cut short" })
@@ -135,8 +135,8 @@ test "build refuses a file with decimals that's cut after any byte" with scenari
   })
 }
 
-test "or that's joined to anything" with scenarios {
-  with_example(() => {
+test "build refuses a file with decimals that's joined to anything" with scenarios {
+  with_dive(() => {
     whole = bytes_of("points")
     for size in 1..=whole.size {
       expect_unbuilt(concat([whole, whole[..size]]), "joined to its end")
@@ -150,8 +150,9 @@ test "or that's joined to anything" with scenarios {
   })
 }
 
-test "or whose mark or footer has any byte changed, or that has lost its corner" with scenarios {
-  with_example(() => {
+test "build refuses a file with decimals whose mark, footer or lowest corner is damaged"
+    with scenarios {
+  with_dive(() => {
     whole = bytes_of("points")
     for at in 0..whole.size {
       var damaged = copy whole
@@ -167,7 +168,7 @@ test "or whose mark or footer has any byte changed, or that has lost its corner"
 
 test "an ordered file with decimals isn't built again, and its header's damage is reported"
     with scenarios {
-  with_example(() => {
+  with_dive(() => {
     whole = bytes_of("ordered")
     expect_unbuilt(whole, "already ordered")
     for at in 0..333 {

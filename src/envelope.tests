@@ -21,7 +21,7 @@ test "a footer with any bit flipped is refused" {
   }
 }
 
-test "so is one with impossible places, corner or count, even if its checksum is right" {
+test "a footer with impossible places, corner or count is refused, even if its checksum is right" {
   var bytes = sample.encode()
   bytes.truncate(footer_bytes - checksum_bytes)
   bytes[each(0, 7, 16, 32)] = 7

@@ -19,7 +19,7 @@ test "a text isn't empty, and has only bytes from 9 to 13 and from 32 to 254" {
   expect not is_text(file_of(each("", "\u{feff}\u{0}")))
 }
 
-test "one other byte is enough, however late it comes" {
+test "one byte that isn't a text's is found, however late it comes" {
   text = "1".repeat(each(1, 2) * batch_bytes + each(-1, 0, 1))
   expect is_text(file_of(text))
   expect not is_text(file_of(concat([text, "\u{0}", each("", "1")])))
@@ -41,7 +41,7 @@ test "an ordered file needs its whole header, with no byte changed" {
   }
 }
 
-test "a right checksum isn't enough without the first eight bytes" {
+test "a right checksum doesn't make an ordered file without the first eight bytes" {
   var bytes = List.filled(layout.header_bytes - 4, u8(0))
   bytes.put_le32(layout.checksum_of(bytes))
   expect not is_ordered(file_of(bytes))

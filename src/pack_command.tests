@@ -143,7 +143,7 @@ test "a text with only a comment and a heading packs no points" with scenarios {
 
 const not_whole = "a coordinate has to be a whole number from -2147483648 to 2147483647"
 
-test "column names further down are wrong" with scenarios {
+test "column names after a text's first sounding are wrong" with scenarios {
   on_machine(() => {
     write_file("a.csv", "x,y,z\n1,2,-80\n")
     write_file("b.csv", "# second line of the dive\n\nx,y,z\n3,4,-81\nx,y,z\n5,6,-82\n")
@@ -183,7 +183,7 @@ test "an empty field between tabs is refused, and doesn't make a false depth" wi
 // Two tabs before the last of three numbers, any after it, and any among four.
 const good_tabs = "# Dive 12\r \r\n1\t2\t-80\t\t\r\n\t2 3 -81\n5\t\t6 -82\n\t6\t\t7\t\t-83\t\t9\n"
 
-test "other tabs are only blanks" with scenarios {
+test "tabs that leave no column empty are only blanks" with scenarios {
   on_machine(() => {
     write_file("good.tsv", good_tabs)
     expect run_command("pack good.tsv points") == CommandResult {}

@@ -21,7 +21,8 @@ fn expect_only_files(out: [u8]) {
   })
 }
 
-test "after a kill, a power loss or a disk error, the output is the old or the new" with scenarios {
+test "after a kill, a power loss or a disk error, pack's output is the old or the new"
+    with scenarios {
   on_machine(
     files,
     () => check_all_or_nothing(
@@ -31,7 +32,7 @@ test "after a kill, a power loss or a disk error, the output is the old or the n
   )
 }
 
-test "a full disk is reported, and leaves the files as they were" with scenarios {
+test "pack reports a full disk, and leaves the files as they were" with scenarios {
   on_machine(files, () => {
     main_host().edit_disk((edit disk) => { disk.free_bytes = each(0, 16, packed.size - 1) })
     expect run_command("pack {each("text", "-")} out", input: text)

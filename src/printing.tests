@@ -56,7 +56,7 @@ test "points in any frame print as they do one number at a time" (
   expect_decimal_text(points, placed)
 }
 
-test "so do numbers of every length, with any number of places" {
+test "numbers of every length print whole, with any number of places" {
   places = Places(each(0..=6))
   for zeros in 0..=12 + places {
     frame = Frame { places, lowest: [10.pow(zeros) - 1, 1 - 10.pow(zeros), -1] }

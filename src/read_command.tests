@@ -22,7 +22,7 @@ test "read refuses a second range for an axis, and doesn't drop the first" with 
   })
 }
 
-test "any other option that's repeated still takes its last value" with scenarios {
+test "a repeated option that isn't a range takes its last value" with scenarios {
   with_sample(() => {
     expect run_command("build in out") == CommandResult {}
     expect run_command("read out --text --level 2 --level 0 --text")

@@ -73,7 +73,8 @@ test "build replaces a file just if it's empty, or begins with a whole and undam
   })
 }
 
-test "only an output that's the input is reported before one that isn't ordered" with scenarios {
+test "build reports an output that isn't ordered before all else, unless it's the input"
+    with scenarios {
   with_sample(() => {
     write_file("out", "1 2 3\n")
     write_file("text", "4 5 6\n")
@@ -114,7 +115,7 @@ test "pack doesn't replace a text, even one that it wasn't given or couldn't pac
   })
 }
 
-test "nor one that's written while it waits for its pipe" with scenarios {
+test "pack doesn't replace a text that's written while it waits for its pipe" with scenarios {
   on_machine(() => {
     packing = scenarios.start_command("pack - copy")
     packing.type_text("1 2 3\n")
@@ -174,7 +175,7 @@ test "an export with a ° isn't replaced when it's cut, or has a wrong line" wit
   })
 }
 
-test "nor is it built into points" with scenarios {
+test "an export with a ° isn't built into points when it's cut" with scenarios {
   on_machine(() => {
     write_file("cut.csv", "# Heading 270°\nx,y,z\n4.5,5,6\n7.5,8,-81.25\n9,9,-")
     expect run_command("build cut.csv ordered") == failure("cut.csv: {needs_pack}")
@@ -182,8 +183,10 @@ test "nor is it built into points" with scenarios {
   })
 }
 
-test "nor is any export in UTF-8, whatever it says and wherever it's cut" (note: Text, cut: u8)
-    with scenarios {
+test "no export in UTF-8 is built or replaced, whatever it says and wherever it's cut" (
+  note: Text,
+  cut: u8,
+) with scenarios {
   on_machine(() => {
     written = note.bytes.filter(byte => byte >= ' ' or byte is '\t' | '\n' | '\r')
     whole = concat([each("", "\u{feff}"), "# ", written, "\r\nx,y,z\n4.5,\u{c}5,6\n", written])
@@ -228,7 +231,7 @@ test "an export isn't built or replaced, whatever bytes it has in a line that's 
   })
 }
 
-test "points that could be comments and a heading are still built and replaced, and aren't packed"
+test "points that could be comments and a heading are built and replaced, and aren't packed"
     with scenarios {
   on_machine(() => {
     (x, y, z) = each((1, 2, 3), (35, 10, -80), (-1, -2, -3), (0x23bf_bbef, 49, 50))
@@ -241,7 +244,8 @@ test "points that could be comments and a heading are still built and replaced, 
   })
 }
 
-test "any other text with no soundings is packed, and isn't built or replaced" with scenarios {
+test "a text with no soundings that can't be points is packed, and isn't built or replaced"
+    with scenarios {
   on_machine(() => {
     write_file("text", each("# none at 81°N\n", "Ost Nord Höhe \n", "# \u{0}\n"))
     expect run_command("pack text {each("points", "/dev/null")}") == CommandResult {}

@@ -15,25 +15,25 @@ test "printed points are usual, and read back" (first: Point, others: List<Point
   expect_usual(text_of(points), points)
 }
 
-test "so are tabs, plus signs, missing values, blank lines and Windows's line endings" {
+test "tabs, plus signs, missing values, blank lines and Windows's line endings are usual" {
   expect_usual(" +1\t-2  003\r\n\r\n", [Point { x: 1, y: -2, z: 3 }])
 }
 
-test "so are many tabs, if they leave no column empty" {
+test "many tabs are usual, if they leave no column empty" {
   line = each("1\t2\t3\t\t\t\n", "\t1\t\t2\t\t3\t\t0\n", "\t1,\t2,\t3\n")
   expect_usual(line.repeat(2), List.filled(2, Point { x: 1, y: 2, z: 3 }), each(none, Places(0)))
 }
 
-test "so are commas, with or without blanks" {
+test "commas are usual, with or without blanks" {
   expect_usual("1,-2 , +3,4\r\n", [Point { x: 1, y: -2, z: 3, value: 4 }])
 }
 
-test "so are the lines before a comment, even one that's shaped like a point" {
+test "the lines before a comment are usual, even if it's shaped like a point" {
   next = each("#4 5 6\n", " # turn at 14:05\n")
   expect_usual("1 2 3\n", [Point { x: 1, y: 2, z: 3 }], each(none, Places(0)), next)
 }
 
-test "so are decimals, with any number of places, and zeros after those" {
+test "decimals are usual, with any number of places, and zeros after those" {
   places = Places(each(0..=6))
   zeros = each("", "00000000")
   gap = each(" ", ",")

@@ -25,7 +25,7 @@ test "a survey finds the bounds and the widest value, and samples one point in e
   expect_survey(cloud_of(clusters), 1 + spacing % 20, each(1, 3))
 }
 
-test "so does a survey of several batches" {
+test "a survey of several batches finds the bounds and the widest value, and samples evenly" {
   line = List.filled_by(9000, n => Point { x: i32(n), y: i32(-n), z: 0, value: u32(9000 - n) })
   expect_survey(line, each(7, 5000), each(1, 2))
 }

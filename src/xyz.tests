@@ -43,14 +43,14 @@ test "three numbers with no comma are wrong just if three or more tabs come befo
   }
 }
 
-test "that's reported before what's wrong with a number, but other lines keep their mistakes" {
+test "an empty column is reported before what's wrong with a number, but hides no other mistake" {
   expect parse("1.25\t2\t\t{each("3", "4294967295")}", each(none, Places(1))) fails :empty_field
   expect parse("1\t2\t\t{each("x", "3.", "-")}") fails :coordinate
   expect parse("1\t\t\t2") fails :field_count
   expect classify("x\ty\t\tz", none, false) == :heading
 }
 
-test "with decimals, a coordinate is an exact number of steps, and a value is as before" {
+test "with decimals, a coordinate is an exact number of steps, and a value is still whole" {
   expect parse("512251.09,-0.5,+7.000000000,1970", 3)
     == Sounding { position: [512_251_090, -500, 7000], value: 1970 }
   expect parse(each("1.0001 2 3", "1 2 -3.00000000000000000001"), 3) fails :too_many_places
@@ -290,7 +290,7 @@ test "with decimals, an odd word in any field is judged as the plain parser does
   }
 }
 
-test "so is any byte in any place" {
+test "with decimals, any byte in any place is judged as the plain parser does" {
   usual = each("1.2 -3.40 5 67", "1.2,-3.40,5 ,6")
   for at in 0..usual.size {
     for byte in 0..256 {
@@ -302,7 +302,10 @@ test "so is any byte in any place" {
 }
 
 // Each field stays near a center of its own, so that the lines are seldom too far apart.
-test "so are generated lines" (places: Places, lines: u8) {
+test "with decimals, generated lines are judged as the plain parser does" (
+  places: Places,
+  lines: u8,
+) {
   centers = List.filled_by(3, _ => sim.one_of([1, -1]) * Sim.below(10.pow(Sim.below(13 + places))))
   gaps = sim.one_of([[" ", "\t", "  "], [",", ", ", " ,"]])
   var text = ""
