@@ -56,6 +56,14 @@ test "pack refuses the first line that's too far from those of any text" with sc
   })
 }
 
+test "a line that's too far from an earlier text is named before a later wrong one" with scenarios {
+  on_machine(() => {
+    write_file("north.csv", "0,6123456.781,-80\n")
+    write_file("south.csv", "\u{feff}x,y,z\n0,1828489.486,-80\n0,1828489.485,-80\n0,oops,-80\n")
+    expect_failure("pack --decimals 3 north.csv south.csv points", "south.csv: line 3: {too_far}")
+  })
+}
+
 test "a plain file can hold the mark of a file with decimals, but can't begin with it"
     with scenarios {
   on_machine(() => {
@@ -104,6 +112,14 @@ test "read takes ranges and answers in the numbers that were packed" with scenar
       == CommandResult {}
     expect run_command("read ordered --text -x {each("4807218:4807228", "-3782717:-3782707")}")
       == CommandResult {}
+  })
+}
+
+test "a range with no step doesn't hide that a prefix lacks the level" with scenarios {
+  with_dive(() => {
+    whole = bytes_of("ordered")
+    write_file("prefix", whole[..whole.size - 1])
+    expect_failure("read prefix -x 512251.0901:512251.0909", "prefix: it ends inside level 18")
   })
 }
 

@@ -89,6 +89,7 @@ test "pack doesn't replace any of its texts, even one that's empty or wrong" wit
     expect run_command("pack a empty ./empty") == failure("empty: {is_output}")
     expect run_command("pack empty a empty ./a") == failure("a: {is_output}")
     expect run_command("pack wrong ./wrong") == failure("wrong: {is_output}")
+    expect run_command("pack --decimals 1 a ./a") == failure("a: {is_output}")
   })
 }
 
@@ -241,6 +242,12 @@ test "points that could be comments and a heading are built and replaced, and ar
     expect run_command("pack - points {each("more", "/dev/null")}", input: "1 2 3\n")
       == failure("points: {may_be_points}")
     expect run_command("pack - points", input: "1 2 3\n") == CommandResult {}
+  })
+}
+
+test "pack refuses a comment that has a byte 0 and is as long as a point" with scenarios {
+  on_machine([("odd.xyz", "# no \u{0} sounding\n")], () => {
+    expect run_command("pack odd.xyz points") == failure("odd.xyz: {may_be_points}")
   })
 }
 
