@@ -51,7 +51,7 @@ pub data Budget {
   join_points: Size = cached_points,  // cells aren't joined beyond this
   sample_spacing: Int where it > 0,  // the grid is fitted to one point in this many
   grid_bits: DigitWidth = 14,  // overfull chunks are split into about 2^grid_bits cells
-  max_cells: Size = 1 << 16,  // a fitted grid with more is replaced by a plainer one
+  max_cells: Size = 1 << 16,  // a fitted grid with more is replaced by a simpler one
   workers: Workers,
 }
 

@@ -9,7 +9,7 @@ pub type Position = [Steps; 3]
 // A point as it's written in a text.
 pub data Sounding { position: Position, value: u32 = 0 }
 
-// Keeps the low 32 bits of each coordinate, which are all that a plain one has.
+// Keeps the low 32 bits of each coordinate, which are all that it has in a plain file.
 pub fn Sounding.wrapped(self) -> Point {
   [x, y, z] = @position
   Point { x: i32.wrap(x), y: i32.wrap(y), z: i32.wrap(z), value: @value }

@@ -67,7 +67,7 @@ test "a pile at either end of the largest cube gets a cell of its own" {
   expect grid.size() == 2 and grid.range_of(grid.cell_of(pile)) == pile.box(0)
 }
 
-test "a pile with a stray at every distance gets a plainer grid if it has too many cells" {
+test "a pile with a stray at every distance gets a simpler grid if it has too many cells" {
   keys = List.filled_by(64, bit => Key { high: 0, low: u64(1) << bit })
   expect Grid.fitted(64, keys, 8, plenty).size() == 57
   expect Grid.fitted(64, keys, 8, 56).size() == 17

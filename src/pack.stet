@@ -113,7 +113,7 @@ pub fn would_take(file: io.File) -> Bool {
   size = file.size()
   if size == 0 or file.read_exact(size - 1, 1) != "\n".bytes { return false }
 
-  // A plain text also packs with no places. The fewest that will do let points be furthest apart.
+  // Whole numbers also pack with zero places. The fewest that will do let points be furthest apart.
   for places in 0..=max_places {
     var tally = Tally { places }
     pack_stream(file.reader(), edit tally, _ => {}) catch e {

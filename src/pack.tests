@@ -6,7 +6,7 @@ import ./point { Point }
 
 with Fs, Disk, FileInfo, FileControl = FakeDisk.new(), Stdin = FakeStdin.new("")
 
-fn plain_pack() {
+fn model_pack() {
   text = io.read("text")
   lines = (text.strip_prefix(byte_order_mark) else text).split('\n').list()
   var others = 0
@@ -64,8 +64,8 @@ fn outcome_for(text: [u8], piece_size: Size, places: Places? = none) -> Outcome 
   in_pieces
 }
 
-fn expect_plain_outcome(text: [u8], piece_size: Size) {
-  expect outcome_for(text, piece_size) == outcome_of(plain_pack)
+fn expect_model_outcome(text: [u8], piece_size: Size) {
+  expect outcome_for(text, piece_size) == outcome_of(model_pack)
 }
 
 type FewPoints = List<Point> where it.size <= 12
@@ -100,7 +100,7 @@ test "wherever a text is cut, it packs as it does line by line" (lines: u8, piec
   }
 
   text.extend(sim.one_of(["", "", "7 8 9", "7 8", " ", "\r", "#"]))
-  expect_plain_outcome(text, 1 + Int(piece_size))
+  expect_model_outcome(text, 1 + Int(piece_size))
 }
 
 // A piece by itself can't tell whether its first line is the text's first.
@@ -108,7 +108,7 @@ test "any four lines have a heading just where they do line by line, wherever th
   arrangement = each(0..4.pow(4))
   kinds = ["\n", "# 1 2 3\n", "x y z\n", "4 5 6\n"]
   text = List.filled_by(4, at => kinds[(arrangement >> (2 * at)) % 4]).join("")
-  for piece_size in [1, 7, 13, 99] { expect_plain_outcome(text, piece_size) }
+  for piece_size in [1, 7, 13, 99] { expect_model_outcome(text, piece_size) }
 }
 
 test "a text's heading may come after many pieces, and many reads of a pipe" {
@@ -120,9 +120,9 @@ test "a text's heading may come after many pieces, and many reads of a pipe" {
 }
 
 test "a byte-order mark is only dropped at the start" {
-  expect_plain_outcome(byte_order_mark, 1)
+  expect_model_outcome(byte_order_mark, 1)
   last = each("4 5 6", "4 5 6\n")
-  expect_plain_outcome(concat([byte_order_mark, "1 2 3\n", byte_order_mark, last]), each(1..12))
+  expect_model_outcome(concat([byte_order_mark, "1 2 3\n", byte_order_mark, last]), each(1..12))
 }
 
 test "a line is called too long just when it is, ended or not, wherever the text is cut" {
@@ -130,8 +130,8 @@ test "a line is called too long just when it is, ended or not, wherever the text
   (first, second) =
     each(("1 2 3\n", "4 5 6"), ("1 2 3\n", "#"), ("1 2 3\n", "#\r4"), ("# one\n", "x y z"))
   text = concat([first, second.pad_start(size), each("", "\n7 8 9\n")])
-  expect_plain_outcome(text, each(1000, xyz.max_line_bytes + 6, piece_bytes))
-  expect (outcome_of(plain_pack) == :refused(BadLine { number: 2, mistake: :too_long }))
+  expect_model_outcome(text, each(1000, xyz.max_line_bytes + 6, piece_bytes))
+  expect (outcome_of(model_pack) == :refused(BadLine { number: 2, mistake: :too_long }))
     == (size > 65_536)
 }
 

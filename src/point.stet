@@ -115,7 +115,7 @@ pub simd fn bounds_of(records: [u8]) -> Bounds {
 
   simd512.enable()
 
-  // These are plain numbers, and not a Bounds, so that the loop is vectorized.
+  // These are separate numbers, and not a Bounds, so that the loop is vectorized.
   var low_x = no_span.low, low_y = no_span.low, low_z = no_span.low
   var high_x = no_span.high, high_y = no_span.high, high_z = no_span.high
   for index in 0..records.size / record_bytes {

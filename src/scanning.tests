@@ -1,4 +1,4 @@
-// xyz.tests compares whole texts with the plain parser. This checks that the quick way is taken.
+// xyz.tests compares whole texts with the scalar parser. This checks that vectors are used.
 import ./helpers { records_of, text_of }
 import ./point { Point }
 

@@ -1,5 +1,8 @@
 // Points as text, one on each line: x, y, z and an optional value, with blanks or commas between.
 // A text may also have comments, which begin with `#`, and a heading before its points.
+//
+// This is the scalar parser, which judges one line at a time. It gets the lines that the vector
+// parser in scanning.stet finds unusual. The tests compare the two, so keep them apart.
 import ./frame { Extent, Sounding }
 import ./number { Places, Steps }
 import ./point { record_bytes }
@@ -128,7 +131,7 @@ pub inline fn classify(line: [u8], places: Places?, has_begun: Bool) -> Line fai
   if found is some(sounding) { :sounding(sounding) } else { :blank }
 }
 
-// Returns none for a blank line. With no `places`, coordinates are plain 32-bit numbers.
+// Returns none for a blank line. With no `places`, coordinates are a plain file's 32-bit numbers.
 pub inline fn parse(line: [u8], places: Places? = none) -> Sounding? fails Mistake {
   claim (fails :too_long) == (line.size > 65_536)
   claim if succeeds { (result is none) == is_blank(line) }
@@ -236,7 +239,7 @@ fn parse_ended_lines(
       parsed.lines += batch.lines
       parsed.points += batch.points
     } else {
-      parsed.add_plainly(text[at..batch.end], places, earlier.has_begun, edit records)
+      parsed.add_scalar_lines(text[at..batch.end], places, earlier.has_begun, edit records)
     }
 
     at = batch.end
@@ -245,7 +248,7 @@ fn parse_ended_lines(
   parsed
 }
 
-inline fn Parsed.add_plainly(
+inline fn Parsed.add_scalar_lines(
   edit self,
   lines: [u8],
   places: Places?,

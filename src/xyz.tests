@@ -39,7 +39,7 @@ test "three numbers with no comma are wrong just if three or more tabs come befo
     with_commas = "{gaps[0]}1,{gaps[1]}2,{gaps[2]}3{gaps[3]}"
     expect parse(with_commas, places) == parse("1 2 3", places)
     expect parse("{line}4", places) == parse("1 2 3 4", places)
-    for text in [line, with_commas, "{line}4"] { expect_plain_result(text, places) }
+    for text in [line, with_commas, "{line}4"] { expect_model_result(text, places) }
   }
 }
 
@@ -117,7 +117,7 @@ test "coordinates may be 4294967295 steps apart, on any axis and wherever they l
   expect (parsed.lines, parsed.points, parsed.mistake) == (4, 3, :too_far_apart)
 }
 
-fn plain_parse_lines(text: [u8], places: Places?) -> (Parsed, List<u8>) {
+fn model_parse_lines(text: [u8], places: Places?) -> (Parsed, List<u8>) {
   feeds = text.count(byte => byte == '\n')
   var points = List<Point>(), lines = 0, extent = Extent {}, mistake: Mistake? = none
   var others = 0, has_heading = false, has_binary = false
@@ -163,16 +163,16 @@ fn plain_parse_lines(text: [u8], places: Places?) -> (Parsed, List<u8>) {
   )
 }
 
-// The lines around the text keep it away from the ends, where every line is parsed in the plain
-// way.
-fn expect_plain_result(text: [u8], places: Places? = none) {
+// The lines around the text keep it away from the ends, where every line goes to the scalar
+// parser.
+fn expect_model_result(text: [u8], places: Places? = none) {
   surrounded = concat(["1 2 3\n".repeat(4), text, "\n", "1 2 3\n".repeat(15)])
   among_commas = concat(["1,2,3\n".repeat(4), text, "\n", "1,2,3\n".repeat(15)])
   for whole in [copy text, concat([text, "\n"]), surrounded, among_commas] {
     var records = List<u8>()
     parsed = parse_lines(whole, places, Earlier {}, edit records)
     records.truncate(parsed.points * record_bytes)
-    expect (parsed, records) == plain_parse_lines(whole, places)
+    expect (parsed, records) == model_parse_lines(whole, places)
   }
 }
 
@@ -184,13 +184,13 @@ const odd_words = [
   "18446744073709551617", "#", "#1", "1#", "#\r",
 ]
 
-test "an odd word in any field is judged as the plain parser does" {
+test "an odd word in any field is judged as the scalar parser does" {
   for word in odd_words {
     for field in 0..5 {
       var words: List<Text> = ["1", "-22", "333", "4444", ""]
       words[field] = word
-      expect_plain_result(words.join(" "))
-      expect_plain_result(words.join(",").trim_suffix(","))
+      expect_model_result(words.join(" "))
+      expect_model_result(words.join(",").trim_suffix(","))
     }
   }
 }
@@ -200,30 +200,30 @@ test "no odd word gets an empty column past either parser" {
   for word in odd_words.list() + odd_decimals.list() {
     line = "1\t2\t\t{word}"
     expect parse(line, places) fails _
-    expect_plain_result(line, places)
+    expect_model_result(line, places)
   }
 }
 
-test "any byte in any place is judged as the plain parser does" {
+test "any byte in any place is judged as the scalar parser does" {
   usual = each("12 -3  45 6", "12,-3 ,45,6")
   for at in 0..usual.size {
     for byte in 0..256 {
       var line = copy usual.bytes
       line[at] = u8(byte)
-      expect_plain_result(line)
+      expect_model_result(line)
     }
   }
 }
 
-test "any arrangement of words and commas is judged as the plain parser does" {
+test "any arrangement of words and commas is judged as the scalar parser does" {
   for arrangement in 0..4.pow(5) {
     gaps = List.filled_by(5, at => [" ", ",", " , ", ", ,"][(arrangement >> (2 * at)) % 4])
-    expect_plain_result("{gaps[0]}1{gaps[1]}2{gaps[2]}3{gaps[3]}")
-    expect_plain_result("{gaps[0]}1{gaps[1]}2{gaps[2]}3{gaps[3]}4{gaps[4]}")
+    expect_model_result("{gaps[0]}1{gaps[1]}2{gaps[2]}3{gaps[3]}")
+    expect_model_result("{gaps[0]}1{gaps[1]}2{gaps[2]}3{gaps[3]}4{gaps[4]}")
   }
 }
 
-test "generated lines are judged as the plain parser does" (lines: u8) {
+test "generated lines are judged as the scalar parser does" (lines: u8) {
   var text = ""
   for _ in 0..lines % 12 {
     for _ in 0..sim.one_of([0, 3, 3, 3, 4, 4, 4, 4, Sim.below(7)]) {
@@ -235,11 +235,11 @@ test "generated lines are judged as the plain parser does" (lines: u8) {
     text.add(sim.one_of(["\n", "\r\n", " \n"]))
   }
 
-  expect_plain_result(text)
+  expect_model_result(text)
 }
 
 // This knows which column each number came from, so it needs no parser to say what's right. The
-// first line is for the plain parser, and a later one for the fast one, with or without commas.
+// first line is for the scalar parser, and a later one for the vector one, with or without commas.
 test "a number among four tab-separated columns stays in its column, or its line is refused" (
   columns: [u8?; 4],
   places: Places?,
@@ -265,7 +265,7 @@ test "a number among four tab-separated columns stays in its column, or its line
 }
 
 test "the records grow from batch to batch" {
-  expect_plain_result("1 2 3 4\n".pad_start(each(0, 64, 65)).repeat(2 * scanning.max_points + 1))
+  expect_model_result("1 2 3 4\n".pad_start(each(0, 64, 65)).repeat(2 * scanning.max_points + 1))
 }
 
 const odd_decimals = [
@@ -278,31 +278,31 @@ const odd_decimals = [
 ]
 
 // Most of these are too far from the lines around them, so this also surrounds each with itself.
-test "with decimals, an odd word in any field is judged as the plain parser does" {
+test "with decimals, an odd word in any field is judged as the scalar parser does" {
   (places, gap) = (Places(each(0..=6)), each(" ", ","))
   for word in odd_words.list() + odd_decimals.list() {
     for field in 0..4 {
       var words: List<Text> = ["1", "-22.0", "333", "4444"]
       words[field] = word
-      expect_plain_result(words.join(gap), places)
-      expect_plain_result("{words.join(gap)}\n".repeat(9), places)
+      expect_model_result(words.join(gap), places)
+      expect_model_result("{words.join(gap)}\n".repeat(9), places)
     }
   }
 }
 
-test "with decimals, any byte in any place is judged as the plain parser does" {
+test "with decimals, any byte in any place is judged as the scalar parser does" {
   usual = each("1.2 -3.40 5 67", "1.2,-3.40,5 ,6")
   for at in 0..usual.size {
     for byte in 0..256 {
       var line = copy usual.bytes
       line[at] = u8(byte)
-      expect_plain_result(line, 1)
+      expect_model_result(line, 1)
     }
   }
 }
 
 // Each field stays near a center of its own, so that the lines are seldom too far apart.
-test "with decimals, generated lines are judged as the plain parser does" (
+test "with decimals, generated lines are judged as the scalar parser does" (
   places: Places,
   lines: u8,
 ) {
@@ -326,5 +326,5 @@ test "with decimals, generated lines are judged as the plain parser does" (
     text.add("{Sim.below(1 << Sim.below(33))}{sim.one_of(["\n", "\r\n", "\n\n"])}")
   }
 
-  expect_plain_result(text, places)
+  expect_model_result(text, places)
 }
