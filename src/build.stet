@@ -64,14 +64,14 @@ pub fn build(
       if guess.is_ordered(input) { fail Problem.already_ordered }
       if guess.is_text(input) or pack.would_take(input) { fail Problem.looks_like_text }
 
-      (count, placed) = contents_of(input)
+      (count, frame) = contents_of(input)
       budget = budget_for(count)
       if not budget.can_write(count) { fail Problem.too_many_points }
       cores.at_most(budget.workers)
 
-      stripes = runs.stripes_of(input, count, budget.workers, placed)
+      stripes = runs.stripes_of(input, count, budget.workers, frame)
       var survey = Survey.of(stripes, budget.sample_spacing)
-      if placed is some(given) and not given.suits(survey.bounds) { fail Problem.bad_points }
+      if frame is some(given) and not given.suits(survey.bounds) { fail Problem.bad_points }
 
       around = Octree.around(survey.bounds)
       grid = Grid.fitted(
@@ -82,7 +82,7 @@ pub fn build(
       )
       census = Census.of(stripes, around, grid, survey.value_width, budget)
       distributed = spill.distribute(stripes, around, census, budget, spill_folder)
-      (around, placed, distributed, survey.fingerprint)
+      (around, frame, distributed, survey.fingerprint)
     })
 
     var written = gather.write(Levels.of(tree, spilled), frame, ordered)

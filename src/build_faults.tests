@@ -22,9 +22,9 @@ const budget = Budget {
 }
 
 fn cloud(value: u32) -> List<u8> {
-  places =
+  positions =
     List.filled(4, (0, 0, 0)) + [(7, 5, 0), (1, 0, 0), (2, 5, 0), (6, 5, 4), (3, 4, 0), (0, 4, 1)]
-  records_of(places.map(((x, y, z)) => Point { x: i32(x), y: i32(y), z: i32(z), value }))
+  records_of(positions.map(((x, y, z)) => Point { x: i32(x), y: i32(y), z: i32(z), value }))
 }
 
 // It's like the real build command, whose smallest budget would need far larger inputs.

@@ -36,7 +36,7 @@ const chunks_per_worker = 3
 // A block is in four lists, each of which may have grown to twice its size.
 const bytes_per_block = 4 * 2 * 28
 
-// A chunk's place in its spill file, and where each of its levels starts.
+// A chunk's location in its spill file, and where each of its levels starts.
 const sorted_chunk_bytes = 48 + 140
 
 // More would only make the chunks smaller, since the disk can't keep up with this many.

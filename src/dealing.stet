@@ -5,20 +5,20 @@
 // How many items are in earlier bins.
 pub spec fn start_of(bins: [Int], bin: Int) -> Int { bins.count(each => each < bin) }
 
-// An item goes after the earlier items of its bin.
-pub spec fn place_of(bins: [Int], at: Int) -> Int {
+// An item's target is the index that it goes to, after the earlier items of its bin.
+pub spec fn target_of(bins: [Int], at: Int) -> Int {
   require 0 <= at < bins.size
 
   start_of(bins, bins[at]) + bins[..at].count_of(bins[at])
 }
 
-// Whether the first `done` items are in their places.
+// Whether the first `done` items are at their targets.
 pub spec fn is_dealt<T: Exact>(items: [T], bins: [Int], dealt: [T], done: Int) -> Bool {
   0 <= done <= items.size
     and bins.size == items.size
     and dealt.size == items.size
     and every at in 0..done {
-      0 <= place_of(bins, at) < dealt.size and identical(dealt[place_of(bins, at)], items[at])
+      0 <= target_of(bins, at) < dealt.size and identical(dealt[target_of(bins, at)], items[at])
     }
 }
 
@@ -47,34 +47,34 @@ pub proof fn starts_are_sums(bins: [Int], counts: [u32]) {
   claim counts.sum() == bins.size
 }
 
-proof fn a_place_is_in_its_bin(bins: [Int], at: Int) {
+proof fn a_target_is_in_its_bin(bins: [Int], at: Int) {
   require 0 <= at < bins.size
   claim 0
     <= start_of(bins, bins[at])
-    <= place_of(bins, at)
+    <= target_of(bins, at)
     < start_of(bins, bins[at] + 1)
     <= bins.size
 }
 
-proof fn places_differ(bins: [Int], earlier: Int, later: Int) {
+proof fn targets_differ(bins: [Int], earlier: Int, later: Int) {
   require 0 <= earlier < later < bins.size
-  claim place_of(bins, earlier) != place_of(bins, later)
+  claim target_of(bins, earlier) != target_of(bins, later)
 
-  a_place_is_in_its_bin(bins, earlier)
-  a_place_is_in_its_bin(bins, later)
+  a_target_is_in_its_bin(bins, earlier)
+  a_target_is_in_its_bin(bins, later)
   if bins[earlier] == bins[later] {
     count_of_concat(bins[..earlier + 1], bins[earlier + 1..later], bins[later])
   }
 }
 
-// Putting the next item in its place overwrites none of the others.
+// Putting the next item at its target overwrites none of the others.
 pub proof fn deals_one<T: Exact>(items: [T], bins: [Int], dealt: [T], done: Int) {
   require is_dealt(items, bins, dealt, done), done < items.size
-  claim 0 <= place_of(bins, done) < dealt.size
-  claim is_dealt(items, bins, dealt.with_item_at(place_of(bins, done), items[done]), done + 1)
+  claim 0 <= target_of(bins, done) < dealt.size
+  claim is_dealt(items, bins, dealt.with_item_at(target_of(bins, done), items[done]), done + 1)
 
-  prove every at in 0..done { place_of(bins, at) != place_of(bins, done) } by {
-    places_differ(bins, at, done)
+  prove every at in 0..done { target_of(bins, at) != target_of(bins, done) } by {
+    targets_differ(bins, at, done)
   }
 }
 
@@ -83,24 +83,25 @@ pub proof fn dealing_loses_nothing<T: Exact>(items: [T], bins: [Int], dealt: [T]
   claim is_permutation(dealt, items)
 
   spec all = range_list(0, items.size)
-  spec places = all.map(at => if 0 <= at < bins.size { place_of(bins, at) } else { 0 })
-  prove every later in 0..places.size {
-    every earlier in 0..later { places[earlier] != places[later] }
+  spec targets = all.map(at => if 0 <= at < bins.size { target_of(bins, at) } else { 0 })
+  prove every later in 0..targets.size {
+    every earlier in 0..later { targets[earlier] != targets[later] }
   } by {
-    places_differ(bins, earlier, later)
+    targets_differ(bins, earlier, later)
   }
 
-  distinct_places_fill_all(places)
-  prove identical(all.map(place => dealt.get(place) else items[0]), dealt)
-  prove identical(places.map(place => dealt.get(place) else items[0]), items)
+  distinct_targets_fill_all(targets)
+  prove identical(all.map(target => dealt.get(target) else items[0]), dealt)
+  prove identical(targets.map(target => dealt.get(target) else items[0]), items)
 }
 
-proof fn distinct_places_fill_all(places: [Int]) {
-  require places.all_distinct(place => place), every place in places { 0 <= place < places.size }
-  claim is_permutation(range_list(0, places.size), places)
+proof fn distinct_targets_fill_all(targets: [Int]) {
+  require targets.all_distinct(target => target),
+    every target in targets { 0 <= target < targets.size }
+  claim is_permutation(range_list(0, targets.size), targets)
 
-  pigeonhole_in_range(places, place => place, 0, places.size)
-  prove every place in 0..places.size { range_list(0, places.size).count_of(place) == 1 }
+  pigeonhole_in_range(targets, target => target, 0, targets.size)
+  prove every target in 0..targets.size { range_list(0, targets.size).count_of(target) == 1 }
 }
 
 pub proof fn a_bin_has_its_items<T: Exact>(items: [T], bins: [Int], dealt: [T], bin: Int) {

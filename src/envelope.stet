@@ -31,7 +31,7 @@ pub fn decode_footer(bytes: [u8]) -> Footer? {
 
   if bytes.size != footer_bytes or not layout.is_sealed(bytes) { return none }
   Footer {
-    frame: try frame.decode(bytes),
+    frame: try Frame.decode(bytes),
     count: try layout.PointCount.of(bytes.load_le64(frame_bytes)),
   }
 }

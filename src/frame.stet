@@ -150,7 +150,7 @@ pub fn Frame.encode(self) -> List<u8> {
 }
 
 // Returns none for a frame that no text could have given.
-pub fn decode(bytes: [u8]) -> Frame? {
+pub fn Frame.decode(bytes: [u8]) -> Frame? {
   require bytes.size >= frame_bytes
 
   places = try Places.of(bytes[0])
@@ -164,7 +164,7 @@ fn load_steps(bytes: [u8], at: Size, places: Places) -> Steps? {
   if number.is_in_range(steps, places) { steps } else { none }
 }
 
-pub proof fn a_frame_reads_back(placed: Frame) {
-  require every steps in placed.lowest { number.is_in_range(steps, placed.places) }
-  claim decode(placed.encode()) == placed
+pub proof fn a_frame_reads_back(frame: Frame) {
+  require every steps in frame.lowest { number.is_in_range(steps, frame.places) }
+  claim Frame.decode(frame.encode()) == frame
 }

@@ -89,20 +89,20 @@ fn read_block(levels: Levels, source: Source, edit scratch: Page, edit records: 
 }
 
 fn read_piece(levels: Levels, piece: Piece, edit scratch: Page, edit records: [u8]) {
-  place = levels.spill.chunks[piece.chunk]
-  if place.form is :pile(only) {
+  location = levels.spill.chunks[piece.chunk]
+  if location.form is :pile(only) {
     for index in 0..piece.count() { levels.tree.point_of(only).store(edit records, index) }
     return
   }
 
-  size = place.form.point_bytes()
+  size = location.form.point_bytes()
   scratch.size = 0
   scratch.read_more(
-    levels.spill.files[place.file],
-    place.at + piece.start * size,
+    levels.spill.files[location.file],
+    location.at + piece.start * size,
     piece.count() * size,
   )
-  if place.form is :narrow(narrowing) {
+  if location.form is :narrow(narrowing) {
     convert_keys<narrow_bytes>(
       levels.tree,
       scratch.bytes(),

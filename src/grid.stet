@@ -39,7 +39,7 @@ spec fn is_first_for(starts: [Key], digit: Digit, value: Int, cell: Int) -> Bool
     and (cell + 1 == starts.size or value <= digit.of(starts[cell + 1]))
 }
 
-// Collects the places where cells start.
+// Collects the keys at which cells start.
 type Cuts { key_bits: BitCount, starts: List<Key> = [zero_key] }
   claim are_starts(@starts, @key_bits)
 

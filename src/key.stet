@@ -168,7 +168,7 @@ pub proof fn cubes_are_contiguous(a: Offset, b: Offset, c: Offset, scale: Int) {
 inline fn Key.bits_from(self, shift: Int) -> u64 {
   require 0 <= shift < 128
 
-  // The second case takes two shifts, since one of 64 places isn't allowed.
+  // The second case takes two shifts, since one of 64 bits isn't allowed.
   if shift >= 64 {
     @high >> (shift - 64)
   } else {

@@ -43,7 +43,7 @@ pub table Fault    | message: Str {
 
 pub data Header { tree: Octree, counts: [PointCount; max_levels], frame: Frame? = none }
 
-// The place of a run of one level's points. `at` is its offset in the file.
+// The location of a run of one level's points. `at` is its offset in the file.
 pub data Block { level: Level, at: Int, count: Int }
 
 // What the directory says about a block.
@@ -96,7 +96,7 @@ pub fn Header.encode(self) -> List<u8> {
   var bytes = copy (if @frame is none { magic } else { decimal_magic }).bytes
   put_bounds(edit bytes, @tree.bounds)
   for count in @counts { bytes.put_le64(u64(count)) }
-  if @frame is some(placed) { bytes.extend(placed.encode()) }
+  if @frame is some(frame) { bytes.extend(frame.encode()) }
   seal(bytes)
 }
 
@@ -129,9 +129,9 @@ pub fn decode_header(bytes: [u8]) -> Header fails Fault {
 
   if size == header_bytes { return Header { tree, counts } }
 
-  placed = frame.decode(bytes[frame_at..]) else fail :bad_header
-  if not placed.suits(tree.bounds) { fail :bad_header }
-  Header { tree, counts, frame: placed }
+  frame = Frame.decode(bytes[frame_at..]) else fail :bad_header
+  if not frame.suits(tree.bounds) { fail :bad_header }
+  Header { tree, counts, frame }
 }
 
 pub fn encode_directory(entries: [Entry]) -> List<u8> {

@@ -73,11 +73,11 @@ test "a header or a directory that's cut short is refused" {
 test "a header with decimals reads back, unless its bounds don't suit its frame" {
   span = Span { low: i32.min_value(), high: i32.min_value() + 3 }
   tree = Octree.around(Bounds { x: span, y: span, z: span })
-  placed = Frame { places: 0, lowest: [0, -7, 999_999_999_996] }
-  header = Header { ..header_with([1]), tree, frame: placed }
+  frame = Frame { places: 0, lowest: [0, -7, 999_999_999_996] }
+  header = Header { ..header_with([1]), tree, frame }
   expect decode_header(header.encode()) == header
 
-  beyond = Frame { ..placed, lowest: [0, -7, 999_999_999_997] }
+  beyond = Frame { ..frame, lowest: [0, -7, 999_999_999_997] }
   expect decode_header(Header { ..header, frame: beyond }.encode()) fails :bad_header
-  expect decode_header(Header { ..header_with([1]), frame: placed }.encode()) fails :bad_header
+  expect decode_header(Header { ..header_with([1]), frame }.encode()) fails :bad_header
 }

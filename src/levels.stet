@@ -1,4 +1,4 @@
-// Sorts each chunk, and writes it back to its place in order of level.
+// Sorts each chunk, and writes it back to its location in order of level.
 //
 // The levels can't go straight to the output, since where one starts isn't known until the last
 // chunk has been sorted.
@@ -10,7 +10,7 @@ import ./narrow { ValueWidth, narrow_bytes }
 import ./octree { Level, Octree, max_levels }
 import ./radix
 import ./relay { Page }
-import ./spill { Form, Place, Spill }
+import ./spill { Form, Location, Spill }
 
 // A chunk's first key stays first, and its others follow by level, in Z-order within each. The
 // first one's level depends on the chunk before, so it's filled in later, and chunks can be sorted
@@ -31,9 +31,9 @@ pub fn Levels.of(tree: Octree, take spill: Spill) -> Levels {
   var progress = relay.run(
     spill.chunks,
     start,
-    (place, edit scratch, edit _) => {
+    (location, edit scratch, edit _) => {
       scratch.reserve(2 * largest)
-      sort_chunk(tree, spill, place, edit scratch)
+      sort_chunk(tree, spill, location, edit scratch)
     },
     (edit so_far, _, (chunk, ends)) => so_far.add(tree, chunk, ends),
   )
@@ -51,25 +51,32 @@ fn Progress.add(edit self, tree: Octree, chunk: SortedChunk, ends: Ends) {
   @last_key = ends.last
 }
 
-fn padded_bytes(place: Place) -> Size { (place.count + radix.padding) * place.form.point_bytes() }
+fn padded_bytes(location: Location) -> Size {
+  (location.count + radix.padding) * location.form.point_bytes()
+}
 
-fn sort_chunk(tree: Octree, spill: Spill, place: Place, edit scratch: Page) -> (SortedChunk, Ends) {
-  if place.form is :pile(only) { return (SortedChunk {}, Ends { first: only, last: only }) }
+fn sort_chunk(
+  tree: Octree,
+  spill: Spill,
+  location: Location,
+  edit scratch: Page,
+) -> (SortedChunk, Ends) {
+  if location.form is :pile(only) { return (SortedChunk {}, Ends { first: only, last: only }) }
 
-  file = spill.files[place.file]
-  size = place.count * place.form.point_bytes()
-  half = padded_bytes(place)
-  scratch.read_more(file, place.at, size)
+  file = spill.files[location.file]
+  size = location.count * location.form.point_bytes()
+  half = padded_bytes(location)
+  scratch.read_more(file, location.at, size)
   scratch.resize(2 * half)
   result = scratch.room.edit_split(half, (edit keys, edit into) => {
-    if place.form is :narrow(_) {
-      sort_keys<narrow_bytes>(tree, place.form, edit keys, edit into, place.count)
+    if location.form is :narrow(_) {
+      sort_keys<narrow_bytes>(tree, location.form, edit keys, edit into, location.count)
     } else {
-      sort_keys<key_bytes>(tree, place.form, edit keys, edit into, place.count)
+      sort_keys<key_bytes>(tree, location.form, edit keys, edit into, location.count)
     }
   })
 
-  file.write_at(place.at, scratch.room[half..half + size])
+  file.write_at(location.at, scratch.room[half..half + size])
   result
 }
 
@@ -128,7 +135,7 @@ simd fn sort_keys<n>(
       cursor == dealing.start_of(bins, level) + bins[..index].count_of(level)
     }
 
-    // The keys so far are in their places, and the next overwrites none of them.
+    // The keys so far are where they belong, and the next overwrites none of them.
     invariant count * n <= into.size
       and dealing.is_dealt(sorted, bins, keys_in<n>(into)[..count], index)
 

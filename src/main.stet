@@ -127,13 +127,13 @@ fn run_read(ordered: cli.File, options: ReadOptions) -> u8 {
   level = options.level else octree.finest_level
   {
     file = query.open(ordered.path())
-    placed = file.header.frame else frame.plain
+    frame = file.header.frame else frame.plain
     span_on = List.filled_by(3, axis => {
-      ranges[axis]?.span(placed.places, placed.origin(axis)) else whole_axis
+      ranges[axis]?.span(frame.places, frame.origin(axis)) else whole_axis
     })
 
     // If a range has no step, nothing is printed, so there mustn't be even a mark and a footer.
-    has_steps = ranges.all(range => range?.has_a_step(placed.places) else true)
+    has_steps = ranges.all(range => range?.has_a_step(frame.places) else true)
     form: query.Form = if options.text or not has_steps { :text } else { :records }
     region = Bounds { x: span_on[0], y: span_on[1], z: span_on[2] }
     _ = file.read(region, level, form, Printer {}, Printer.print)

@@ -45,7 +45,7 @@ pub fn print(records: [u8], frame: Frame?, edit text: List<u8>) -> Size {
   for batch in records.chunks(batch_points * record_bytes) {
     text.grow_to(size + batch.size / record_bytes * max_line_bytes, 0)
     size += match frame {
-      some(placed) => print_decimal_batch(batch, placed, edit text[size..])
+      some(known) => print_decimal_batch(batch, known, edit text[size..])
       none => print_batch(batch, edit text[size..])
     }
   }

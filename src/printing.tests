@@ -51,9 +51,9 @@ test "points in any frame print as they do one number at a time" (
   points: List<Point>,
   any_frame: Frame,
 ) {
-  var placed = any_frame
-  for edit steps in placed.lowest { steps %= number.limit * steps_per_unit(placed.places) }
-  expect_decimal_text(points, placed)
+  var frame = any_frame
+  for edit steps in frame.lowest { steps %= number.limit * steps_per_unit(frame.places) }
+  expect_decimal_text(points, frame)
 }
 
 test "numbers of every length print whole, with any number of places" {

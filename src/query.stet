@@ -78,8 +78,8 @@ pub fn OrderedFile.read<S: Owned>(
   wanted = @header.tree.widen(region, through)
   blocks = @blocks_in(wanted, through)
   cores.at_most(1 + blocks.sum(((block, _)) => block.count) / form.points_per_core)
-  if form == :records and @header.frame is some(placed) {
-    return @read_with_envelope(blocks, wanted, placed, receiver, deliver)
+  if form == :records and @header.frame is some(frame) {
+    return @read_with_envelope(blocks, wanted, frame, receiver, deliver)
   }
 
   relay.run(
@@ -104,7 +104,7 @@ fn OrderedFile.read_with_envelope<S: Owned>(
   self,
   blocks: [(Block, Entry)],
   wanted: Bounds,
-  placed: Frame,
+  frame: Frame,
   take receiver: S,
   deliver: concurrent fn(edit S, [u8]) fails io.Error,
 ) -> S {
@@ -116,7 +116,7 @@ fn OrderedFile.read_with_envelope<S: Owned>(
       @load(block, entry, wanted, edit page)
       is_whole = page.size == block.count * record_bytes
       bounds = if is_whole { entry.bounds } else { point.bounds_of(page.bytes()) }
-      placed.to_wrapped(edit page.bytes())
+      frame.to_wrapped(edit page.bytes())
       bounds
     },
     (edit so_far, records, bounds) => {
@@ -126,7 +126,7 @@ fn OrderedFile.read_with_envelope<S: Owned>(
     },
   )
 
-  footer = Footer { frame: placed.of_part(answer.bounds), count: answer.count }
+  footer = Footer { frame: frame.of_part(answer.bounds), count: answer.count }
   deliver(edit answer.receiver, footer.encode())
   take answer.receiver
 }

@@ -134,7 +134,7 @@ simd fn scatter<n>(keys: [u8], digit: Digit, edit into: [u8]) -> List<u32> {
     proof dealing.deals_one(given, bins, keys_in<n>(into), index)
     proof count_of_positive(bins, bins[index])
     edit cursor = cursors[digit.of_stored<n>(keys, index)]
-    prove cursor == dealing.place_of(bins, index)
+    prove cursor == dealing.target_of(bins, index)
     key.load<n>(keys, index).store<n>(edit into, cursor)
     cursor += 1
   }
@@ -233,7 +233,7 @@ const tag_bits = 31 - index_bits
 
 // Fills `into` with as many of the keys, in order of the `tag_bits` bits above `shift`, by counting
 // how many come before each. A key's index goes below those bits, so that no two get the same
-// place.
+// target.
 simd fn order_by_rank<n, lanes>(keys: [u8], shift: Int, edit into: [u8]) {
   require into.size / n <= lanes, lanes * n <= keys.size, 0 <= shift < 8 * n
   proved require n <= into.size
@@ -251,7 +251,7 @@ simd fn order_by_rank<n, lanes>(keys: [u8], shift: Int, edit into: [u8]) {
   spec bins = tags[..given.size].map(tag => Int(tag))
 
   // These copies are the ones that are indexed, so that the rows can stay in registers.
-  var stored_tags = [i32(0); lanes], places = [u32(0); lanes]
+  var stored_tags = [i32(0); lanes], targets = [u32(0); lanes]
   for lane in 0..lanes { stored_tags[lane] = tags[lane] }
   for index in 0..into.size / n {
     invariant every lane in 0..lanes { ranks[lane] == dealing.start_of(bins[..index], tags[lane]) }
@@ -262,14 +262,14 @@ simd fn order_by_rank<n, lanes>(keys: [u8], shift: Int, edit into: [u8]) {
     }
   }
 
-  for lane in 0..lanes { places[lane] = ranks[lane] }
+  for lane in 0..lanes { targets[lane] = ranks[lane] }
   for index in 0..into.size / n {
     invariant dealing.is_dealt(given, bins, keys_in<n>(into), index)
 
     proof dealing.deals_one(given, bins, keys_in<n>(into), index)
     proof count_of_positive(bins[..index], bins[index])
-    prove places[index] == dealing.place_of(bins, index)
-    key.load<n>(keys, index).store<n>(edit into, places[index])
+    prove targets[index] == dealing.target_of(bins, index)
+    key.load<n>(keys, index).store<n>(edit into, targets[index])
   }
 
   proof dealing.dealing_loses_nothing(given, bins, keys_in<n>(into))
@@ -282,7 +282,7 @@ inline fn tag_of(bits: u64, index: Int) -> i32 {
   (i32.wrap(bits) <<% index_bits) | i32(index)
 }
 
-// Nearly all the keys are in place by now, so it looks for the others 16 at a time.
+// Nearly all the keys are in order by now, so it looks for the others 16 at a time.
 simd fn insertion_sort<n>(edit keys: [u8]) {
   claim key.is_sorted(keys_in<n>(keys)) and is_permutation(keys_in<n>(keys), keys_in<n>(old keys))
 

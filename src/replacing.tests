@@ -206,7 +206,7 @@ fn save_padded(name: Str, start: [u8], rest: [u8]) -> List<u8> {
   text
 }
 
-type Place = heading | first | last
+type NoteLine = heading | first | last
 
 test "an export isn't built or replaced, whatever bytes it has in a line that's skipped"
     with scenarios {
@@ -219,7 +219,7 @@ test "an export isn't built or replaced, whatever bytes it has in a line that's 
       ("--decimals 6", "1.5 2 3\n1.000001 2 3\n"),
     )
 
-    text = match each(Place.all) {
+    text = match each(NoteLine.all) {
       :heading => save_padded("text", note[1..], "\n{soundings}")
       :first => save_padded("text", note, "\n{soundings}")
       :last => save_padded("text", concat([soundings, note]), "\n")

@@ -45,7 +45,7 @@ pub fn Stripe.each_batch<E>(self, visit: fn([u8]) fails E) {
       fail @file.error(:changed)
     }
 
-    if @frame is some(placed) { placed.to_stored(edit buffer[..size]) }
+    if @frame is some(frame) { frame.to_stored(edit buffer[..size]) }
     visit(buffer[..size])
   }
 }

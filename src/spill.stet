@@ -58,10 +58,10 @@ pub fn Form.point_bytes(self) -> Size {
 }
 
 // Where a chunk is. `at` is in bytes.
-pub data Place { form: Form, file: Size, at: Size, count: Size }
+pub data Location { form: Form, file: Size, at: Size, count: Size }
 
 // The files have no names, so the system frees them however the program ends.
-pub data Spill { files: List<io.File>, chunks: List<Place> }
+pub data Spill { files: List<io.File>, chunks: List<Location> }
 
 pub fn distribute(
   stripes: [Stripe],
@@ -98,18 +98,19 @@ pub fn distribute(
 }
 
 fn Spill.create(census: Census, folder: Path) -> Spill {
-  places = places_for(census)
-  spilled = places.count(place => place.form is not :pile(_))
+  locations = locations_for(census)
+  spilled = locations.count(location => location.form is not :pile(_))
   files = List.filled_by(min(spilled, max_files), _ => file_changes.create_unnamed(folder))
-  Spill { files, chunks: places }
+  Spill { files, chunks: locations }
 }
 
 // Hands the chunks to the files in turn.
-fn places_for(census: Census) -> List<Place> {
+fn locations_for(census: Census) -> List<Location> {
   claim result.size == census.chunks.size
-  claim every at, place in result {
+  claim every at, location in result {
     chunk = census.chunks[at]
-    place.count == chunk.count and place.form == Form.of(census.range_of(chunk), census.value_width)
+    location.count == chunk.count
+      and location.form == Form.of(census.range_of(chunk), census.value_width)
   }
 
   // No chunk can overwrite another.
@@ -119,25 +120,25 @@ fn places_for(census: Census) -> List<Place> {
     }
   }
 
-  var places = List<Place>(), file_sizes = [Size(0); max_files], spilled = 0
+  var locations = List<Location>(), file_sizes = [Size(0); max_files], spilled = 0
   for chunk in census.chunks {
-    invariant every place in places {
-      place.file < max_files and place.end() <= file_sizes[place.file]
+    invariant every location in locations {
+      location.file < max_files and location.end() <= file_sizes[location.file]
     }
 
     form = Form.of(census.range_of(chunk), census.value_width)
     file = spilled % max_files
-    places.push(Place { form, file, at: file_sizes[file], count: chunk.count })
+    locations.push(Location { form, file, at: file_sizes[file], count: chunk.count })
 
     // Rounding up keeps a wide key from lying across the end of a buffer.
     file_sizes[file] += (chunk.count * form.point_bytes()).round_up(key_bytes)
     if form is not :pile(_) { spilled += 1 }
   }
 
-  places
+  locations
 }
 
-spec fn Place.end(self) -> Int { @at + @count * @form.point_bytes() }
+spec fn Location.end(self) -> Int { @at + @count * @form.point_bytes() }
 
 // A survey in the order recorded only touches a few chunks at a time. So there are a few large
 // buffers at first, which are lent to chunks as they come up, and more only if that goes badly.
@@ -159,11 +160,11 @@ type Outlets {
 data Outlet { at: Size, points_left: Size, buffer: u32? = none, start: u32 = 0, end: u32 = 0 }
 
 // This worker's share is the last, and goes after the others.
-fn Outlets.new(places: [Place], shares: [List<Size>], max_bytes: Size) -> Outlets {
-  outlets = List.filled_by(places.size, chunk => {
+fn Outlets.new(locations: [Location], shares: [List<Size>], max_bytes: Size) -> Outlets {
+  outlets = List.filled_by(locations.size, chunk => {
     earlier = shares[..shares.size - 1].sum(share => share[chunk])
     Outlet {
-      at: places[chunk].at + earlier * places[chunk].form.point_bytes(),
+      at: locations[chunk].at + earlier * locations[chunk].form.point_bytes(),
       points_left: shares[shares.size - 1][chunk],
     }
   })

@@ -1,5 +1,5 @@
 // What the info command prints.
-import ./frame { Frame }
+import ./frame { Frame, plain }
 import ./layout { Header }
 import ./number
 import ./octree { Level }
@@ -9,17 +9,17 @@ pub fn describe(header: Header, first_incomplete: Level?) -> Text {
   tree = header.tree
   if header.point_count() == 0 { return "0 points" }
 
-  placed = header.frame else frame.plain
-  x = span_text(tree.bounds.x, placed, 0)
-  y = span_text(tree.bounds.y, placed, 1)
-  z = span_text(tree.bounds.z, placed, 2)
+  frame = header.frame else plain
+  x = span_text(tree.bounds.x, frame, 0)
+  y = span_text(tree.bounds.y, frame, 1)
+  z = span_text(tree.bounds.z, frame, 2)
   var lines: List<Text> = [
     "{header.point_count().with_noun("point", "points")} in x {x}, y {y}, z {z}",
     row("level", "cube width", "new points", "points so far", "prefix bytes"),
   ]
 
   for level in 0..=tree.last_level() {
-    width = number.text_of(tree.cube_width(level), placed.places)
+    width = number.text_of(tree.cube_width(level), frame.places)
     lines.push(
       row(
         "{level}",
@@ -38,9 +38,9 @@ pub fn describe(header: Header, first_incomplete: Level?) -> Text {
   lines.join("\n")
 }
 
-fn span_text(span: Span, placed: Frame, axis: Int) -> Text {
-  low = number.text_of(placed.origin(axis) + span.low, placed.places)
-  "{low}:{number.text_of(placed.origin(axis) + span.high, placed.places)}"
+fn span_text(span: Span, frame: Frame, axis: Int) -> Text {
+  low = number.text_of(frame.origin(axis) + span.low, frame.places)
+  "{low}:{number.text_of(frame.origin(axis) + span.high, frame.places)}"
 }
 
 fn row(level: Str, width: Str, added: Str, total: Str, bytes: Str) -> Text {

@@ -29,7 +29,7 @@ proof fn first_key_is_alone(tree: Octree, form: Form, sorted: [Key]) {
 
   require sorted.size > 0
 
-  claim dealing.place_of(bins, 0) == 0 and dealing.start_of(bins, 0) == 1
+  claim dealing.target_of(bins, 0) == 0 and dealing.start_of(bins, 0) == 1
 
   prove bins == [-1] + bins[1..]
 }
