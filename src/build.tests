@@ -2,7 +2,7 @@ import random
 import sim
 import system { FakeDisk, FakeStdin }
 import ./clouds { Clusters, plain_cloud_of }
-import ./helpers { earlier, points_of, records_of }
+import ./helpers { old_output, points_of, records_of }
 import ./layout
 import ./model
 import ./point { Point }
@@ -148,9 +148,9 @@ test "a dive's levels are the model's when the fitted grid has too many cells" {
 // Returns why a file with these bytes isn't built, if it isn't.
 fn refusal_of(bytes: [u8]) -> Problem? {
   io.save("in", bytes)
-  io.save("out", earlier)
+  io.save("out", old_output)
   build("in", "out", _ => four_at_a_time, ".") catch Problem(problem) {
-    expect io.read("out") == earlier
+    expect io.read("out") == old_output
     return problem
   }
 

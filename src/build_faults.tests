@@ -8,7 +8,7 @@ import server/scenarios {
 }
 import ./build
 import ./chunks { Budget }
-import ./helpers { earlier, records_of }
+import ./helpers { old_output, records_of }
 import ./machine { on_machine_with }
 import ./point { Point }
 
@@ -42,7 +42,7 @@ fn main() -> u8 {
 }
 
 // The machine has two inputs, and the output of an earlier build.
-const files: [(Str, [u8])] = [("in", cloud(1)), ("other", cloud(2)), ("out", earlier)]
+const files: [(Str, [u8])] = [("in", cloud(1)), ("other", cloud(2)), ("out", old_output)]
 
 test "after a kill, a power loss or a disk error, build's output is the old or the new"
     with scenarios {
@@ -58,7 +58,8 @@ test "build reports a full disk, and leaves the files as they were" with scenari
     main_host().edit_disk((edit disk) => { disk.free_bytes = each(0, 100, 200, 500) })
     expect run_command("in out") == CommandResult { exit_code: 1, stderr: "full\n" }
     main_host().edit_disk((edit disk) => {
-      expect disk.files == Map.of_pairs([("in", cloud(1)), ("other", cloud(2)), ("out", earlier)])
+      expect disk.files
+        == Map.of_pairs([("in", cloud(1)), ("other", cloud(2)), ("out", old_output)])
     })
   })
 }
@@ -92,7 +93,7 @@ test "an input that changes during a build never gives a mixed output" with scen
       expect [read_file_bytes("before"), read_file_bytes("after")].has(read_file_bytes("out"))
     } else {
       expect result.exit_code == 1 and result.stderr is "changed\n" | "points_differ\n"
-      expect read_file_bytes("out") == earlier
+      expect read_file_bytes("out") == old_output
     }
   })
 }

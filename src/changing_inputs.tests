@@ -1,7 +1,7 @@
 // Inputs that change while `pack` or `build` is reading them.
 import sim
 import server/scenarios { CommandResult, read_file_bytes, run_command, write_file }
-import ./helpers { earlier, records_of, text_of }
+import ./helpers { old_output, records_of, text_of }
 import ./machine { on_machine, sample, with_sample }
 import ./point { Point }
 
@@ -35,7 +35,7 @@ fn outcomes_of_a_change(command: Str, before: [u8], after: [u8]) -> List<Outcome
   var outcomes = List<Outcome>(), operation = 1
   loop {
     write_file("input", before)
-    write_file("out", earlier)
+    write_file("out", old_output)
     (result, change) = sim.pause_at_file_operation(
       operation,
       1m,
@@ -46,7 +46,7 @@ fn outcomes_of_a_change(command: Str, before: [u8], after: [u8]) -> List<Outcome
     if change is none { break }
     output = read_file_bytes("out")
     outcomes.push(
-      if result.exit_code == 1 and output == earlier {
+      if result.exit_code == 1 and output == old_output {
         :refused
       } else if result.exit_code == 0 and outputs.has(output) {
         if output == outputs[0] { :from_old } else { :from_new }

@@ -4,7 +4,7 @@ import server/scenarios { CommandResult, read_file_bytes, run_command, write_fil
 import ./clouds { Clusters, cloud_of }
 import ./envelope { Footer }
 import ./frame { Frame }
-import ./helpers { earlier, points_of, records_of, text_of }
+import ./helpers { old_output, points_of, records_of, text_of }
 import ./machine { bytes_of, on_machine }
 import ./messages { too_far }
 import ./model
@@ -43,7 +43,7 @@ test "pack refuses what it would have to round, and a wrong number of places" wi
 
 test "pack refuses the first line that's too far from those of any text" with scenarios {
   on_machine(() => {
-    write_file("points", earlier)
+    write_file("points", old_output)
     output = each("points", "/dev/null")
     text = "0 6123456.780 -80\n0 1828489.485 -80\n0 6123456.781 -80\n"
     expect_failure("pack --decimals 3 - {output}", "-: line 3: {too_far}", text)
@@ -52,7 +52,7 @@ test "pack refuses the first line that's too far from those of any text" with sc
     write_file("text", text)
     input = each("text", "-")
     expect_failure("pack --decimals 3 north {input} {output}", "{input}: line 2: {too_far}", text)
-    expect bytes_of("points") == earlier
+    expect bytes_of("points") == old_output
   })
 }
 

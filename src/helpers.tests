@@ -7,7 +7,7 @@ import ./point { Bounds, Point }
 import ./printing
 
 // Stands for an earlier output. It's an ordered file's header, so either command will replace it.
-pub const earlier = layout.Header {
+pub const old_output = layout.Header {
   tree: Octree.around(point.nowhere),
   counts: [layout.PointCount(0); octree.max_levels],
 }.encode()

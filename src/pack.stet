@@ -7,7 +7,7 @@ import ./number { Places, max_places }
 import ./output { Output }
 import ./point { record_bytes }
 import ./relay { Page }
-import ./xyz { Earlier, Mistake, Parsed, byte_order_mark }
+import ./xyz { Preceding, Mistake, Parsed, byte_order_mark }
 
 // `text` is an index among the texts, and `number` counts from that text's first line.
 pub data BadLine { text: Size = 0, number: Size, mistake: Mistake }
@@ -44,14 +44,14 @@ pub fn pack(text_paths: [Path?], points_path: Path, places: Places? = none) {
     guess.is_text never returned true and would_take never returned true
   }
 
-  earlier = io.stat(points_path)
+  old_output = io.stat(points_path)
 
   // An Output can't be /dev/null, which is a way to just check texts.
-  if earlier is some(stat) and stat.kind != :file {
+  if old_output is some(stat) and stat.kind != :file {
     return io.save_with(points_path, _ => check_texts(text_paths, places))
   }
 
-  if earlier is some(stat) { refuse_if_among(text_paths, stat) }
+  if old_output is some(stat) { refuse_if_among(text_paths, stat) }
   refuse_if_text(points_path)
   output.save(points_path, refuse_if_text, (take packed) => pack_texts(text_paths, places, packed))
 }
@@ -84,9 +84,9 @@ fn pack_texts(text_paths: [Path?], places: Places?, take packed: Output) -> Outp
   take progress.packed
 }
 
-fn refuse_if_among(text_paths: [Path?], earlier: io.Stat) {
+fn refuse_if_among(text_paths: [Path?], old_output: io.Stat) {
   for text, text_path in text_paths {
-    if stat_of(text_path) is some(stat) and stat.is_same_file(earlier) { fail IsOutput { text } }
+    if stat_of(text_path) is some(stat) and stat.is_same_file(old_output) { fail IsOutput { text } }
   }
 }
 
@@ -164,8 +164,8 @@ fn Tally.add(edit self, parsed: Parsed, records: [u8]) {
   @extent = @extent.union(parsed.extent)
 }
 
-fn Tally.earlier(self) -> Earlier {
-  Earlier { extent: @extent, has_begun: @seen.has_heading or @seen.has_points }
+fn Tally.preceding(self) -> Preceding {
+  Preceding { extent: @extent, has_begun: @seen.has_heading or @seen.has_points }
 }
 
 // A few records whose last byte is a line feed can pass for a heading or a comment.
@@ -222,14 +222,14 @@ fn pack_file(file: io.File, piece_size: Size, take progress: Progress) -> Progre
     progress,
     (from, edit text, edit records) => {
       piece = Piece { from, to: min(from + piece_size, size), is_first: from == start }
-      (piece, piece.parse(file, size, places, Earlier {}, edit text, edit records))
+      (piece, piece.parse(file, size, places, Preceding {}, edit text, edit records))
     },
     (edit so_far, records, (piece, parsed)) => {
       // A piece is parsed before the earlier ones are known. So if it's too far from them, or its
       // heading comes too late, it has to be parsed again to find the first wrong line.
-      if not parsed.can_follow(so_far.tally.earlier()) {
+      if not parsed.can_follow(so_far.tally.preceding()) {
         var text = Page {}, unused = Page {}
-        again = piece.parse(file, size, places, so_far.tally.earlier(), edit text, edit unused)
+        again = piece.parse(file, size, places, so_far.tally.preceding(), edit text, edit unused)
         so_far.tally.add(again, [])
         fail file.error(:changed)
       }
@@ -251,12 +251,12 @@ fn Piece.parse(
   file: io.File,
   file_size: Size,
   places: Places?,
-  earlier: Earlier,
+  preceding: Preceding,
   edit text: Page,
   edit records: Page,
 ) -> Parsed {
   (first, end) = @read_lines(file, file_size, edit text)
-  parsed = xyz.parse_lines(text.bytes()[first..end], places, earlier, edit records.room)
+  parsed = xyz.parse_lines(text.bytes()[first..end], places, preceding, edit records.room)
   records.size = parsed.points * record_bytes
   parsed
 }
@@ -285,7 +285,8 @@ fn pack_stream(take reader: io.Reader, edit tally: Tally, add: fn([u8]) fails io
     size = fill_whole_lines(edit reader)
     if size == 0 { return tally.refuse_if_records(reader.position()) }
 
-    parsed = xyz.parse_lines(reader.buffered()[..size], tally.places, tally.earlier(), edit records)
+    parsed =
+      xyz.parse_lines(reader.buffered()[..size], tally.places, tally.preceding(), edit records)
     packed = records[..parsed.points * record_bytes]
     tally.add(parsed, packed)
     add(packed)

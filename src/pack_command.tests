@@ -1,6 +1,6 @@
 // What `pack` makes of its texts, through the real main on a simulated machine.
 import server/scenarios { CommandResult, read_file_bytes, run_command, write_file }
-import ./helpers { earlier, records_of, text_of }
+import ./helpers { old_output, records_of, text_of }
 import ./machine { failure, on_machine, sample }
 import ./messages { empty_field, field_count, unended }
 import ./point { Point }
@@ -37,7 +37,7 @@ test "the first text that fails is named with its own line, and nothing is writt
   on_machine(() => {
     write_file("good", "1 2 3\n4 5 6\n7 8 9\n")
     write_file("cut", "1 2 3\n4 5 6")
-    write_file("points", earlier)
+    write_file("points", old_output)
     (texts, message) = each(
       ("good cut good", "cut: line 2: {unended}"),
       ("good - cut", "-: line 1: {empty_field}"),
@@ -47,7 +47,7 @@ test "the first text that fails is named with its own line, and nothing is writt
 
     expect run_command("pack {texts} {each("points", "/dev/null")}", input: "1,,3\n")
       == failure(message)
-    expect read_file_bytes("points") == earlier
+    expect read_file_bytes("points") == old_output
   })
 }
 
@@ -79,10 +79,10 @@ test "any bytes after the last line feed are wrong, unless an earlier line is" w
     )
 
     write_file("text", text)
-    write_file("points", earlier)
+    write_file("points", old_output)
     input = each("text", "-")
     expect run_command("pack {input} points", input: text) == failure("{input}: {message}")
-    expect read_file_bytes("points") == earlier
+    expect read_file_bytes("points") == old_output
   })
 }
 

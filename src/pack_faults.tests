@@ -3,7 +3,7 @@ import unix
 import server/scenarios {
   check_all_or_nothing, main_host, read_file_bytes, run_command, start_command, write_file,
 }
-import ./helpers { earlier, records_of }
+import ./helpers { old_output, records_of }
 import ./machine { failure, on_machine, on_machine_with }
 import ./main as tool
 import ./point { Point }
@@ -13,7 +13,7 @@ const text = "1 2 3\n".pad_start(60_000).repeat(5)
 const packed = records_of(List.filled(5, Point { x: 1, y: 2, z: 3 }))
 
 // The machine has the text, and the output of an earlier pack.
-const files: [(Str, [u8])] = [("text", text), ("out", earlier)]
+const files: [(Str, [u8])] = [("text", text), ("out", old_output)]
 
 fn expect_only_files(out: [u8]) {
   main_host().edit_disk((edit disk) => {
@@ -37,7 +37,7 @@ test "pack reports a full disk, and leaves the files as they were" with scenario
     main_host().edit_disk((edit disk) => { disk.free_bytes = each(0, 16, packed.size - 1) })
     expect run_command("pack {each("text", "-")} out", input: text)
       == failure("out: the disk is full")
-    expect_only_files(earlier)
+    expect_only_files(old_output)
   })
 }
 
@@ -49,8 +49,8 @@ test "a pack that's stopped while its pipe is open saves nothing" with scenarios
     (signal, exit_code) = each((unix.SignalKind.kill, 137), (:int, 130), (:term, 143), (:hup, 129))
     packing.signal(signal)
     expect packing.wait_for_exit(1s) == exit_code
-    expect read_file_bytes("out") == earlier and read_file_bytes("text") == text.bytes
-    if signal != :kill { expect_only_files(earlier) }
+    expect read_file_bytes("out") == old_output and read_file_bytes("text") == text.bytes
+    if signal != :kill { expect_only_files(old_output) }
   })
 }
 
@@ -60,7 +60,7 @@ test "whichever call to the disk fails, pack saves every point or else nothing" 
     command = "pack {each("text", "-")} out"
     var results = List<(Int, List<u8>?)>()
     loop {
-      write_file("out", earlier)
+      write_file("out", old_output)
       main_host().edit_disk((edit disk) => { disk.failing_calls = [results.size] })
       exit_code = run_command(command, input: text).exit_code
       unused = main_host().edit_disk((edit disk) => replace(edit disk.failing_calls, []))
@@ -72,7 +72,7 @@ test "whichever call to the disk fails, pack saves every point or else nothing" 
     // The last call is the sync of the output's folder, which has to come after the rename.
     expect results.pop() == (1, packed)
     for (exit_code, out) in results {
-      expect (exit_code == 0 and out == packed) or (exit_code == 1 and out == earlier)
+      expect (exit_code == 0 and out == packed) or (exit_code == 1 and out == old_output)
     }
   })
 }
@@ -102,6 +102,6 @@ test "a read error isn't taken for the end of the text, wherever it comes" with 
   on_machine_with(() => with Stdin = BrokenPipe { left, read_size } { tool.main() }, files, () => {
     expect run_command("pack - {each("out", "/dev/null")}")
       == failure("standard input: the system reported an error")
-    expect_only_files(earlier)
+    expect_only_files(old_output)
   })
 }

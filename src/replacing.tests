@@ -2,7 +2,7 @@
 // for points either, so the tests of what looks like text try both.
 import sim
 import server/scenarios { CommandResult, main_host, read_file_bytes, run_command, write_file }
-import ./helpers { earlier, records_of }
+import ./helpers { old_output, records_of }
 import ./layout
 import ./machine { bytes_of, failure, on_machine, sample, with_sample }
 import ./messages { is_output, keeps_text, may_be_points, needs_pack, not_ordered }
@@ -130,7 +130,7 @@ test "pack doesn't replace a text that's written while it waits for its pipe" wi
 
 test "pack does replace an empty file, or one that isn't text" with scenarios {
   on_machine(() => {
-    write_file("points", each(List<u8>(), earlier, records_of(sample)))
+    write_file("points", each(List<u8>(), old_output, records_of(sample)))
     expect run_command("pack - points", input: "1 2 3\n") == CommandResult {}
     expect read_file_bytes("points") == records_of([Point { x: 1, y: 2, z: 3 }])
   })

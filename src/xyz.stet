@@ -180,7 +180,7 @@ fn value(field: [u8]) -> u32? { u32.of(try field.to_int()) }
 
 // What the lines before some others leave behind. A text has begun once it has a heading or a
 // point.
-pub data Earlier { extent: Extent = Extent {}, has_begun: Bool = false }
+pub data Preceding { extent: Extent = Extent {}, has_begun: Bool = false }
 
 // How far `parse_lines` got. If there's a mistake, it's in the last of the lines. The extent is
 // only kept for decimals. It includes a point that's too far from the others.
@@ -194,28 +194,28 @@ pub data Parsed {
 }
 
 // Whether lines that were parsed by themselves can come after these others.
-pub fn Parsed.can_follow(self, earlier: Earlier) -> Bool {
-  earlier.extent.union(@extent).fits() and not (earlier.has_begun and @has_heading)
+pub fn Parsed.can_follow(self, preceding: Preceding) -> Bool {
+  preceding.extent.union(@extent).fits() and not (preceding.has_begun and @has_heading)
 }
 
 // Writes the lines' records over the start of `records`, which grows if need be.
 pub fn parse_lines(
   text: [u8],
   places: Places?,
-  earlier: Earlier,
+  preceding: Preceding,
   edit records: List<u8>,
 ) -> Parsed {
   // A text that stops inside a line never passes for whole.
   claim if result.mistake is none { text.is_empty() or text[text.size - 1] == '\n' }
 
   // Nor do points that are too far apart.
-  claim if result.mistake is none and earlier.extent.fits() { result.extent.fits() }
+  claim if result.mistake is none and preceding.extent.fits() { result.extent.fits() }
 
   // No heading is skipped in a text that has begun.
-  claim if earlier.has_begun { not result.has_heading }
+  claim if preceding.has_begun { not result.has_heading }
 
   ended = if text.find_last('\n') is some(at) { at + 1 } else { 0 }
-  var parsed = parse_ended_lines(text[..ended], places, earlier, edit records)
+  var parsed = parse_ended_lines(text[..ended], places, preceding, edit records)
   if parsed.mistake is none and ended < text.size {
     parsed.lines += 1
     parsed.mistake = if text.size - ended > max_line_bytes { :too_long } else { :unended }
@@ -227,10 +227,10 @@ pub fn parse_lines(
 fn parse_ended_lines(
   text: [u8],
   places: Places?,
-  earlier: Earlier,
+  preceding: Preceding,
   edit records: List<u8>,
 ) -> Parsed {
-  var parsed = Parsed { extent: earlier.extent }, scanner = Scanner.new(), at: Size = 0
+  var parsed = Parsed { extent: preceding.extent }, scanner = Scanner.new(), at: Size = 0
   while at < text.size and parsed.mistake is none {
     records.grow_to((parsed.points + scanning.max_points) * record_bytes, 0)
     batch = scanner.scan(text, at, places, edit records[parsed.points * record_bytes..])
@@ -239,7 +239,7 @@ fn parse_ended_lines(
       parsed.lines += batch.lines
       parsed.points += batch.points
     } else {
-      parsed.add_scalar_lines(text[at..batch.end], places, earlier.has_begun, edit records)
+      parsed.add_scalar_lines(text[at..batch.end], places, preceding.has_begun, edit records)
     }
 
     at = batch.end

@@ -113,7 +113,7 @@ test "coordinates may be 4294967295 steps apart, on any axis and wherever they l
     text.add("{fields.map(steps => number.text_of(steps, 3)).join(" ")}\n")
   }
 
-  parsed = parse_lines(text, 3, Earlier {}, edit records)
+  parsed = parse_lines(text, 3, Preceding {}, edit records)
   expect (parsed.lines, parsed.points, parsed.mistake) == (4, 3, :too_far_apart)
 }
 
@@ -170,7 +170,7 @@ fn expect_model_result(text: [u8], places: Places? = none) {
   among_commas = concat(["1,2,3\n".repeat(4), text, "\n", "1,2,3\n".repeat(15)])
   for whole in [copy text, concat([text, "\n"]), surrounded, among_commas] {
     var records = List<u8>()
-    parsed = parse_lines(whole, places, Earlier {}, edit records)
+    parsed = parse_lines(whole, places, Preceding {}, edit records)
     records.truncate(parsed.points * record_bytes)
     expect (parsed, records) == model_parse_lines(whole, places)
   }
@@ -253,7 +253,7 @@ test "a number among four tab-separated columns stays in its column, or its line
   (usual, before) = each(("0 0 0\n", 0), ("0 0 0\n", 4), ("0,0,0\n", 4))
   text = "{usual.repeat(before)}{fields.join("\t")}{each("\n", "\r\n")}{usual.repeat(15)}"
   var records = List<u8>()
-  parsed = parse_lines(text, places, Earlier {}, edit records)
+  parsed = parse_lines(text, places, Preceding {}, edit records)
   if columns is [some(x), some(y), some(z), echo] {
     unit = i32(number.steps_per_unit(places else 0))
     expect parsed.mistake is none
