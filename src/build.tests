@@ -149,7 +149,7 @@ test "a dive's levels are the model's when the fitted grid has too many cells" {
 fn refusal_of(bytes: [u8]) -> Problem? {
   io.save("in", bytes)
   io.save("out", old_output)
-  build("in", "out", _ => four_at_a_time, ".") catch Problem(problem) {
+  build("in", "out", _ => four_at_a_time, ".") catch Refusal.input(0, problem) {
     expect io.read("out") == old_output
     return problem
   }
@@ -172,8 +172,8 @@ test "no text that pack accepts is built into points" with Stdin = FakeStdin.new
     io.save("text", text)
     pack.pack(["text"], "/dev/null") catch e {
       match e {
-        pack.BadLine(_) => {}
-        pack.MayBePoints(_) => expect refusal_of(text) is none
+        Refusal(:line(_, _, _)) => {}
+        Refusal(:input(_, :may_be_points)) => expect refusal_of(text) is none
         else => fail e
       }
 
@@ -202,5 +202,5 @@ test "no ordered file is built into points, and nor is a prefix that has its hea
 test "a text is called a text, even if it would be too many points" {
   no_room = Budget { ..four_at_a_time, working_bytes: 1 }
   io.save("in", "1 2 3 4\n".repeat(each(2, 3)))
-  expect build("in", "out", _ => no_room, ".") fails Problem.looks_like_text
+  expect build("in", "out", _ => no_room, ".") fails Refusal.input(0, :looks_like_text)
 }

@@ -11,6 +11,7 @@ import ./chunks { Budget }
 import ./helpers { old_output, records_of }
 import ./machine { on_machine_with }
 import ./point { Point }
+import ./refusal { Refusal }
 
 // With this budget, `cloud` has chunks that fit, an overfull one and a pile.
 const budget = Budget {
@@ -32,8 +33,9 @@ fn main() -> u8 {
   [input, output] = Env.args() else return 2
   build.build("{input}", "{output}", _ => budget, ".") catch e {
     return match e {
-      build.Problem(problem) => io.report(1, "{system.unquoted_line(problem.name)}")
-      build.OutputNotOrdered(_) => io.report(1, "not_ordered")
+      Refusal(:input(_, problem) | :output(problem)) =>
+        io.report(1, "{system.unquoted_line(problem.name)}")
+      Refusal(:line(_, _, _)) => panic("a build reads no lines")
       io.Error(failure) => io.report(1, "{system.unquoted_line(failure.reason.name)}")
     }
   }

@@ -15,6 +15,7 @@ import ./pack
 import ./point { Bounds, whole_axis }
 import ./query
 import ./range { Range }
+import ./refusal { Refusal }
 import ./summary
 
 // Reorders a point cloud so that any prefix is an even overview, and reads regions of it.
@@ -70,14 +71,7 @@ BuildOptions is cli.Cli { memory as "--memory SIZE", spill as "--spill FOLDER" }
 fn run_pack(texts: [cli.FileOrDash], points: cli.File, options: PackOptions) -> u8 {
   pack.pack(texts.map(text => text.path()), points.path(), options.decimals) catch e {
     return match e {
-      pack.IsOutput(same) => report("{texts[same.text]}: the output would replace it")
-      pack.OutputIsText(_) => report("{points}: it looks like text, so `pack` won't replace it")
-      pack.StartsWithMark(first) => report(
-        "{texts[first.text]}: its first point would be taken for the mark of a file with decimals,"
-          + " so put another first"
-      )
-      pack.MayBePoints(odd) => report("{texts[odd.text]}: it looks like points, and not a text")
-      pack.BadLine(bad) => report("{texts[bad.text]}: line {bad.number}: {bad.mistake.message}")
+      Refusal(refusal) => report(refusal.message(texts.map(text => "{text}"), "{points}"))
       io.Error(failure) => report(failure.unquoted())
     }
   }
@@ -94,9 +88,7 @@ fn run_build(points: cli.File, ordered: cli.File, options: BuildOptions) -> u8 {
     spill_folder,
   ) catch e {
     return match e {
-      build.Problem(problem) => report("{points}: {problem.message}")
-      build.OutputNotOrdered(_) =>
-        report("{ordered}: it's not an ordered file, so `build` won't replace it")
+      Refusal(refusal) => report(refusal.message(["{points}"], "{ordered}"))
       io.Error(failure)
           if failure.path == "." and failure.reason is :full | :denied | :read_only => {
         report("{failure.unquoted()} (--spill puts temporary files in another folder)")

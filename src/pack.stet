@@ -6,23 +6,9 @@ import ./guess
 import ./number { Places, max_places }
 import ./output { Output }
 import ./point { record_bytes }
+import ./refusal { Refusal }
 import ./relay { Page }
-import ./xyz { Preceding, Mistake, Parsed, byte_order_mark }
-
-// `text` is an index among the texts, and `number` counts from that text's first line.
-pub data BadLine { text: Size = 0, number: Size, mistake: Mistake }
-
-// This text is the file that the points would replace.
-pub data IsOutput { text: Size }
-
-// The file that the points would replace is probably a text that was meant to be packed.
-pub data OutputIsText {}
-
-// The first point of a plain file would be taken for the mark of one with decimals.
-pub data StartsWithMark { text: Size }
-
-// This text has no soundings, and is also a plain file of points, as which `build` has to take it.
-pub data MayBePoints { text: Size }
+import ./xyz { Preceding, Parsed, byte_order_mark }
 
 // A piece of a file is small enough to stay in one core's cache.
 const piece_bytes = 256 << 10
@@ -86,7 +72,9 @@ fn pack_texts(text_paths: [Path?], places: Places?, take packed: Output) -> Outp
 
 fn refuse_if_among(text_paths: [Path?], old_output: io.Stat) {
   for text, text_path in text_paths {
-    if stat_of(text_path) is some(stat) and stat.is_same_file(old_output) { fail IsOutput { text } }
+    if stat_of(text_path) is some(stat) and stat.is_same_file(old_output) {
+      fail Refusal.input(text, :is_output)
+    }
   }
 }
 
@@ -98,7 +86,7 @@ fn stat_of(text_path: Path?) -> io.Stat? {
 fn refuse_if_text(path: Path) {
   if io.stat(path) is some(stat) and stat.kind == :file {
     file = io.open(path)
-    if guess.is_text(file) or would_take(file) { fail OutputIsText {} }
+    if guess.is_text(file) or would_take(file) { fail Refusal.output(:may_be_export) }
   }
 }
 
@@ -118,7 +106,7 @@ pub fn would_take(file: io.File) -> Bool {
     var tally = Tally { places }
     pack_stream(file.reader(), edit tally, _ => {}) catch e {
       match e {
-        BadLine(bad) if bad.mistake == :too_many_places => continue
+        Refusal(:line(_, _, :too_many_places)) => continue
         io.Error(failure) => fail failure
         else => return false
       }
@@ -149,7 +137,7 @@ data Tally {
 
 fn Tally.add(edit self, parsed: Parsed, records: [u8]) {
   if @places is none and @points == 0 and records.starts_with(envelope.mark) {
-    fail StartsWithMark { text: @text }
+    fail Refusal.input(@text, :starts_with_mark)
   }
 
   @seen = Seen {
@@ -159,7 +147,7 @@ fn Tally.add(edit self, parsed: Parsed, records: [u8]) {
     has_binary: @seen.has_binary or parsed.has_binary,
   }
 
-  if parsed.mistake is some(mistake) { fail BadLine { text: @text, number: @seen.lines, mistake } }
+  if parsed.mistake is some(mistake) { fail Refusal.line(@text, @seen.lines, mistake) }
   @points += parsed.points
   @extent = @extent.union(parsed.extent)
 }
@@ -171,7 +159,7 @@ fn Tally.preceding(self) -> Preceding {
 // A few records whose last byte is a line feed can pass for a heading or a comment.
 fn Tally.refuse_if_records(self, text_size: Size) {
   if @seen.has_binary and not @seen.has_points and text_size % record_bytes == 0 {
-    fail MayBePoints { text: @text }
+    fail Refusal.input(@text, :may_be_points)
   }
 }
 

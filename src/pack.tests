@@ -3,6 +3,7 @@ import system { FakeDisk, FakeStdin }
 import ./helpers { goes_on_after_return, records_of, text_of }
 import ./number
 import ./point { Point }
+import ./xyz { Mistake }
 
 with Fs, Disk, FileInfo, FileControl = FakeDisk.new(), Stdin = FakeStdin.new("")
 
@@ -14,29 +15,27 @@ fn model_pack() {
     "points",
     add => for index, line in lines {
       number = index + 1
-      if number == lines.size and 0 < line.size <= 65_536 {
-        fail BadLine { number, mistake: :unended }
-      }
+      if number == lines.size and 0 < line.size <= 65_536 { fail Refusal.line(0, number, :unended) }
 
-      if line.size > 65_536 { fail BadLine { number, mistake: :too_long } }
+      if line.size > 65_536 { fail Refusal.line(0, number, :too_long) }
       word = line.words().first() else continue
       if word[0] == '#' {
-        if goes_on_after_return(line) { fail BadLine { number, mistake: :carriage_return } }
+        if goes_on_after_return(line) { fail Refusal.line(0, number, :carriage_return) }
         continue
       }
 
       others += 1
       if others == 1 and line.all(byte => byte is not '0'..='9') { continue }
-      found = xyz.parse(line) catch mistake { fail BadLine { number, mistake } }
+      found = xyz.parse(line) catch mistake { fail Refusal.line(0, number, mistake) }
       if found is some(each) { add(each.wrapped().record()) }
     },
   )
 }
 
-type Outcome = packed(List<u8>) | refused(BadLine)
+type Outcome = packed(List<u8>) | refused(line: Size, Mistake)
 
-fn outcome_of(work: fn() fails BadLine | MayBePoints | StartsWithMark | io.Error) -> Outcome {
-  work() catch BadLine(bad) { return :refused(bad) }
+fn outcome_of(work: fn() fails Refusal | io.Error) -> Outcome {
+  work() catch Refusal.line(0, number, mistake) { return :refused(number, mistake) }
   :packed(io.read("points"))
 }
 
@@ -60,7 +59,7 @@ fn outcome_for(text: [u8], piece_size: Size, places: Places? = none) -> Outcome 
     io.save_with("points", add => pack_stream(io.reader("text"), edit of_stream, add))
   })
 
-  expect in_pieces is :refused(_) or of_pieces == of_stream
+  expect in_pieces is :refused(_, _) or of_pieces == of_stream
   in_pieces
 }
 
@@ -83,7 +82,7 @@ test "a copy that stops at any byte gives the points of its whole lines, or is r
   if copied.is_empty() or copied.ends_with("\n") {
     expect outcome == :packed(records_of(points[..ended]))
   } else {
-    expect outcome is :refused(bad) and bad.number == ended + 1
+    expect outcome is :refused(number, _) and number == ended + 1
   }
 }
 
@@ -116,7 +115,7 @@ test "a text's heading may come after many pieces, and many reads of a pipe" {
   expect outcome_for("{notes}x y z\n{notes}1 2 3\n", piece_bytes)
     == :packed(records_of([Point { x: 1, y: 2, z: 3 }]))
   expect outcome_for("{each("x y z", "1 2 3")}\n{notes}x y z\n", piece_bytes)
-    == :refused(BadLine { number: piece_bytes / 4 + 2, mistake: :coordinate })
+    == :refused(piece_bytes / 4 + 2, :coordinate)
 }
 
 test "a byte-order mark is only dropped at the start" {
@@ -131,8 +130,7 @@ test "a line is called too long just when it is, ended or not, wherever the text
     each(("1 2 3\n", "4 5 6"), ("1 2 3\n", "#"), ("1 2 3\n", "#\r4"), ("# one\n", "x y z"))
   text = concat([first, second.pad_start(size), each("", "\n7 8 9\n")])
   expect_model_outcome(text, each(1000, xyz.max_line_bytes + 6, piece_bytes))
-  expect (outcome_of(model_pack) == :refused(BadLine { number: 2, mistake: :too_long }))
-    == (size > 65_536)
+  expect (outcome_of(model_pack) == :refused(2, :too_long)) == (size > 65_536)
 }
 
 // A piece by itself may find no wrong line, or a later one.
@@ -149,7 +147,7 @@ test "the first line that's too far from any before it is named, wherever the te
   }
 
   match outcome_for(text, 1 + Int(piece_size), 2) {
-    :refused(bad) => expect bad.number == first_wrong
+    :refused(number, _) => expect number == first_wrong
     :packed(_) => expect first_wrong is none
   }
 }
