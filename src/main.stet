@@ -7,12 +7,10 @@ import sockets
 import system
 import ./build
 import ./chunks { Budget, Memory }
-import ./frame
 import ./layout
 import ./number { Places }
 import ./octree { Level }
 import ./pack
-import ./point { Bounds, whole_axis }
 import ./query
 import ./range { Range }
 import ./refusal { Refusal }
@@ -117,17 +115,10 @@ fn run_info(ordered: cli.File) -> u8 {
 fn run_read(ordered: cli.File, options: ReadOptions) -> u8 {
   ranges = [options.x.first(), options.y.first(), options.z.first()]
   level = options.level else octree.finest_level
+  form: query.Form = if options.text { :text } else { :records }
   {
     file = query.open(ordered.path())
-    frame = file.header.frame else frame.plain
-    span_on = List.filled_by(3, axis => {
-      ranges[axis]?.span(frame.places, frame.origin(axis)) else whole_axis
-    })
-
-    // If a range has no step, nothing is printed, so there mustn't be even a mark and a footer.
-    has_steps = ranges.all(range => range?.has_a_step(frame.places) else true)
-    form: query.Form = if options.text or not has_steps { :text } else { :records }
-    region = Bounds { x: span_on[0], y: span_on[1], z: span_on[2] }
+    region = range.region_of(ranges, file.header.frame)
     _ = file.read(region, level, form, Printer {}, Printer.print)
   } catch e {
     return match e {

@@ -62,10 +62,11 @@ pub fn OrderedFile.first_incomplete_level(self) -> Level? {
 
 // Passes on the points of levels 0 to `through` that are in the cubes which the region reaches
 // into, in the file's order. It reads only the blocks whose bounds overlap those cubes. The
-// region is in stored coordinates. Records come as a file of points that `build` takes.
+// region is in stored coordinates. Records come as a file of points that `build` takes. With no
+// region it passes on no bytes, not even that file's mark and footer.
 pub fn OrderedFile.read<S: Owned>(
   self,
-  region: Bounds,
+  region: Bounds?,
   through: Level,
   form: Form,
   take receiver: S,
@@ -75,7 +76,7 @@ pub fn OrderedFile.read<S: Owned>(
     fail Unreadable.cut_in_level(level)
   }
 
-  wanted = @header.tree.widen(region, through)
+  wanted = @header.tree.widen(region else return receiver, through)
   blocks = @blocks_in(wanted, through)
   cores.at_most(1 + blocks.sum(((block, _)) => block.count) / form.points_per_core)
   if form == :records and @header.frame is some(frame) {

@@ -18,3 +18,9 @@ test "a range beyond what a file can hold doesn't reach its edge" {
   expect span_of(each("2147483648:999999999999", "-4294967296:-2147483649"), 0) == no_span
   expect span_of("-999999999999:999999999999", each(0, 6)) == whole_axis
 }
+
+test "a range with no step gives no region, but one beyond the file gives an empty one" {
+  expect region_of([none, Range.read("1.2:1.8"), none], none) is none
+  expect region_of([Range.read("2147483648:2147483649"), none, Range.read("1:2")], none)
+    == Bounds { x: no_span, y: whole_axis, z: Span { low: 1, high: 2 } }
+}
