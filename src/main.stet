@@ -77,8 +77,16 @@ fn run_pack(texts: [cli.FileOrDash], points: cli.File, options: PackOptions) -> 
   0
 }
 
+const current_folder = "."
+
+// A temporary file has no name, so its errors name its folder. Someone who left that to the default
+// wouldn't know why the current folder is written to, or that there's another choice.
+fn needs_spill_hint(failure: io.Error) -> Bool {
+  failure.path == current_folder and failure.reason is :full | :denied | :read_only
+}
+
 fn run_build(points: cli.File, ordered: cli.File, options: BuildOptions) -> u8 {
-  spill_folder: Path = if options.spill is some(folder) { folder.path() } else { "." }
+  spill_folder: Path = if options.spill is some(folder) { folder.path() } else { current_folder }
   build.build(
     points.path(),
     ordered.path(),
@@ -87,8 +95,7 @@ fn run_build(points: cli.File, ordered: cli.File, options: BuildOptions) -> u8 {
   ) catch e {
     return match e {
       Refusal(refusal) => report(refusal.message(["{points}"], "{ordered}"))
-      io.Error(failure)
-          if failure.path == "." and failure.reason is :full | :denied | :read_only => {
+      io.Error(failure) if needs_spill_hint(failure) => {
         report("{failure.unquoted()} (--spill puts temporary files in another folder)")
       }
       io.Error(failure) => report(failure.unquoted())
