@@ -27,6 +27,11 @@ pub fn save<E>(
   })
 }
 
+// Moves the output out, so that a fold can own it. It has to be put back before it's used or saved.
+pub fn Output.take(edit self) -> Output {
+  Output { writer: @writer.take(), sync_started_at: @sync_started_at }
+}
+
 pub fn Output.add(edit self, bytes: [u8]) {
   @writer.add(bytes)
   if @writer.position() - @sync_started_at >= bytes_between_syncs { @start_sync() }

@@ -45,11 +45,9 @@ pub fn pack(text_paths: [Path?], points_path: Path, places: Places? = none) {
 fn check_texts(text_paths: [Path?], places: Places?) {
   claim if succeeds { io.Reader.fill never failed _ }
 
-  var tally = Tally { places }
-  for text_path in text_paths {
+  _ = each_text(text_paths, places, (text_path, edit tally) => {
     pack_stream(io.reader_or_stdin(text_path), edit tally, _ => {})
-    tally.end_text()
-  }
+  })
 }
 
 fn pack_texts(text_paths: [Path?], places: Places?, take packed: Output) -> Output {
@@ -60,14 +58,26 @@ fn pack_texts(text_paths: [Path?], places: Places?, take packed: Output) -> Outp
   claim if succeeds { io.File.read_exact never failed _ }
 
   if places is not none { packed.add(envelope.mark) }
-  var progress = Progress { packed, tally: Tally { places } }
+  all = each_text(text_paths, places, (text_path, edit tally) => {
+    pack_text(text_path, edit tally, edit packed)
+  })
+
+  if all.footer() is some(footer) { packed.add(footer.encode()) }
+  packed
+}
+
+fn each_text<E>(
+  text_paths: [Path?],
+  places: Places?,
+  read: fn(Path?, edit Tally) fails E,
+) -> Tally {
+  var tally = Tally { places }
   for text_path in text_paths {
-    progress = pack_text(text_path, progress)
-    progress.tally.end_text()
+    read(text_path, edit tally)
+    tally.end_text()
   }
 
-  if progress.tally.footer() is some(footer) { progress.packed.add(footer.encode()) }
-  take progress.packed
+  tally
 }
 
 fn refuse_if_among(text_paths: [Path?], old_output: io.Stat) {
@@ -140,6 +150,7 @@ fn Tally.add(edit self, parsed: Parsed, records: [u8]) {
     fail Refusal.input(@text, :starts_with_mark)
   }
 
+  @refuse_if_wrong(parsed)
   @seen = Seen {
     lines: @seen.lines + parsed.lines,
     has_heading: @seen.has_heading or parsed.has_heading,
@@ -147,9 +158,15 @@ fn Tally.add(edit self, parsed: Parsed, records: [u8]) {
     has_binary: @seen.has_binary or parsed.has_binary,
   }
 
-  if parsed.mistake is some(mistake) { fail Refusal.line(@text, @seen.lines, mistake) }
   @points += parsed.points
   @extent = @extent.union(parsed.extent)
+}
+
+// `parsed` is of the lines that come next.
+fn Tally.refuse_if_wrong(self, parsed: Parsed) {
+  if parsed.mistake is some(mistake) {
+    fail Refusal.line(@text, @seen.lines + parsed.lines, mistake)
+  }
 }
 
 fn Tally.preceding(self) -> Preceding {
@@ -171,15 +188,20 @@ fn Tally.end_text(edit self) { (@text, @seen) = (@text + 1, Seen {}) }
 
 type Progress { packed: Output, tally: Tally }
 
-fn pack_text(text_path: Path?, take before: Progress) -> Progress {
-  file = open_regular(text_path) else return pack_in_order(io.reader_or_stdin(text_path), before)
-  var waiting: Progress? = before
-  file.fail_if_changed(() => {
-    progress = waiting.take() else panic("the text is only read once")
+fn pack_text(text_path: Path?, edit tally: Tally, edit packed: Output) {
+  file = open_regular(text_path) else return pack_stream(
+    io.reader_or_stdin(text_path),
+    edit tally,
+    records => packed.add(records),
+  )
 
+  file.fail_if_changed(() => {
     // Some files don't give their size, and seem to be empty until they're read.
-    if file.size() == 0 { return pack_in_order(file.reader(), progress) }
-    pack_file(file, piece_bytes, progress)
+    if file.size() == 0 {
+      pack_stream(file.reader(), edit tally, records => packed.add(records))
+    } else {
+      pack_file(file, piece_bytes, edit tally, edit packed)
+    }
   })
 }
 
@@ -189,25 +211,15 @@ fn open_regular(text_path: Path?) -> io.File? {
   if io.stat(path) is some(stat) and stat.kind == :file { io.open(path) } else { none }
 }
 
-fn pack_in_order(take reader: io.Reader, take progress: Progress) -> Progress {
-  pack_stream(reader, edit progress.tally, records => progress.packed.add(records))
-  progress
-}
-
-fn pack_file(file: io.File, piece_size: Size, take progress: Progress) -> Progress {
+fn pack_file(file: io.File, piece_size: Size, edit tally: Tally, edit packed: Output) {
   require piece_size > 0
 
   size = file.size()
-  start = if file.read_exact(0, byte_order_mark.size) == byte_order_mark {
-    byte_order_mark.size
-  } else {
-    0
-  }
-
-  places = progress.tally.places
-  finished = relay.run(
+  start = xyz.first_line_at(file.read_exact(0, byte_order_mark.size) else [])
+  places = tally.places
+  var finished = relay.run(
     List.filled_by((size - start).ceil_div(piece_size), index => start + index * piece_size),
-    progress,
+    Progress { packed: packed.take(), tally },
     (from, edit text, edit records) => {
       piece = Piece { from, to: min(from + piece_size, size), is_first: from == start }
       (piece, piece.parse(file, size, places, Preceding {}, edit text, edit records))
@@ -218,7 +230,9 @@ fn pack_file(file: io.File, piece_size: Size, take progress: Progress) -> Progre
       if not parsed.can_follow(so_far.tally.preceding()) {
         var text = Page {}, unused = Page {}
         again = piece.parse(file, size, places, so_far.tally.preceding(), edit text, edit unused)
-        so_far.tally.add(again, [])
+        so_far.tally.refuse_if_wrong(again)
+
+        // The same bytes would have had a wrong line this time, so they weren't the same.
         fail file.error(:changed)
       }
 
@@ -227,8 +241,8 @@ fn pack_file(file: io.File, piece_size: Size, take progress: Progress) -> Progre
     },
   )
 
-  finished.tally.refuse_if_records(size)
-  finished
+  (tally, packed) = (finished.tally, take finished.packed)
+  tally.refuse_if_records(size)
 }
 
 // A range of a file. It owns the line after each of its line feeds, even past its own end.
@@ -264,9 +278,8 @@ fn Piece.read_lines(self, file: io.File, file_size: Size, edit text: Page) -> (S
 }
 
 fn pack_stream(take reader: io.Reader, edit tally: Tally, add: fn([u8]) fails io.Error) {
-  if reader.fill(byte_order_mark.size) > 0 and reader.buffered().starts_with(byte_order_mark) {
-    reader.skip(byte_order_mark.size)
-  }
+  _ = reader.fill(byte_order_mark.size)
+  reader.skip(xyz.first_line_at(reader.buffered()))
 
   var records = List<u8>()
   loop {

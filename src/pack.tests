@@ -48,9 +48,8 @@ fn outcome_for(text: [u8], piece_size: Size, places: Places? = none) -> Outcome 
       "points",
       _ => {},
       (take packed) => {
-        var progress = pack_file(io.open("text"), piece_size, Progress { packed, tally: of_pieces })
-        of_pieces = progress.tally
-        take progress.packed
+        pack_file(io.open("text"), piece_size, edit of_pieces, edit packed)
+        packed
       },
     )
   })

@@ -10,6 +10,12 @@ import ./scanning { Scanner }
 
 pub const byte_order_mark: [u8; 3] = [0xef, 0xbb, 0xbf]
 
+// Returns where a text's first line begins, given the text's first few bytes. A byte-order mark is
+// only skipped here, and is part of its line anywhere else.
+pub fn first_line_at(start: [u8]) -> Size {
+  if start.starts_with(byte_order_mark) { byte_order_mark.size } else { 0 }
+}
+
 // A point takes under 80 bytes. This keeps a file with no line feeds from being loaded whole.
 pub const max_line_bytes = 64 << 10
 
