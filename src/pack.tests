@@ -2,8 +2,9 @@ import sim
 import system { FakeDisk, FakeStdin }
 import ./helpers { goes_on_after_return, records_of, text_of }
 import ./number
+import ./pieces { overhang_bytes, piece_bytes }
 import ./point { Point }
-import ./xyz { Mistake }
+import ./xyz { Mistake, byte_order_mark }
 
 with Fs, Disk, FileInfo, FileControl = FakeDisk.new(), Stdin = FakeStdin.new("")
 
@@ -48,14 +49,14 @@ fn outcome_for(text: [u8], piece_size: Size, places: Places? = none) -> Outcome 
       "points",
       _ => {},
       (take packed) => {
-        pack_file(io.open("text"), piece_size, edit of_pieces, edit packed)
+        pieces.pack(io.open("text"), piece_size, edit of_pieces, edit packed)
         packed
       },
     )
   })
 
   expect in_pieces == outcome_of(() => {
-    io.save_with("points", add => pack_stream(io.reader("text"), edit of_stream, add))
+    io.save_with("points", add => stream.pack(io.reader("text"), edit of_stream, add))
   })
 
   expect in_pieces is :refused(_, _) or of_pieces == of_stream
