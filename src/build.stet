@@ -11,7 +11,6 @@ import ./guess
 import ./levels { Levels }
 import ./octree { Octree }
 import ./output
-import ./pack
 import ./point { record_bytes }
 import ./refusal { Problem, Refusal }
 import ./runs
@@ -26,10 +25,8 @@ pub fn build(
   spill_folder: Path,
 ) {
   claim if succeeds {
-    guess.is_ordered returned false and guess.is_text returned false
+    guess.is_ordered returned false and guess.looks_like_text returned false
   }
-
-  claim if succeeds { pack.would_take returned false }
 
   // It never succeeds once the output has been found to be another kind of file.
   claim if succeeds {
@@ -47,7 +44,7 @@ pub fn build(
   output.save(output_path, refuse_if_unordered, (take ordered) => {
     (tree, frame, spilled, fingerprint) = input.fail_if_changed(() => {
       if guess.is_ordered(input) { fail of_input(:already_ordered) }
-      if guess.is_text(input) or pack.would_take(input) { fail of_input(:looks_like_text) }
+      if guess.looks_like_text(input) { fail of_input(:looks_like_text) }
 
       (count, frame) = contents_of(input)
       budget = budget_for(count)

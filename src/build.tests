@@ -5,6 +5,7 @@ import ./clouds { Clusters, plain_cloud_of }
 import ./helpers { old_output, points_of, records_of }
 import ./layout
 import ./model
+import ./pack
 import ./point { Point }
 
 with Fs, Disk, FileInfo, FileControl = FakeDisk.new()

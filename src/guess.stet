@@ -1,6 +1,10 @@
 // Tells the two kinds of file that are easily mistaken for points, which have no header to go by.
 import io
 import ./layout
+import ./number { max_places }
+import ./refusal { Refusal }
+import ./stream
+import ./tally { Tally }
 
 const batch_bytes = 64 << 10
 
@@ -8,6 +12,20 @@ pub fn is_ordered(file: io.File) -> Bool {
   var start = [u8(0); layout.decimal_header_bytes]
   size = file.read_at(0, edit start)
   layout.has_header(start[..size])
+}
+
+// This is what protects an export: `pack` won't replace a file that looks like text, and `build`
+// won't take one for points.
+pub fn looks_like_text(file: io.File) -> Bool {
+  claim if succeeds and not result {
+    has_only_text_bytes returned false and can_be_packed returned false
+  }
+
+  claim if succeeds {
+    result == (has_only_text_bytes returned true or can_be_packed returned true)
+  }
+
+  has_only_text_bytes(file) or can_be_packed(file)
 }
 
 spec fn is_text_through(contents: [u8], end: Int) -> Bool {
@@ -22,7 +40,7 @@ spec fn may_be_in_export(byte: u8) -> Bool {
 }
 
 // Only the last byte may tell, but nearly every real point has one that does.
-pub fn is_text(file: io.File) -> Bool {
+fn has_only_text_bytes(file: io.File) -> Bool {
   claim never uses files except [files.read]
   claim every contents: List<u8> {
     if succeeds and io.holds(file.name, contents) {
@@ -52,4 +70,32 @@ pub fn is_text(file: io.File) -> Bool {
     at += size
     if size < batch.size { return at > 0 }
   }
+}
+
+// Whether a file that isn't empty can be packed, with some number of places. A line that's skipped
+// can hold any bytes, so `has_only_text_bytes` doesn't find all of those.
+fn can_be_packed(file: io.File) -> Bool {
+  // A file that can't be read is never taken for one that can't be packed.
+  claim if succeeds {
+    io.Reader.fill never failed _ and io.File.read_exact never failed _
+  }
+
+  size = file.size()
+  if size == 0 or file.read_exact(size - 1, 1) != "\n".bytes { return false }
+
+  // Whole numbers also pack with zero places. The fewest that will do let points be furthest apart.
+  for places in 0..=max_places {
+    var tally = Tally { places }
+    stream.pack(file.reader(), edit tally, _ => {}) catch e {
+      match e {
+        Refusal(:line(_, _, :too_many_places)) => continue
+        io.Error(failure) => fail failure
+        else => return false
+      }
+    }
+
+    return true
+  }
+
+  false
 }

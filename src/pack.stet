@@ -2,7 +2,7 @@
 import io
 import ./envelope
 import ./guess
-import ./number { Places, max_places }
+import ./number { Places }
 import ./output { Output }
 import ./pieces
 import ./refusal { Refusal }
@@ -19,9 +19,7 @@ pub fn pack(text_paths: [Path?], points_path: Path, places: Places? = none) {
   claim if succeeds { io.File.read_exact never failed _ }
 
   // Nothing is saved over a file that was found to be text.
-  claim if succeeds {
-    guess.is_text never returned true and would_take never returned true
-  }
+  claim if succeeds { guess.looks_like_text never returned true }
 
   old_output = io.stat(points_path)
 
@@ -87,38 +85,9 @@ fn stat_of(text_path: Path?) -> io.Stat? {
 }
 
 fn refuse_if_text(path: Path) {
-  if io.stat(path) is some(stat) and stat.kind == :file {
-    file = io.open(path)
-    if guess.is_text(file) or would_take(file) { fail Refusal.output(:may_be_export) }
+  if io.stat(path) is some(stat) and stat.kind == :file and guess.looks_like_text(io.open(path)) {
+    fail Refusal.output(:may_be_export)
   }
-}
-
-// Whether a file that isn't empty can be packed, with some number of places. A line that's skipped
-// can hold any bytes, so `guess.is_text` doesn't find all of those.
-pub fn would_take(file: io.File) -> Bool {
-  // A file that can't be read is never taken for one that can't be packed.
-  claim if succeeds {
-    io.Reader.fill never failed _ and io.File.read_exact never failed _
-  }
-
-  size = file.size()
-  if size == 0 or file.read_exact(size - 1, 1) != "\n".bytes { return false }
-
-  // Whole numbers also pack with zero places. The fewest that will do let points be furthest apart.
-  for places in 0..=max_places {
-    var tally = Tally { places }
-    stream.pack(file.reader(), edit tally, _ => {}) catch e {
-      match e {
-        Refusal(:line(_, _, :too_many_places)) => continue
-        io.Error(failure) => fail failure
-        else => return false
-      }
-    }
-
-    return true
-  }
-
-  false
 }
 
 fn pack_text(text_path: Path?, edit tally: Tally, edit packed: Output) {
