@@ -2,6 +2,7 @@
 import io
 import ./layout
 import ./number { max_places }
+import ./point { record_bytes }
 import ./refusal { Refusal }
 import ./stream
 import ./tally { Tally }
@@ -85,8 +86,10 @@ fn can_be_packed(file: io.File) -> Bool {
 
   // Whole numbers also pack with zero places. The fewest that will do let points be furthest apart.
   for places in 0..=max_places {
-    var tally = Tally { places }
-    stream.pack(file.reader(), edit tally, _ => {}) catch e {
+    var tally = Tally { places }, clues = Clues {}
+    parsed_size = stream.parse(file.reader(), edit tally, (lines, records) => {
+      clues.add(Clues.of(lines, records))
+    }) catch e {
       match e {
         Refusal(:line(_, _, :too_many_places)) => continue
         io.Error(failure) => fail failure
@@ -94,8 +97,32 @@ fn can_be_packed(file: io.File) -> Bool {
       }
     }
 
-    return true
+    return not clues.suggest_points(parsed_size)
   }
 
   false
+}
+
+// The rule has one exception. A few points whose last byte is a line feed can read as a heading or
+// comments, and `build` has to take those. So `pack` refuses a text that may be such points, which
+// it knows by these clues from its lines.
+pub data Clues {
+  has_soundings: Bool = false,
+  has_binary: Bool = false,  // a byte 0 or 255, which nearly every point has
+}
+
+// `records` are what the lines were packed into. One sounding settles it, so usual lines aren't
+// searched.
+pub fn Clues.of(lines: [u8], records: [u8]) -> Clues {
+  if records.size > 0 { return Clues { has_soundings: true } }
+  Clues { has_binary: lines.has(0) or lines.has(255) }
+}
+
+pub fn Clues.add(edit self, more: Clues) {
+  @has_soundings = @has_soundings or more.has_soundings
+  @has_binary = @has_binary or more.has_binary
+}
+
+pub fn Clues.suggest_points(self, text_size: Size) -> Bool {
+  @has_binary and not @has_soundings and text_size % record_bytes == 0
 }

@@ -1,7 +1,7 @@
 // Turns lines of text into a file of point records.
 import io
 import ./envelope
-import ./guess
+import ./guess { Clues }
 import ./number { Places }
 import ./output { Output }
 import ./pieces
@@ -33,11 +33,31 @@ pub fn pack(text_paths: [Path?], points_path: Path, places: Places? = none) {
   output.save(points_path, refuse_if_text, (take packed) => pack_texts(text_paths, places, packed))
 }
 
+fn refuse_if_among(text_paths: [Path?], old_output: io.Stat) {
+  for text, text_path in text_paths {
+    if stat_of(text_path) is some(stat) and stat.is_same_file(old_output) {
+      fail Refusal.input(text, :is_output)
+    }
+  }
+}
+
+fn stat_of(text_path: Path?) -> io.Stat? {
+  if text_path is some(path) { return io.stat(path) }
+  if Stdin.stat_file() is :ok(stat) { stat } else { none }
+}
+
+fn refuse_if_text(path: Path) {
+  if io.stat(path) is some(stat) and stat.kind == :file and guess.looks_like_text(io.open(path)) {
+    fail Refusal.output(:may_be_export)
+  }
+}
+
+// With no output to fill, every text is read in order.
 fn check_texts(text_paths: [Path?], places: Places?) {
   claim if succeeds { io.Reader.fill never failed _ }
 
   _ = each_text(text_paths, places, (text_path, edit tally) => {
-    stream.pack(io.reader_or_stdin(text_path), edit tally, _ => {})
+    pack_stream(io.reader_or_stdin(text_path), edit tally, _ => {})
   })
 }
 
@@ -71,27 +91,8 @@ fn each_text<E>(
   tally
 }
 
-fn refuse_if_among(text_paths: [Path?], old_output: io.Stat) {
-  for text, text_path in text_paths {
-    if stat_of(text_path) is some(stat) and stat.is_same_file(old_output) {
-      fail Refusal.input(text, :is_output)
-    }
-  }
-}
-
-fn stat_of(text_path: Path?) -> io.Stat? {
-  if text_path is some(path) { return io.stat(path) }
-  if Stdin.stat_file() is :ok(stat) { stat } else { none }
-}
-
-fn refuse_if_text(path: Path) {
-  if io.stat(path) is some(stat) and stat.kind == :file and guess.looks_like_text(io.open(path)) {
-    fail Refusal.output(:may_be_export)
-  }
-}
-
 fn pack_text(text_path: Path?, edit tally: Tally, edit packed: Output) {
-  file = open_regular(text_path) else return stream.pack(
+  file = open_regular(text_path) else return pack_stream(
     io.reader_or_stdin(text_path),
     edit tally,
     records => packed.add(records),
@@ -100,9 +101,9 @@ fn pack_text(text_path: Path?, edit tally: Tally, edit packed: Output) {
   file.fail_if_changed(() => {
     // Some files don't give their size, and seem to be empty until they're read.
     if file.size() == 0 {
-      stream.pack(file.reader(), edit tally, records => packed.add(records))
+      pack_stream(file.reader(), edit tally, records => packed.add(records))
     } else {
-      pieces.pack(file, pieces.piece_bytes, edit tally, edit packed)
+      pack_file(file, pieces.piece_bytes, edit tally, edit packed)
     }
   })
 }
@@ -111,4 +112,20 @@ fn pack_text(text_path: Path?, edit tally: Tally, edit packed: Output) {
 fn open_regular(text_path: Path?) -> io.File? {
   path = text_path else return io.open_stdin()
   if io.stat(path) is some(stat) and stat.kind == :file { io.open(path) } else { none }
+}
+
+fn pack_stream(take reader: io.Reader, edit tally: Tally, add: fn([u8]) fails io.Error) {
+  var clues = Clues {}
+  size = stream.parse(reader, edit tally, (lines, records) => {
+    clues.add(Clues.of(lines, records))
+    add(records)
+  })
+
+  if clues.suggest_points(size) { fail Refusal.input(tally.text, :may_be_points) }
+}
+
+fn pack_file(file: io.File, piece_size: Size, edit tally: Tally, edit packed: Output) {
+  size = file.size()
+  clues = pieces.pack(file, size, piece_size, edit tally, edit packed)
+  if clues.suggest_points(size) { fail Refusal.input(tally.text, :may_be_points) }
 }

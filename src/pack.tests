@@ -33,10 +33,17 @@ fn model_pack() {
   )
 }
 
-type Outcome = packed(List<u8>) | refused(line: Size, Mistake)
+type Outcome = packed(List<u8>) | refused(line: Size, Mistake) | may_be_points
 
 fn outcome_of(work: fn() fails Refusal | io.Error) -> Outcome {
-  work() catch Refusal.line(0, number, mistake) { return :refused(number, mistake) }
+  work() catch Refusal(refusal) {
+    match refusal {
+      :line(0, number, mistake) => return :refused(number, mistake)
+      :input(0, :may_be_points) => return :may_be_points
+      else => fail refusal
+    }
+  }
+
   :packed(io.read("points"))
 }
 
@@ -49,14 +56,14 @@ fn outcome_for(text: [u8], piece_size: Size, places: Places? = none) -> Outcome 
       "points",
       _ => {},
       (take packed) => {
-        pieces.pack(io.open("text"), piece_size, edit of_pieces, edit packed)
+        pack_file(io.open("text"), piece_size, edit of_pieces, edit packed)
         packed
       },
     )
   })
 
   expect in_pieces == outcome_of(() => {
-    io.save_with("points", add => stream.pack(io.reader("text"), edit of_stream, add))
+    io.save_with("points", add => pack_stream(io.reader("text"), edit of_stream, add))
   })
 
   expect in_pieces is :refused(_, _) or of_pieces == of_stream
@@ -118,6 +125,25 @@ test "a text's heading may come after many pieces, and many reads of a pipe" {
     == :refused(piece_bytes / 4 + 2, :coordinate)
 }
 
+test "a text may be points just if it has no sounding, a byte 0 or 255, and the size of points" {
+  (before, after) = each(("#", ""), ("\u{feff}x", ""), ("1 2 3\n#", ""), ("#", "1 2 3\n"))
+  (size, piece_size) = (each(32, 33), each(5, 99))
+  for byte in 0..256 {
+    if before.ends_with("x") and u8(byte).is_digit() { continue }  // That would be no heading.
+    start = concat([before, [u8(byte)], "\n", after])
+    text = concat([start, "#\n".pad_start(size - start.size)])
+    expected: Outcome = if text.contains("1 2 3") {
+      :packed(records_of([Point { x: 1, y: 2, z: 3 }]))
+    } else if byte is 0 | 255 and size == 32 {
+      :may_be_points
+    } else {
+      :packed([])
+    }
+
+    expect outcome_for(text, piece_size) == expected
+  }
+}
+
 test "a byte-order mark is only dropped at the start" {
   expect_model_outcome(byte_order_mark, 1)
   last = each("4 5 6", "4 5 6\n")
@@ -149,5 +175,6 @@ test "the first line that's too far from any before it is named, wherever the te
   match outcome_for(text, 1 + Int(piece_size), 2) {
     :refused(number, _) => expect number == first_wrong
     :packed(_) => expect first_wrong is none
+    :may_be_points => panic("these lines have only text bytes")
   }
 }

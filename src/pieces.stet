@@ -1,5 +1,6 @@
 // Packs a text that's in a regular file on all cores, by cutting it into pieces.
 import io
+import ./guess { Clues }
 import ./number { Places }
 import ./output { Output }
 import ./point { record_bytes }
@@ -13,12 +14,18 @@ pub const piece_bytes = 256 << 10
 // How far past a piece to read at first, to find the end of its last line.
 pub const overhang_bytes = 128
 
-type Progress { packed: Output, tally: Tally }
+type Progress { packed: Output, tally: Tally, clues: Clues = Clues {} }
 
-pub fn pack(file: io.File, piece_size: Size, edit tally: Tally, edit packed: Output) {
+// `size` is the file's. Returns the clues from all of its lines.
+pub fn pack(
+  file: io.File,
+  size: Size,
+  piece_size: Size,
+  edit tally: Tally,
+  edit packed: Output,
+) -> Clues {
   require piece_size > 0
 
-  size = file.size()
   start = xyz.first_line_at(file.read_exact(0, byte_order_mark.size) else [])
   places = tally.places
   var finished = relay.run(
@@ -28,12 +35,13 @@ pub fn pack(file: io.File, piece_size: Size, edit tally: Tally, edit packed: Out
       piece = Piece { from, to: min(from + piece_size, size), is_first: from == start }
       (piece, piece.parse(file, size, places, Preceding {}, edit text, edit records))
     },
-    (edit so_far, records, (piece, parsed)) => {
+    (edit so_far, records, (piece, (parsed, clues))) => {
       // A piece is parsed before the earlier ones are known. So if it's too far from them, or its
       // heading comes too late, it has to be parsed again to find the first wrong line.
       if not parsed.can_follow(so_far.tally.preceding()) {
         var text = Page {}, unused = Page {}
-        again = piece.parse(file, size, places, so_far.tally.preceding(), edit text, edit unused)
+        (again, _) =
+          piece.parse(file, size, places, so_far.tally.preceding(), edit text, edit unused)
         so_far.tally.refuse_if_wrong(again)
 
         // The same bytes would have had a wrong line this time, so they weren't the same.
@@ -41,12 +49,13 @@ pub fn pack(file: io.File, piece_size: Size, edit tally: Tally, edit packed: Out
       }
 
       so_far.tally.add(parsed, records)
+      so_far.clues.add(clues)
       so_far.packed.add(records)
     },
   )
 
   (tally, packed) = (finished.tally, take finished.packed)
-  tally.refuse_if_records(size)
+  finished.clues
 }
 
 // A range of a file. It owns the line after each of its line feeds, even past its own end.
@@ -60,11 +69,12 @@ fn Piece.parse(
   preceding: Preceding,
   edit text: Page,
   edit records: Page,
-) -> Parsed {
+) -> (Parsed, Clues) {
   (first, end) = @read_lines(file, file_size, edit text)
-  parsed = xyz.parse_lines(text.bytes()[first..end], places, preceding, edit records.room)
+  lines = text.bytes()[first..end]
+  parsed = xyz.parse_lines(lines, places, preceding, edit records.room)
   records.size = parsed.points * record_bytes
-  parsed
+  (parsed, Clues.of(lines, records.bytes()))
 }
 
 // Returns where the piece's lines start and end in `text`. Of a line that's too long, it only reads

@@ -1,23 +1,28 @@
-// Packs a text in order, on one core, which is the only way to read a pipe.
+// Parses a text in order, on one core, which is the only way to read a pipe.
 import io
 import ./point { record_bytes }
 import ./tally { Tally }
 import ./xyz { byte_order_mark }
 
-pub fn pack(take reader: io.Reader, edit tally: Tally, add: fn([u8]) fails io.Error) {
+// Passes on each batch of whole lines with their records, and returns the size of the text.
+pub fn parse(
+  take reader: io.Reader,
+  edit tally: Tally,
+  visit: fn([u8], [u8]) fails io.Error,
+) -> Size {
   _ = reader.fill(byte_order_mark.size)
   reader.skip(xyz.first_line_at(reader.buffered()))
 
   var records = List<u8>()
   loop {
     size = fill_whole_lines(edit reader)
-    if size == 0 { return tally.refuse_if_records(reader.position()) }
+    if size == 0 { return reader.position() }
 
-    parsed =
-      xyz.parse_lines(reader.buffered()[..size], tally.places, tally.preceding(), edit records)
+    lines = reader.buffered()[..size]
+    parsed = xyz.parse_lines(lines, tally.places, tally.preceding(), edit records)
     packed = records[..parsed.points * record_bytes]
     tally.add(parsed, packed)
-    add(packed)
+    visit(lines, packed)
     reader.skip(size)
   }
 }

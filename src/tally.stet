@@ -2,17 +2,11 @@
 import ./envelope { Footer }
 import ./frame { Extent, Frame }
 import ./number { Places }
-import ./point { record_bytes }
 import ./refusal { Refusal }
 import ./xyz { Parsed, Preceding }
 
 // What one text has had so far.
-pub data Seen {
-  lines: Size = 0,
-  has_heading: Bool = false,
-  has_points: Bool = false,
-  has_binary: Bool = false,
-}
+pub data Seen { lines: Size = 0, has_heading: Bool = false, has_points: Bool = false }
 
 // How far the texts have been read.
 pub data Tally {
@@ -33,7 +27,6 @@ pub fn Tally.add(edit self, parsed: Parsed, records: [u8]) {
     lines: @seen.lines + parsed.lines,
     has_heading: @seen.has_heading or parsed.has_heading,
     has_points: @seen.has_points or parsed.points > 0,
-    has_binary: @seen.has_binary or parsed.has_binary,
   }
 
   @points += parsed.points
@@ -49,13 +42,6 @@ pub fn Tally.refuse_if_wrong(self, parsed: Parsed) {
 
 pub fn Tally.preceding(self) -> Preceding {
   Preceding { extent: @extent, has_begun: @seen.has_heading or @seen.has_points }
-}
-
-// A few records whose last byte is a line feed can pass for a heading or a comment.
-pub fn Tally.refuse_if_records(self, text_size: Size) {
-  if @seen.has_binary and not @seen.has_points and text_size % record_bytes == 0 {
-    fail Refusal.input(@text, :may_be_points)
-  }
 }
 
 pub fn Tally.footer(self) -> Footer? {

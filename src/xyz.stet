@@ -194,7 +194,6 @@ pub data Parsed {
   lines: Size = 0,
   points: Size = 0,
   has_heading: Bool = false,
-  has_binary: Bool = false,  // a byte 0 or 255, which nearly every record has
   extent: Extent = Extent {},
   mistake: Mistake? = none,
 }
@@ -270,7 +269,6 @@ inline fn Parsed.add_scalar_lines(
 
     :sounding(sounding) = kind else {
       if kind is :heading { @has_heading = true }
-      if line.has(0) or line.has(255) { @has_binary = true }
       continue
     }
 

@@ -120,7 +120,7 @@ test "coordinates may be 4294967295 steps apart, on any axis and wherever they l
 fn model_parse_lines(text: [u8], places: Places?) -> (Parsed, List<u8>) {
   feeds = text.count(byte => byte == '\n')
   var points = List<Point>(), lines = 0, extent = Extent {}, mistake: Mistake? = none
-  var others = 0, has_heading = false, has_binary = false
+  var others = 0, has_heading = false
   for line in text.lines() {
     lines += 1
     if lines > feeds {
@@ -138,7 +138,6 @@ fn model_parse_lines(text: [u8], places: Places?) -> (Parsed, List<u8>) {
 
     if is_comment or (others == 1 and line.all(byte => byte is not '0'..='9')) {
       has_heading = has_heading or not is_comment
-      has_binary = has_binary or line.any(byte => byte is 0 | 255)
       continue
     }
 
@@ -157,10 +156,7 @@ fn model_parse_lines(text: [u8], places: Places?) -> (Parsed, List<u8>) {
     points.push(sounding.wrapped())
   }
 
-  (
-    Parsed { lines, points: points.size, has_heading, has_binary, extent, mistake },
-    records_of(points),
-  )
+  (Parsed { lines, points: points.size, has_heading, extent, mistake }, records_of(points))
 }
 
 // The lines around the text keep it away from the ends, where every line goes to the scalar
