@@ -91,7 +91,7 @@ done
 echo >> cut
 cmp cut text
 
-# README.md's export goes from start to end, and takes a second dive through a pipe.
+# An export goes from start to end, and takes a second dive through a pipe.
 printf '# Dive 12, UTM zone 33N\r\nEasting,Northing,Depth,Intensity\r\n' > line1.csv
 printf '512251.09,6123490.21,-81.32,1970\r\n512251.94,6123489.88,-81.3,2673\r\n' >> line1.csv
 printf '512252.82,6123489.58,-81.34,2462\r\n' > line2.csv
