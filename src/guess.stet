@@ -1,4 +1,4 @@
-// Tells the two kinds of file that are easily mistaken for points, which have no header to go by.
+// Tells the two kinds of file that are easily mistaken for plain points: texts and ordered files.
 import io
 import ./layout
 import ./number { max_places }

@@ -11,7 +11,7 @@ import ./scanning { Scanner }
 pub const byte_order_mark: [u8; 3] = [0xef, 0xbb, 0xbf]
 
 // Returns where a text's first line begins, given the text's first few bytes. A byte-order mark is
-// only skipped here, and is part of its line anywhere else.
+// skipped at the start, and is part of its line anywhere else.
 pub fn first_line_at(start: [u8]) -> Size {
   if start.starts_with(byte_order_mark) { byte_order_mark.size } else { 0 }
 }
